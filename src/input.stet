@@ -1,0 +1,120 @@
+// Reads the two CSV tables. Columns are found by name, and any others are ignored.
+import csv
+import time
+import ./night { Alert, Exposure, Magnitude }
+import ./sky { Coordinates, Field }
+
+pub data BadTable { line: Int, message: Text }
+
+// The numeric columns, with their ranges. One that has a default may be blank or left out.
+table Column | low: F64 | high: F64 | default: F64? {
+  ra         | 0.0      | 360.0     | none
+  dec        | -90.0    | 90.0      | none
+  width      | 0.0001   | 90.0      | none
+  height     | 0.0001   | 90.0      | none
+  angle      | -360.0   | 360.0     | 0.0
+  limit_mag  | -30.0    | 40.0      | none
+  mag        | -30.0    | 40.0      | none
+  mag_err    | 0.0      | 10.0      | 0.1
+  pos_err    | 0.0001   | 3600.0    | 0.3
+}
+
+pub fn read_exposures(text: Str) -> List<Exposure> {
+  read_rows(text, ["id", "time", "ra", "dec", "width", "height", "limit_mag"], row => Exposure {
+    name: name(row, "id"),
+    time: moment(row),
+    field: Field {
+      center: place(row),
+      width: number(row, :width),
+      height: number(row, :height),
+      angle: number(row, :angle),
+    },
+    limit: magnitude(row, :limit_mag),
+  })
+}
+
+pub fn read_alerts(text: Str) -> List<Alert> {
+  read_rows(text, ["id", "exposure", "ra", "dec", "mag"], row => Alert {
+    name: name(row, "id"),
+    exposure: name(row, "exposure"),
+    place: place(row),
+    error: number(row, :pos_err),
+    magnitude: magnitude(row, :mag),
+    magnitude_error: number(row, :mag_err),
+  })
+}
+
+fn read_rows<T: Owned>(
+  text: Str,
+  required: [Str],
+  read_row: fn(csv.Reader) -> T fails BadTable,
+) -> List<T> {
+  var rows = List<T>()
+  {
+    var reader = csv.named_reader(text, ',')
+    reader.rename_columns(column => column.trim().lower_ascii())
+    for column in required {
+      if not reader.names.has(column) {
+        fail BadTable { line: 1, message: "the column {column} is missing" }
+      }
+    }
+
+    while reader.next() { rows.push(read_row(reader)) }
+  } catch csv.ParseError(e) {
+    fail BadTable { line: e.line, message: "{e.kind.message()}" }
+  }
+
+  rows
+}
+
+fn cell(row: csv.Reader, column: Str) -> Str {
+  from row
+
+  (row.get(column) else "").trim()
+}
+
+fn name(row: csv.Reader, column: Str) -> Text {
+  text = cell(row, column)
+  if text.is_empty() {
+    fail BadTable { line: row.line, message: "{column} is blank" }
+  }
+
+  text
+}
+
+fn number(row: csv.Reader, column: Column) -> F64 {
+  text = cell(row, column.name)
+  if text.is_empty() and column.default is some(default) { return default }
+  if text.to_float() is some(value) and column.low <= value <= column.high { return value }
+  fail BadTable {
+    line: row.line,
+    message: "{column.name} must be a number from {column.low} to {column.high}",
+  }
+}
+
+fn place(row: csv.Reader) -> Coordinates {
+  Coordinates { ra: number(row, :ra), dec: number(row, :dec) }
+}
+
+fn magnitude(row: csv.Reader, column: Column) -> Magnitude {
+  night.Thousandths.from_float(number(row, column), :half_even)
+    else panic("the column's range is that of a magnitude")
+}
+
+fn moment(row: csv.Reader) -> Moment {
+  text = cell(row, "time")
+  time.parse(text) else from_mjd(text) else fail BadTable {
+    line: row.line,
+    message: "time must be like 2027-01-08T03:00:00Z, or a Modified Julian Date",
+  }
+}
+
+const mjd_of_1970 = 40_587.0
+const ms_per_day = 86_400_000.0
+
+// The range is about the years 1858 to 2132, which refuses a full Julian Date or a Unix time.
+fn from_mjd(text: Str) -> Moment? {
+  mjd = try text.to_float()
+  if not (0.0 <= mjd < 100_000.0) { return none }
+  Moment.checked_from_ms(try ((mjd - mjd_of_1970) * ms_per_day).round().to_int())
+}

@@ -1,0 +1,46 @@
+const exposure_header = "id,time,ra,dec,width,height,limit_mag\n"
+const alert_header = "id,exposure,ra,dec,mag\n"
+
+test "columns may come in any order and case, with others beside them" {
+  alerts = read_alerts("MAG, note, dec, ra, exposure, id, pos_err\n18.12345, hi, -5, 10, e, a, 0.2")
+  expect alerts == [
+    Alert {
+      name: "a",
+      exposure: "e",
+      place: Coordinates { ra: 10.0, dec: -5.0 },
+      error: 0.2,
+      magnitude: 18.123,
+      magnitude_error: 0.1,
+    },
+  ]
+}
+
+test "a blank error takes its default" {
+  expect read_alerts("id,exposure,ra,dec,mag,pos_err\na,e,10,5,18,")[0].error == 0.3
+}
+
+test "a time is a timestamp or a Modified Julian Date" {
+  written = each("2027-01-08T03:00:00Z", "2027-01-07T22:00:00-05:00", "61413.125")
+  exposures = read_exposures("{exposure_header}e,{written},10,5,1,1,20")
+  expect exposures[0].time == try time.parse("2027-01-08T03:00:00Z")
+}
+
+test "any other time is refused" {
+  written = each("", "03:00", "2461413.625", "-1", "nan")
+  expect read_exposures("{exposure_header}e,{written},10,5,1,1,20") fails BadTable { line: 2, .. }
+}
+
+test "a number out of range is refused, with its line" {
+  expect read_alerts(
+    "{alert_header}a,e,10,5,18\nb,e,10,{each("90.1", "", "nan", "1e999")},18"
+  ) fails BadTable { line: 3, message: "dec must be a number from -90 to 90" }
+  expect read_alerts("{alert_header}a,e,10,5,99") fails BadTable { line: 2, .. }
+  expect read_alerts("id,exposure,ra,dec,mag,pos_err\na,e,10,5,18,0") fails BadTable { line: 2, .. }
+}
+
+test "a table of the wrong shape is refused" {
+  expect read_alerts("") fails BadTable { line: 1, message: "the column id is missing" }
+  expect read_alerts(exposure_header) fails BadTable { line: 1, .. }
+  expect read_alerts("{alert_header}a,e,10,5") fails BadTable { line: 2, .. }
+  expect read_alerts("{alert_header} ,e,10,5,18") fails BadTable { line: 2, message: "id is blank" }
+}

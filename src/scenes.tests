@@ -1,0 +1,52 @@
+// Small nights for tests. Positions are in arcseconds east and north of RA 150, Dec 0.
+import ./night { Alert, Detection, Exposure, Magnitude, Night }
+import ./sky { Coordinates, Field }
+
+pub data Scene { exposures: List<Exposure>, alerts: List<Alert> = [] }
+
+pub fn place(east: F64, north: F64) -> Coordinates {
+  Coordinates { ra: 150.0 + east / 3600.0, dec: north / 3600.0 }
+}
+
+// Hourly exposures e0, e1 and so on. Each covers a square degree, down to magnitude 21.
+pub fn Scene.new(count: Size) -> Scene {
+  Scene {
+    exposures: List.filled_by(count, index => Exposure {
+      name: "e{index}",
+      time: Moment.epoch() + 1h * index,
+      field: Field { center: place(0.0, 0.0), width: 1.0, height: 1.0 },
+      limit: 21,
+    }),
+  }
+}
+
+// Adds an alert, which is named for its source and its exposure, as in a2.
+pub fn Scene.see(
+  edit self,
+  source: Str,
+  exposure: Size,
+  east: F64,
+  north: F64,
+  magnitude: Magnitude = 18,
+) {
+  @alerts.push(Alert {
+    name: "{source}{exposure}",
+    exposure: "e{exposure}",
+    place: place(east, north),
+    error: 0.2,
+    magnitude,
+    magnitude_error: 0.05,
+  })
+}
+
+pub fn Scene.point_away(edit self, exposure: Size) {
+  @exposures[exposure].field.center = place(7200.0, 0.0)
+}
+
+pub fn Scene.night(self) -> Night {
+  Night(@exposures, @alerts) catch e { panic("the scene is consistent: {e.message()}") }
+}
+
+pub fn named(night: Night, name: Str) -> Detection {
+  night.detections[night.alerts.find_where(alert => alert.name == name) else panic("no {name}")]
+}
