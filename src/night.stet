@@ -38,6 +38,7 @@ pub data Image {
   hours: F64,
   footprint: Footprint,
   detections: List<Detection> = [],
+  largest_error: F64 = 0.0,
 }
 
 pub type Night {
@@ -101,6 +102,7 @@ pub fn Night.new(take exposures: List<Exposure>, take alerts: List<Alert>) -> Ni
 
     detections.push(detection)
     image.detections.push(detection)
+    image.largest_error = max(image.largest_error, alert.error)
   }
 
   for edit image in images { image.detections.sort_by(detection => detection.position.x) }
