@@ -1,0 +1,44 @@
+// The detections that one object is made of.
+import ./night { Detection }
+
+pub type Group { pub readonly detections: List<Detection> }
+  // They're in order of exposure, and no exposure gives two.
+  claim every j in 0..@detections.size {
+    every i in 0..j { @detections[i].exposure < @detections[j].exposure }
+  }
+
+pub fn Group.of(detections: [Detection]) -> Group {
+  var group = Group { detections: [] }
+  for detection in detections { group.put(detection) }
+  group
+}
+
+pub fn Group.size(self) -> Size { @detections.size }
+
+// Where this exposure's detection is in the list, or would go.
+pub fn Group.slot(self, exposure: Int) -> Size {
+  claim result <= @detections.size
+  claim every i in 0..@detections.size { (i < result) == (@detections[i].exposure < exposure) }
+
+  @detections.partition_point(detection => detection.exposure < exposure)
+}
+
+pub fn Group.has_exposure(self, exposure: Int) -> Bool {
+  claim result == @detections.any(detection => detection.exposure == exposure)
+
+  @detections.get(@slot(exposure)) is some(detection) and detection.exposure == exposure
+}
+
+// Adds a detection, in place of any that the group has from the same exposure.
+pub fn Group.put(edit self, detection: Detection) {
+  slot = @slot(detection.exposure)
+  if @has_exposure(detection.exposure) {
+    @detections[slot] = detection
+  } else {
+    @detections.insert(slot, detection)
+  }
+}
+
+pub fn Group.without(self, should_drop: fn(Detection) -> Bool) -> Group {
+  Group { detections: @detections.filter(detection => not should_drop(detection)) }
+}

@@ -1,0 +1,73 @@
+// Weighted least squares for something that stays put, or moves in a line at a steady speed.
+import vectors { Vec2 }
+import ./evidence { Spot }
+import ./night { Detection, Magnitude }
+import ./sky { Point }
+
+pub type Motion = still | steady
+
+// Running means, and sums of products about them, so that one more detection costs little.
+// A detection's weight is one over its variance.
+pub type Fit {
+  motion: Motion,
+  pub readonly weight: F64 = 0.0,
+  pub readonly hours: F64 = 0.0,
+  pub readonly position: Point,
+  pub readonly hours_by_hours: F64 = 0.0,
+  position_by_hours: Point,
+}
+
+pub fn Fit.of(motion: Motion, detections: [Detection]) -> Fit {
+  var fit = Fit { motion, position: Vec2.zero(), position_by_hours: Vec2.zero() }
+  for detection in detections { fit.add(detection) }
+  fit
+}
+
+pub fn Fit.add(edit self, detection: Detection) {
+  weight = 1.0 / (detection.error * detection.error)
+  share = weight / (@weight + weight)
+  later = detection.hours - @hours
+  further = detection.position - @position
+  @hours_by_hours += later * later * @weight * share
+  @position_by_hours += further * (later * @weight * share)
+  @hours += later * share
+  @position += further * share
+  @weight += weight
+}
+
+// A place takes one detection to fix, and a line takes two times. Nothing below means anything
+// until then.
+pub fn Fit.is_determined(self) -> Bool {
+  match @motion {
+    :still => @weight > 0.0
+    :steady => @hours_by_hours > 0.0
+  }
+}
+
+// In arcseconds per hour.
+pub fn Fit.velocity(self) -> Point {
+  match @motion {
+    :still => Vec2.zero()
+    :steady => @position_by_hours / @hours_by_hours
+  }
+}
+
+// The speed, in standard deviations of its own estimate.
+pub fn Fit.speed_sigmas(self) -> F64 { @velocity().length() * @hours_by_hours.sqrt() }
+
+// Where the object should be. A line grows less certain the further it's extended.
+pub fn Fit.spot(self, hours: F64, magnitude: Magnitude) -> Spot {
+  later = hours - @hours
+  variance = match @motion {
+    :still => 1.0 / @weight
+    :steady => 1.0 / @weight + later * later / @hours_by_hours
+  }
+
+  Spot { position: @position + @velocity() * later, error: variance.sqrt(), magnitude }
+}
+
+// A fitted detection's squared distance from the fit, in its own standard deviations.
+pub fn Fit.residual(self, detection: Detection) -> F64 {
+  offset = detection.position - @spot(detection.hours, detection.magnitude).position
+  offset.length_squared() / (detection.error * detection.error)
+}
