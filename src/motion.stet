@@ -1,7 +1,7 @@
 // Weighted least squares for something that stays put, or moves in a line at a steady speed.
 import vectors { Vec2 }
 import ./evidence { Spot }
-import ./night { Detection, Magnitude }
+import ./night { Detection, Magnitude, match_sigmas }
 import ./sky { Point }
 
 pub type Motion = still | steady
@@ -70,4 +70,8 @@ pub fn Fit.spot(self, hours: F64, magnitude: Magnitude) -> Spot {
 pub fn Fit.residual(self, detection: Detection) -> F64 {
   offset = detection.position - @spot(detection.hours, detection.magnitude).position
   offset.length_squared() / (detection.error * detection.error)
+}
+
+pub fn Fit.passes_through(self, detection: Detection) -> Bool {
+  @residual(detection) <= match_sigmas * match_sigmas
 }

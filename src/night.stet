@@ -47,6 +47,9 @@ pub type Night {
   pub readonly alerts: List<Alert>,
   pub readonly detections: List<Detection>,
 }
+  claim every j in 0..@images.size {
+    every i in 0..j { @images[i].exposure.time <= @images[j].exposure.time }
+  }
 
 pub type Inconsistency =
   | repeated_exposure(Text)
@@ -126,4 +129,8 @@ fn check_names(alerts: [Alert], exposures: Map<Text, Size>) {
     if not exposures.has(alert.exposure) { fail Inconsistency.unknown_exposure(alert) }
     names.add(alert.name)
   }
+}
+
+pub fn Night.time(self, detection: Detection) -> Moment {
+  @images[detection.exposure].exposure.time
 }

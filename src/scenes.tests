@@ -1,4 +1,5 @@
 // Small nights for tests. Positions are in arcseconds east and north of RA 150, Dec 0.
+import ./group { Group }
 import ./night { Alert, Detection, Exposure, Magnitude, Night }
 import ./sky { Coordinates, Field }
 
@@ -50,3 +51,6 @@ pub fn Scene.night(self) -> Night {
 pub fn named(night: Night, name: Str) -> Detection {
   night.detections[night.alerts.find_where(alert => alert.name == name) else panic("no {name}")]
 }
+
+// All the alerts of a night that has only one source.
+pub fn whole_group(night: Night) -> Group { Group.of(night.detections) }

@@ -1,0 +1,106 @@
+import ./night { Magnitude }
+import ./scenes { Scene, whole_group }
+
+fn Scene.flare(self) -> Flare? {
+  night = @night()
+  Flare.of(night, whole_group(night), 0.5)
+}
+
+// Each episode as the absence before it, the exposures that it was seen in, and the absence after.
+fn Scene.outline(self) -> List<(Size?, List<Size>, Size?)> {
+  flare = @flare() else panic("it's a flare")
+  flare.episodes.map(episode => {
+    (episode.absent_before, episode.detections.map(found => found.exposure), episode.absent_after)
+  })
+}
+
+fn seen_in(count: Size, exposures: [Size]) -> Scene {
+  var scene = Scene(count)
+  for exposure in exposures { scene.see("a", exposure, 0.0, 0.0) }
+  scene
+}
+
+test "a flare needs two detections at one place" {
+  var scene = seen_in(2, [0])
+  expect scene.flare() is none
+  scene.see("a", 1, 1.7, 0.0)
+  expect scene.flare() is none
+  expect seen_in(2, [0, 1]).flare() is not none
+}
+
+test "the nearest absences bound an episode" {
+  expect seen_in(6, [2, 3]).outline() == [(1, [2, 3], 4)]
+}
+
+test "a flare that's there from the first exposure to the last has no bounds" {
+  expect seen_in(2, [0, 1]).outline() == [(none, [0, 1], none)]
+}
+
+test "a bound skips exposures that were shallow or pointed elsewhere" {
+  var scene = seen_in(6, [3, 4])
+  scene.exposures[2].limit = 18.4
+  scene.point_away(1)
+  scene.point_away(5)
+  expect scene.outline() == [(0, [3, 4], none)]
+}
+
+test "an exposure at the very same time bounds nothing" {
+  var scene = seen_in(5, [2, 4])
+  scene.exposures[1].time = scene.exposures[2].time
+  scene.exposures[3].time = scene.exposures[2].time
+  expect scene.outline() == [(0, [2, 4], none)]
+}
+
+test "an absence splits a flare into episodes, and a blind exposure doesn't" {
+  var scene = seen_in(5, [0, 1, 3, 4])
+  expect scene.outline() == [(none, [0, 1], 2), (2, [3, 4], none)]
+  scene.exposures[2].limit = 17
+  expect scene.outline() == [(none, [0, 1, 3, 4], none)]
+}
+
+test "a flare that fades past a shallow exposure is still one episode" {
+  var scene = Scene(3)
+  scene.see("a", 0, 0.0, 0.0, 16)
+  scene.see("a", 2, 0.0, 0.0, 20)
+  scene.exposures[1].limit = 19
+  expect scene.outline() == [(none, [0, 2], none)]
+}
+
+type Look = bright | faint | empty_deep | empty_shallow | elsewhere
+
+// The model knows each exposure only by what it showed, and asks nothing of the sky.
+test "episodes and bounds agree with a model" (looks: List<Look>) {
+  var scene = Scene(looks.size), seen = List<Size>()
+  for index, look in looks {
+    match look {
+      :bright => scene.see("a", index, 0.0, 0.0, 16)
+      :faint => scene.see("a", index, 0.0, 0.0, 20)
+      :empty_deep => {}
+      :empty_shallow => scene.exposures[index].limit = 18
+      :elsewhere => scene.point_away(index)
+    }
+
+    if look is :bright | :faint { seen.push(index) }
+  }
+
+  if seen.size < 2 { return }
+  var expected = List<(Size?, List<Size>, Size?)>()
+  for at, index in seen {
+    before = looks[..index].find_last_where(look => rules_out(look, looks[index]))
+    after =
+      looks[index..].find_where(look => rules_out(look, looks[index])).map(n => Size(index + n))
+    is_new = at == 0 or looks[seen[at - 1]..index].any(look => {
+      rules_out(look, looks[index]) and rules_out(look, looks[seen[at - 1]])
+    })
+
+    if is_new { expected.push((before, [], none)) }
+    expected[expected.size - 1].1.push(index)
+    expected[expected.size - 1].2 = after
+  }
+
+  expect scene.outline() == expected
+}
+
+fn rules_out(look: Look, seen: Look) -> Bool {
+  look == :empty_deep or (look == :empty_shallow and seen == :bright)
+}
