@@ -134,3 +134,5 @@ fn check_names(alerts: [Alert], exposures: Map<Text, Size>) {
 pub fn Night.time(self, detection: Detection) -> Moment {
   @images[detection.exposure].exposure.time
 }
+
+pub fn to_float(magnitude: Magnitude) -> F64 { F64(magnitude.units) / 1000.0 }

@@ -1,0 +1,77 @@
+import vectors { vec2 }
+import ./scenes { Scene, whole_group }
+
+fn Scene.track(self, max_speed: Speed = 300.0) -> Track? {
+  night = @night()
+  Track.of(night, whole_group(night), 0.5, max_speed)
+}
+
+fn seen_in(count: Size, exposures: [Size], speed: F64 = 30.0) -> Scene {
+  var scene = Scene(count)
+  for exposure in exposures { scene.see("a", exposure, speed * F64(exposure), 0.0) }
+  scene
+}
+
+test "three detections in a line are a track, and two aren't" {
+  track = try seen_in(3, [0, 1, 2]).track()
+  expect (track.fit.velocity() - vec2(30.0, 0.0)).length() < 0.001
+  expect seen_in(2, [0, 1]).track() is none
+}
+
+test "three detections at two times aren't a track" {
+  var scene = seen_in(3, [0, 1])
+  scene.exposures[2].time = scene.exposures[1].time
+  scene.see("a", 2, 30.0, 0.0)
+  expect scene.track() is none
+}
+
+test "a bend, a change of pace or a jump in brightness isn't a track" {
+  var scene = seen_in(3, [0, 1])
+  (east, north, magnitude) = each((60.0, 3.0, Magnitude(18)), (63.0, 0.0, 18), (60.0, 0.0, 16))
+  scene.see("a", 2, east, north, magnitude)
+  expect scene.track() is none
+}
+
+test "a track has to move, but not too fast" {
+  expect seen_in(3, [0, 1, 2], each(0.0, 0.6, 301.0)).track() is none
+  expect seen_in(3, [0, 1, 2], 0.8).track() is not none
+  expect seen_in(3, [0, 1, 2], 301.0).track(max_speed: 400.0) is not none
+}
+
+test "a track survives one absence for every two detections" {
+  expect (try seen_in(4, [0, 1, 3]).track()).absences == [2]
+  expect seen_in(5, [0, 1, 3]).track() is none
+  expect (try seen_in(6, [0, 1, 3, 4]).track()).absences == [2, 5]
+}
+
+test "exposures that were shallow or pointed elsewhere don't count against a track" {
+  var scene = seen_in(5, [0, 1, 3])
+  scene.exposures[2].limit = 18.4
+  scene.point_away(4)
+  track = try scene.track()
+  expect track.absences.is_empty() and track.blends.is_empty()
+}
+
+test "an object that has left the field isn't absent" {
+  var scene = Scene(9)
+  for exposure in 0..3 {
+    scene.see("a", exposure, 1550.0 + 100.0 * F64(exposure), 0.0)
+  }
+
+  expect (try scene.track()).absences.is_empty()
+}
+
+test "an exposure has to be deep enough for the track at its faintest" {
+  var scene = seen_in(4, [0, 1])
+  scene.see("a", 2, 60.0, 0.0, 18.6)
+  scene.exposures[3].limit = 19
+  expect (try scene.track()).absences.is_empty()
+}
+
+test "another object's light at the spot is a blend, and not an absence" {
+  var scene = seen_in(4, [0, 1, 3])
+  scene.see("b", 2, 60.0, 0.0, 14)
+  night = scene.night()
+  track = try Track.of(night, whole_group(night).without(seen => seen.exposure == 2), 0.5, 300.0)
+  expect track.absences.is_empty() and track.blends == [2]
+}
