@@ -1,0 +1,128 @@
+// An explanation for a group of detections, and how much better it is than coincidence.
+import math { tau }
+import ./evidence { Margin }
+import ./flare { Flare }
+import ./group { Group }
+import ./motion { Fit, Motion }
+import ./night { Detection, Night, to_float }
+import ./track { Speed, Track }
+
+pub type Explanation = flare(Flare) | track(Track)
+
+// The score is a natural logarithm of odds. At 0, chance would make about one such group a night.
+pub data Object { explanation: Explanation, score: F64 }
+
+pub fn Object.group(self) -> read Group {
+  match @explanation {
+    :flare(flare) => flare.group
+    :track(track) => track.group
+  }
+}
+
+pub fn Object.fit(self) -> Fit {
+  match @explanation {
+    :flare(flare) => flare.fit
+    :track(track) => track.fit
+  }
+}
+
+pub data Settings { margin: Margin = 0.5, max_speed: Speed = 300.0 }
+
+// The cost of a track's going unseen, or of a flare's going dark and coming back: odds of 1 in 20.
+const surprise = 3.0
+
+// A flare's magnitude often changes by this much between detections, and sometimes by far more.
+const flicker = 0.5
+
+// Scores groups that are drawn from a pool of detections.
+pub type Judge {
+  pub readonly night: read Night,
+  pub readonly settings: Settings,
+  pool_size: Size,
+  // For each detection of the pool, how many of the pool fell on a square arcsecond around it.
+  crowding: List<F64?>,
+}
+
+pub fn Judge.new(night: Night, settings: Settings, pool: [Detection]) -> Judge {
+  from night
+
+  var densities = List.filled(night.images.size, 0.0)
+  for detection in pool {
+    densities[detection.exposure] += 1.0 / night.images[detection.exposure].footprint.area
+  }
+
+  var crowding = List<F64?>.filled(night.detections.size, none)
+  for detection in pool {
+    var sum = 0.0
+    for index, image in night.images {
+      if index == detection.exposure or image.footprint.covers(detection.position, 0.0) {
+        sum += densities[index]
+      }
+    }
+
+    crowding[detection.id] = sum
+  }
+
+  Judge { night, settings, pool_size: pool.size, crowding }
+}
+
+pub fn Judge.is_in_pool(self, detection: Detection) -> Bool { @crowding[detection.id] is not none }
+
+fn Judge.density(self, detection: Detection) -> F64 {
+  @crowding[detection.id] else panic("only the pool's detections are judged")
+}
+
+// Returns the object that the group makes, if it meets the rules and is likelier than chance.
+pub fn Judge.assess(self, motion: Motion, group: Group) -> Object? {
+  explanation: Explanation = match motion {
+    :still => :flare(try Flare.of(@night, group, @settings.margin))
+    :steady => :track(try Track.of(@night, group, @settings.margin, @settings.max_speed))
+  }
+
+  score = match explanation {
+    :flare(flare) => @alignment(flare.group, flare.fit) - flare_cost(flare)
+    :track(track) => @alignment(track.group, track.fit) - track_cost(track)
+  }
+
+  if score > 0.0 { Object { explanation, score } } else { none }
+}
+
+// Minus the logarithm of how many groups of this size would fall as close to a place by chance.
+// Any detection of the pool could start one. Each other has to land within the errors, and the
+// order in which they're picked doesn't matter.
+fn Judge.alignment(self, group: Group, fit: Fit) -> F64 {
+  size = F64(group.size())
+  var score = (size + 1.0).ln_gamma() - F64(@pool_size).ln() - (fit.weight / tau).ln()
+  for detection in group.detections {
+    score -= (tau * detection.error * detection.error).ln() + fit.residual(detection) / 2.0
+    score -= @density(detection).ln() * (size - 1.0) / size
+  }
+
+  score
+}
+
+fn flare_cost(flare: Flare) -> F64 {
+  detections = flare.group.detections
+  var cost = surprise * F64(flare.episodes.size - 1)
+  for at in 1..detections.size { cost += flicker_cost(detections[at - 1], detections[at]) }
+  cost
+}
+
+// This has the long tail of a Cauchy distribution. Even no change costs something, since a flare
+// predicts its brightness less sharply than a track does.
+fn flicker_cost(a: Detection, b: Detection) -> F64 {
+  change = (to_float(a.magnitude) - to_float(b.magnitude)) / flicker
+  (2.0 * (1.0 + change * change)).ln()
+}
+
+fn track_cost(moving: Track) -> F64 {
+  // A line is free to take any velocity up to its own, and each is another chance to fit.
+  var cost = (moving.fit.speed_sigmas().powi(2) / 2.0).ln()
+  cost += surprise * F64(moving.absences.size + moving.blends.size)
+  mean = track.mean_magnitude(moving.group.detections)
+  for detection in moving.group.detections {
+    cost += track.brightness_misfit(detection, mean) / 2.0
+  }
+
+  cost
+}
