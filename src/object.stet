@@ -1,6 +1,6 @@
 // An explanation for a group of detections, and how much better it is than coincidence.
 import math { tau }
-import ./evidence { Margin }
+import ./evidence { Margin, Spot }
 import ./flare { Flare }
 import ./group { Group }
 import ./motion { Fit, Motion }
@@ -85,6 +85,24 @@ pub fn Judge.assess(self, motion: Motion, group: Group) -> Object? {
   }
 
   if score > 0.0 { Object { explanation, score } } else { none }
+}
+
+// Roughly what adding a detection would add to a group's score, where `spot` is the group's
+// prediction for it. This is far cheaper than assessing the larger group.
+pub fn Judge.gain(self, motion: Motion, group: Group, spot: Spot, detection: Detection) -> F64? {
+  brightness_cost = match motion {
+    :still => flicker_cost(group.detections[max(group.slot(detection.exposure) - 1, 0)], detection)
+    :steady => {
+      mean = track.mean_magnitude(group.detections)
+      if not track.is_as_bright(detection, mean) { return none }
+      track.brightness_misfit(detection, mean) / 2.0
+    }
+  }
+
+  variance = spot.error * spot.error + detection.error * detection.error
+  chance = tau * variance * @density(detection) / F64(group.size() + 1)
+  gain = -chance.ln() - spot.misfit(detection) / 2.0 - brightness_cost
+  if gain > 0.0 { gain } else { none }
 }
 
 // Minus the logarithm of how many groups of this size would fall as close to a place by chance.

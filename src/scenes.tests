@@ -54,3 +54,8 @@ pub fn named(night: Night, name: Str) -> Detection {
 
 // All the alerts of a night that has only one source.
 pub fn whole_group(night: Night) -> Group { Group.of(night.detections) }
+
+// The names of some detections, as in "a0 a1 a2".
+pub fn names(night: Night, detections: [Detection]) -> Text {
+  detections.map(detection => night.alerts[detection.id].name).join(" ")
+}

@@ -1,0 +1,108 @@
+// Grows a few detections into a whole object, one exposure at a time.
+import ./evidence { Spot, is_absence, near }
+import ./group { Group }
+import ./motion { Fit, Motion }
+import ./night { Detection, Image }
+import ./object { Judge }
+import ./track
+
+// Adds the best free detection of each exposure that the group lacks, and then drops any that no
+// longer fit.
+pub fn grow(
+  judge: Judge,
+  motion: Motion,
+  take group: Group,
+  is_free: fn(Detection) -> Bool,
+) -> Group {
+  images = judge.night.images
+  var fit = Fit.of(motion, group.detections)
+  if not fit.is_determined() { return group }
+
+  var faintest = track.faintest(group.detections), absences = 0
+  var walk = Walk.from(group)
+  while walk.next(images, fit.hours) is some(index) {
+    if group.has_exposure(index) { continue }
+    spot = fit.spot(images[index].hours, faintest)
+    if best_match(judge, motion, group, images[index], spot, is_free) is some(detection) {
+      group.put(detection)
+      fit.add(detection)
+      faintest = max(faintest, detection.magnitude)
+    } else if motion == :steady and is_absence(images[index], spot, judge.settings.margin) {
+      absences += 1
+
+      // This is twice what a track is allowed, since its misses may come bunched together.
+      if absences > group.size() { break }
+    }
+  }
+
+  without_outliers(motion, group)
+}
+
+// Visits the exposures within a group's span, and then works outward. Taking the nearest in time
+// first means that a line is only extended far once it has been pinned down.
+type Walk { earliest: Size, next_later: Size, last_within: Size }
+
+fn Walk.from(group: Group) -> Walk {
+  first = group.detections[0].exposure
+  last = group.detections[group.size() - 1].exposure
+  Walk { earliest: first, next_later: first + 1, last_within: last }
+}
+
+fn Walk.next(edit self, images: [Image], middle: F64) -> Size? {
+  has_later = @next_later < images.size
+  goes_back = @earliest > 0
+    and @next_later > @last_within
+    and (not has_later or middle - images[@earliest - 1].hours < images[@next_later].hours - middle)
+  if goes_back {
+    @earliest -= 1
+    return @earliest
+  }
+
+  if not has_later { return none }
+  @next_later += 1
+  @next_later - 1
+}
+
+fn best_match(
+  judge: Judge,
+  motion: Motion,
+  group: Group,
+  image: Image,
+  spot: Spot,
+  is_free: fn(Detection) -> Bool,
+) -> Detection? {
+  var best: Detection? = none, best_gain = 0.0
+  for detection in near(image, spot) {
+    if not (spot.matches(detection) and judge.is_in_pool(detection) and is_free(detection)) {
+      continue
+    }
+
+    if judge.gain(motion, group, spot, detection) is some(gain) and gain > best_gain {
+      best = detection
+      best_gain = gain
+    }
+  }
+
+  best
+}
+
+// The worst goes first, since it may be what pulls the fit away from the others.
+fn without_outliers(motion: Motion, take group: Group) -> Group {
+  while worst_outlier(motion, group.detections) is some(outlier) {
+    group = group.without(detection => detection.id == outlier.id)
+  }
+
+  group
+}
+
+fn worst_outlier(motion: Motion, detections: [Detection]) -> Detection? {
+  fit = Fit.of(motion, detections)
+  if not fit.is_determined() { return none }
+  off_course = try detections.max_by(detection => fit.residual(detection))
+  if not fit.passes_through(off_course) { return off_course }
+  if motion == :still { return none }
+
+  mean = track.mean_magnitude(detections)
+  oddest = try detections.max_by(detection => track.brightness_misfit(detection, mean))
+  if track.is_as_bright(oddest, mean) { none } else { oddest }
+}

@@ -1,0 +1,49 @@
+import ./object { Settings }
+import ./scenes { Scene, named, names }
+
+fn Scene.grown(self, motion: Motion, seeds: [Str], taken: [Str] = []) -> Text {
+  night = @night()
+  group = Group.of(seeds.map(seed => named(night, seed)))
+  judge = Judge(night, Settings {}, night.detections)
+  grown = grow(judge, motion, group, found => not taken.has(night.alerts[found.id].name))
+  names(night, grown.detections)
+}
+
+fn line_of_five(speed: F64) -> Scene {
+  var scene = Scene(5)
+  for exposure in 0..5 { scene.see("a", exposure, speed * F64(exposure), 0.0) }
+  scene
+}
+
+test "a group grows backward, inward and forward" {
+  expect line_of_five(30.0).grown(:steady, ["a1", "a3"]) == "a0 a1 a2 a3 a4"
+  expect line_of_five(0.0).grown(:still, ["a2"]) == "a0 a1 a2 a3 a4"
+}
+
+test "it leaves a detection that's taken" {
+  expect line_of_five(30.0).grown(:steady, ["a0", "a1"], taken: ["a3"]) == "a0 a1 a2 a4"
+}
+
+test "of two matches it takes the closer, unless the brightness is wrong" {
+  var scene = line_of_five(30.0)
+  scene.see("b", 2, 60.0, 0.5)
+  expect scene.grown(:steady, ["a0", "a1"]) == "a0 a1 a2 a3 a4"
+  scene.alerts[2].magnitude = 17.3
+  expect scene.grown(:steady, ["a0", "a1"]) == "a0 a1 b2 a3 a4"
+}
+
+test "a member that the others show to be wrong is dropped" {
+  var scene = line_of_five(30.0)
+  if each(true, false) {
+    scene.alerts[2].magnitude = 16
+  } else {
+    scene.alerts[2].place = scenes.place(60.0, 2.0)
+  }
+
+  expect scene.grown(:steady, ["a0", "a1", "a2", "a3"]) == "a0 a1 a3 a4"
+}
+
+test "too few to fit are left as they are" {
+  expect line_of_five(30.0).grown(:steady, ["a1"]) == "a1"
+  expect line_of_five(0.0).grown(:still, []) == ""
+}
