@@ -105,3 +105,9 @@ pub fn brightness_misfit(detection: Detection, magnitude: F64) -> F64 {
 pub fn is_as_bright(detection: Detection, magnitude: F64) -> Bool {
   brightness_misfit(detection, magnitude) <= match_sigmas * match_sigmas
 }
+
+// Whether there's a magnitude that both could have.
+pub fn could_be_as_bright(a: Detection, b: Detection) -> Bool {
+  spread = magnitude_variance(a).sqrt() + magnitude_variance(b).sqrt()
+  (to_float(a.magnitude) - to_float(b.magnitude)).abs() <= match_sigmas * spread
+}

@@ -1,0 +1,85 @@
+// Finds every flare and track that's worth considering. They may overlap.
+import ./evidence { Spot, could_show, strip }
+import ./group { Group }
+import ./growth { grow }
+import ./night { Detection, Image, match_sigmas, to_float }
+import ./object { Judge, Object }
+import ./track
+
+// The best come first.
+pub fn candidates(judge: Judge, pool: [Detection]) -> List<Object> {
+  var found = flares(judge, pool) + tracks(judge, pool)
+  found.sort_by(candidate => -candidate.score)
+  found
+}
+
+fn flares(judge: Judge, pool: [Detection]) -> List<Object> {
+  var found = List<Object>(), is_used = List.filled(judge.night.detections.size, false)
+  for seed in pool {
+    if is_used[seed.id] { continue }
+    group = grow(judge, :still, Group.of([seed]), _ => true)
+    flare = judge.assess(:still, group) else continue
+    for detection in group.detections { is_used[detection.id] = true }
+    found.push(flare)
+  }
+
+  found
+}
+
+fn tracks(judge: Judge, pool: [Detection]) -> List<Object> {
+  images = judge.night.images
+  var found = List<Object>(), lines = Lines.new(judge.night.detections.size)
+  for first in pool {
+    for image in images[first.exposure + 1..] {
+      if image.hours == first.hours { continue }
+      reach = judge.settings.max_speed * (image.hours - first.hours)
+        + match_sigmas * (first.error + image.largest_error)
+      for second in strip(image, first.position.x - reach, first.position.x + reach) {
+        if (second.position - first.position).length_squared() > reach * reach { continue }
+        if not is_seed(judge, first, second) or lines.joins(first, second) { continue }
+
+        group = grow(judge, :steady, Group.of([first, second]), _ => true)
+        lines.record(group)
+        if judge.assess(:steady, group) is some(moving) { found.push(moving) }
+      }
+    }
+  }
+
+  found
+}
+
+// A track has fewer absences than it has gaps between detections, so it has two detections with no
+// exposure between them that should have shown it. Only such pairs need to be tried.
+fn is_seed(judge: Judge, first: Detection, second: Detection) -> Bool {
+  if not judge.is_in_pool(second) or not track.could_be_as_bright(first, second) { return false }
+  magnitude = max(first.magnitude, second.magnitude)
+  error = max(first.error, second.error)
+  velocity = (second.position - first.position) / (second.hours - first.hours)
+  not judge.night.images[first.exposure + 1..second.exposure].any(image => {
+    position = first.position + velocity * (image.hours - first.hours)
+    could_show(image, Spot { position, error, magnitude }, judge.settings.margin)
+  })
+}
+
+// The longest line that each detection has been found on, so that a long track isn't grown again
+// from every pair of its detections.
+type Lines { longest: List<Line?>, count: Size = 0 }
+data Line { number: Size, size: Size }
+
+fn Lines.new(detections: Size) -> Lines { Lines { longest: List.filled(detections, none) } }
+
+fn Lines.joins(self, a: Detection, b: Detection) -> Bool {
+  @longest[a.id] is some(line) and @longest[b.id] == line
+}
+
+fn Lines.record(edit self, group: Group) {
+  // The shortest lines are often chance, and shouldn't keep their detections from being tried
+  // again.
+  if group.size() <= track.min_detections { return }
+  line = Line { number: @count, size: group.size() }
+  @count += 1
+  for detection in group.detections {
+    if @longest[detection.id] is some(known) and known.size >= line.size { continue }
+    @longest[detection.id] = line
+  }
+}

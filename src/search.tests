@@ -1,0 +1,48 @@
+import ./object { Settings }
+import ./scenes { Scene, names }
+
+fn Scene.candidates(self) -> List<Text> {
+  night = @night()
+  found = candidates(Judge(night, Settings {}, night.detections), night.detections)
+  found.map(candidate => names(night, candidate.group().detections))
+}
+
+test "a flare and a track are each found once, the better first" {
+  var scene = Scene(6)
+  for exposure in 0..6 { scene.see("m", exposure, 40.0 * F64(exposure), 0.0) }
+  for exposure in 2..5 { scene.see("f", exposure, 0.0, 100.0) }
+  scene.see("s", 3, -200.0, 50.0)
+  expect scene.candidates() == ["m0 m1 m2 m3 m4 m5", "f2 f3 f4"]
+}
+
+test "a track is found in any direction, up to the top speed" {
+  var scene = Scene(3)
+  angle = F64(each(0..8)) * 0.785
+  speed = each(1.0, 299.9, 301.0)
+  for exposure in 0..3 {
+    scene.see(
+      "m",
+      exposure,
+      speed * F64(exposure) * angle.cos(),
+      speed * F64(exposure) * angle.sin(),
+    )
+  }
+
+  expect scene.candidates().has("m0 m1 m2") == (speed < 300.0)
+}
+
+type Look = seen | missed | shallow
+
+test "a track is found whenever its pattern of sightings meets the rules" {
+  looks = List.filled_by(7, _ => each(Look.all))
+  var scene = Scene(looks.size)
+  for exposure, look in looks {
+    if look == :seen { scene.see("m", exposure, 40.0 * F64(exposure), 0.0) }
+    if look == :shallow { scene.exposures[exposure].limit = 17 }
+  }
+
+  seen = looks.count(look => look == :seen)
+  is_track = seen >= 3 and looks.count(look => look == :missed) <= seen / 2
+  whole = scene.alerts.map(alert => alert.name).join(" ")
+  expect scene.candidates().has(whole) == is_track
+}
