@@ -19,6 +19,17 @@ pub fn Object.group(self) -> read Group {
   }
 }
 
+pub fn Object.has(self, id: Int) -> Bool {
+  @group().detections.any(detection => detection.id == id)
+}
+
+pub fn Object.motion(self) -> Motion {
+  match @explanation {
+    :flare(_) => :still
+    :track(_) => :steady
+  }
+}
+
 pub fn Object.fit(self) -> Fit {
   match @explanation {
     :flare(flare) => flare.fit
