@@ -1,0 +1,126 @@
+import ./night { Magnitude }
+import ./scenes { Scene, names }
+
+// A line for each object and one for the singles, in alphabetical order.
+fn Scene.linked(self) -> List<Text> {
+  night = @night()
+  linking = link(night, Settings {})
+  var lines = linking.objects.map(object => {
+    kind = if object.explanation is :flare(_) { "flare" } else { "track" }
+    "{kind} {names(night, object.group().detections)}"
+  })
+
+  if not linking.singles.is_empty() { lines.push("single {names(night, linking.singles)}") }
+  lines.sorted()
+}
+
+// Sees a source that passes through the origin in exposure 2.
+fn Scene.pass(
+  edit self,
+  source: Str,
+  exposures: [Size],
+  east: F64,
+  north: F64,
+  magnitude: Magnitude = 18,
+) {
+  for exposure in exposures {
+    hours = F64(exposure - 2)
+    @see(source, exposure, east * hours, north * hours, magnitude)
+  }
+}
+
+test "a night divides into flares, tracks and singles" {
+  var scene = Scene(4)
+  scene.pass("m", [0, 1, 2, 3], 30.0, 10.0)
+  for exposure in 1..3 { scene.see("f", exposure, 0.0, 200.0) }
+  scene.see("s", 0, -300.0, 0.0)
+  expect scene.linked() == ["flare f1 f2", "single s0", "track m0 m1 m2 m3"]
+  expect Scene(3).linked().is_empty()
+}
+
+test "two detections of a mover are left as singles" {
+  var scene = Scene(2)
+  scene.pass("m", [0, 1], 30.0, 0.0)
+  expect scene.linked() == ["single m0 m1"]
+}
+
+test "a line that later pictures refute is left as singles, unless they were too shallow" {
+  var scene = Scene(5)
+  scene.pass("m", [0, 1, 2], 30.0, 0.0)
+  expect scene.linked() == ["single m0 m1 m2"]
+  for exposure in 3..5 { scene.exposures[exposure].limit = 18 }
+  expect scene.linked() == ["track m0 m1 m2"]
+}
+
+const crossed: List<Text> = ["track a0 a1 a2 a3 a4", "track b0 b1 b2 b3 b4"]
+
+test "a crossing is resolved by position" {
+  var scene = Scene(5)
+  for exposure in 0..5 {
+    hours = F64(exposure - 2)
+    scene.see("a", exposure, 30.0 * hours, 0.0)
+    scene.see("b", exposure, 0.5, 30.0 * hours)
+  }
+
+  expect scene.linked() == crossed
+}
+
+test "a crossing is resolved by brightness, though each lies closer to the other's line" {
+  var scene = Scene(5)
+  for exposure in [0, 1, 3, 4] {
+    hours = F64(exposure - 2)
+    scene.see("a", exposure, 30.0 * hours, 0.0, 18)
+    scene.see("b", exposure, 0.2, 30.0 * hours, 18.6)
+  }
+
+  scene.see("a", 2, 0.2, 0.0, 18)
+  scene.see("b", 2, 0.0, 0.0, 18.6)
+  expect scene.linked() == crossed
+}
+
+test "when both want the same detection, the stronger track gives way if that's best overall" {
+  var scene = Scene(7)
+  for exposure in [0, 1, 3, 4, 5, 6] { scene.see("a", exposure, 30.0 * F64(exposure - 2), 0.0) }
+  for exposure in [0, 1, 3, 4] { scene.see("b", exposure, 0.4, 290.0 * F64(exposure - 2)) }
+  for exposure in 5..7 { scene.exposures[exposure].field.height = 0.1 }
+  scene.see("a", 2, -0.3, 0.0)
+  scene.see("b", 2, 0.2, 0.0)
+  expect scene.linked() == ["track a0 a1 a2 a3 a4 a5 a6", "track b0 b1 b2 b3 b4"]
+}
+
+test "one blended detection goes to the track that it's as bright as" {
+  var scene = Scene(5)
+  scene.pass("a", [0, 1, 2, 3, 4], 30.0, 0.0, 18)
+  scene.pass("b", [0, 1, 3, 4], 0.0, 30.0, 18.8)
+  expect scene.linked() == ["track a0 a1 a2 a3 a4", "track b0 b1 b3 b4"]
+}
+
+test "a mover that passes over a flare's place just before its onset keeps its detection" {
+  var scene = Scene(6)
+  scene.pass("m", [0, 1, 2, 3, 4, 5], 30.0, 0.0)
+  scene.pass("f", [3, 4, 5], 0.0, 0.0)
+  expect scene.linked() == ["flare f3 f4 f5", "track m0 m1 m2 m3 m4 m5"]
+}
+
+test "a mover and a flare that are both seen at one place get one detection each" {
+  var scene = Scene(5)
+  scene.pass("m", [0, 1, 2, 3, 4], 30.0, 0.0, 19)
+  scene.pass("f", [1, 2, 3], 0.0, 0.0, 17)
+  expect scene.linked() == ["flare f1 f2 f3", "track m0 m1 m2 m3 m4"]
+}
+
+test "a slow mover is one track, and not a row of flares" {
+  var scene = Scene(12)
+  scene.pass("m", List.filled_by(12, exposure => Size(exposure)), 0.3, 0.0)
+  expect scene.linked() == ["track m0 m1 m2 m3 m4 m5 m6 m7 m8 m9 m10 m11"]
+}
+
+test "two flares side by side stay apart" {
+  var scene = Scene(3)
+  for exposure in 0..3 {
+    scene.see("a", exposure, 0.0, 0.0)
+    scene.see("b", exposure, 0.6, 0.0)
+  }
+
+  expect scene.linked() == ["flare a0 a1 a2", "flare b0 b1 b2"]
+}
