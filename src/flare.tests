@@ -1,4 +1,3 @@
-import ./night { Magnitude }
 import ./scenes { Scene, whole_group }
 
 fn Scene.flare(self) -> Flare? {
