@@ -8,6 +8,7 @@ import ./link { link }
 import ./night { Inconsistency, Night }
 import ./object { Settings }
 import ./report { Report }
+import ./summary
 import ./track { Speed }
 
 const defaults = Settings {}
@@ -19,6 +20,7 @@ data Options {
   max_speed: Speed = defaults.max_speed,  // the fastest motion to look for, in arcseconds per hour
   // how many magnitudes deeper than an object an empty exposure must reach
   margin: Margin = defaults.margin,
+  json: Bool,  // print JSON, with every detection in full
 }
 
 Options is cli.Cli { exposures as "EXPOSURES", alerts as "ALERTS" }
@@ -46,7 +48,7 @@ fn main() -> u8 {
 
   settings = Settings { margin: options.margin, max_speed: options.max_speed }
   found = Report.of(night, link(night, settings))
-  output = json.pretty(json.encode(found)) + "\n"
+  output = if options.json { json.pretty(json.encode(found)) + "\n" } else { summary.text(found) }
   io.with_stdout(add => add(output)) catch e {
     return io.report(3, "flares: the output is incomplete: {e}")
   }

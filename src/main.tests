@@ -28,7 +28,7 @@ fn with_tool(scene: fn()) {
 }
 
 fn report_for(options: Str) -> Report {
-  outcome = run_command("e.csv a.csv{options}")
+  outcome = run_command("e.csv a.csv --json{options}")
   expect outcome.exit_code == 0 and outcome.stderr == ""
   json.decode<Report>(outcome.stdout)
 }
@@ -55,6 +55,41 @@ test "the options change the top speed and what counts as an absence" with scena
     expect report_for(" --max-speed 30").tracks.is_empty()
     expect report_for(" --margin 0.2").flares[0].episodes[0].onset_after?.exposure == "e1"
     expect run_command("e.csv a.csv {each("--max-speed 0", "--margin -1")}").exit_code == 2
+  })
+}
+
+const example_exposures: [u8] = embed "../example/exposures.csv"
+const example_alerts: [u8] = embed "../example/alerts.csv"
+const example_report: [u8] = embed "../example/report.txt"
+
+test "the example night is reported as text" with scenarios {
+  with_tool(() => {
+    write_file("e.csv", example_exposures)
+    write_file("a.csv", example_alerts)
+    expect run_command("e.csv a.csv") == CommandResult { stdout: example_report.utf8_lossy() }
+  })
+}
+
+test "the text names a track's absences and numbers a flare's episodes" with scenarios {
+  with_tool(() => {
+    write_file("a.csv", "{alerts}\ng0,e0,150.2,0.2,18\ng3,e3,150.2,0.2,18")
+    text = run_command("e.csv a.csv").stdout
+    expect text.contains("  absent in    e4\n")
+    expect text.contains("  episode 2 of 2\n  onset after  2027-01-08T03:00:00.000Z, when e2 saw")
+  })
+}
+
+test "a night with no alerts is reported as empty" with scenarios {
+  with_tool(() => {
+    write_file("a.csv", "id,exposure,ra,dec,mag\n")
+    expect run_command("e.csv a.csv").stdout == "0 tracks, 0 flares and 0 single detections\n"
+  })
+}
+
+test "an id can't send escapes to the terminal" with scenarios {
+  with_tool(() => {
+    write_file("a.csv", alerts.replace("3,e3", "\u{1b}[2J,e3"))
+    expect run_command("e.csv a.csv").stdout.count("\u{fffd}[2J") == 3
   })
 }
 
