@@ -1,0 +1,129 @@
+#!/usr/bin/env python3
+"""Simulates whole nights, runs the built program on them, and compares its report with the truth.
+
+The sky here is plain spherical trigonometry, and shares nothing with the program's own map.
+"""
+import json
+import math
+import os
+import random
+import subprocess
+import time
+from collections import Counter
+from datetime import datetime
+
+MARGIN = 0.5
+SIDE = 3600  # A field is one degree square.
+
+
+def on_sky(center, east, north):
+    """Returns the RA and Dec that lie at an offset in arcseconds from `center`."""
+    ra, dec = map(math.radians, center)
+    x, y = math.radians(east / 3600), math.radians(north / 3600)
+    across = math.cos(dec) - y * math.sin(dec)
+    new_ra = ra + math.atan2(x, across)
+    new_dec = math.atan2(math.sin(dec) + y * math.cos(dec), math.hypot(x, across))
+    return math.degrees(new_ra) % 360, math.degrees(new_dec)
+
+
+def mover(rng, hours):
+    east, north = rng.uniform(-SIDE / 2, SIDE / 2), rng.uniform(-SIDE / 2, SIDE / 2)
+    speed, angle = math.exp(rng.uniform(math.log(5), math.log(250))), rng.uniform(0, math.tau)
+    magnitude = rng.uniform(17, 20.5)
+
+    def at(hour):
+        travel = speed * (hour - hours / 2)
+        return (east + travel * math.sin(angle), north + travel * math.cos(angle),
+                magnitude + rng.gauss(0, 0.1))
+    return at
+
+
+def flare(rng, onset):
+    east, north = rng.uniform(-SIDE / 2, SIDE / 2), rng.uniform(-SIDE / 2, SIDE / 2)
+    peak, fading = rng.uniform(15, 19.5), rng.uniform(0.3, 3)
+    return lambda hour: (east, north, peak + fading * (hour - onset) if hour >= onset else 99)
+
+
+def simulate(rng, center, exposures, hours, movers, flares, noise):
+    """Writes the two tables. Returns each alert's source, and each flare's onset as an MJD."""
+    onsets = {f"flare{n}": rng.uniform(-1, hours) for n in range(flares)}
+    sources = {f"track{n}": mover(rng, hours) for n in range(movers)}
+    sources.update({name: flare(rng, onset) for name, onset in onsets.items()})
+    truth = {}
+    with open("exposures.csv", "w") as pictures, open("alerts.csv", "w") as alerts:
+        print("id,time,ra,dec,width,height,limit_mag", file=pictures)
+        print("id,exposure,ra,dec,mag,pos_err,mag_err", file=alerts)
+        for index in range(exposures):
+            hour = hours * (index + rng.uniform(0, 0.5)) / exposures
+            is_cloudy = index % 7 == 5
+            limit = rng.uniform(17, 19) if is_cloudy else rng.uniform(20.5, 21.2)
+            ra, dec = center
+            print(f"e{index},{61413 + hour / 24},{ra},{dec},1,1,{limit}", file=pictures)
+
+            lights = [(name, *at(hour)) for name, at in sources.items()]
+            lights += [(None, rng.uniform(-SIDE / 2, SIDE / 2), rng.uniform(-SIDE / 2, SIDE / 2),
+                        limit - rng.expovariate(1.5)) for _ in range(noise)]
+            for name, east, north, magnitude in lights:
+                # Half are found at the limit, and nearly all at the margin above it.
+                found = 0.5 * math.erfc((magnitude - limit) / (MARGIN / 1.5))
+                if max(abs(east), abs(north)) > SIDE / 2 or rng.random() >= found:
+                    continue
+                faintness = 10 ** (0.4 * (magnitude - limit))
+                error, magnitude_error = math.hypot(0.1, 0.25 * faintness), 0.02 + 0.2 * faintness
+                ra, dec = on_sky(center, rng.gauss(east, error), rng.gauss(north, error))
+                alert = f"a{len(truth)}"
+                truth[alert] = name
+                measured = rng.gauss(magnitude, magnitude_error)
+                print(f"{alert},e{index},{ra},{dec},{measured},{error},{magnitude_error}", file=alerts)
+    return truth, {name: 61413 + onset / 24 for name, onset in onsets.items()}
+
+
+def mjd(timestamp):
+    return datetime.fromisoformat(timestamp.replace("Z", "+00:00")).timestamp() / 86400 + 40587
+
+
+def check_night(name, least_found, center=(150, 20), **sky):
+    truth, onsets = simulate(random.Random(name), center, **sky)
+    started = time.monotonic()
+    command = [os.environ["PROGRAM"], "exposures.csv", "alerts.csv", "--json"]
+    report = json.loads(subprocess.run(command, check=True, stdout=subprocess.PIPE).stdout)
+    seconds = time.monotonic() - started
+
+    objects = [("track", track["detections"], track) for track in report["tracks"]]
+    objects += [("flare", [seen for episode in each["episodes"] for seen in episode["detections"]], each)
+                for each in report["flares"]]
+    reported = [seen["id"] for _, detections, _ in objects for seen in detections]
+    assert sorted(reported + [seen["id"] for seen in report["singles"]]) == sorted(truth)
+
+    sizes = Counter(source for source in truth.values() if source)
+    findable = {source for source, size in sizes.items() if size >= (3 if "track" in source else 2)}
+    found, false = set(), 0
+    for kind, detections, entry in objects:
+        assert len({seen["exposure"] for seen in detections}) == len(detections)
+        assert len(detections) >= (3 if kind == "track" else 2)
+        source, count = Counter(truth[seen["id"]] for seen in detections).most_common(1)[0]
+        if source is None or kind not in source or count < 0.75 * len(detections):
+            false += 1
+        elif count >= 0.75 * sizes[source]:
+            found.add(source)
+            if kind == "flare":
+                first = entry["episodes"][0]
+                assert onsets[source] <= mjd(first["onset_by"]), entry
+                assert not first["onset_after"] or mjd(first["onset_after"]["time"]) < onsets[source], entry
+
+    share = f"{len(found)} of {len(findable)} objects found"
+    print(f"{name}: {len(truth)} alerts in {seconds:.1f} s, {share}, {false} false")
+    assert len(found) >= least_found * len(findable)
+    assert false <= 1
+
+
+check_night("quiet", 1, exposures=8, hours=3, movers=20, flares=20, noise=5)
+check_night("pole", 1, center=(0, 89.8), exposures=8, hours=3, movers=50, flares=50, noise=5)
+check_night("seam", 1, center=(0, -30), exposures=8, hours=3, movers=50, flares=50, noise=5)
+check_night("triplets", 0.99, exposures=3, hours=1, movers=500, flares=50, noise=50)
+check_night("quads", 0.96, exposures=4, hours=2, movers=1000, flares=50, noise=50)
+check_night("busy", 0.98, exposures=30, hours=6, movers=300, flares=300, noise=20)
+check_night("noise", 1, exposures=20, hours=6, movers=0, flares=0, noise=100)
+check_night("noisy", 0.90, exposures=30, hours=6, movers=100, flares=100, noise=200)
+check_night("cadence", 1, exposures=500, hours=6, movers=10, flares=20, noise=2)
+check_night("large", 0.96, exposures=40, hours=8, movers=1000, flares=1000, noise=200)
