@@ -50,37 +50,37 @@ pub type Judge {
   pub readonly night: read Night,
   pub readonly settings: Settings,
   pool_size: Size,
-  // For each detection of the pool, how many of the pool fell on a square arcsecond around it.
-  crowding: List<F64?>,
+  is_in_pool: List<Bool>,
+  // For each exposure, how many of the pool fell on a square arcsecond of it.
+  densities: List<F64>,
 }
 
 pub fn Judge.new(night: Night, settings: Settings, pool: [Detection]) -> Judge {
   from night
 
+  var is_in_pool = List.filled(night.detections.size, false)
   var densities = List.filled(night.images.size, 0.0)
   for detection in pool {
+    is_in_pool[detection.id] = true
     densities[detection.exposure] += 1.0 / night.images[detection.exposure].footprint.area
   }
 
-  var crowding = List<F64?>.filled(night.detections.size, none)
-  for detection in pool {
-    var sum = 0.0
-    for index, image in night.images {
-      if index == detection.exposure or image.footprint.covers(detection.position, 0.0) {
-        sum += densities[index]
-      }
-    }
-
-    crowding[detection.id] = sum
-  }
-
-  Judge { night, settings, pool_size: pool.size, crowding }
+  Judge { night, settings, pool_size: pool.size, is_in_pool, densities }
 }
 
-pub fn Judge.is_in_pool(self, detection: Detection) -> Bool { @crowding[detection.id] is not none }
+pub fn Judge.is_in_pool(self, detection: Detection) -> Bool { @is_in_pool[detection.id] }
 
-fn Judge.density(self, detection: Detection) -> F64 {
-  @crowding[detection.id] else panic("only the pool's detections are judged")
+// How many alerts to expect by chance on a square arcsecond at `detection`, over the exposures
+// since its neighbor in a group. A longer gap lets in more, so a quick succession means more.
+fn Judge.density(self, neighbor: Detection, detection: Detection) -> F64 {
+  var sum = @densities[detection.exposure]
+  earlier = min(neighbor.exposure, detection.exposure)
+  later = max(neighbor.exposure, detection.exposure)
+  for index in earlier + 1..later {
+    if @night.images[index].footprint.covers(detection.position, 0.0) { sum += @densities[index] }
+  }
+
+  sum
 }
 
 // Returns the object that the group makes, if it meets the rules and is likelier than chance.
@@ -101,8 +101,9 @@ pub fn Judge.assess(self, motion: Motion, group: Group) -> Object? {
 // Roughly what adding a detection would add to a group's score, where `spot` is the group's
 // prediction for it. This is far cheaper than assessing the larger group.
 pub fn Judge.gain(self, motion: Motion, group: Group, spot: Spot, detection: Detection) -> F64? {
+  neighbor = group.detections[max(group.slot(detection.exposure) - 1, 0)]
   brightness_cost = match motion {
-    :still => flicker_cost(group.detections[max(group.slot(detection.exposure) - 1, 0)], detection)
+    :still => flicker_cost(neighbor, detection)
     :steady => {
       mean = track.mean_magnitude(group.detections)
       if not track.is_as_bright(detection, mean) { return none }
@@ -111,20 +112,18 @@ pub fn Judge.gain(self, motion: Motion, group: Group, spot: Spot, detection: Det
   }
 
   variance = spot.error * spot.error + detection.error * detection.error
-  chance = tau * variance * @density(detection) / F64(group.size() + 1)
+  chance = tau * variance * @density(neighbor, detection)
   gain = -chance.ln() - spot.misfit(detection) / 2.0 - brightness_cost
   if gain > 0.0 { gain } else { none }
 }
 
-// Minus the logarithm of how many groups of this size would fall as close to a place by chance.
-// Any detection of the pool could start one. Each other has to land within the errors, and the
-// order in which they're picked doesn't matter.
+// Minus the logarithm of how many such groups would fall as close to a place by chance. Any
+// detection of the pool could start one, and each later one has to land within the errors.
 fn Judge.alignment(self, group: Group, fit: Fit) -> F64 {
-  size = F64(group.size())
-  var score = (size + 1.0).ln_gamma() - F64(@pool_size).ln() - (fit.weight / tau).ln()
-  for detection in group.detections {
+  var score = -F64(@pool_size).ln() - (fit.weight / tau).ln()
+  for at, detection in group.detections {
     score -= (tau * detection.error * detection.error).ln() + fit.residual(detection) / 2.0
-    score -= @density(detection).ln() * (size - 1.0) / size
+    if at > 0 { score -= @density(group.detections[at - 1], detection).ln() }
   }
 
   score

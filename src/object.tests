@@ -21,8 +21,9 @@ test "a pair's score comes from the number of chance pairs" {
   var scene = Scene(2)
   for exposure in 0..2 { scene.see("a", exposure, 0.0, 0.0) }
 
-  // Two alerts in a square degree, each with a variance of 0.04, and a flare's factor of 2.
-  chance = tau * 0.08 * 2.0 / (3600.0 * 3600.0) * 2.0
+  // Either alert could start it, and the next exposure has one in a square degree. Each has a
+  // variance of 0.04. The last factor is for a flare's brightness.
+  chance = 2.0 * tau * 0.08 / (3600.0 * 3600.0) * 2.0
   expect (try scene.score(:still)).is_near(-chance.ln(), 0.0001)
 }
 
@@ -58,4 +59,16 @@ test "three in a line mean nothing in a dense crowd" {
   }
 
   expect scene.score(:steady) is none
+}
+
+test "a pair in quick succession is found on a night that's long and busy" {
+  var scene = Scene(30), rng = random.new(1)
+  for exposure in 10..12 { scene.see("a", exposure, 0.0, 0.0) }
+  for index in 0..6000 {
+    scene.see("n{index}-", index % 30, 3000.0 * rng.float() - 1500.0, 3000.0 * rng.float() - 1500.0)
+  }
+
+  expect scene.score(:still) is not none
+  scene.alerts[1].exposure = "e29"
+  expect scene.score(:still) is none
 }
