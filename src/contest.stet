@@ -17,6 +17,8 @@ pub fn settle(judge: Judge, edit catalog: Catalog, candidates: [Object]) {
     }
 
     for accepted in catalog.objects.values() {
+      // What was accepted from an earlier pool is settled.
+      if not judge.is_in_pool(accepted.group().detections[0]) { continue }
       for variant in variants(judge, accepted) {
         if offer(judge, edit catalog, variant) { is_changed = true }
       }

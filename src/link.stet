@@ -25,8 +25,18 @@ pub fn link(night: Night, settings: Settings) -> Linking {
     ),
   )
 
-  judge = Judge(night, settings, night.detections)
-  var catalog = Catalog()
-  contest.settle(judge, edit catalog, search.candidates(judge, night.detections))
-  Linking { objects: catalog.objects.values(), singles: catalog.unlinked(night.detections) }
+  var catalog = Catalog(), pool = night.detections
+  loop {
+    judge = Judge(night, settings, pool)
+    contest.settle(judge, edit catalog, search.candidates(judge, pool))
+    singles = catalog.unlinked(night.detections)
+
+    // Most of a busy night's alerts belong to plain objects. With those set aside, a coincidence
+    // among the rest is far less likely, so a short flare or track can stand out on a second look.
+    if singles.is_empty() or singles.size > pool.size / 2 {
+      return Linking { objects: catalog.objects.values(), singles }
+    }
+
+    pool = singles
+  }
 }

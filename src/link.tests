@@ -1,10 +1,11 @@
+import ./group { Group }
 import ./night { Magnitude }
-import ./scenes { Scene, names }
+import ./scenes { Scene, named, names }
 
 // A line for each object and one for the singles, in alphabetical order.
-fn Scene.linked(self) -> List<Text> {
+fn Scene.linked(self, settings: Settings = Settings {}) -> List<Text> {
   night = @night()
-  linking = link(night, Settings {})
+  linking = link(night, settings)
   var lines = linking.objects.map(object => {
     kind = if object.explanation is :flare(_) { "flare" } else { "track" }
     "{kind} {names(night, object.group().detections)}"
@@ -123,4 +124,20 @@ test "two flares side by side stay apart" {
   }
 
   expect scene.linked() == ["flare a0 a1 a2", "flare b0 b1 b2"]
+}
+
+test "a loose pair stands out once a crowd of plain objects is set aside" {
+  var scene = Scene(4)
+  scene.see("f", 1, 0.0, -500.0, 16)
+  scene.see("f", 2, 0.9, -500.0, 19)
+  for index in 0..900 {
+    for exposure in 0..4 {
+      scene.see("crowd{index}-", exposure, 55.0 * F64(index % 30), 55.0 * F64(index / 30), 15)
+    }
+  }
+
+  night = scene.night()
+  pair = Group.of([named(night, "f1"), named(night, "f2")])
+  expect Judge(night, Settings {}, night.detections).assess(:still, pair) is none
+  expect scene.linked(Settings { max_speed: 10.0 }).has("flare f1 f2")
 }
