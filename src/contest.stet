@@ -57,7 +57,7 @@ fn take_over(judge: Judge, catalog: Catalog, candidate: Object, rivals: [Int]) -
   for rival in rivals {
     rebuilt = rebuild(judge, catalog.objects[rival], detection => {
       if catalog.owner(detection) is some(owner) and not rivals.has(owner) { return false }
-      not objects.any(object => object.has(detection.id))
+      not objects.any(object => object.group().has(detection))
     })
 
     if rebuilt is some(object) { objects.push(object) }
@@ -76,8 +76,11 @@ fn variants(judge: Judge, object: Object) -> List<Object> {
   group = object.group()
   var found = List<Object>()
   for member in group.detections {
-    if judge.assess(object.motion(), group.without(other => other.id == member.id))
-        is some(shorter) {
+    rest = group.without(other => other.id == member.id)
+
+    // Giving up a detection to another object is that object's variant, and needn't be offered
+    // here.
+    if judge.assess(object.motion(), rest) is some(shorter) and shorter.score > object.score {
       found.push(shorter)
     }
   }
@@ -85,9 +88,7 @@ fn variants(judge: Judge, object: Object) -> List<Object> {
   for image in judge.night.images {
     spot = object.fit().spot(image.hours, group.detections[0].magnitude)
     for detection in near(image, spot) {
-      if object.has(detection.id)
-          or not judge.is_in_pool(detection)
-          or not spot.matches(detection) {
+      if group.has(detection) or not judge.is_in_pool(detection) or not spot.matches(detection) {
         continue
       }
 

@@ -29,6 +29,10 @@ pub fn Group.has_exposure(self, exposure: Int) -> Bool {
   @detections.get(@slot(exposure)) is some(detection) and detection.exposure == exposure
 }
 
+pub fn Group.has(self, detection: Detection) -> Bool {
+  @detections.get(@slot(detection.exposure)) is some(member) and member.id == detection.id
+}
+
 // Adds a detection, in place of any that the group has from the same exposure.
 pub fn Group.put(edit self, detection: Detection) {
   slot = @slot(detection.exposure)

@@ -12,7 +12,9 @@ test "a group keeps the last detection that it was given from each exposure" (dr
     if given.last_where(found => found.exposure == exposure) is some(last) { expected.push(last) }
   }
 
-  expect Group.of(given).detections == expected
+  group = Group.of(given)
+  expect group.detections == expected
+  expect given.all(found => group.has(found) == expected.has(found))
 }
 
 test "detections can be left out" {

@@ -19,7 +19,7 @@ pub fn Object.group(self) -> read Group {
   }
 }
 
-pub fn Object.has(self, id: Int) -> Bool {
+pub spec fn Object.has(self, id: Int) -> Bool {
   @group().detections.any(detection => detection.id == id)
 }
 

@@ -36,7 +36,7 @@ fn tracks(judge: Judge, pool: [Detection]) -> List<Object> {
         + match_sigmas * (first.error + image.largest_error)
       for second in strip(image, first.position.x - reach, first.position.x + reach) {
         if (second.position - first.position).length_squared() > reach * reach { continue }
-        if not is_seed(judge, first, second) or lines.joins(first, second) { continue }
+        if lines.joins(first, second) or not is_seed(judge, first, second) { continue }
 
         group = grow(judge, :steady, Group.of([first, second]), _ => true)
         lines.record(group)
@@ -61,25 +61,20 @@ fn is_seed(judge: Judge, first: Detection, second: Detection) -> Bool {
   })
 }
 
-// The longest line that each detection has been found on, so that a long track isn't grown again
+// The lines that each detection has been found on, by number, so that a long one isn't grown again
 // from every pair of its detections.
-type Lines { longest: List<Line?>, count: Size = 0 }
-data Line { number: Size, size: Size }
+type Lines { numbers: List<List<Size>>, count: Size = 0 }
 
-fn Lines.new(detections: Size) -> Lines { Lines { longest: List.filled(detections, none) } }
+fn Lines.new(detections: Size) -> Lines { Lines { numbers: List.filled(detections, []) } }
 
 fn Lines.joins(self, a: Detection, b: Detection) -> Bool {
-  @longest[a.id] is some(line) and @longest[b.id] == line
+  @numbers[a.id].any(number => @numbers[b.id].has(number))
 }
 
 fn Lines.record(edit self, group: Group) {
   // The shortest lines are often chance, and shouldn't keep their detections from being tried
   // again.
   if group.size() <= track.min_detections { return }
-  line = Line { number: @count, size: group.size() }
+  for detection in group.detections { @numbers[detection.id].push(@count) }
   @count += 1
-  for detection in group.detections {
-    if @longest[detection.id] is some(known) and known.size >= line.size { continue }
-    @longest[detection.id] = line
-  }
 }
