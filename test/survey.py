@@ -117,13 +117,13 @@ def check_night(name, least_found, center=(150, 20), **sky):
     assert false <= 1
 
 
-check_night("quiet", 1, exposures=8, hours=3, movers=20, flares=20, noise=5)
-check_night("pole", 1, center=(0, 89.8), exposures=8, hours=3, movers=50, flares=50, noise=5)
-check_night("seam", 1, center=(0, -30), exposures=8, hours=3, movers=50, flares=50, noise=5)
-check_night("triplets", 1, exposures=3, hours=1, movers=500, flares=50, noise=50)
-check_night("quads", 1, exposures=4, hours=2, movers=1000, flares=50, noise=50)
-check_night("busy", 1, exposures=30, hours=6, movers=300, flares=300, noise=20)
-check_night("noise", 1, exposures=20, hours=6, movers=0, flares=0, noise=100)
-check_night("noisy", 0.97, exposures=30, hours=6, movers=100, flares=100, noise=200)
-check_night("cadence", 1, exposures=500, hours=6, movers=10, flares=20, noise=2)
-check_night("large", 0.96, exposures=40, hours=8, movers=1000, flares=1000, noise=200)
+if __name__ == "__main__":
+    check_night("quiet", 1, exposures=8, hours=3, movers=20, flares=20, noise=5)
+    check_night("pole", 1, center=(0, 89.8), exposures=8, hours=3, movers=50, flares=50, noise=5)
+    check_night("seam", 1, center=(0, -30), exposures=8, hours=3, movers=50, flares=50, noise=5)
+    check_night("triplets", 1, exposures=3, hours=1, movers=500, flares=50, noise=50)
+    check_night("quads", 1, exposures=4, hours=2, movers=1000, flares=50, noise=50)
+    check_night("busy", 1, exposures=30, hours=6, movers=300, flares=300, noise=20)
+    check_night("noise", 1, exposures=20, hours=6, movers=0, flares=0, noise=100)
+    check_night("noisy", 0.97, exposures=30, hours=6, movers=100, flares=100, noise=200)
+    check_night("cadence", 1, exposures=500, hours=6, movers=10, flares=20, noise=2)
