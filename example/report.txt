@@ -1,12 +1,12 @@
 2 tracks, 1 flare and 3 single detections
 
-Track T1, score 55.7
+Track T1, score 55.5
   from         RA 150.082864, Dec 20.017202 at 2027-01-08T03:00:00.000Z
   moving       43.04 arcsec/h toward 27.7 deg
   magnitude    19.42
   alerts       a2 a6 a8 a11 a15 a18
 
-Track T2, score 57.7
+Track T2, score 57.3
   from         RA 150.098768, Dec 20.024689 at 2027-01-08T03:00:00.000Z
   moving       35.80 arcsec/h toward 288.0 deg
   magnitude    18.61

@@ -141,3 +141,13 @@ test "a loose pair stands out once a crowd of plain objects is set aside" {
   expect Judge(night, Settings {}, night.detections).assess(:still, pair) is none
   expect scene.linked(Settings { max_speed: 10.0 }).has("flare f1 f2")
 }
+
+test "an asteroid that parallax bends over a whole night is still one track" {
+  var scene = Scene(9)
+  for exposure in 0..9 {
+    hours = F64(exposure - 4)
+    scene.see("m", exposure, 35.0 * hours, 0.15 * hours * hours)
+  }
+
+  expect scene.linked() == ["track m0 m1 m2 m3 m4 m5 m6 m7 m8"]
+}

@@ -6,6 +6,12 @@ import ./sky { Point }
 
 pub type Motion = still | steady
 
+// The Earth's turning bends even a steady track over a night, and more for the nearer and faster
+// objects. This is the standard deviation of that bend, in arcseconds per hour squared, for each
+// arcsecond per hour of speed. The cap is what a main-belt asteroid shows.
+const bend_by_speed = 0.003
+const max_bend = 0.1
+
 // Running means, and sums of products about them, so that one more detection costs little.
 // A detection's weight is one over its variance.
 pub type Fit {
@@ -55,21 +61,35 @@ pub fn Fit.velocity(self) -> Point {
 // The speed, in standard deviations of its own estimate.
 pub fn Fit.speed_sigmas(self) -> F64 { @velocity().length() * @hours_by_hours.sqrt() }
 
+// The variance that a track's bending adds at this time. It has the shape of what's left of a
+// parabola when its best line is taken away, so it's next to nothing for a short track.
+fn Fit.bend_variance(self, hours: F64) -> F64 {
+  later = hours - @hours
+  shape = later * later - @hours_by_hours / @weight
+  min(@velocity().length_squared() * bend_by_speed * bend_by_speed, max_bend * max_bend) * shape
+    * shape
+}
+
 // Where the object should be. A line grows less certain the further it's extended.
 pub fn Fit.spot(self, hours: F64, magnitude: Magnitude) -> Spot {
   later = hours - @hours
   variance = match @motion {
     :still => 1.0 / @weight
-    :steady => 1.0 / @weight + later * later / @hours_by_hours
+    :steady => 1.0 / @weight + later * later / @hours_by_hours + @bend_variance(hours)
   }
 
   Spot { position: @position + @velocity() * later, error: variance.sqrt(), magnitude }
 }
 
-// A fitted detection's squared distance from the fit, in its own standard deviations.
+// How far a fitted detection is expected to lie from the fit, as a variance along each axis.
+pub fn Fit.scatter(self, detection: Detection) -> F64 {
+  detection.error * detection.error + @bend_variance(detection.hours)
+}
+
+// A fitted detection's squared distance from the fit, in standard deviations.
 pub fn Fit.residual(self, detection: Detection) -> F64 {
   offset = detection.position - @spot(detection.hours, detection.magnitude).position
-  offset.length_squared() / (detection.error * detection.error)
+  offset.length_squared() / @scatter(detection)
 }
 
 pub fn Fit.passes_through(self, detection: Detection) -> Bool {

@@ -16,7 +16,10 @@ test "a line is least certain far from its detections" {
   fit = Fit.of(:steady, [seen(0.0, 0.0, 0.0), seen(1.0, 3.0, 4.0)])
   expect fit.velocity() == vec2(3.0, 4.0)
   expect fit.spot(1.0, 18).error == 1.0
-  expect fit.spot(4.0, 18) == Spot { position: vec2(12.0, 16.0), error: 5.0, magnitude: 18 }
+  expect fit.spot(4.0, 18).position == vec2(12.0, 16.0)
+
+  // The line's own error is 5. A bend of 0.015 adds to it, by 3.5 squared less 0.5 squared.
+  expect fit.spot(4.0, 18).error.is_near(F64(5.0).hypot(0.015 * 12.0), 0.000001)
 }
 
 test "one time doesn't fix a line" {
@@ -42,5 +45,6 @@ test "the running fit agrees with the textbook formula" (points: List<(u8, i8, u
   fit = Fit.of(:steady, detections)
   expect fit.velocity().x.is_near((w * tx - t * x) / determinant, 0.000001)
   expect fit.spot(0.0, 18).position.x.is_near((tt * x - t * tx) / determinant, 0.000001)
-  expect fit.spot(0.0, 18).error.is_near((tt / determinant).sqrt(), 0.000001)
+  bend = min(0.003 * fit.velocity().length(), 0.1) * (2.0 * (t / w).powi(2) - tt / w)
+  expect fit.spot(0.0, 18).error.is_near((tt / determinant).sqrt().hypot(bend), 0.000001)
 }

@@ -122,7 +122,7 @@ pub fn Judge.gain(self, motion: Motion, group: Group, spot: Spot, detection: Det
 fn Judge.alignment(self, group: Group, fit: Fit) -> F64 {
   var score = -F64(@pool_size).ln() - (fit.weight / tau).ln()
   for at, detection in group.detections {
-    score -= (tau * detection.error * detection.error).ln() + fit.residual(detection) / 2.0
+    score -= (tau * fit.scatter(detection)).ln() + fit.residual(detection) / 2.0
     if at > 0 { score -= @density(group.detections[at - 1], detection).ln() }
   }
 

@@ -26,14 +26,16 @@ def on_sky(center, east, north):
     return math.degrees(new_ra) % 360, math.degrees(new_dec)
 
 
-def mover(rng, hours):
+def mover(rng, hours, is_bent):
     east, north = rng.uniform(-SIDE / 2, SIDE / 2), rng.uniform(-SIDE / 2, SIDE / 2)
     speed, angle = math.exp(rng.uniform(math.log(5), math.log(250))), rng.uniform(0, math.tau)
     magnitude = rng.uniform(17, 20.5)
+    bend = min(0.004 * speed, 0.15) if is_bent else 0
 
     def at(hour):
         travel = speed * (hour - hours / 2)
-        return (east + travel * math.sin(angle), north + travel * math.cos(angle),
+        parallax = bend * (hour - hours / 2) ** 2
+        return (east + travel * math.sin(angle) + parallax, north + travel * math.cos(angle),
                 magnitude + rng.gauss(0, 0.1))
     return at
 
@@ -44,10 +46,10 @@ def flare(rng, onset):
     return lambda hour: (east, north, peak + fading * (hour - onset) if hour >= onset else 99)
 
 
-def simulate(rng, center, exposures, hours, movers, flares, noise):
+def simulate(rng, center, exposures, hours, movers, flares, noise, is_bent=False):
     """Writes the two tables. Returns each alert's source, and each flare's onset as an MJD."""
     onsets = {f"flare{n}": rng.uniform(-1, hours) for n in range(flares)}
-    sources = {f"track{n}": mover(rng, hours) for n in range(movers)}
+    sources = {f"track{n}": mover(rng, hours, is_bent) for n in range(movers)}
     sources.update({name: flare(rng, onset) for name, onset in onsets.items()})
     truth = {}
     with open("exposures.csv", "w") as pictures, open("alerts.csv", "w") as alerts:
@@ -127,3 +129,4 @@ if __name__ == "__main__":
     check_night("noise", 1, exposures=20, hours=6, movers=0, flares=0, noise=100)
     check_night("noisy", 0.97, exposures=30, hours=6, movers=100, flares=100, noise=200)
     check_night("cadence", 1, exposures=500, hours=6, movers=10, flares=20, noise=2)
+    check_night("bent", 1, exposures=20, hours=8, movers=100, flares=100, noise=20, is_bent=True)
