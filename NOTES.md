@@ -12,3 +12,15 @@
 4. An absence counts only if that exposure covered the spot, was sensitive enough, and showed nothing there.
 5. A flare's onset lies between the last absence that counts and the episode's first detection. With no such absence, the bound is left open and never guessed.
 6. The answer doesn't depend on the order of the rows, or on an empty exposure that couldn't have seen anything.
+
+## Other rules
+- Positions match within 4 standard deviations, and an exposure covers a spot only if all of that uncertainty lies inside it.
+- A track's detections come from at least three different times, and its motion is at least 5 standard deviations from none.
+- A track keeps a steady brightness, give or take its errors and 0.25 magnitudes of tumbling. A flare may change by any amount.
+- A long track may bend as much as parallax bends a main-belt asteroid. The reported position and motion are those of the best straight line.
+- Where objects want the same detection, it goes where it most raises the total score. A blend of two objects goes to one of them.
+- An absence between a flare's detections starts a new episode, if it was deep enough for the fainter of the two. An episode may have just one detection.
+- An exposure at the very time of a detection doesn't bound that detection's episode.
+- A group that meets every rule is still left as singles if chance explains it as well, as it may in a crowded field.
+- The whole input is refused if an id repeats, or if an alert names an unknown exposure, lies outside its exposure, or is over 10 degrees from the middle of the alerts, which is what "a small patch" is taken to mean.
+- Magnitudes are rounded to thousandths, and a Modified Julian Date is read as UTC.
