@@ -3,7 +3,7 @@
 ## Open questions
 - **Is a night taken through one filter?** The spec names no bands, so all magnitudes are compared as they stand. A night in several filters needs its colors taken out first.
 - **Can an alert be a dimming?** An alert's magnitude is read as that of the difference from the reference picture, and has no sign.
-- **Does a detection "too faint to be it" leave an absence?** Here it doesn't. The spec speaks of images where nothing appeared, so any alert at the spot keeps that exposure from counting.
+- **Does a detection "too faint to be it" leave an absence?** Here it doesn't. The spec speaks of images where nothing appeared, so any alert at the spot keeps that exposure from counting as an absence.
 
 ## Rules that must always hold
 1. Every detection is reported once: in one object, or as a single.
@@ -18,7 +18,7 @@
 - A track's detections come from at least three different times, and its motion is at least 5 standard deviations from none.
 - A track keeps a steady brightness, give or take its errors and 0.25 magnitudes of tumbling. A flare may change by any amount.
 - A long track may bend as much as parallax bends a main-belt asteroid. The reported position and motion are those of the best straight line.
-- Where objects want the same detection, it goes where it most raises the total score. A blend of two objects goes to one of them.
+- Where objects want the same detection, it goes where it most raises the total score. A blend of two objects goes to one of them, and a track that goes without loses score but is not refuted.
 - An absence between a flare's detections starts a new episode, if it was deep enough for the fainter of the two. An episode may have just one detection.
 - An exposure at the very time of a detection doesn't bound that detection's episode.
 - A group that meets every rule is still left as singles if chance explains it as well, as it may in a crowded field.

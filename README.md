@@ -40,7 +40,7 @@ Both files are CSV with a header. Columns may come in any order, and others are 
 For a camera with gaps between its chips, list each chip as an exposure, all with the same time. Give honest errors: if they're understated, objects lose detections to the singles.
 
 ## Reading the report
-- A **score** is the natural logarithm of the odds against coincidence. Objects above 0 are reported, which lets through about one false one a night. Each further 2.3 makes that ten times rarer. It assumes that stray alerts are spread evenly over an exposure.
+- A **score** is the natural logarithm of the odds against coincidence. Objects above 0 are reported, which lets through about one false one a night. Each further 2.3 makes that roughly ten times rarer. It assumes that stray alerts are spread evenly over an exposure.
 - A track is **absent in** an exposure that should have shown it and had nothing there, and **hidden in** one that had some other light there.
 - A flare's **onset** is when it became as bright as its first detection. It may have been glowing below the stated limit before then.
 

@@ -6,5 +6,5 @@ import sys
 sys.path.insert(0, str(pathlib.Path(__file__).resolve().parent.parent / "test"))
 from survey import check_night
 
-check_night("large", 0.96, exposures=40, hours=8, movers=1000, flares=1000, noise=200)
+check_night("large", 0.99, exposures=40, hours=8, movers=1000, flares=1000, noise=200)
 check_night("long", 1, exposures=3000, hours=8, movers=3, flares=10, noise=0)
