@@ -50,6 +50,37 @@ pub type Night {
   claim every j in 0..@images.size {
     every i in 0..j { @images[i].exposure.time <= @images[j].exposure.time }
   }
+  // No name is used twice.
+  claim every j in 0..@images.size {
+    every i in 0..j { @images[i].exposure.name != @images[j].exposure.name }
+  }
+  claim every j in 0..@alerts.size {
+    every i in 0..j { @alerts[i].name != @alerts[j].name }
+  }
+  // Each alert is one detection, with an id of its own, in the exposure that the alert names.
+  claim @detections.size == @alerts.size and every id, detection in @detections {
+    detection.id == id
+      and detection.exposure < @images.size
+      and detection.stands_for(@alerts[id], @images[detection.exposure], @plane)
+  }
+  // An image covers its own exposure's field, and has just that exposure's detections.
+  claim every image in @images {
+    identical(image.footprint, @plane.footprint(image.exposure.field))
+  }
+  claim every index, image in @images {
+    is_permutation(image.detections, @detections.filter(found => found.exposure == index))
+  }
+
+pub spec fn Detection.stands_for(self, alert: Alert, image: Image, plane: Plane) -> Bool {
+  alert.exposure == image.exposure.name
+    and identical(@hours, image.hours)
+    and plane.project(alert.place) is some(position)
+    and identical(@position, position)
+    and image.footprint.covers(position, -match_sigmas * alert.error)
+    and identical(@error, alert.error)
+    and @magnitude == alert.magnitude
+    and identical(@magnitude_error, alert.magnitude_error)
+}
 
 pub type Inconsistency =
   | repeated_exposure(Text)
@@ -71,6 +102,12 @@ pub fn Inconsistency.message(self) -> Text {
 
 // Everything is put in order of time and then of name, so the order of the input can't matter.
 pub fn Night.new(take exposures: List<Exposure>, take alerts: List<Alert>) -> Night {
+  // No row is lost, repeated or changed.
+  claim if succeeds {
+    is_permutation(result.alerts, old alerts)
+      and is_permutation(result.images.map(image => image.exposure), old exposures)
+  }
+
   exposures.sort_by(exposure => (exposure.time, exposure.name[..]))
   indexes = index_by_name(exposures)
   check_names(alerts, indexes)
@@ -84,37 +121,28 @@ pub fn Night.new(take exposures: List<Exposure>, take alerts: List<Alert>) -> Ni
     footprint: plane.footprint(exposure.field),
   })
 
-  var detections = List<Detection>()
-  for id, alert in alerts {
-    exposure = indexes[alert.exposure]
-    edit image = images[exposure]
-    position = plane.project(alert.place) else fail Inconsistency.outside_patch(alert)
-    if not image.footprint.covers(position, -match_sigmas * alert.error) {
-      fail Inconsistency.outside_exposure(alert)
-    }
-
-    detection = Detection {
-      id,
-      exposure,
-      hours: image.hours,
-      position,
-      error: alert.error,
-      magnitude: alert.magnitude,
-      magnitude_error: alert.magnitude_error,
-    }
-
-    detections.push(detection)
-    image.detections.push(detection)
-    image.largest_error = max(image.largest_error, alert.error)
-  }
-
-  for edit image in images { image.detections.sort_by(detection => detection.position.x) }
+  detections = detect(alerts, images, indexes, plane)
+  distribute(edit images, detections)
   Night { plane, images, alerts, detections }
 }
 
 fn index_by_name(exposures: [Exposure]) -> Map<Text, Size> {
+  claim fails == any j in 0..exposures.size {
+    any i in 0..j { exposures[i].name == exposures[j].name }
+  }
+
+  claim if succeeds {
+    every index, exposure in exposures { result.get(exposure.name) == index }
+  }
+
+  claim if succeeds {
+    every name, index in result { index < exposures.size and exposures[index].name == name }
+  }
+
   var indexes = Map<Text, Size>()
   for index, exposure in exposures {
+    invariant every name, at in indexes { at < index and exposures[at].name == name }
+
     if indexes.has(exposure.name) { fail Inconsistency.repeated_exposure(exposure.name) }
     indexes[exposure.name] = index
   }
@@ -123,12 +151,90 @@ fn index_by_name(exposures: [Exposure]) -> Map<Text, Size> {
 }
 
 fn check_names(alerts: [Alert], exposures: Map<Text, Size>) {
+  claim succeeds == every j in 0..alerts.size {
+    exposures.has(alerts[j].exposure) and every i in 0..j { alerts[i].name != alerts[j].name }
+  }
+
   var names = Set<Text>()
-  for alert in alerts {
+  for at, alert in alerts {
+    invariant every name in names {
+      any i in 0..at { alerts[i].name == name }
+    }
+
     if names.has(alert.name) { fail Inconsistency.repeated_alert(alert.name) }
     if not exposures.has(alert.exposure) { fail Inconsistency.unknown_exposure(alert) }
     names.add(alert.name)
   }
+}
+
+fn detect(
+  alerts: [Alert],
+  images: [Image],
+  indexes: Map<Text, Size>,
+  plane: Plane,
+) -> List<Detection> {
+  proved require every name, index in indexes {
+    index < images.size and images[index].exposure.name == name
+  }
+
+  claim if succeeds {
+    result.size == alerts.size and every id, detection in result {
+      detection.id == id
+        and detection.exposure < images.size
+        and detection.stands_for(alerts[id], images[detection.exposure], plane)
+    }
+  }
+
+  var detections = List<Detection>()
+  for id, alert in alerts {
+    exposure = indexes[alert.exposure]
+    image = images[exposure]
+    position = plane.project(alert.place) else fail Inconsistency.outside_patch(alert)
+    if not image.footprint.covers(position, -match_sigmas * alert.error) {
+      fail Inconsistency.outside_exposure(alert)
+    }
+
+    detections.push(Detection {
+      id,
+      exposure,
+      hours: image.hours,
+      position,
+      error: alert.error,
+      magnitude: alert.magnitude,
+      magnitude_error: alert.magnitude_error,
+    })
+  }
+
+  detections
+}
+
+// Gives each image its own detections.
+fn distribute(edit images: List<Image>, detections: [Detection]) {
+  claim images.size == (old images).size and every index, image in images {
+    identical(image.exposure, (old images)[index].exposure)
+      and identical(image.hours, (old images)[index].hours)
+      and identical(image.footprint, (old images)[index].footprint)
+      and is_permutation(image.detections, detections.filter(found => found.exposure == index))
+  }
+
+  var lists = List.filled(images.size, List<Detection>())
+  for at, detection in detections {
+    invariant lists.size == images.size and every index, list in lists {
+      identical(list, detections[..at].filter(found => found.exposure == index))
+    }
+
+    lists[detection.exposure].push(detection)
+  }
+
+  for index, list in lists { images[index].set_detections(list) }
+}
+
+fn Image.set_detections(edit self, take detections: List<Detection>) {
+  claim is_permutation(@detections, old detections)
+
+  detections.sort_by(detection => detection.position.x)
+  @largest_error = detections.map(detection => detection.error).max() else 0.0
+  @detections = detections
 }
 
 pub fn Night.time(self, detection: Detection) -> Moment {

@@ -14,6 +14,19 @@ test "exposures are put in time order, and alerts follow them" {
   expect named(night, "a2").hours - named(night, "c1").hours == 1.0
 }
 
+test "each alert keeps its own measurements, and an image knows its largest error" {
+  var scene = Scene(2)
+  scene.see("a", 1, 30.0, 0.0, 19)
+  scene.see("b", 1, 0.0, 0.0)
+  scene.alerts[0].error = 0.7
+  scene.alerts[0].magnitude_error = 0.3
+
+  night = scene.night()
+  a = named(night, "a1")
+  expect (a.exposure, a.error, a.magnitude, a.magnitude_error) == (1, 0.7, 19, 0.3)
+  expect night.images.map(image => image.largest_error) == [0.0, 0.7]
+}
+
 test "a night may be empty" { expect Scene(each(0, 2)).night().detections.is_empty() }
 
 test "ids can't repeat" {
