@@ -1,5 +1,5 @@
 // What one exposure says about a place where an object should be.
-import ./night { Detection, Image, Magnitude, Thousandths, match_sigmas }
+import ./night { Detection, Image, Magnitude, Night, Thousandths, match_sigmas }
 import ./sky { Point }
 
 // How much deeper than an object an exposure has to reach before its silence means anything.
@@ -9,6 +9,9 @@ pub type Margin = Thousandths where 0 <= it <= 10
 // Where an object should be, with the standard deviation of that position, and how bright.
 pub data Spot { position: Point, error: F64, magnitude: Magnitude }
 
+// In arcseconds. A spot that's less certain than this could be anywhere on the sky.
+const max_error = 1e9
+
 // The squared distance to a detection, in standard deviations.
 pub fn Spot.misfit(self, detection: Detection) -> F64 {
   variance = @error * @error + detection.error * detection.error
@@ -16,21 +19,74 @@ pub fn Spot.misfit(self, detection: Detection) -> F64 {
 }
 
 pub fn Spot.matches(self, detection: Detection) -> Bool {
+  // An alert that's this close is never overlooked, however sure or unsure the spot is.
+  claim if 0.0 <= @error <= max_error
+      and (detection.position - @position).length_squared()
+        <= 15.0 * (detection.error * detection.error) {
+    result
+  }
+
   @misfit(detection) <= match_sigmas * match_sigmas
 }
 
-// The detections from `west` to `east`.
-pub fn strip(image: Image, west: F64, east: F64) -> [Detection] {
-  rest = image.detections[image.detections.partition_point(found => found.position.x < west)..]
-  rest[..rest.find_where(found => found.position.x > east) else rest.size]
+// The detections that are no further than `reach` east or west of `middle`.
+pub fn strip(image: Image, middle: F64, reach: F64) -> [Detection] {
+  claim every found in image.detections {
+    if -reach <= found.position.x - middle <= reach { found.is_among(result) }
+  }
+
+  claim every found in result { found.is_among(image.detections) }
+
+  start = image.detections.partition_point(found => found.position.x - middle < -reach)
+  rest = image.detections[start..]
+  size = rest.find_where(found => found.position.x - middle > reach) else rest.size
+  prove every at, found in image.detections {
+    if -reach <= found.position.x - middle <= reach {
+      start <= at < start + size and identical(rest[..size][at - start], found)
+    }
+  }
+
+  rest[..size]
 }
+
+// A little over `match_sigmas`, so that rounding can't put a match out of reach.
+const reach_sigmas = match_sigmas + 0.01
 
 // A few detections, among which are all that match the spot.
 pub fn near(image: Image, spot: Spot) -> [Detection] {
   from image
+  claim every found in image.detections {
+    if spot.matches(found) { found.is_among(result) }
+  }
 
-  reach = match_sigmas * (spot.error + image.largest_error)
-  strip(image, spot.position.x - reach, spot.position.x + reach)
+  claim every found in result { found.is_among(image.detections) }
+
+  if not (0.0 <= spot.error <= max_error) { return image.detections }
+  reach = reach_sigmas * (spot.error + image.largest_error)
+  prove every found in image.detections {
+    if spot.matches(found) { -reach <= found.position.x - spot.position.x <= reach }
+  } by {
+    match_is_in_reach(spot, found, image.largest_error)
+  }
+
+  strip(image, spot.position.x, reach)
+}
+
+proof fn match_is_in_reach(spot: Spot, found: Detection, largest_error: F64) {
+  require 0.0 <= spot.error <= max_error, found.error <= largest_error <= 3600.0
+  require spot.matches(found)
+
+  spec reach = reach_sigmas * (spot.error + largest_error)
+  spec east = found.position.x - spot.position.x
+  claim -reach <= east <= reach
+
+  variance = spot.error * spot.error + found.error * found.error
+  prove reach * reach > 16.01 * variance
+  prove reach * reach / variance > 16.0
+  prove east * east / variance <= 16.0
+  prove east * east < reach * reach
+  prove if east > reach { east * east >= east * reach >= reach * reach }
+  prove if east < -reach { east * east >= east * -reach >= reach * reach }
 }
 
 // The whole of the spot's uncertainty has to be covered, or the object may have been just outside.
@@ -44,10 +100,20 @@ pub fn is_absence(image: Image, spot: Spot, margin: Margin) -> Bool {
   claim result
     == (image.footprint.covers(spot.position, match_sigmas * spot.error)
       and image.exposure.limit - spot.magnitude >= margin
-      and every detection in near(image, spot) { not spot.matches(detection) })
+      and every detection in image.detections { not spot.matches(detection) })
 
   // Whatever the margin, nothing is ever said to be missing from a picture too shallow to show it.
   claim if spot.magnitude > image.exposure.limit { not result }
 
   could_show(image, spot, margin) and not near(image, spot).any(found => spot.matches(found))
+}
+
+// An absence is true to the input: no alert that names that exposure was at the spot.
+pub proof fn absence_had_no_alert(night: Night, index: Size, spot: Spot, margin: Margin) {
+  require index < night.images.size, is_absence(night.images[index], spot, margin)
+  claim every id, alert in night.alerts {
+    if alert.exposure == night.images[index].exposure.name {
+      not spot.matches(night.detections[id])
+    }
+  }
 }

@@ -48,3 +48,20 @@ test "the search by strips finds what a look at every alert finds" (alerts: List
     expect is_absence(image, spot, 0.5) == matches.is_empty()
   }
 }
+
+test "a spot that could be anywhere is near every alert, and is no absence" {
+  night = night_with_one_alert()
+  spot = Spot { ..spot_at(night, 50.0, 0.0), error: each(1e9, 1e200, F64.infinity()) }
+  expect near(night.images[0], spot) == night.detections
+  expect not is_absence(night.images[0], spot, 0.5)
+}
+
+test "a vague alert far along the strip still rules out an absence" {
+  var scene = Scene(1)
+  for index in 0..20 { scene.see("a{index}-", 0, 10.0 * F64(index - 10), 500.0) }
+  scene.see("vague", 0, each(-119.0, 119.0), 0.0)
+  scene.alerts[20].error = 30.0
+  night = scene.night()
+  expect not is_absence(night.images[0], spot_at(night, 0.0, 0.0), 0.5)
+  expect is_absence(night.images[0], spot_at(night, 0.0, 20.0), 0.5)
+}

@@ -11,12 +11,15 @@ pub const match_sigmas = 4.0
 // One picture. `limit` is the faintest magnitude that it could detect.
 pub data Exposure { name: Text, time: Moment, field: Field, limit: Magnitude }
 
-// The errors are standard deviations. That of the position is in arcseconds, along each axis.
+// In arcseconds, along each axis.
+pub type PositionError = F64 where 0.0001 <= it <= 3600.0
+
+// The errors are standard deviations.
 pub data Alert {
   name: Text,
   exposure: Text,
   place: Coordinates,
-  error: F64,
+  error: PositionError,
   magnitude: Magnitude,
   magnitude_error: F64,
 }
@@ -27,19 +30,25 @@ pub data Detection {
   exposure: Size,
   hours: F64,
   position: Point,
-  error: F64,
+  error: PositionError,
   magnitude: Magnitude,
   magnitude_error: F64,
 }
 
-// An exposure on the map, with what it detected, from west to east.
-pub data Image {
-  exposure: Exposure,
-  hours: F64,
-  footprint: Footprint,
-  detections: List<Detection> = [],
-  largest_error: F64 = 0.0,
+// An exposure on the map, with what it detected.
+pub type Image {
+  pub readonly exposure: Exposure,
+  pub readonly hours: F64,
+  pub readonly footprint: Footprint,
+  pub readonly detections: List<Detection> = [],
+  pub readonly largest_error: F64 = 0.0,
 }
+  // The search near a spot relies on these. The detections run from west to east.
+  claim every j in 0..@detections.size {
+    every i in 0..j { not (@detections[i].position.x > @detections[j].position.x) }
+  }
+  claim every detection in @detections { detection.error <= @largest_error }
+  claim 0.0 <= @largest_error <= 3600.0
 
 pub type Night {
   pub readonly plane: Plane,
@@ -70,6 +79,10 @@ pub type Night {
   claim every index, image in @images {
     is_permutation(image.detections, @detections.filter(found => found.exposure == index))
   }
+
+pub spec fn Detection.is_among(self, detections: [Detection]) -> Bool {
+  any other in detections { identical(other, self) }
+}
 
 pub spec fn Detection.stands_for(self, alert: Alert, image: Image, plane: Plane) -> Bool {
   alert.exposure == image.exposure.name
