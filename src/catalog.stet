@@ -16,9 +16,14 @@ pub fn Catalog.owner(self, detection: Detection) -> Int? { @owners.get(detection
 
 // Accepts an object, in place of any that it shares a detection with.
 pub fn Catalog.add(edit self, object: Object) {
+  claim every number, kept in @objects {
+    identical(kept, object) or identical((old @objects).get(number), some(kept))
+  }
+
   detections = object.group().detections
   for at, detection in detections {
     invariant every done in detections[..at] { not @owners.has(done.id) }
+    invariant every number, kept in @objects { identical((old @objects).get(number), some(kept)) }
 
     if @owner(detection) is some(rival) { @remove(rival) }
   }
@@ -33,6 +38,8 @@ fn Catalog.remove(edit self, number: Int) {
   claim every id: Int {
     @owners.get(id) == if (old @owners).get(id) == number { none } else { (old @owners).get(id) }
   }
+
+  claim every other, kept in @objects { identical((old @objects).get(other), some(kept)) }
 
   object = @objects.swap_remove(number) else panic("every owner is in the catalog")
   set_owner(edit @owners, object.group().detections, none)

@@ -10,6 +10,9 @@ const least_gain = 0.001
 
 // Offers each candidate, and then each small change to what was accepted, until none helps.
 pub fn settle(judge: Judge, edit catalog: Catalog, candidates: [Object]) {
+  proved require judge.vouches_for(candidates), judge.vouches_for(catalog.objects.values())
+  claim judge.vouches_for(catalog.objects.values())
+
   loop {
     var is_changed = false
     for candidate in candidates {
@@ -31,6 +34,9 @@ pub fn settle(judge: Judge, edit catalog: Catalog, candidates: [Object]) {
 // Either the candidate takes what it wants and its rivals make do, or the other way around.
 // Returns false, and changes nothing, if neither raises the catalog's total score.
 fn offer(judge: Judge, edit catalog: Catalog, candidate: Object) -> Bool {
+  proved require judge.vouches_for([candidate]), judge.vouches_for(catalog.objects.values())
+  claim judge.vouches_for(catalog.objects.values())
+
   var rivals = List<Int>()
   for detection in candidate.group().detections {
     if catalog.owner(detection) is some(rival) { rivals.push_unique(rival) }
@@ -53,6 +59,9 @@ fn offer(judge: Judge, edit catalog: Catalog, candidate: Object) -> Bool {
 
 // The candidate, and what's left of each rival. A rival may pick up what another has given up.
 fn take_over(judge: Judge, catalog: Catalog, candidate: Object, rivals: [Int]) -> List<Object> {
+  proved require judge.vouches_for([candidate]), judge.vouches_for(catalog.objects.values())
+  claim judge.vouches_for(result)
+
   var objects: List<Object> = [candidate]
   for rival in rivals {
     rebuilt = rebuild(judge, catalog.objects[rival], detection => {
@@ -67,12 +76,18 @@ fn take_over(judge: Judge, catalog: Catalog, candidate: Object, rivals: [Int]) -
 }
 
 fn rebuild(judge: Judge, object: Object, is_free: fn(Detection) -> Bool) -> Object? {
+  proved require judge.vouches_for([object])
+  claim if result is some(rebuilt) { judge.vouches_for([rebuilt]) }
+
   remains = object.group().without(detection => not is_free(detection))
   judge.assess(object.motion(), grow(judge, object.motion(), remains, is_free))
 }
 
 // The objects that differ from this one in a single exposure.
 fn variants(judge: Judge, object: Object) -> List<Object> {
+  proved require judge.vouches_for([object])
+  claim judge.vouches_for(result)
+
   group = object.group()
   var found = List<Object>()
   for member in group.detections {
@@ -85,7 +100,8 @@ fn variants(judge: Judge, object: Object) -> List<Object> {
     }
   }
 
-  for image in judge.night.images {
+  for index, image in judge.night.images {
+    proof night.image_is_from_night(judge.night, index)
     spot = object.fit().spot(image.hours, group.detections[0].magnitude)
     for detection in near(image, spot) {
       if group.has(detection) or not judge.is_in_pool(detection) or not spot.matches(detection) {

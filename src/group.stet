@@ -8,6 +8,8 @@ pub type Group { pub readonly detections: List<Detection> }
   }
 
 pub fn Group.of(detections: [Detection]) -> Group {
+  claim every member in result.detections { member.is_among(detections) }
+
   var group = Group { detections: [] }
   for detection in detections { group.put(detection) }
   group
@@ -35,6 +37,10 @@ pub fn Group.has(self, detection: Detection) -> Bool {
 
 // Adds a detection, in place of any that the group has from the same exposure.
 pub fn Group.put(edit self, detection: Detection) {
+  claim every member in @detections {
+    identical(member, detection) or member.is_among(old @detections)
+  }
+
   slot = @slot(detection.exposure)
   if @has_exposure(detection.exposure) {
     @detections[slot] = detection

@@ -14,6 +14,9 @@ pub fn grow(
   take group: Group,
   is_free: fn(Detection) -> Bool,
 ) -> Group {
+  proved require judge.night.has_all(group.detections)
+  claim judge.night.has_all(result.detections)
+
   images = judge.night.images
   var fit = Fit.of(motion, group.detections)
   if not fit.is_determined() { return group }
@@ -21,8 +24,11 @@ pub fn grow(
   var faintest = track.faintest(group.detections), absences = 0
   var walk = Walk.from(group)
   while walk.next(images, fit.hours) is some(index) {
+    invariant judge.night.has_all(group.detections)
+
     if group.has_exposure(index) { continue }
     spot = fit.spot(images[index].hours, faintest)
+    proof night.image_is_from_night(judge.night, index)
     if best_match(judge, motion, group, images[index], spot, is_free) is some(detection) {
       group.put(detection)
       fit.add(detection)
@@ -71,6 +77,8 @@ fn best_match(
   spot: Spot,
   is_free: fn(Detection) -> Bool,
 ) -> Detection? {
+  claim if result is some(found) { found.is_among(image.detections) }
+
   var best: Detection? = none, best_gain = 0.0
   for detection in near(image, spot) {
     if not (spot.matches(detection) and judge.is_in_pool(detection) and is_free(detection)) {
@@ -88,6 +96,8 @@ fn best_match(
 
 // The worst goes first, since it may be what pulls the fit away from the others.
 fn without_outliers(motion: Motion, take group: Group) -> Group {
+  claim every kept in result.detections { kept.is_among((old group).detections) }
+
   while worst_outlier(motion, group.detections) is some(outlier) {
     group = group.without(detection => detection.id == outlier.id)
   }

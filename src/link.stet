@@ -25,6 +25,9 @@ pub fn link(night: Night, settings: Settings) -> Linking {
     ),
   )
 
+  // Every object keeps its rules, for this very night and these settings.
+  claim every object in result.objects { object.is_true_to(night, settings) }
+
   var catalog = Catalog(), pool = night.detections
   loop {
     judge = Judge(night, settings, pool)

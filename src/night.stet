@@ -250,6 +250,20 @@ fn Image.set_detections(edit self, take detections: List<Detection>) {
   @detections = detections
 }
 
+// Whether these are the night's own detections, unchanged.
+pub spec fn Night.has_all(self, detections: [Detection]) -> Bool {
+  every detection in detections { @has(detection) }
+}
+
+pub spec fn Night.has(self, detection: Detection) -> Bool {
+  detection.id < @detections.size and identical(@detections[detection.id], detection)
+}
+
+pub proof fn image_is_from_night(night: Night, index: Size) {
+  require index < night.images.size
+  claim night.has_all(night.images[index].detections)
+}
+
 pub fn Night.time(self, detection: Detection) -> Moment {
   @images[detection.exposure].exposure.time
 }

@@ -23,6 +23,11 @@ pub spec fn Object.has(self, id: Int) -> Bool {
   @group().detections.any(detection => detection.id == id)
 }
 
+// Whether the object is made of this night's detections.
+pub spec fn Object.is_true_to(self, night: Night, _settings: Settings) -> Bool {
+  night.has_all(@group().detections)
+}
+
 pub fn Object.motion(self) -> Motion {
   match @explanation {
     :flare(_) => :still
@@ -68,6 +73,10 @@ pub fn Judge.new(night: Night, settings: Settings, pool: [Detection]) -> Judge {
   Judge { night, settings, pool_size: pool.size, is_in_pool, densities }
 }
 
+pub spec fn Judge.vouches_for(self, objects: [Object]) -> Bool {
+  every object in objects { object.is_true_to(@night, @settings) }
+}
+
 pub fn Judge.is_in_pool(self, detection: Detection) -> Bool { @is_in_pool[detection.id] }
 
 // How many alerts to expect by chance on a square arcsecond at `detection`, over the exposures
@@ -85,6 +94,9 @@ fn Judge.density(self, neighbor: Detection, detection: Detection) -> F64 {
 
 // Returns the object that the group makes, if it meets the rules and is likelier than chance.
 pub fn Judge.assess(self, motion: Motion, group: Group) -> Object? {
+  proved require @night.has_all(group.detections)
+  claim if result is some(object) { object.is_true_to(@night, @settings) }
+
   explanation: Explanation = match motion {
     :still => :flare(try Flare.of(@night, group, @settings.margin))
     :steady => :track(try Track.of(@night, group, @settings.margin, @settings.max_speed))

@@ -8,12 +8,18 @@ import ./track
 
 // The best come first.
 pub fn candidates(judge: Judge, pool: [Detection]) -> List<Object> {
+  proved require judge.night.has_all(pool)
+  claim judge.vouches_for(result)
+
   var found = flares(judge, pool) + tracks(judge, pool)
   found.sort_by(candidate => -candidate.score)
   found
 }
 
 fn flares(judge: Judge, pool: [Detection]) -> List<Object> {
+  proved require judge.night.has_all(pool)
+  claim judge.vouches_for(result)
+
   var found = List<Object>(), is_used = List.filled(judge.night.detections.size, false)
   for seed in pool {
     if is_used[seed.id] { continue }
@@ -27,10 +33,15 @@ fn flares(judge: Judge, pool: [Detection]) -> List<Object> {
 }
 
 fn tracks(judge: Judge, pool: [Detection]) -> List<Object> {
+  proved require judge.night.has_all(pool)
+  claim judge.vouches_for(result)
+
   images = judge.night.images
   var found = List<Object>(), lines = Lines.new(judge.night.detections.size)
   for first in pool {
-    for image in images[first.exposure + 1..] {
+    for index in first.exposure + 1..images.size {
+      image = images[index]
+      proof night.image_is_from_night(judge.night, index)
       if image.hours == first.hours { continue }
       reach = judge.settings.max_speed * (image.hours - first.hours)
         + match_sigmas * (first.error + image.largest_error)
