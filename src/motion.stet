@@ -70,15 +70,25 @@ fn Fit.bend_variance(self, hours: F64) -> F64 {
     * shape
 }
 
+// Where something that stays put should be, at any time.
+pub fn Fit.still_spot(self, magnitude: Magnitude) -> Spot {
+  claim identical(result.position, @position) and result.magnitude == magnitude
+
+  Spot { position: @position, error: (1.0 / @weight).sqrt(), magnitude }
+}
+
 // Where the object should be. A line grows less certain the further it's extended.
 pub fn Fit.spot(self, hours: F64, magnitude: Magnitude) -> Spot {
-  later = hours - @hours
-  variance = match @motion {
-    :still => 1.0 / @weight
-    :steady => 1.0 / @weight + later * later / @hours_by_hours + @bend_variance(hours)
-  }
+  claim result.magnitude == magnitude
 
-  Spot { position: @position + @velocity() * later, error: variance.sqrt(), magnitude }
+  match @motion {
+    :still => @still_spot(magnitude)
+    :steady => {
+      later = hours - @hours
+      variance = 1.0 / @weight + later * later / @hours_by_hours + @bend_variance(hours)
+      Spot { position: @position + @velocity() * later, error: variance.sqrt(), magnitude }
+    }
+  }
 }
 
 // How far a fitted detection is expected to lie from the fit, as a variance along each axis.

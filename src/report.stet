@@ -101,9 +101,9 @@ fn episode_entry(night: Night, episode: Episode) -> EpisodeEntry {
   detections = episode.detections
   EpisodeEntry {
     onset_after: episode.absent_before.map(index => miss(night, index)),
-    onset_by: night.time(detections[0]),
+    onset_by: night.time(episode.first()),
     peak_mag: detections.map(seen => seen.magnitude).min() else panic("an episode was seen"),
-    last_seen: night.time(detections[detections.size - 1]),
+    last_seen: night.time(episode.last()),
     faded_by: episode.absent_after.map(index => miss(night, index)),
     detections: sightings(night, detections),
   }
