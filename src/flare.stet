@@ -31,9 +31,101 @@ pub type Flare {
   claim identical(@fit, Fit.of(:still, @group.detections))
   claim every detection in @group.detections { @fit.passes_through(detection) }
 
+// Whether the flare is split and bounded just as this night's exposures say.
+pub spec fn Flare.is_true_to(self, night: Night, margin: Margin) -> Bool {
+  night.has_all(@group.detections)
+    and every episode in @episodes { episode.is_true_to(night, @fit, margin) }
+    and every at in 1..@episodes.size {
+      is_dark_between(night, @fit, @episodes[at - 1].last(), @episodes[at].first(), margin)
+    }
+}
+
+// Its bounds are judged at the flare's place, and at the brightness of the detection beside each.
+pub spec fn Episode.is_true_to(self, night: Night, fit: Fit, margin: Margin) -> Bool {
+  first = @first()
+  last = @last()
+  night.has_all(@detections)
+    and is_last_absence(
+      @absent_before,
+      night,
+      night.time(first),
+      fit.still_spot(first.magnitude),
+      margin,
+    )
+    and is_next_absence(
+      @absent_after,
+      night,
+      night.time(last),
+      fit.still_spot(last.magnitude),
+      margin,
+    )
+    and every at in 1..@detections.size {
+      not is_dark_between(night, fit, @detections[at - 1], @detections[at], margin)
+    }
+}
+
+// The bound is an absence before the time `seen`, and is as tight as the night allows. It's only
+// open if it has to be.
+spec fn is_last_absence(
+  bound: Size?,
+  night: Night,
+  seen: Moment,
+  spot: Spot,
+  margin: Margin,
+) -> Bool {
+  (if bound is some(index) {
+    night.images.get(index) is some(image)
+      and image.exposure.time < seen
+      and is_absence(image, spot, margin)
+  })
+    and every image in night.images {
+      if image.exposure.time < seen and is_absence(image, spot, margin) {
+        bound is some(index) and image.exposure.time <= night.images[index].exposure.time
+      }
+    }
+}
+
+spec fn is_next_absence(
+  bound: Size?,
+  night: Night,
+  seen: Moment,
+  spot: Spot,
+  margin: Margin,
+) -> Bool {
+  (if bound is some(index) {
+    night.images.get(index) is some(image)
+      and image.exposure.time > seen
+      and is_absence(image, spot, margin)
+  })
+    and every image in night.images {
+      if image.exposure.time > seen and is_absence(image, spot, margin) {
+        bound is some(index) and image.exposure.time >= night.images[index].exposure.time
+      }
+    }
+}
+
+// Whether some exposure between two detections was an absence for both of their brightnesses.
+spec fn is_dark_between(
+  night: Night,
+  fit: Fit,
+  before: Detection,
+  after: Detection,
+  margin: Margin,
+) -> Bool {
+  night.has(before) and night.has(after) and any image in night.images {
+    night.time(before) < image.exposure.time < night.time(after)
+      and is_absence(image, fit.still_spot(before.magnitude), margin)
+      and is_absence(image, fit.still_spot(after.magnitude), margin)
+  }
+}
+
 // Returns none unless the group has enough detections, all at one place.
 pub fn Flare.of(night: Night, group: Group, margin: Margin) -> Flare? {
-  claim if result is some(flare) { identical(flare.group, group) }
+  proved require night.has_all(group.detections)
+  claim if result is some(flare) {
+    identical(flare.group, group) and flare.is_true_to(night, margin)
+  }
+
   claim (result is not none)
     == (group.detections.size >= 2 and every detection in group.detections {
       Fit.of(:still, group.detections).passes_through(detection)
@@ -48,6 +140,18 @@ pub fn Flare.of(night: Night, group: Group, margin: Margin) -> Flare? {
   for end in 1..detections.size {
     invariant 0 <= start < end
     invariant identical(episodes.flat_map(episode => episode.detections), detections[..start])
+    invariant every episode in episodes { episode.is_true_to(night, fit, margin) }
+    invariant every at in 1..episodes.size {
+      is_dark_between(night, fit, episodes[at - 1].last(), episodes[at].first(), margin)
+    }
+
+    invariant if episodes.last() is some(previous) {
+      is_dark_between(night, fit, previous.last(), detections[start], margin)
+    }
+
+    invariant every at in start + 1..end {
+      not is_dark_between(night, fit, detections[at - 1], detections[at], margin)
+    }
 
     if went_dark(night, fit, detections[end - 1], detections[end], margin) {
       episodes.push(episode(night, fit, detections[start..end], margin))
@@ -62,6 +166,9 @@ pub fn Flare.of(night: Night, group: Group, margin: Margin) -> Flare? {
 // An exposure has to be deep enough for the fainter side, or the flare may only have been changing
 // from one brightness to the other.
 fn went_dark(night: Night, fit: Fit, before: Detection, after: Detection, margin: Margin) -> Bool {
+  proved require night.has(before), night.has(after)
+  claim result == is_dark_between(night, fit, before, after, margin)
+
   spot = fit.still_spot(max(before.magnitude, after.magnitude))
   night.images[before.exposure..after.exposure].any(image => {
     night.time(before) < image.exposure.time < night.time(after) and is_absence(image, spot, margin)
@@ -69,6 +176,13 @@ fn went_dark(night: Night, fit: Fit, before: Detection, after: Detection, margin
 }
 
 fn episode(night: Night, fit: Fit, detections: [Detection], margin: Margin) -> Episode {
+  proved require night.has_all(detections)
+  proved require every at in 1..detections.size {
+    not is_dark_between(night, fit, detections[at - 1], detections[at], margin)
+  }
+
+  claim identical(result.detections, detections) and result.is_true_to(night, fit, margin)
+
   first = detections[0]
   last = detections[detections.size - 1]
   Episode {
@@ -79,18 +193,7 @@ fn episode(night: Night, fit: Fit, detections: [Detection], margin: Margin) -> E
 }
 
 fn last_absence(night: Night, seen: Moment, spot: Spot, margin: Margin) -> Size? {
-  claim if result is some(index) {
-    night.images.get(index) is some(bound)
-      and bound.exposure.time < seen
-      and is_absence(bound, spot, margin)
-  }
-
-  // The bound is as tight as the night allows, and is only open if it has to be.
-  claim every image in night.images {
-    if image.exposure.time < seen and is_absence(image, spot, margin) {
-      result is some(index) and image.exposure.time <= night.images[index].exposure.time
-    }
-  }
+  claim is_last_absence(result, night, seen, spot, margin)
 
   night.images.find_last_where(
     image => image.exposure.time < seen and is_absence(image, spot, margin)
@@ -98,17 +201,20 @@ fn last_absence(night: Night, seen: Moment, spot: Spot, margin: Margin) -> Size?
 }
 
 fn next_absence(night: Night, seen: Moment, spot: Spot, margin: Margin) -> Size? {
-  claim if result is some(index) {
-    night.images.get(index) is some(bound)
-      and bound.exposure.time > seen
-      and is_absence(bound, spot, margin)
-  }
-
-  claim every image in night.images {
-    if image.exposure.time > seen and is_absence(image, spot, margin) {
-      result is some(index) and image.exposure.time >= night.images[index].exposure.time
-    }
-  }
+  claim is_next_absence(result, night, seen, spot, margin)
 
   night.images.find_where(image => image.exposure.time > seen and is_absence(image, spot, margin))
+}
+
+// An astronomer is never told that an episode may have begun before the one before it was last
+// seen, or may have lasted until the next one was.
+pub proof fn episodes_are_kept_apart(flare: Flare, night: Night, margin: Margin, at: Size) {
+  require flare.is_true_to(night, margin), 0 < at < flare.episodes.size
+
+  spec earlier = flare.episodes[at - 1]
+  spec later = flare.episodes[at]
+  claim later.absent_before is some(index)
+    and night.images[index].exposure.time > night.time(earlier.last())
+  claim earlier.absent_after is some(index)
+    and night.images[index].exposure.time < night.time(later.first())
 }

@@ -23,9 +23,12 @@ pub spec fn Object.has(self, id: Int) -> Bool {
   @group().detections.any(detection => detection.id == id)
 }
 
-// Whether the object is made of this night's detections.
-pub spec fn Object.is_true_to(self, night: Night, _settings: Settings) -> Bool {
-  night.has_all(@group().detections)
+// Whether the object is made of this night's detections, and says what its exposures do.
+pub spec fn Object.is_true_to(self, night: Night, settings: Settings) -> Bool {
+  night.has_all(@group().detections) and match @explanation {
+    :flare(flare) => flare.is_true_to(night, settings.margin)
+    :track(_) => true
+  }
 }
 
 pub fn Object.motion(self) -> Motion {
