@@ -27,7 +27,7 @@ pub spec fn Object.has(self, id: Int) -> Bool {
 pub spec fn Object.is_true_to(self, night: Night, settings: Settings) -> Bool {
   night.has_all(@group().detections) and match @explanation {
     :flare(flare) => flare.is_true_to(night, settings.margin)
-    :track(_) => true
+    :track(track) => track.is_true_to(night, settings.margin, settings.max_speed)
   }
 }
 

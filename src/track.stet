@@ -26,9 +26,81 @@ pub type Track {
   claim @group.detections.size >= 3
   // A survey misses a few, but a line that's missing more often than this isn't an object.
   claim 2 * @absences.size <= @group.detections.size
+  // Its line is the one that's fitted to those detections, and they all lie on it.
+  claim identical(@fit, Fit.of(:steady, @group.detections))
+  claim every detection in @group.detections { @fit.passes_through(detection) }
+
+// Whether the group moves steadily, and the track lists all of its absences and blends, once each.
+pub spec fn Track.is_true_to(self, night: Night, margin: Margin, max_speed: Speed) -> Bool {
+  moves_steadily(night, @group, max_speed)
+    and @absences == exposures_that_are(:absence, night, @group, @fit, margin)
+    and @blends == exposures_that_are(:blend, night, @group, @fit, margin)
+}
+
+spec fn moves_steadily(night: Night, group: Group, max_speed: Speed) -> Bool {
+  detections = group.detections
+  fit = Fit.of(:steady, detections)
+  night.has_all(detections)
+    and detections.size >= 3
+    and any middle in detections {
+      night.time(detections[0]) < night.time(middle) < night.time(detections[detections.size - 1])
+    }
+    and not (fit.speed_sigmas() < 5.0 or fit.velocity().length() > max_speed)
+    and every seen in detections {
+      fit.passes_through(seen) and is_as_bright(seen, mean_magnitude(detections))
+    }
+}
+
+type Verdict = detected | blind | blend | absence
+
+// An exposure has to be deep enough to have shown the object as it was in any of its detections.
+spec fn verdict(night: Night, group: Group, fit: Fit, margin: Margin, index: Int) -> Verdict {
+  image = night.images.get(index) else return :blind
+  if any seen in group.detections { seen.exposure == index } { return :detected }
+  if every seen in group.detections {
+    is_absence(image, fit.spot(image.hours, seen.magnitude), margin)
+  } {
+    :absence
+  } else if every seen in group.detections {
+    could_show(image, fit.spot(image.hours, seen.magnitude), margin)
+  } {
+    :blend
+  } else {
+    :blind
+  }
+}
+
+spec fn exposures_that_are(
+  wanted: Verdict,
+  night: Night,
+  group: Group,
+  fit: Fit,
+  margin: Margin,
+) -> [Int] {
+  range_list(0, night.images.size)
+    .filter(index => verdict(night, group, fit, margin, index) == wanted)
+}
 
 // Returns none unless the group is a moving object that the empty exposures don't refute.
 pub fn Track.of(night: Night, group: Group, margin: Margin, max_speed: Speed) -> Track? {
+  proved require night.has_all(group.detections)
+  claim if result is some(track) {
+    identical(track.group, group) and track.is_true_to(night, margin, max_speed)
+  }
+
+  // A steady mover is refused if its absences are too many, and for no other reason.
+  claim (result is not none)
+    == (moves_steadily(night, group, max_speed)
+      and 2
+          * exposures_that_are(
+            :absence,
+            night,
+            group,
+            Fit.of(:steady, group.detections),
+            margin,
+          ).size
+        <= group.detections.size)
+
   // An absence is deep enough to have shown the object as it was in any of its detections.
   claim if result is some(track) {
     every index in track.absences {
@@ -39,7 +111,7 @@ pub fn Track.of(night: Night, group: Group, margin: Margin, max_speed: Speed) ->
   }
 
   detections = group.detections
-  if detections.size < min_detections or distinct_times(detections) < min_detections { return none }
+  if detections.size < min_detections or not has_three_times(night, detections) { return none }
   fit = Fit.of(:steady, detections)
   if fit.speed_sigmas() < min_speed_sigmas or fit.velocity().length() > max_speed { return none }
   mean = mean_magnitude(detections)
@@ -47,9 +119,24 @@ pub fn Track.of(night: Night, group: Group, margin: Margin, max_speed: Speed) ->
     return none
   }
 
-  magnitude = faintest(detections)
+  (absences, blends) = misses(night, group, fit, margin)
+  if 2 * absences.size > detections.size { return none }
+  Track { group, fit, absences, blends }
+}
+
+// The absences, and the blends.
+fn misses(night: Night, group: Group, fit: Fit, margin: Margin) -> (List<Size>, List<Size>) {
+  claim result.0 == exposures_that_are(:absence, night, group, fit, margin)
+  claim result.1 == exposures_that_are(:blend, night, group, fit, margin)
+
+  magnitude = faintest(group.detections)
   var absences = List<Size>(), blends = List<Size>()
   for index, image in night.images {
+    invariant absences
+      == range_list(0, index).filter(done => verdict(night, group, fit, margin, done) == :absence)
+    invariant blends
+      == range_list(0, index).filter(done => verdict(night, group, fit, margin, done) == :blend)
+
     if group.has_exposure(index) { continue }
     spot = fit.spot(image.hours, magnitude)
     if is_absence(image, spot, margin) {
@@ -59,23 +146,20 @@ pub fn Track.of(night: Night, group: Group, margin: Margin, max_speed: Speed) ->
     }
   }
 
-  if 2 * absences.size > detections.size { return none }
-  Track { group, fit, absences, blends }
+  (absences, blends)
 }
 
 // A line fits any two times, so exposures that share one don't test it.
-fn distinct_times(detections: [Detection]) -> Int {
-  var count = 0
-  for at, detection in detections {
-    if at == 0 or detection.hours != detections[at - 1].hours { count += 1 }
-  }
-
-  count
+fn has_three_times(night: Night, detections: [Detection]) -> Bool {
+  first = night.time(detections[0])
+  last = night.time(detections[detections.size - 1])
+  detections.any(middle => first < night.time(middle) < last)
 }
 
 pub fn faintest(detections: [Detection]) -> Magnitude {
   require not detections.is_empty()
   claim every detection in detections { detection.magnitude <= result }
+  claim any detection in detections { detection.magnitude == result }
 
   var magnitude = detections[0].magnitude
   for detection in detections { magnitude = max(magnitude, detection.magnitude) }
