@@ -7,6 +7,22 @@ import ./search
 
 pub data Linking { objects: List<Object>, singles: List<Detection> }
 
+// How many times a detection is listed, in an object or as a single.
+pub spec fn Linking.count(self, id: Int) -> Int {
+  @objects.sum(object => count_in(object.group().detections, id)) + count_in(@singles, id)
+}
+
+pub spec fn count_in(detections: [Detection], id: Int) -> Int {
+  detections.count(detection => detection.id == id)
+}
+
+// Whether it lists each of the night's detections once, and nothing else.
+pub spec fn Linking.divides(self, night: Night) -> Bool {
+  night.has_all(@singles)
+    and every object in @objects { night.has_all(object.group().detections) }
+    and every id in 0..night.detections.size { @count(id) == 1 }
+}
+
 pub fn link(night: Night, settings: Settings) -> Linking {
   // No detection is in two objects.
   claim every j in 0..result.objects.size {
@@ -25,6 +41,8 @@ pub fn link(night: Night, settings: Settings) -> Linking {
     ),
   )
 
+  claim result.divides(night)
+
   // Every object keeps its rules, for this very night and these settings.
   claim every object in result.objects { object.is_true_to(night, settings) }
 
@@ -37,9 +55,43 @@ pub fn link(night: Night, settings: Settings) -> Linking {
     // Most of a busy night's alerts belong to plain objects. With those set aside, a coincidence
     // among the rest is far less likely, so a short flare or track can stand out on a second look.
     if singles.is_empty() or singles.size > pool.size / 2 {
-      return Linking { objects: catalog.objects.values(), singles }
+      linking = Linking { objects: catalog.objects.values(), singles }
+      prove every id in 0..night.detections.size { linking.count(id) == 1 } by {
+        counted_once_in_objects(night, linking.objects, id)
+        counted_once(linking.singles, id)
+        prove linking.singles.any(single => single.id == id)
+            == not linking.objects.any(object => object.has(id)) by {
+          prove night.detections[id].id == id
+        }
+      }
+
+      return linking
     }
 
     pool = singles
+  }
+}
+
+proof fn counted_once(detections: [Detection], id: Int) {
+  require every j in 0..detections.size {
+    every i in 0..j { detections[i].id != detections[j].id }
+  }
+
+  claim count_in(detections, id)
+    == if detections.any(detection => detection.id == id) { 1 } else { 0 }
+}
+
+proof fn counted_once_in_objects(night: Night, objects: [Object], id: Int) {
+  require every object in objects { night.has_all(object.group().detections) }
+  require every j in 0..objects.size {
+    every i in 0..j { not (objects[i].has(id) and objects[j].has(id)) }
+  }
+
+  claim objects.sum(object => count_in(object.group().detections, id))
+    == if objects.any(object => object.has(id)) { 1 } else { 0 }
+
+  if objects.last() is some(last) {
+    counted_once_in_objects(night, objects[..objects.size - 1], id)
+    counted_once(last.group().detections, id)
   }
 }

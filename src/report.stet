@@ -1,7 +1,7 @@
 // What was found, in sky coordinates and by the input's own ids.
 import json { Json }
 import ./flare { Episode, Flare }
-import ./link { Linking }
+import ./link { Linking, count_in }
 import ./night { Detection, Magnitude, Night }
 import ./track { Track }
 
@@ -43,10 +43,48 @@ pub data EpisodeEntry {
 
 EpisodeEntry is Json { writes_null = true }
 
+// How many times an alert is reported, in an object or as a single.
+pub spec fn Report.count(self, name: Str) -> Int {
+  @tracks.sum(entry => mentions(entry.detections, name))
+    + @flares.sum(entry => mentions(entry.detections(), name))
+    + mentions(@singles, name)
+}
+
+spec fn mentions(sightings: [Sighting], name: Str) -> Int {
+  sightings.count(seen => seen.id == name)
+}
+
+spec fn FlareEntry.detections(self) -> [Sighting] {
+  @episodes.flat_map(episode => episode.detections)
+}
+
+// Whether the sightings are these detections' alerts, one for one, as the input gave them.
+spec fn shows(sightings: [Sighting], night: Night, detections: [Detection]) -> Bool {
+  night.has_all(detections) and sightings.size == detections.size and every at, seen in sightings {
+    alert = night.alerts[detections[at].id]
+    seen.id == alert.name
+      and seen.exposure == alert.exposure
+      and seen.time == night.time(detections[at])
+      and identical((seen.ra, seen.dec), (alert.place.ra, alert.place.dec))
+      and seen.mag == alert.magnitude
+  }
+}
+
 // Objects are numbered in the order that they were first seen.
 pub fn Report.of(night: Night, linking: Linking) -> Report {
+  proved require linking.divides(night)
+  claim every alert in night.alerts { result.count(alert.name) == 1 }
+  claim shows(result.singles, night, linking.singles)
+
   var tracks = List<TrackEntry>(), flares = List<FlareEntry>()
-  for object in linking.objects.sorted_by(object => object.group().detections[0].id) {
+  objects = linking.objects.sorted_by(object => object.group().detections[0].id)
+  for at, object in objects {
+    invariant every id, alert in night.alerts {
+      tracks.sum(entry => mentions(entry.detections, alert.name))
+          + flares.sum(entry => mentions(entry.detections(), alert.name))
+        == objects[..at].sum(done => count_in(done.group().detections, id))
+    }
+
     score = object.score.round_to(1)
     match object.explanation {
       :track(found) => tracks.push(track_entry(night, found, "T{tracks.size + 1}", score))
@@ -66,6 +104,9 @@ fn round_angle(degrees: F64, digits: Int) -> F64 {
 }
 
 fn track_entry(night: Night, found: Track, id: Str, score: F64) -> TrackEntry {
+  proved require night.has_all(found.group.detections)
+  claim shows(result.detections, night, found.group.detections)
+
   detections = found.group.detections
   first = detections[0]
   start = found.fit.spot(first.hours, first.magnitude).position
@@ -87,13 +128,18 @@ fn track_entry(night: Night, found: Track, id: Str, score: F64) -> TrackEntry {
 }
 
 fn flare_entry(night: Night, found: Flare, id: Str, score: F64) -> FlareEntry {
+  proved require night.has_all(found.group.detections)
+  claim shows(result.detections(), night, found.group.detections)
+
+  episodes = found.episodes.map(episode => episode_entry(night, episode))
+  proof episodes_show_all(episodes, night, found.episodes)
   place = night.plane.coordinates(found.fit.position)
   FlareEntry {
     id,
     score,
     ra: round_angle(place.ra, places),
     dec: place.dec.round_to(places),
-    episodes: found.episodes.map(episode => episode_entry(night, episode)),
+    episodes,
   }
 }
 
@@ -110,6 +156,8 @@ fn episode_entry(night: Night, episode: Episode) -> EpisodeEntry {
 }
 
 fn sightings(night: Night, detections: [Detection]) -> List<Sighting> {
+  claim if night.has_all(detections) { shows(result, night, detections) }
+
   detections.map(detection => {
     alert = night.alerts[detection.id]
     Sighting {
@@ -126,4 +174,31 @@ fn sightings(night: Night, detections: [Detection]) -> List<Sighting> {
 fn miss(night: Night, index: Size) -> Miss {
   exposure = night.images[index].exposure
   Miss { exposure: exposure.name, time: exposure.time, limit_mag: exposure.limit }
+}
+
+proof fn mentions_follow_ids(
+  sightings: [Sighting],
+  night: Night,
+  detections: [Detection],
+  id: Size,
+) {
+  about shows(sightings, night, detections), count_in(detections, id)
+
+  require shows(sightings, night, detections), id < night.alerts.size
+
+  claim mentions(sightings, night.alerts[id].name) == count_in(detections, id)
+}
+
+proof fn episodes_show_all(entries: [EpisodeEntry], night: Night, episodes: [Episode]) {
+  require entries.size == episodes.size
+  require every at, entry in entries { shows(entry.detections, night, episodes[at].detections) }
+  claim shows(
+    entries.flat_map(entry => entry.detections),
+    night,
+    episodes.flat_map(episode => episode.detections),
+  )
+
+  if entries.size > 0 {
+    episodes_show_all(entries[..entries.size - 1], night, episodes[..episodes.size - 1])
+  }
 }
