@@ -14,6 +14,13 @@ pub type Episode {
   pub readonly absent_after: Size?,
 }
   claim @detections.size > 0
+  claim is_in_order(@detections)
+
+spec fn is_in_order(detections: [Detection]) -> Bool {
+  every j in 0..detections.size {
+    every i in 0..j { detections[i].exposure < detections[j].exposure }
+  }
+}
 
 pub fn Episode.first(self) -> Detection { @detections[0] }
 
@@ -176,7 +183,7 @@ fn went_dark(night: Night, fit: Fit, before: Detection, after: Detection, margin
 }
 
 fn episode(night: Night, fit: Fit, detections: [Detection], margin: Margin) -> Episode {
-  proved require night.has_all(detections)
+  proved require night.has_all(detections), is_in_order(detections)
   proved require every at in 1..detections.size {
     not is_dark_between(night, fit, detections[at - 1], detections[at], margin)
   }

@@ -70,10 +70,80 @@ spec fn shows(sightings: [Sighting], night: Night, detections: [Detection]) -> B
   }
 }
 
+spec fn Miss.names(self, night: Night, index: Size) -> Bool {
+  night.images.get(index) is some(image)
+    and @exposure == image.exposure.name
+    and @time == image.exposure.time
+    and @limit_mag == image.exposure.limit
+}
+
+spec fn names_all(misses: [Miss], night: Night, indexes: [Size]) -> Bool {
+  misses.size == indexes.size and every at, miss in misses { miss.names(night, indexes[at]) }
+}
+
+spec fn names_bound(bound: Miss?, night: Night, absence: Size?) -> Bool {
+  if absence is some(index) {
+    bound is some(miss) and miss.names(night, index)
+  } else {
+    bound is none
+  }
+}
+
+spec fn TrackEntry.describes(self, night: Night, track: Track) -> Bool {
+  shows(@detections, night, track.group.detections)
+    and names_all(@absences, night, track.absences)
+    and names_all(@blends, night, track.blends)
+}
+
+spec fn FlareEntry.describes(self, night: Night, flare: Flare) -> Bool {
+  shows(@detections(), night, flare.group.detections)
+    and @episodes.size == flare.episodes.size
+    and every at, entry in @episodes { entry.describes(night, flare.episodes[at]) }
+}
+
+spec fn EpisodeEntry.describes(self, night: Night, episode: Episode) -> Bool {
+  shows(@detections, night, episode.detections)
+    and names_bound(@onset_after, night, episode.absent_before)
+    and names_bound(@faded_by, night, episode.absent_after)
+    and @onset_by == @detections[0].time
+    and @last_seen == @detections[@detections.size - 1].time
+    and every seen in @detections {
+      @onset_by <= seen.time <= @last_seen and @peak_mag <= seen.mag
+    }
+    and any seen in @detections { @peak_mag == seen.mag }
+}
+
+spec fn is_one_per_exposure(sightings: [Sighting]) -> Bool {
+  every j in 0..sightings.size {
+    every i in 0..j { sightings[i].exposure != sightings[j].exposure }
+  }
+}
+
 // Objects are numbered in the order that they were first seen.
 pub fn Report.of(night: Night, linking: Linking) -> Report {
   proved require linking.divides(night)
   claim every alert in night.alerts { result.count(alert.name) == 1 }
+  claim every entry in result.tracks {
+    entry.detections.size >= 3 and is_one_per_exposure(entry.detections)
+  }
+
+  claim every entry in result.flares {
+    entry.detections().size >= 2 and is_one_per_exposure(entry.detections())
+  }
+
+  // Each entry is one of the linked objects, with that object's own absences and bounds.
+  claim every entry in result.tracks {
+    any object in linking.objects {
+      object.explanation is :track(found) and entry.describes(night, found)
+    }
+  }
+
+  claim every entry in result.flares {
+    any object in linking.objects {
+      object.explanation is :flare(found) and entry.describes(night, found)
+    }
+  }
+
   claim shows(result.singles, night, linking.singles)
 
   var tracks = List<TrackEntry>(), flares = List<FlareEntry>()
@@ -105,7 +175,7 @@ fn round_angle(degrees: F64, digits: Int) -> F64 {
 
 fn track_entry(night: Night, found: Track, id: Str, score: F64) -> TrackEntry {
   proved require night.has_all(found.group.detections)
-  claim shows(result.detections, night, found.group.detections)
+  claim result.describes(night, found) and is_one_per_exposure(result.detections)
 
   detections = found.group.detections
   first = detections[0]
@@ -129,9 +199,11 @@ fn track_entry(night: Night, found: Track, id: Str, score: F64) -> TrackEntry {
 
 fn flare_entry(night: Night, found: Flare, id: Str, score: F64) -> FlareEntry {
   proved require night.has_all(found.group.detections)
-  claim shows(result.detections(), night, found.group.detections)
+  claim result.describes(night, found) and is_one_per_exposure(result.detections())
 
+  prove every episode in found.episodes { night.has_all(episode.detections) }
   episodes = found.episodes.map(episode => episode_entry(night, episode))
+  prove every at, entry in episodes { entry.describes(night, found.episodes[at]) }
   proof episodes_show_all(episodes, night, found.episodes)
   place = night.plane.coordinates(found.fit.position)
   FlareEntry {
@@ -144,6 +216,9 @@ fn flare_entry(night: Night, found: Flare, id: Str, score: F64) -> FlareEntry {
 }
 
 fn episode_entry(night: Night, episode: Episode) -> EpisodeEntry {
+  proved require night.has_all(episode.detections)
+  claim result.describes(night, episode)
+
   detections = episode.detections
   EpisodeEntry {
     onset_after: episode.absent_before.map(index => miss(night, index)),
