@@ -121,10 +121,75 @@ pub fn Night.new(take exposures: List<Exposure>, take alerts: List<Alert>) -> Ni
       and is_permutation(result.images.map(image => image.exposure), old exposures)
   }
 
-  exposures.sort_by(exposure => (exposure.time, exposure.name[..]))
-  indexes = index_by_name(exposures)
+  in_order = by_time(exposures)
+  indexes = index_by_name(in_order)
   check_names(alerts, indexes)
+  lay_out(in_order, by_exposure(alerts, indexes), indexes)
+}
+
+// The same rows in another order make the very same night, and the report depends on nothing else
+// but the settings.
+pub proof fn row_order_is_ignored(
+  exposures: List<Exposure>,
+  alerts: List<Alert>,
+  other_exposures: List<Exposure>,
+  other_alerts: List<Alert>,
+) {
+  require is_permutation(exposures, other_exposures), is_permutation(alerts, other_alerts)
+  require Night(exposures, alerts) returns _, Night(other_exposures, other_alerts) returns _
+  claim if Night(exposures, alerts) returns night
+      and Night(other_exposures, other_alerts) returns other {
+    identical(night, other)
+  }
+
+  permutation_sorted(by_time(other_exposures), by_time(exposures), is_earlier)
+  indexes = index_by_name(by_time(exposures))
+  permutation_sorted(
+    by_exposure(other_alerts, indexes),
+    by_exposure(alerts, indexes),
+    (a, b) => comes_first(a, b, indexes),
+  )
+}
+
+fn by_time(take exposures: List<Exposure>) -> List<Exposure> {
+  claim is_permutation(result, old exposures) and result.sorted(is_earlier)
+
+  exposures.sort_by(exposure => (exposure.time, exposure.name[..]))
+  exposures
+}
+
+spec fn is_earlier(a: Exposure, b: Exposure) -> Bool {
+  a.time < b.time or (a.time == b.time and a.name < b.name)
+}
+
+fn by_exposure(take alerts: List<Alert>, indexes: Map<Text, Size>) -> List<Alert> {
+  claim is_permutation(result, old alerts) and result.sorted((a, b) => comes_first(a, b, indexes))
+
   alerts.sort_by(alert => (indexes[alert.exposure], alert.name[..]))
+  alerts
+}
+
+spec fn comes_first(a: Alert, b: Alert, indexes: Map<Text, Size>) -> Bool {
+  left = indexes.get(a.exposure) else 0
+  right = indexes.get(b.exposure) else 0
+  left < right or (left == right and a.name < b.name)
+}
+
+fn lay_out(exposures: [Exposure], take alerts: List<Alert>, indexes: Map<Text, Size>) -> Night {
+  proved require exposures.sorted(is_earlier)
+  proved require every index, exposure in exposures { indexes.get(exposure.name) == index }
+  proved require every name, index in indexes {
+    index < exposures.size and exposures[index].name == name
+  }
+
+  proved require every j in 0..alerts.size {
+    every i in 0..j { alerts[i].name != alerts[j].name }
+  }
+
+  claim if succeeds {
+    identical(result.alerts, old alerts)
+      and identical(result.images.map(image => image.exposure), exposures)
+  }
 
   plane = Plane.around(alerts.map(alert => alert.place))
   start = alerts.first().map(alert => exposures[indexes[alert.exposure]].time) else Moment.epoch()
