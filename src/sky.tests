@@ -1,3 +1,6 @@
+import random
+import ./globe
+
 fn at(ra: F64, dec: F64) -> Coordinates { Coordinates { ra, dec } }
 
 fn Plane.point(self, ra: F64, dec: F64) -> Point {
@@ -58,4 +61,30 @@ test "a field elsewhere on the sky covers nothing here" {
   plane = Plane.around([at(150.0, 0.0)])
   elsewhere = Field { center: at(each(152.0, 240.0, 330.0), 0.0), width: 1.0, height: 1.0 }
   expect not plane.footprint(elsewhere).covers(vec2(0.0, 0.0), 0.0)
+}
+
+test "a footprint agrees with trigonometry, for any field and wherever the map is centered" (
+  seed: u32,
+) {
+  var rng = random.new(seed)
+  center = at(360.0 * rng.float(), (90.0 * rng.normal()).clamp(-90.0, 90.0))
+  field = Field {
+    center,
+    width: 0.01 + 3.0 * rng.float(),
+    height: 0.01 + 3.0 * rng.float(),
+    angle: 720.0 * rng.float() - 360.0,
+  }
+
+  plane =
+    Plane.around([globe.place_at(center, vec2(rng.float() - 0.5, rng.float() - 0.5) * 36_000.0)])
+  footprint = plane.footprint(field)
+  for _ in 0..50 {
+    place = globe.place_at(center, vec2(rng.float() - 0.5, rng.float() - 0.5) * 12_000.0)
+    depth = globe.depth_inside(field, place)
+
+    // The map stretches a distance from an edge by up to 1.6%, but doesn't move the edge.
+    stretch = 0.016 * depth.abs() + 0.000001
+    point = try plane.project(place)
+    expect footprint.covers(point, depth - stretch) and not footprint.covers(point, depth + stretch)
+  }
 }
