@@ -1,133 +1,139 @@
-// The rules in NOTES.md, checked on the report of small nights where everything gets in the way of
-// everything else.
+// The rules in NOTES.md, checked on the reports of drawn nights.
 import random
+import vectors { vec2 }
+import ./globe { depth_inside, offset_of, place_at }
 import ./link { link }
+import ./night { Alert, Exposure }
 import ./object { Settings }
 import ./scenes { Scene }
+import ./skies { Picture, Sky, Source }
+import ./sky { Coordinates }
 
-type Small = Int where -2 <= it <= 2
-type Weather = clear | hazy | elsewhere
-
-// It's seen in the exposures whose bit in `missed` is 0, where the weather allows.
-data Source {
-  east: Small,
-  north: Small,
-  speed_east: Small,
-  speed_north: Small,
-  shade: Small,
-  missed: u8,
-}
-
-data Sky { weather: [Weather; 6], sources: List<Source>, seed: u8 }
-
-fn Sky.scene(self) -> Scene {
-  var scene = Scene(6), rng = random.new(@seed)
-  for exposure, weather in @weather {
-    if weather == :hazy { scene.exposures[exposure].limit = 18.5 }
-    if weather == :elsewhere {
-      scene.point_away(exposure)
-      continue
-    }
-
-    for index, source in @sources.first_items(8) {
-      magnitude = night.Thousandths.units(18_000 + 400 * source.shade)
-      is_missed = ((source.missed >> exposure) & 1) == 1
-      if is_missed or magnitude > scene.exposures[exposure].limit { continue }
-      east = F64(source.east + source.speed_east * (exposure - 2)) + 0.2 * rng.normal()
-      north = F64(source.north + source.speed_north * (exposure - 2)) + 0.2 * rng.normal()
-      scene.see("s{index}-", exposure, east, north, magnitude)
-    }
-  }
-
-  scene
-}
-
-fn Scene.report(self) -> Report {
+fn Scene.report(self, settings: Settings) -> Report {
   night = @night()
-  Report.of(night, link(night, Settings {}))
+  Report.of(night, link(night, settings))
 }
+
+fn Sky.report(self) -> Report { @scene().report(@settings()) }
 
 fn Report.objects(self) -> List<List<Sighting>> {
   @tracks.map(entry => entry.detections)
     + @flares.map(entry => entry.episodes.flat_map(episode => episode.detections))
 }
 
-test "every alert is reported once, and no object has two from one exposure" (sky: Sky) {
-  scene = sky.scene()
-  found = scene.report()
+fn check_division(sky: Sky) {
+  found = sky.report()
   reported = found.objects().flat_map(detections => detections) + found.singles
-  expect reported.map(seen => seen.id).sorted() == scene.alerts.map(alert => alert.name).sorted()
+  expect reported.map(seen => seen.id).sorted()
+    == sky.scene().alerts.map(alert => alert.name).sorted()
   for detections in found.objects() {
     expect Set.of(detections.map(seen => seen.exposure)).size == detections.size
   }
 
-  expect found.tracks.all(entry => entry.detections.size >= 3)
+  expect found.tracks.all(entry => Set.of(entry.detections.map(seen => seen.time)).size >= 3)
+}
+
+test "every alert is reported once, and no object has two from one exposure" (sky: Sky) {
+  check_division(sky)
 }
 
 // Whether a reported absence is true to the input, for something at this place and brightness.
-fn Scene.bears_out(self, miss: Miss, ra: F64, dec: F64, magnitude: Magnitude) -> Bool {
-  exposure = @exposures.first_where(listed => listed.name == miss.exposure) else return false
-  exposure.field.center == scenes.place(0.0, 0.0)
-    and exposure.limit >= magnitude + 0.5
-    and @alerts.all(alert => {
-      alert.exposure != miss.exposure
-        or (alert.place.ra - ra).hypot(alert.place.dec - dec) * 3600.0 > 0.79
+fn Sky.bears_out(self, miss: Miss, place: Coordinates, magnitude: Magnitude) -> Bool {
+  scene = @scene()
+  exposure = scene.exposures.first_where(listed => listed.name == miss.exposure) else return false
+  depth_inside(exposure.field, place) > 0.0
+    and exposure.limit >= magnitude + @caution.margin
+    and scene.alerts.all(alert => {
+      alert.exposure != miss.exposure or offset_of(place, alert.place).length() > 3.95 * alert.error
     })
 }
 
-test "every reported absence covered the spot, was deep enough and was empty" (sky: Sky) {
-  scene = sky.scene()
-  found = scene.report()
+fn check_absences(sky: Sky) {
+  found = sky.report()
   for entry in found.tracks {
+    heading = vec2(entry.direction.to_radians().sin(), entry.direction.to_radians().cos())
     for miss in entry.absences {
-      degrees = entry.speed * (miss.time - entry.time).float_seconds() / 3600.0 / 3600.0
-      ra = entry.ra + degrees * entry.direction.to_radians().sin()
-      dec = entry.dec + degrees * entry.direction.to_radians().cos()
-      expect entry.detections.all(seen => scene.bears_out(miss, ra, dec, seen.mag))
+      travel = entry.speed * (miss.time - entry.time).float_seconds() / 3600.0
+      place = place_at(Coordinates { ra: entry.ra, dec: entry.dec }, heading * travel)
+      expect entry.detections.all(seen => sky.bears_out(miss, place, seen.mag))
     }
   }
 
   for entry in found.flares {
+    place = Coordinates { ra: entry.ra, dec: entry.dec }
     for episode in entry.episodes {
       first = episode.detections[0]
       last = episode.detections[episode.detections.size - 1]
       if episode.onset_after is some(miss) {
-        expect miss.time < first.time and scene.bears_out(miss, entry.ra, entry.dec, first.mag)
+        expect miss.time < first.time and sky.bears_out(miss, place, first.mag)
       }
 
       if episode.faded_by is some(miss) {
-        expect miss.time > last.time and scene.bears_out(miss, entry.ra, entry.dec, last.mag)
+        expect miss.time > last.time and sky.bears_out(miss, place, last.mag)
       }
     }
   }
 }
 
-test "the order of the rows changes nothing" (sky: Sky) {
+test "every reported absence covered the spot, was deep enough and was empty" (sky: Sky) {
+  check_absences(sky)
+}
+
+fn check_shuffled(sky: Sky) {
   var shuffled = sky.scene(), rng = random.new(sky.seed)
   rng.shuffle(edit shuffled.exposures)
   rng.shuffle(edit shuffled.alerts)
-  expect shuffled.report() == sky.scene().report()
+  expect shuffled.report(sky.settings()) == sky.report()
+}
+
+test "the order of the rows changes nothing" (sky: Sky) { check_shuffled(sky) }
+
+// Each blind exposure has a time in quarter hours, and is too shallow or else points elsewhere.
+fn check_blind(sky: Sky, blind: [(u8, Bool)]) {
+  var scene = sky.scene()
+  for index, (quarters, is_shallow) in blind {
+    scene.exposures.push(Exposure {
+      name: "blind{index}",
+      time: Moment.epoch() + 15m * (Int(quarters) % 30 - 4),
+      field: sky.field(Picture {
+        weather: if is_shallow { :clear } else { :elsewhere },
+        turn: quarters,
+      }),
+      limit: if is_shallow { skies.brightest + sky.caution.margin - 0.001 } else { 21 },
+    })
+  }
+
+  expect scene.report(sky.settings()) == sky.report()
 }
 
 test "empty exposures that couldn't have seen anything change nothing" (
   sky: Sky,
   blind: List<(u8, Bool)>,
 ) {
-  var scene = sky.scene()
-  for index, (quarters, is_shallow) in blind {
-    var exposure = Scene(1).exposures[0]
-    exposure.name = "blind{index}"
-    exposure.time += 15m * (Int(quarters) % 30 - 4)
-    if is_shallow { exposure.limit = 17.6 } else { exposure.field.center.dec = 2.0 }
-    scene.exposures.push(exposure)
-  }
+  check_blind(sky, blind)
+}
 
-  expect scene.report() == sky.scene().report()
+test "lively skies keep all of those rules" {
+  seed = each(0..400)
+  sky = Sky.lively(seed)
+  check_division(sky)
+  check_absences(sky)
+  check_shuffled(sky)
+  check_blind(sky, List.filled_by(5, at => (u8((seed + 7 * at) % 256), at % 2 == 0)))
 }
 
 test "these skies do hold tracks with absences, and flares with bounds" {
-  still = Source { east: 0, north: 0, speed_east: 0, speed_north: 0, shade: 0, missed: 1 }
-  moving = Source { ..still, speed_east: 2, missed: 32 }
-  found = Sky { weather: [:clear; 6], sources: [still, moving], seed: 0 }.scene().report()
+  sources = [Source { missed: 1 }, Source { speed_east: 2, missed: 32 }]
+  found = Sky { site: each(skies.Site.all), sources }.report()
   expect found.tracks[0].absences.size == 1 and found.flares[0].episodes[0].onset_after is not none
+}
+
+test "lively skies are rich in absences, blends, bounds and episodes" {
+  reports = List.filled_by(400, seed => Sky.lively(seed).report())
+  tracks = reports.flat_map(found => found.tracks)
+  flares = reports.flat_map(found => found.flares)
+  expect tracks.count(entry => not entry.absences.is_empty()) >= 40
+  expect tracks.count(entry => not entry.blends.is_empty()) >= 15
+  expect flares.count(entry => entry.episodes[0].onset_after is not none) >= 40
+  expect flares.count(entry => entry.episodes.size > 1) >= 40
 }
