@@ -3,6 +3,7 @@ import random
 import vectors { vec2 }
 import ./globe { depth_inside, offset_of, place_at }
 import ./link { link }
+import ./model { Course, Verdict }
 import ./night { Alert, Exposure }
 import ./object { Settings }
 import ./scenes { Scene }
@@ -79,6 +80,91 @@ test "every reported absence covered the spot, was deep enough and was empty" (s
   check_absences(sky)
 }
 
+fn check_track(sky: Sky, entry: TrackEntry) {
+  scene = sky.scene()
+  course = Course.of(scene, entry.detections.map(seen => seen.id), is_moving: true)
+  start = course.place(entry.time)
+  step = offset_of(start, course.place(entry.time + 1h))
+  turn = (entry.direction - step.x.atan2(step.y).to_degrees() + 180.0).floor_mod(360.0) - 180.0
+
+  // These are as close as the report's rounding allows.
+  expect entry.time == entry.detections[0].time
+  expect offset_of(start, Coordinates { ra: entry.ra, dec: entry.dec }).length() < 0.0003
+  expect entry.speed.is_near(step.length(), 0.0051) and turn.abs() < 0.051
+
+  faintest = entry.detections.map(seen => seen.mag).max() else panic("a track was seen")
+  for exposure in scene.exposures {
+    is_seen = entry.detections.any(seen => seen.exposure == exposure.name)
+    verdict: Verdict = if is_seen {
+      :blind
+    } else {
+      course.verdict(scene, exposure, faintest, sky.caution.margin)
+    }
+
+    if verdict == :too_close { continue }
+    expect entry.absences.any(miss => miss.exposure == exposure.name) == (verdict == :absence)
+    expect entry.blends.any(miss => miss.exposure == exposure.name) == (verdict == :blend)
+  }
+}
+
+fn check_flare(sky: Sky, entry: FlareEntry) {
+  scene = sky.scene()
+  detections = entry.episodes.flat_map(episode => episode.detections)
+  course = Course.of(scene, detections.map(seen => seen.id), is_moving: false)
+  place = Coordinates { ra: entry.ra, dec: entry.dec }
+  expect offset_of(course.place(Moment.epoch()), place).length() < 0.0003
+
+  // For each detection, the times of the exposures that should have shown the flare as it was then.
+  var absences = List<List<Moment>>()
+  for seen in detections {
+    absences.push([])
+    for exposure in scene.exposures {
+      verdict = course.verdict(scene, exposure, seen.mag, sky.caution.margin)
+      if verdict == :too_close { return }
+      if verdict == :absence { absences[absences.size - 1].push(exposure.time) }
+    }
+  }
+
+  // Each episode is its onset's two bounds, its number of detections, and its fading's two bounds.
+  var expected = List<(Moment?, Moment, Int, Moment, Moment?)>()
+  for at, seen in detections {
+    is_new = at == 0
+      or absences[at].any(
+        time => detections[at - 1].time < time < seen.time and absences[at - 1].has(time)
+      )
+    if is_new {
+      expected.push(
+        (absences[at].filter(time => time < seen.time).max(), seen.time, 0, seen.time, none)
+      )
+    }
+
+    edit episode = expected[expected.size - 1]
+    episode.2 += 1
+    episode.3 = seen.time
+    episode.4 = absences[at].filter(time => time > seen.time).min()
+  }
+
+  expect expected == entry.episodes.map(episode => {
+    (
+      episode.onset_after?.time,
+      episode.onset_by,
+      Int(episode.detections.size),
+      episode.last_seen,
+      episode.faded_by?.time,
+    )
+  })
+}
+
+fn check_against_model(sky: Sky) {
+  found = sky.report()
+  for entry in found.tracks { check_track(sky, entry) }
+  for entry in found.flares { check_flare(sky, entry) }
+}
+
+test "places, motions, absences and bounds are just what a slow model finds" (sky: Sky) {
+  check_against_model(sky)
+}
+
 fn check_shuffled(sky: Sky) {
   var shuffled = sky.scene(), rng = random.new(sky.seed)
   rng.shuffle(edit shuffled.exposures)
@@ -113,13 +199,13 @@ test "empty exposures that couldn't have seen anything change nothing" (
   check_blind(sky, blind)
 }
 
-test "lively skies keep all of those rules" {
-  seed = each(0..400)
+test "lively skies keep all of those rules" (seed: u32) {
   sky = Sky.lively(seed)
   check_division(sky)
   check_absences(sky)
+  check_against_model(sky)
   check_shuffled(sky)
-  check_blind(sky, List.filled_by(5, at => (u8((seed + 7 * at) % 256), at % 2 == 0)))
+  check_blind(sky, List.filled_by(5, at => (u8((Int(seed) + 7 * at) % 256), at % 2 == 0)))
 }
 
 test "these skies do hold tracks with absences, and flares with bounds" {
