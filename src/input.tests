@@ -15,6 +15,19 @@ test "columns may come in any order and case, with others beside them" {
   ]
 }
 
+test "each of an exposure's columns goes to its own field" {
+  text = "id,time,ra,dec,width,height,limit_mag,angle\ne,40587,10,-5,2,0.5,20.25,"
+  (written, angle) = each(("30", 30.0), ("", 0.0))
+  field = Field { center: Coordinates { ra: 10.0, dec: -5.0 }, width: 2.0, height: 0.5, angle }
+  expect read_exposures("{text}{written}")
+    == [Exposure { name: "e", time: Moment.epoch(), field, limit: 20.25 }]
+}
+
+test "an error at either end of its range is accepted" {
+  error = each(0.0001, 3600.0)
+  expect read_alerts("id,exposure,ra,dec,mag,pos_err\na,e,10,5,18,{error}")[0].error == error
+}
+
 test "a blank error takes its default" {
   expect read_alerts("id,exposure,ra,dec,mag,pos_err\na,e,10,5,18,")[0].error == 0.3
 }
@@ -35,7 +48,11 @@ test "a number out of range is refused, with its line" {
     "{alert_header}a,e,10,5,18\nb,e,10,{each("90.1", "", "nan", "1e999")},18"
   ) fails BadTable { line: 3, message: "dec must be a number from -90 to 90" }
   expect read_alerts("{alert_header}a,e,10,5,99") fails BadTable { line: 2, .. }
-  expect read_alerts("id,exposure,ra,dec,mag,pos_err\na,e,10,5,18,0") fails BadTable { line: 2, .. }
+  error = each("0", "0.00009", "3600.1")
+  expect read_alerts("id,exposure,ra,dec,mag,pos_err\na,e,10,5,18,{error}") fails BadTable {
+    line: 2,
+    ..,
+  }
 }
 
 test "a table of the wrong shape is refused" {

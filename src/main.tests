@@ -1,6 +1,8 @@
 // These tests run the real main on a simulated machine.
 import tasks
 import server/scenarios { CommandResult, run_command, start_command, write_file }
+import ./scenes { Scene }
+import ./skies { Sky }
 
 // The second exposure is shallow.
 const exposures = """
@@ -58,6 +60,37 @@ test "the options change the top speed and what counts as an absence" with scena
   })
 }
 
+fn write_tables(scene: Scene) {
+  var text = "limit_mag,angle,height,width,dec,ra,time,id\n"
+  for exposure in scene.exposures {
+    field = exposure.field
+    text += "{exposure.limit},{field.angle},{field.height},{field.width},"
+    text += "{field.center.dec},{field.center.ra},{exposure.time},{exposure.name}\n"
+  }
+
+  write_file("e.csv", text)
+  text = "mag_err,pos_err,mag,dec,ra,exposure,id\n"
+  for alert in scene.alerts {
+    text += "{alert.magnitude_error},{alert.error},{alert.magnitude},"
+    text += "{alert.place.dec},{alert.place.ra},{alert.exposure},{alert.name}\n"
+  }
+
+  write_file("a.csv", text)
+}
+
+test "every column and the margin reach the linker, and its whole report is printed"
+    with scenarios {
+  with_tool(() => {
+    for seed in 0..40 {
+      sky = Sky.lively(seed)
+      write_tables(sky.scene())
+      night = sky.scene().night()
+      expected = Report.of(night, link(night, sky.settings()))
+      expect report_for(" --margin {sky.caution.margin}") == expected
+    }
+  })
+}
+
 const example_exposures: [u8] = embed "../example/exposures.csv"
 const example_alerts: [u8] = embed "../example/alerts.csv"
 const example_report: [u8] = embed "../example/report.txt"
@@ -106,6 +139,25 @@ test "bad input is refused, with where and why" with scenarios {
       == refusal("a.csv: line 9: mag must be a number from -30 to 40")
     write_file("a.csv", "{alerts}\nx,e9,150,0,18")
     expect run_command("e.csv a.csv") == refusal("alert x is from the unknown exposure e9")
+  })
+}
+
+test "tables that disagree are refused, and nothing is reported" with scenarios {
+  (exposure, alert, message) = each(
+    ("e0,61413.5,150,0,1,1,21", "", "two exposures have the id e0"),
+    ("", "m0,e4,150,0,18", "two alerts have the id m0"),
+    ("", "x,e0,150.6,0,18", "alert x lies outside its exposure e0"),
+    (
+      "far,61413.5,165,0,1,1,21",
+      "x,far,165,0,18",
+      "alert x is over 10 degrees from the middle of the alerts",
+    ),
+  )
+
+  with_tool(() => {
+    write_file("e.csv", "{exposures}\n{exposure}")
+    write_file("a.csv", "{alerts}\n{alert}")
+    expect run_command("e.csv a.csv") == refusal(message)
   })
 }
 
