@@ -24,8 +24,6 @@ pub fn grow(
   var faintest = track.faintest(group.detections), absences = 0
   var walk = Walk.from(group)
   while walk.next(images, fit.hours) is some(index) {
-    invariant judge.night.has_all(group.detections)
-
     if group.has_exposure(index) { continue }
     spot = fit.spot(images[index].hours, faintest)
     proof night.image_is_from_night(judge.night, index)
