@@ -9,8 +9,9 @@ pub type Margin = Thousandths where 0 <= it <= 10
 // Where an object should be, with the standard deviation of that position, and how bright.
 pub data Spot { position: Point, error: F64, magnitude: Magnitude }
 
-// In arcseconds. A spot that's less certain than this could be anywhere on the sky.
-const max_error = 1e9
+// A line that's extended far enough can give any numbers. Beyond these, which are many times the
+// width of the sky, rounding is too coarse to narrow a search by.
+fn Spot.is_in_range(self) -> Bool { 0.0 <= @error <= 1e8 and @position.x.abs() <= 1e8 }
 
 // The squared distance to a detection, in standard deviations.
 pub fn Spot.misfit(self, detection: Detection) -> F64 {
@@ -20,7 +21,7 @@ pub fn Spot.misfit(self, detection: Detection) -> F64 {
 
 pub fn Spot.matches(self, detection: Detection) -> Bool {
   // An alert that's this close is never overlooked, however sure or unsure the spot is.
-  claim if 0.0 <= @error <= max_error
+  claim if @is_in_range()
       and (detection.position - @position).length_squared()
         <= 15.0 * (detection.error * detection.error) {
     result
@@ -29,19 +30,19 @@ pub fn Spot.matches(self, detection: Detection) -> Bool {
   @misfit(detection) <= match_sigmas * match_sigmas
 }
 
-// The detections that are no further than `reach` east or west of `middle`.
-pub fn strip(image: Image, middle: F64, reach: F64) -> [Detection] {
+// The detections from `west` to `east`.
+pub fn strip(image: Image, west: F64, east: F64) -> [Detection] {
   claim every found in image.detections {
-    if -reach <= found.position.x - middle <= reach { found.is_among(result) }
+    if west <= found.position.x <= east { found.is_among(result) }
   }
 
   claim every found in result { found.is_among(image.detections) }
 
-  start = image.detections.partition_point(found => found.position.x - middle < -reach)
+  start = image.detections.partition_point(found => found.position.x < west)
   rest = image.detections[start..]
-  size = rest.find_where(found => found.position.x - middle > reach) else rest.size
+  size = rest.find_where(found => found.position.x > east) else rest.size
   prove every at, found in image.detections {
-    if -reach <= found.position.x - middle <= reach {
+    if west <= found.position.x <= east {
       start <= at < start + size and identical(rest[..size][at - start], found)
     }
   }
@@ -61,32 +62,38 @@ pub fn near(image: Image, spot: Spot) -> [Detection] {
 
   claim every found in result { found.is_among(image.detections) }
 
-  if not (0.0 <= spot.error <= max_error) { return image.detections }
+  if not spot.is_in_range() { return image.detections }
   reach = reach_sigmas * (spot.error + image.largest_error)
   prove every found in image.detections {
-    if spot.matches(found) { -reach <= found.position.x - spot.position.x <= reach }
+    if spot.matches(found) {
+      spot.position.x - reach <= found.position.x <= spot.position.x + reach
+    }
   } by {
     match_is_in_reach(spot, found, image.largest_error)
   }
 
-  strip(image, spot.position.x, reach)
+  strip(image, spot.position.x - reach, spot.position.x + reach)
 }
 
 proof fn match_is_in_reach(spot: Spot, found: Detection, largest_error: F64) {
-  require 0.0 <= spot.error <= max_error, found.error <= largest_error <= 3600.0
-  require spot.matches(found)
+  require spot.is_in_range(), spot.matches(found), found.error <= largest_error <= 3600.0
 
   spec reach = reach_sigmas * (spot.error + largest_error)
-  spec east = found.position.x - spot.position.x
-  claim -reach <= east <= reach
+  claim spot.position.x - reach <= found.position.x <= spot.position.x + reach
 
+  // Anything this far east or west is too far, and the strip's rounded edges are further still.
+  limit = 4.005 * (spot.error + largest_error)
+  east = found.position.x - spot.position.x
   variance = spot.error * spot.error + found.error * found.error
-  prove reach * reach > 16.01 * variance
-  prove reach * reach / variance > 16.0
+  prove limit * limit > 16.01 * variance
+  prove limit * limit / variance > 16.0
   prove east * east / variance <= 16.0
-  prove east * east < reach * reach
-  prove if east > reach { east * east >= east * reach >= reach * reach }
-  prove if east < -reach { east * east >= east * -reach >= reach * reach }
+  prove east * east < limit * limit
+  prove if east > limit { east * east >= east * limit >= limit * limit }
+  prove if east < -limit { east * east >= east * -limit >= limit * limit }
+  prove -limit <= east <= limit
+  prove (spot.position.x + reach) - spot.position.x > limit
+  prove (spot.position.x - reach) - spot.position.x < -limit
 }
 
 // The whole of the spot's uncertainty has to be covered, or the object may have been just outside.

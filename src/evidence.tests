@@ -51,7 +51,7 @@ test "the search by strips finds what a look at every alert finds" (alerts: List
 
 test "a spot that could be anywhere is near every alert, and is no absence" {
   night = night_with_one_alert()
-  spot = Spot { ..spot_at(night, 50.0, 0.0), error: each(1e9, 1e200, F64.infinity()) }
+  spot = Spot { ..spot_at(night, 50.0, 0.0), error: each(1e8, 1e9, 1e200, F64.infinity()) }
   expect near(night.images[0], spot) == night.detections
   expect not is_absence(night.images[0], spot, 0.5)
 }

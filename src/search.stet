@@ -45,7 +45,7 @@ fn tracks(judge: Judge, pool: [Detection]) -> List<Object> {
       if image.hours == first.hours { continue }
       reach = judge.settings.max_speed * (image.hours - first.hours)
         + match_sigmas * (first.error + image.largest_error)
-      for second in strip(image, first.position.x, reach) {
+      for second in strip(image, first.position.x - reach, first.position.x + reach) {
         if (second.position - first.position).length_squared() > reach * reach { continue }
         if lines.joins(first, second) or not is_seed(judge, first, second) { continue }
 
