@@ -27,6 +27,13 @@ test "a flare needs two detections at one place" {
   expect seen_in(2, [0, 1]).flare() is not none
 }
 
+test "each detection may be up to 4 standard deviations from the flare's place" {
+  (apart, is_flare) = each((1.59, true), (1.61, false))
+  var scene = seen_in(2, [0])
+  scene.see("a", 1, 0.0, apart)
+  expect (scene.flare() is not none) == is_flare
+}
+
 test "the nearest absences bound an episode" {
   expect seen_in(6, [2, 3]).outline() == [(1, [2, 3], 4)]
 }

@@ -23,9 +23,11 @@ test "each of an exposure's columns goes to its own field" {
     == [Exposure { name: "e", time: Moment.epoch(), field, limit: 20.25 }]
 }
 
-test "an error at either end of its range is accepted" {
-  error = each(0.0001, 3600.0)
-  expect read_alerts("id,exposure,ra,dec,mag,pos_err\na,e,10,5,18,{error}")[0].error == error
+test "each error is read from its own column, up to the ends of its range" {
+  (position, magnitude) = each((0.0001, 10.0), (3600.0, 0.0))
+  alert =
+    read_alerts("id,exposure,ra,dec,mag,pos_err,mag_err\na,e,10,5,18,{position},{magnitude}")[0]
+  expect (alert.error, alert.magnitude_error) == (position, magnitude)
 }
 
 test "a blank error takes its default" {

@@ -32,6 +32,25 @@ test "a bend, a change of pace or a jump in brightness isn't a track" {
   expect scene.track() is none
 }
 
+test "a track's brightness may vary by 4 standard deviations of its errors and its tumbling" {
+  // With an error of 0.05, the odd one may be 1.02 from the mean, and so 1.53 from the others.
+  (magnitude, error, is_track) = each(
+    (Magnitude(19.52), 0.05, true),
+    (Magnitude(19.54), 0.05, false),
+    (Magnitude(15), 1.0, true),
+  )
+  var scene = seen_in(3, [0, 1])
+  scene.see("a", 2, 60.0, 0.0, magnitude)
+  scene.alerts[2].magnitude_error = error
+  expect (scene.track() is not none) == is_track
+}
+
+test "a track's motion has to be 5 standard deviations from none" {
+  // Three hourly positions, each good to 0.2, give a speed that's good to 0.1414.
+  expect seen_in(3, [0, 1, 2], 0.70).track() is none
+  expect seen_in(3, [0, 1, 2], 0.71).track() is not none
+}
+
 test "a track has to move, but not too fast" {
   expect seen_in(3, [0, 1, 2], each(0.0, 0.6, 301.0)).track() is none
   expect seen_in(3, [0, 1, 2], 0.8).track() is not none
