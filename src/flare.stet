@@ -1,6 +1,6 @@
 // Something that stays put, and the episodes in which it was bright.
 import ./evidence { Margin, Spot, is_absence }
-import ./group { Group }
+import ./group { Group, is_in_order }
 import ./motion { Fit }
 import ./night { Detection, Night }
 
@@ -15,12 +15,6 @@ pub type Episode {
 }
   claim @detections.size > 0
   claim is_in_order(@detections)
-
-spec fn is_in_order(detections: [Detection]) -> Bool {
-  every j in 0..detections.size {
-    every i in 0..j { detections[i].exposure < detections[j].exposure }
-  }
-}
 
 pub fn Episode.first(self) -> Detection { @detections[0] }
 

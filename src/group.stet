@@ -2,10 +2,14 @@
 import ./night { Detection }
 
 pub type Group { pub readonly detections: List<Detection> }
-  // They're in order of exposure, and no exposure gives two.
-  claim every j in 0..@detections.size {
-    every i in 0..j { @detections[i].exposure < @detections[j].exposure }
+  claim is_in_order(@detections)
+
+// They're in order of exposure, and no exposure gives two.
+pub spec fn is_in_order(detections: [Detection]) -> Bool {
+  every j in 0..detections.size {
+    every i in 0..j { detections[i].exposure < detections[j].exposure }
   }
+}
 
 pub fn Group.of(detections: [Detection]) -> Group {
   claim every member in result.detections { member.is_among(detections) }

@@ -89,17 +89,10 @@ pub fn Track.of(night: Night, group: Group, margin: Margin, max_speed: Speed) ->
   }
 
   // A steady mover is refused if its absences are too many, and for no other reason.
-  claim (result is not none)
-    == (moves_steadily(night, group, max_speed)
-      and 2
-          * exposures_that_are(
-            :absence,
-            night,
-            group,
-            Fit.of(:steady, group.detections),
-            margin,
-          ).size
-        <= group.detections.size)
+  spec line = Fit.of(:steady, group.detections)
+  spec is_refuted =
+    2 * exposures_that_are(:absence, night, group, line, margin).size > group.detections.size
+  claim (result is not none) == (moves_steadily(night, group, max_speed) and not is_refuted)
 
   // An absence is deep enough to have shown the object as it was in any of its detections.
   claim if result is some(track) {
