@@ -47,14 +47,21 @@ For a camera with gaps between its chips, list each chip as an exposure, all wit
 In simulations, 10,000 alerts in 30 exposures of a square degree take about a second, and 50,000 take about a minute. So does a night of 3,000 exposures. A lower `--max-speed` is quicker.
 
 ## What's proved
-- No detection is in two objects, and the singles are exactly the detections that are in none.
-- An object has at most one detection per exposure.
-- A track has at least three detections, and at least two for each absence that it lists. A flare has at least two.
-- Each absence that a track lists is in an exposure that covered its predicted spot, and reached the margin beyond every one of its detections.
-- Given a flare's spot and the time of a detection, the bound that's chosen is the nearest earlier (or later) exposure that counts as an absence. It's left open only if there's none.
+The proofs begin with the rows as they were read, and end with the report before it's written as text or JSON. They cover every run that gets that far.
+
+- Every alert is in the report exactly once: in a track, in one of a flare's episodes, or as a single. It keeps its own id, exposure, place and magnitude, and has its exposure's time.
+- An object has at most one detection per exposure. A flare has at least two detections, and a track has at least three, from three different times.
+- An absence is an exposure that covered the spot, reached the margin beyond the object, and had no alert that matches the spot. That goes for all of the exposure's alerts, rounding included.
+- A track lists all of its absences and no others, judged on the line that's fitted to its own detections, at its faintest. The same goes for the exposures that it's hidden in. It has at least two detections for each absence.
+- An episode's onset bound is the latest absence at the flare's place before its first detection, and its fading bound is the earliest after its last. Each is judged at the brightness of that detection, and is left open only if there's no such absence.
+- A flare starts a new episode just where an absence between two detections was deep enough for both. No bound reaches back or forward over another episode.
+- If the same rows are accepted in two orders, the linker is given the very same night.
+
+In these, "covered", "matches" and "fitted" mean what the program's own geometry says, which is only tested. Nor do they say that any object is found: a report of nothing but singles would satisfy them.
 
 ## What's only tested
-- The sky geometry that says what an exposure covers, the fits, and the search for alerts near a spot, which says that it was empty.
-- Splitting a flare into episodes, giving each its bounds, and reading the input and writing the report.
-- That the order of rows and blind, empty exposures change nothing.
+- The sky geometry, the fits, and the places, speeds and magnitudes that are reported for objects. Drawn nights are compared with a slow model that has its own trigonometry and its own fit, with several margins, turned fields and mixed errors, and across RA 0 and both poles.
+- Reading the CSV, including that good input is accepted, and writing the text and the JSON.
+- That blind, empty exposures change nothing.
 - That the right objects are found. The search is a heuristic, and the scores are approximate. test/survey.py and slow/large.py compare its answers with simulated nights, and it hasn't been run on real survey data.
+- That a run ends, and doesn't crash. The ranges of magnitudes, position errors and options, on which the proofs rely, are checked at run time as they're read.
