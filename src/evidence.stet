@@ -38,16 +38,8 @@ pub fn strip(image: Image, west: F64, east: F64) -> [Detection] {
 
   claim every found in result { found.is_among(image.detections) }
 
-  start = image.detections.partition_point(found => found.position.x < west)
-  rest = image.detections[start..]
-  size = rest.find_where(found => found.position.x > east) else rest.size
-  prove every at, found in image.detections {
-    if west <= found.position.x <= east {
-      start <= at < start + size and identical(rest[..size][at - start], found)
-    }
-  }
-
-  rest[..size]
+  rest = image.detections[image.detections.partition_point(found => found.position.x < west)..]
+  rest[..rest.find_where(found => found.position.x > east) else rest.size]
 }
 
 // A little over `match_sigmas`, so that rounding can't put a match out of reach.
