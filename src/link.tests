@@ -151,3 +151,43 @@ test "an asteroid that parallax bends over a whole night is still one track" {
 
   expect scene.linked() == ["track m0 m1 m2 m3 m4 m5 m6 m7 m8"]
 }
+
+// A night with an exposure at each of these hours.
+fn Scene.at_hours(times: [F64]) -> Scene {
+  var scene = Scene(times.size)
+  for index, hours in times {
+    scene.exposures[index].time =
+      Moment.epoch() + 1ms * ((hours * 3_600_000.0).round().to_int() else panic("it's one night"))
+  }
+
+  scene
+}
+
+fn Scene.set_errors(edit self, error: F64) {
+  for edit alert in @alerts { alert.error = error }
+}
+
+// Whether all of the night's alerts make one object of this kind.
+fn Scene.is_one(self, kind: Str) -> Bool {
+  @linked() == ["{kind} {@alerts.map(alert => alert.name).join(" ")}"]
+}
+
+test "a track keeps a detection that comes hours after the rest" {
+  times = List.filled_by(11, index => 0.2 * F64(index)) + [8.0]
+  var scene = Scene.at_hours(times)
+  for index, hours in times { scene.see("m", index, 35.0 * hours, 0.0) }
+  scene.set_errors(0.1)
+  expect scene.is_one("track")
+}
+
+test "sharper positions don't lose long tracks" {
+  var scene = Scene.at_hours([0.0, 4.0, 8.0])
+  for index in 0..40 {
+    for exposure in 0..3 {
+      scene.see("m{index}-", exposure, 140.0 * F64(exposure), 40.0 * F64(index))
+    }
+  }
+
+  scene.set_errors(each(0.2, 0.1, 0.02))
+  expect scene.linked().count(line => line.starts_with("track")) == 40
+}
