@@ -1,3 +1,7 @@
+import math { tau }
+import random
+import vectors { vec2 }
+import ./globe { place_at }
 import ./group { Group }
 import ./night { Magnitude }
 import ./scenes { Scene, named, names }
@@ -190,4 +194,50 @@ test "sharper positions don't lose long tracks" {
 
   scene.set_errors(each(0.2, 0.1, 0.02))
   expect scene.linked().count(line => line.starts_with("track")) == 40
+}
+
+// Three exposures that span from 2 to 8 hours, and up to three bursts of others among them.
+fn draw_schedule(edit rng: random.Rng) -> List<F64> {
+  span = 2.0 + 6.0 * rng.float()
+  var times: List<F64> = [0.0, 0.5 + (span - 1.0) * rng.float(), span]
+  for _ in 0..rng.below(4) {
+    start = (span - 1.0) * rng.float()
+    step = 0.1 * rng.float()
+    for index in 0..=rng.below(10) { times.push(start + step * F64(index)) }
+  }
+
+  times.sorted_by(hours => hours)
+}
+
+// Gives the alerts one error, and moves each by up to that much along each axis.
+fn Scene.blur(edit self, edit rng: random.Rng) {
+  error = [0.01, 0.03, 0.1, 0.3][rng.below(4)]
+  @set_errors(error)
+  for edit alert in @alerts {
+    offset = vec2(rng.float() - 0.5, rng.float() - 0.5) * (2.0 * error)
+    alert.place = place_at(alert.place, offset)
+  }
+}
+
+// The parallax is the textbook's, for a telescope at latitude 30 and an asteroid on the equator.
+fn draw_asteroid(seed: Int) -> Scene {
+  var rng = random.new(seed)
+  times = draw_schedule(edit rng)
+  speed = 5.0 * F64(58.0).pow(rng.float())
+  heading = tau * rng.float()
+  parallax = 8.794 * F64(30.0).to_radians().cos() / (1.2 + 2.0 * rng.float())
+  transit = 8.0 * rng.float()
+  var scene = Scene.at_hours(times)
+  for index, hours in times {
+    hour_angle = (15.041 * (hours - transit)).to_radians()
+    travel = vec2(heading.sin(), heading.cos()) * (speed * (hours - 4.0))
+    scene.see("m", index, travel.x - parallax * hour_angle.sin(), travel.y)
+  }
+
+  scene.blur(edit rng)
+  scene
+}
+
+test "a lone main-belt asteroid is one whole track, on any schedule and however sharp" (seed: u32) {
+  expect draw_asteroid(seed).is_one("track")
 }
