@@ -17,7 +17,7 @@
 - Positions match within 4 standard deviations, and an exposure covers a spot only if all of that uncertainty lies inside it.
 - A track's detections come from at least three different times, and its motion is at least 5 standard deviations from none.
 - A track keeps a steady brightness, give or take its errors and 0.25 magnitudes of tumbling. A flare may change by any amount.
-- A long track may bend as much as parallax bends a main-belt asteroid. The reported position and motion are those of the best straight line.
+- A long track may bend as much as parallax bends a main-belt asteroid, or less if it's slower than 6 arcseconds an hour. Its absences are judged along that bend, but the reported position and motion are those of the best straight line.
 - Where objects want the same detection, it goes where it most raises the total score. A blend of two objects goes to one of them, and a track that goes without loses score but is not refuted.
 - An absence between a flare's detections starts a new episode, if it was deep enough for the fainter of the two. An episode may have just one detection.
 - An exposure at the very time of a detection doesn't bound that detection's episode.

@@ -52,7 +52,7 @@ The proofs begin with the rows as they were read, and end with the report before
 - Every alert is in the report exactly once: in a track, in one of a flare's episodes, or as a single. It keeps its own id, exposure, place and magnitude, and has its exposure's time.
 - An object has at most one detection per exposure. A flare has at least two detections, and a track has at least three, from three different times.
 - An absence is an exposure that covered the spot, reached the margin beyond the object, and had no alert that matches the spot. That goes for all of the exposure's alerts, rounding included.
-- A track lists all of its absences and no others, judged on the line that's fitted to its own detections, at its faintest. The same goes for the exposures that it's hidden in. It has at least two detections for each absence.
+- A track lists all of its absences and no others, judged on the path that's fitted to its own detections, at its faintest. The same goes for the exposures that it's hidden in. It has at least two detections for each absence.
 - An episode's onset bound is the latest absence at the flare's place before its first detection, and its fading bound is the earliest after its last. Each is judged at the brightness of that detection, and is left open only if there's no such absence.
 - A flare starts a new episode just where an absence between two detections was deep enough for both. No bound reaches back or forward over another episode.
 - If the same rows are accepted in two orders, the linker is given the very same night.

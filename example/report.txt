@@ -1,6 +1,6 @@
 2 tracks, 1 flare and 3 single detections
 
-Track T1, score 55.5
+Track T1, score 55.6
   from         RA 150.082864, Dec 20.017202 at 2027-01-08T03:00:00.000Z
   moving       43.04 arcsec/h toward 27.7 deg
   magnitude    19.42

@@ -106,7 +106,7 @@ fn without_outliers(motion: Motion, take group: Group) -> Group {
 fn worst_outlier(motion: Motion, detections: [Detection]) -> Detection? {
   fit = Fit.of(motion, detections)
   if not fit.is_determined() { return none }
-  off_course = try detections.max_by(detection => fit.residual(detection))
+  off_course = try detections.max_by(detection => fit.strain(detection))
   if not fit.passes_through(off_course) { return off_course }
   if motion == :still { return none }
 

@@ -10,6 +10,7 @@ fn hours(time: Moment) -> F64 { (time - Moment.epoch()).float_seconds() / 3600.0
 // The weighted least squares line, by the textbook's two passes. `spread` is 0 if it stays put.
 pub type Course {
   origin: Coordinates,
+  samples: List<Sample>,
   weight: F64,
   middle: F64,
   mean: Offset,
@@ -34,7 +35,7 @@ pub fn Course.of(scene: Scene, names: [Text], is_moving: Bool) -> Course {
 
   weight = samples.sum(sample => sample.weight)
   middle = samples.sum(sample => sample.weight * sample.hours) / weight
-  var course = Course { origin, weight, middle, mean: Vec2.zero(), velocity: Vec2.zero() }
+  var course = Course { origin, samples, weight, middle, mean: Vec2.zero(), velocity: Vec2.zero() }
   for sample in samples { course.mean += sample.offset * (sample.weight / weight) }
   if not is_moving { return course }
 
@@ -46,15 +47,57 @@ pub fn Course.of(scene: Scene, names: [Text], is_moving: Bool) -> Course {
   course
 }
 
+// Its place on the straight line.
 pub fn Course.place(self, time: Moment) -> Coordinates {
   place_at(@origin, @mean + @velocity * (hours(time) - @middle))
 }
 
-fn Course.error(self, time: Moment) -> F64 {
-  if @spread == 0.0 { return (1.0 / @weight).sqrt() }
-  later = hours(time) - @middle
-  bend = min(0.003 * @velocity.length(), 0.1) * (later * later - @spread / @weight)
-  (1.0 / @weight + later * later / @spread + bend * bend).sqrt()
+// Where it should be seen, and the standard deviation of that. A mover's line and swing are fitted
+// together, as four amounts for each axis.
+pub fn Course.expected(self, time: Moment) -> (Coordinates, F64) {
+  if @spread == 0.0 { return (@place(time), (1.0 / @weight).sqrt()) }
+  stiffness = min(0.5 * @velocity.length(), 3.0).powi(-2)
+  var normal = [[0.0; 4]; 4]
+  for row in 0..4 {
+    for column in 0..4 {
+      normal[row][column] = @samples.sum(sample => {
+        sample.weight * @terms(sample.hours)[row] * @terms(sample.hours)[column]
+      })
+    }
+  }
+
+  for row in 2..4 { normal[row][row] += stiffness }
+  wanted = @terms(hours(time))
+  solution = solve(normal, wanted)
+  var offset: Offset = Vec2.zero()
+  for sample in @samples {
+    offset += sample.offset * (sample.weight * dot(solution, @terms(sample.hours)))
+  }
+
+  (place_at(@origin, offset), dot(solution, wanted).sqrt())
+}
+
+fn Course.terms(self, at: F64) -> [F64; 4] {
+  later = at - @middle
+  angle = (360.0 * later / 23.9345).to_radians()
+  [1.0, later, angle.cos(), angle.sin()]
+}
+
+fn dot(a: [F64; 4], b: [F64; 4]) -> F64 { a[0] * b[0] + a[1] * b[1] + a[2] * b[2] + a[3] * b[3] }
+
+// Gauss-Jordan elimination. Normal equations need no pivoting.
+fn solve(take rows: [[F64; 4]; 4], take values: [F64; 4]) -> [F64; 4] {
+  for pivot in 0..4 {
+    for row in 0..4 {
+      if row == pivot { continue }
+      factor = rows[row][pivot] / rows[pivot][pivot]
+      for column in 0..4 { rows[row][column] -= factor * rows[pivot][column] }
+      values[row] -= factor * values[pivot]
+    }
+  }
+
+  for row in 0..4 { values[row] /= rows[row][row] }
+  values
 }
 
 // It's `too_close` when rounding could decide either way.
@@ -71,8 +114,7 @@ pub fn Course.verdict(
   margin: Thousandths,
 ) -> Verdict {
   if exposure.limit < magnitude + margin { return :blind }
-  place = @place(exposure.time)
-  error = @error(exposure.time)
+  (place, error) = @expected(exposure.time)
   cover = depth_inside(exposure.field, place) - 4.0 * error
   clearance = scene.alerts
       .filter(alert => alert.exposure == exposure.name)

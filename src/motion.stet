@@ -3,28 +3,26 @@ import vectors { Vec2 }
 import ./evidence { Spot }
 import ./night { Detection, Magnitude, match_sigmas }
 import ./sky { Point }
+import ./swing { Swing, Turn, turn_at }
 
 pub type Motion = still | steady
 
-// The Earth's turning bends even a steady track over a night, and more for the nearer and faster
-// objects. This is the standard deviation of that bend, in arcseconds per hour squared, for each
-// arcsecond per hour of speed. The cap is what a main-belt asteroid shows.
-const bend_by_speed = 0.003
-const max_bend = 0.1
-
 // Running means, and sums of products about them, so that one more detection costs little.
-// A detection's weight is one over its variance.
+// A detection's weight is one over its variance. Only a mover keeps the sums with the Earth's turn.
 pub type Fit {
   motion: Motion,
   pub readonly weight: F64 = 0.0,
   pub readonly hours: F64 = 0.0,
-  pub readonly position: Point,
-  pub readonly hours_by_hours: F64 = 0.0,
-  position_by_hours: Point,
+  pub readonly position: Point = Vec2.zero(),
+  turn: Turn = Vec2.zero(),
+  hours_by_hours: F64 = 0.0,
+  position_by_hours: Point = Vec2.zero(),
+  turn_by_hours: Turn = Vec2.zero(),
+  by_turn: swing.Sums = swing.Sums {},
 }
 
 pub fn Fit.of(motion: Motion, detections: [Detection]) -> Fit {
-  var fit = Fit { motion, position: Vec2.zero(), position_by_hours: Vec2.zero() }
+  var fit = Fit { motion }
   for detection in detections { fit.add(detection) }
   fit
 }
@@ -36,6 +34,13 @@ pub fn Fit.add(edit self, detection: Detection) {
   further = detection.position - @position
   @hours_by_hours += later * later * @weight * share
   @position_by_hours += further * (later * @weight * share)
+  if @motion == :steady {
+    turned = turn_at(detection.hours) - @turn
+    @turn_by_hours += turned * (later * @weight * share)
+    @by_turn.add(turned, further, @weight * share)
+    @turn += turned * share
+  }
+
   @hours += later * share
   @position += further * share
   @weight += weight
@@ -61,13 +66,20 @@ pub fn Fit.velocity(self) -> Point {
 // The speed, in standard deviations of its own estimate.
 pub fn Fit.speed_sigmas(self) -> F64 { @velocity().length() * @hours_by_hours.sqrt() }
 
-// The variance that a track's bending adds at this time. It has the shape of what's left of a
-// parabola when its best line is taken away, so it's next to nothing for a short track.
-fn Fit.bend_variance(self, hours: F64) -> F64 {
-  later = hours - @hours
-  shape = later * later - @hours_by_hours / @weight
-  min(@velocity().length_squared() * bend_by_speed * bend_by_speed, max_bend * max_bend) * shape
-    * shape
+// Where the best straight line is at this time.
+pub fn Fit.on_line(self, hours: F64) -> Point { @position + @velocity() * (hours - @hours) }
+
+// What's left of the Earth's turn when its own best line is taken away. Only that part of a swing
+// bends a track, and it's next to nothing for a short one.
+fn Fit.bend(self, hours: F64) -> Turn {
+  turn_at(hours) - @turn - @turn_by_hours * ((hours - @hours) / @hours_by_hours)
+}
+
+// A mover's swing, which is fitted to what its line leaves unexplained.
+pub fn Fit.swing(self) -> Swing {
+  var unexplained = @by_turn
+  unexplained.add(@turn_by_hours, @position_by_hours, -1.0 / @hours_by_hours)
+  Swing.of(unexplained, swing.likely_variance(@velocity()))
 }
 
 // Where something that stays put should be, at any time.
@@ -77,7 +89,7 @@ pub fn Fit.still_spot(self, magnitude: Magnitude) -> Spot {
   Spot { position: @position, error: (1.0 / @weight).sqrt(), magnitude }
 }
 
-// Where the object should be. A line grows less certain the further it's extended.
+// Where the object should be. A track grows less certain the further it's extended.
 pub fn Fit.spot(self, hours: F64, magnitude: Magnitude) -> Spot {
   claim result.magnitude == magnitude
 
@@ -85,23 +97,30 @@ pub fn Fit.spot(self, hours: F64, magnitude: Magnitude) -> Spot {
     :still => @still_spot(magnitude)
     :steady => {
       later = hours - @hours
-      variance = 1.0 / @weight + later * later / @hours_by_hours + @bend_variance(hours)
-      Spot { position: @position + @velocity() * later, error: variance.sqrt(), magnitude }
+      fitted = @swing()
+      bend = @bend(hours)
+      variance = 1.0 / @weight + later * later / @hours_by_hours + fitted.variance(bend)
+      Spot { position: @on_line(hours) + fitted.offset(bend), error: variance.sqrt(), magnitude }
     }
   }
-}
-
-// How far a fitted detection is expected to lie from the fit, as a variance along each axis.
-pub fn Fit.scatter(self, detection: Detection) -> F64 {
-  detection.error * detection.error + @bend_variance(detection.hours)
 }
 
 // A fitted detection's squared distance from the fit, in standard deviations.
 pub fn Fit.residual(self, detection: Detection) -> F64 {
   offset = detection.position - @spot(detection.hours, detection.magnitude).position
-  offset.length_squared() / @scatter(detection)
+  offset.length_squared() / (detection.error * detection.error)
+}
+
+// The same, or its distance from the straight line if that's harder to believe. Some swing would
+// fit almost any three sharp detections, but it may be far more than parallax could give.
+pub fn Fit.strain(self, detection: Detection) -> F64 {
+  if @motion == :still { return @residual(detection) }
+  variance = detection.error * detection.error
+    + swing.likely_variance(@velocity()) * @bend(detection.hours).length_squared()
+  offset = detection.position - @on_line(detection.hours)
+  max(@residual(detection), offset.length_squared() / variance)
 }
 
 pub fn Fit.passes_through(self, detection: Detection) -> Bool {
-  @residual(detection) <= match_sigmas * match_sigmas
+  @strain(detection) <= match_sigmas * match_sigmas
 }

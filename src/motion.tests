@@ -1,4 +1,6 @@
 import vectors { vec2 }
+import ./model { Course }
+import ./scenes { Scene }
 
 fn seen(hours: F64, east: F64, north: F64, error: F64 = 1.0) -> Detection {
   position = vec2(east, north)
@@ -18,8 +20,10 @@ test "a line is least certain far from its detections" {
   expect fit.spot(1.0, 18).error == 1.0
   expect fit.spot(4.0, 18).position == vec2(12.0, 16.0)
 
-  // The line's own error is 5. A bend of 0.015 adds to it, by 3.5 squared less 0.5 squared.
-  expect fit.spot(4.0, 18).error.is_near(F64(5.0).hypot(0.015 * 12.0), 0.000001)
+  // The line's own error is 5. Two detections say nothing of a swing, which may be 2.5, and would
+  // add what a line through the first two turns gets wrong about the last.
+  bend = turn_at(4.0) - (turn_at(1.0) * 4.0 - turn_at(0.0) * 3.0)
+  expect fit.spot(4.0, 18).error.is_near(F64(5.0).hypot(2.5 * bend.length()), 0.000001)
 }
 
 test "one time doesn't fix a line" {
@@ -44,7 +48,25 @@ test "the running fit agrees with the textbook formula" (points: List<(u8, i8, u
   determinant = w * tt - t * t
   fit = Fit.of(:steady, detections)
   expect fit.velocity().x.is_near((w * tx - t * x) / determinant, 0.000001)
-  expect fit.spot(0.0, 18).position.x.is_near((tt * x - t * tx) / determinant, 0.000001)
-  bend = min(0.003 * fit.velocity().length(), 0.1) * (2.0 * (t / w).powi(2) - tt / w)
-  expect fit.spot(0.0, 18).error.is_near((tt / determinant).sqrt().hypot(bend), 0.000001)
+  expect fit.on_line(0.0).x.is_near((tt * x - t * tx) / determinant, 0.000001)
+}
+
+test "a mover's spot is what a fit of its line and swing together gives" (
+  points: List<(u8, i8, i8, u8)>,
+  asked: u8,
+) {
+  all = [(u8(0), i8(0), i8(0), u8(0)), (u8(128), i8(0), i8(0), u8(0))] + points
+  var scene = Scene(all.size)
+  for index, (time, east, north, error) in all {
+    scene.exposures[index].time = Moment.epoch() + 2m * Int(time)
+    scene.see("a", index, 0.1 * F64(time) + F64(east) / 64.0, F64(north) / 64.0)
+    scene.alerts[index].error = 0.1 + F64(error) / 64.0
+  }
+
+  night = scene.night()
+  spot = Fit.of(:steady, night.detections).spot(F64(asked) / 30.0, 18)
+  course = Course.of(scene, scene.alerts.map(alert => alert.name), is_moving: true)
+  (place, error) = course.expected(Moment.epoch() + 2m * Int(asked))
+  expect (try night.plane.project(place) - spot.position).length() < 0.000001
+  expect spot.error.is_near(error, 0.000001)
 }

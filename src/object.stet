@@ -137,7 +137,7 @@ pub fn Judge.gain(self, motion: Motion, group: Group, spot: Spot, detection: Det
 fn Judge.alignment(self, group: Group, fit: Fit) -> F64 {
   var score = -F64(@pool_size).ln() - (fit.weight / tau).ln()
   for at, detection in group.detections {
-    score -= (tau * fit.scatter(detection)).ln() + fit.residual(detection) / 2.0
+    score -= (tau * detection.error * detection.error).ln() + fit.residual(detection) / 2.0
     if at > 0 { score -= @density(group.detections[at - 1], detection).ln() }
   }
 
@@ -161,6 +161,7 @@ fn flicker_cost(a: Detection, b: Detection) -> F64 {
 fn track_cost(moving: Track) -> F64 {
   // A line is free to take any velocity up to its own, and each is another chance to fit.
   var cost = (moving.fit.speed_sigmas().powi(2) / 2.0).ln()
+  cost += moving.fit.swing().cost()
   cost += surprise * F64(moving.absences.size + moving.blends.size)
   mean = track.mean_magnitude(moving.group.detections)
   for detection in moving.group.detections {

@@ -34,6 +34,20 @@ test "a better fit in position or in brightness scores higher" {
   expect try three_in_a_line(3, speed, last: 18.5).score(motion) < best
 }
 
+test "sharper positions make a straight track likelier, and a bend makes it less likely" {
+  var scene = Scene(9)
+  for exposure in [0, 4, 8] { scene.see("a", exposure, 30.0 * F64(exposure), 0.0) }
+  for exposure in [1, 2, 3, 5, 6, 7] { scene.point_away(exposure) }
+  vague = try scene.score(:steady)
+  for edit alert in scene.alerts { alert.error = 0.01 }
+  sharp = try scene.score(:steady)
+
+  // A swing moves the middle one by a standard deviation of 1.5075, so its error hardly matters.
+  expect 0.0 < sharp - vague < 0.1
+  scene.alerts[1].place = scenes.place(120.0, 2.0 * 1.5075)
+  expect (try scene.score(:steady)).is_near(sharp - 2.0, 0.01)
+}
+
 test "an absence costs a track, and a blind exposure costs nothing" {
   best = try three_in_a_line(3, 30.0).score(:steady)
   var scene = three_in_a_line(4, 30.0)

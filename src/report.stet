@@ -179,7 +179,7 @@ fn track_entry(night: Night, found: Track, id: Str, score: F64) -> TrackEntry {
 
   detections = found.group.detections
   first = detections[0]
-  start = found.fit.spot(first.hours, first.magnitude).position
+  start = found.fit.on_line(first.hours)
   place = night.plane.coordinates(start)
   velocity = night.plane.local_step(start, found.fit.velocity())
   TrackEntry {

@@ -1,6 +1,5 @@
 // The rules in NOTES.md, checked on the reports of drawn nights.
 import random
-import vectors { vec2 }
 import ./globe { depth_inside, offset_of, place_at }
 import ./link { link }
 import ./model { Course, Verdict }
@@ -52,10 +51,9 @@ fn Sky.bears_out(self, miss: Miss, place: Coordinates, magnitude: Magnitude) -> 
 fn check_absences(sky: Sky) {
   found = sky.report()
   for entry in found.tracks {
-    heading = vec2(entry.direction.to_radians().sin(), entry.direction.to_radians().cos())
+    course = Course.of(sky.scene(), entry.detections.map(seen => seen.id), is_moving: true)
     for miss in entry.absences {
-      travel = entry.speed * (miss.time - entry.time).float_seconds() / 3600.0
-      place = place_at(Coordinates { ra: entry.ra, dec: entry.dec }, heading * travel)
+      (place, _) = course.expected(miss.time)
       expect entry.detections.all(seen => sky.bears_out(miss, place, seen.mag))
     }
   }
@@ -206,6 +204,12 @@ test "lively skies keep all of those rules" (seed: u32) {
   check_against_model(sky)
   check_shuffled(sky)
   check_blind(sky, List.filled_by(5, at => (u8((Int(seed) + 7 * at) % 256), at % 2 == 0)))
+}
+
+test "an absence is judged on a track's bend, though a vague alert lies on its straight line" {
+  sky = Sky.lively(each(33_957, 36_478))
+  check_absences(sky)
+  check_against_model(sky)
 }
 
 test "these skies do hold tracks with absences, and flares with bounds" {

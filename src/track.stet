@@ -26,7 +26,7 @@ pub type Track {
   claim @group.detections.size >= 3
   // A survey misses a few, but a line that's missing more often than this isn't an object.
   claim 2 * @absences.size <= @group.detections.size
-  // Its line is the one that's fitted to those detections, and they all lie on it.
+  // Its path is the one that's fitted to those detections, and they all lie on it.
   claim identical(@fit, Fit.of(:steady, @group.detections))
   claim every detection in @group.detections { @fit.passes_through(detection) }
 

@@ -32,6 +32,18 @@ test "a bend, a change of pace or a jump in brightness isn't a track" {
   expect scene.track() is none
 }
 
+test "a long track may bend as parallax would bend it, and no more, however sharp it is" {
+  // Over these 8 hours, a swing of 3 arcseconds puts the middle 1.5 off the line of the ends.
+  (north, is_track) = each((5.9, true), (6.1, false))
+  var scene = Scene(9)
+  scene.see("a", 0, 0.0, 0.0)
+  scene.see("a", 4, 120.0, north)
+  scene.see("a", 8, 240.0, 0.0)
+  for exposure in [1, 2, 3, 5, 6, 7] { scene.point_away(exposure) }
+  for edit alert in scene.alerts { alert.error = 0.01 }
+  expect (scene.track() is not none) == is_track
+}
+
 test "a track's brightness may vary by 4 standard deviations of its errors and its tumbling" {
   // With an error of 0.05, the odd one may be 1.02 from the mean, and so 1.53 from the others.
   (magnitude, error, is_track) = each(
