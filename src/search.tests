@@ -46,3 +46,18 @@ test "a track is found whenever its pattern of sightings meets the rules" {
   whole = scene.alerts.map(alert => alert.name).join(" ")
   expect scene.candidates().has(whole) == is_track
 }
+
+test "a track is found though it's hidden in one gap and absent in the other" {
+  var scene = Scene(5)
+  for exposure in [0, 2, 4] { scene.see("m", exposure, 40.0 * F64(exposure), 0.0) }
+  scene.see("bright", 1, 40.0, 0.0, 14)
+  expect scene.candidates().has("m0 m2 m4")
+}
+
+test "a track is found though one gap has an exposure that's too shallow only for its faintest" {
+  var scene = Scene(5)
+  for exposure in [0, 2] { scene.see("m", exposure, 40.0 * F64(exposure), 0.0) }
+  scene.see("m", 4, 160.0, 0.0, 18.3)
+  scene.exposures[1].limit = 18.6
+  expect scene.candidates().has("m0 m2 m4")
+}
