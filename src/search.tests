@@ -61,3 +61,28 @@ test "a track is found though one gap has an exposure that's too shallow only fo
   scene.exposures[1].limit = 18.6
   expect scene.candidates().has("m0 m2 m4")
 }
+
+// A `hazy` exposure is empty, and is deep enough for the track only when it's bright.
+type Glimpse = bright | faint | empty | hazy | hidden
+
+test "in six exposures, any track that would be accepted is found, whatever its gaps hold" {
+  set_time_limit(120s)
+  glimpses = List.filled_by(6, _ => each(Glimpse.all))
+  if glimpses.count(glimpse => glimpse is :bright | :faint) < track.min_detections { return }
+  var scene = Scene(glimpses.size)
+  for exposure, glimpse in glimpses {
+    east = 40.0 * F64(exposure)
+    match glimpse {
+      :bright => scene.see("m", exposure, east, 0.0, 18)
+      :faint => scene.see("m", exposure, east, 0.0, 18.3)
+      :empty => {}
+      :hazy => scene.exposures[exposure].limit = 18.6
+      :hidden => scene.see("other", exposure, east, 0.0, 14)
+    }
+  }
+
+  night = scene.night()
+  whole = night.detections.filter(found => night.alerts[found.id].name.starts_with("m"))
+  accepted = Judge(night, Settings {}, night.detections).assess(:steady, Group.of(whole))
+  expect scene.candidates().has(names(night, whole)) == (accepted is not none)
+}
