@@ -59,17 +59,26 @@ fn tracks(judge: Judge, pool: [Detection]) -> List<Object> {
   found
 }
 
-// A track has fewer absences than it has gaps between detections, so it has two detections with no
-// exposure between them that should have shown it. Only such pairs need to be tried.
+// A track has fewer absences than it has gaps between detections, so one gap has none. That gap may
+// still have a blend, or an exposure that's too shallow only for the track's faintest detection. So
+// a pair is tried if at most one exposure between them should have shown it. Trying every pair
+// would take far longer.
 fn is_seed(judge: Judge, first: Detection, second: Detection) -> Bool {
   if not judge.is_in_pool(second) or not track.could_be_as_bright(first, second) { return false }
   magnitude = max(first.magnitude, second.magnitude)
   error = max(first.error, second.error)
   velocity = (second.position - first.position) / (second.hours - first.hours)
-  not judge.night.images[first.exposure + 1..second.exposure].any(image => {
+  var skipped = 0
+  for image in judge.night.images[first.exposure + 1..second.exposure] {
     position = first.position + velocity * (image.hours - first.hours)
-    could_show(image, Spot { position, error, magnitude }, judge.settings.margin)
-  })
+    if could_show(image, Spot { position, error, magnitude }, judge.settings.margin) {
+      skipped += 1
+    }
+
+    if skipped > 1 { return false }
+  }
+
+  true
 }
 
 // The lines that each detection has been found on, by number, so that a long one isn't grown again
