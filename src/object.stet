@@ -82,6 +82,12 @@ pub spec fn Judge.vouches_for(self, objects: [Object]) -> Bool {
 
 pub fn Judge.is_in_pool(self, detection: Detection) -> Bool { @is_in_pool[detection.id] }
 
+// Whether its error is so large that chance would put another alert within it. `gain` finds nothing
+// in such a detection.
+pub fn Judge.is_vague(self, detection: Detection) -> Bool {
+  tau * detection.error * detection.error * @densities[detection.exposure] >= 1.0
+}
+
 // How many alerts to expect by chance on a square arcsecond at `detection`, over the exposures
 // since its neighbor in a group. A longer gap lets in more, so a quick succession means more.
 fn Judge.density(self, neighbor: Detection, detection: Detection) -> F64 {

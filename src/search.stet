@@ -39,13 +39,16 @@ fn tracks(judge: Judge, pool: [Detection]) -> List<Object> {
   images = judge.night.images
   var found = List<Object>(), lines = Lines.new(judge.night.detections.size)
   for first in pool {
+    if judge.is_vague(first) { continue }
     for index in first.exposure + 1..images.size {
       image = images[index]
       proof night.image_is_from_night(judge.night, index)
       if image.hours == first.hours { continue }
-      reach = judge.settings.max_speed * (image.hours - first.hours)
-        + match_sigmas * (first.error + image.largest_error)
-      for second in strip(image, first.position.x - reach, first.position.x + reach) {
+      travel = judge.settings.max_speed * (image.hours - first.hours)
+      widest = travel + match_sigmas * (first.error + image.largest_error)
+      for second in strip(image, first.position.x - widest, first.position.x + widest) {
+        // One vague alert widens the strip, and mustn't make a pair of everything else in it.
+        reach = travel + match_sigmas * (first.error + second.error)
         if (second.position - first.position).length_squared() > reach * reach { continue }
         if lines.joins(first, second) or not is_seed(judge, first, second) { continue }
 
@@ -64,7 +67,8 @@ fn tracks(judge: Judge, pool: [Detection]) -> List<Object> {
 // a pair is tried if at most one exposure between them should have shown it. Trying every pair
 // would take far longer.
 fn is_seed(judge: Judge, first: Detection, second: Detection) -> Bool {
-  if not judge.is_in_pool(second) or not track.could_be_as_bright(first, second) { return false }
+  if not judge.is_in_pool(second) or judge.is_vague(second) { return false }
+  if not track.could_be_as_bright(first, second) { return false }
   magnitude = max(first.magnitude, second.magnitude)
   error = max(first.error, second.error)
   velocity = (second.position - first.position) / (second.hours - first.hours)
