@@ -15,6 +15,12 @@ test "columns may come in any order and case, with others beside them" {
   ]
 }
 
+test "columns that are ignored may share a name" {
+  others = each("b,B", "flags,flags")
+  expect read_alerts("id,exposure,ra,dec,mag,{others}\na,e,10,5,18,1,2")
+    == read_alerts("{alert_header}a,e,10,5,18")
+}
+
 test "each of an exposure's columns goes to its own field" {
   text = "id,time,ra,dec,width,height,limit_mag,angle\ne,40587,10,-5,2,0.5,20.25,"
   (written, angle) = each(("30", 30.0), ("", 0.0))
