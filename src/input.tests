@@ -21,6 +21,43 @@ test "columns that are ignored may share a name" {
     == read_alerts("{alert_header}a,e,10,5,18")
 }
 
+// A table of one row, with other columns put in at drawn places.
+fn with_others(header: Str, row: Str, others: [(u8, u8)]) -> Text {
+  names = ["", "b", "B", " b", "flags", "magpsf"]
+  var top = header.split(',').map(column => Text(column))
+  var bottom = row.split(',').map(value => Text(value))
+  for (at, choice) in others {
+    slot = Int(at) % (top.size + 1)
+    top.insert(slot, names[Int(choice) % names.size])
+    bottom.insert(slot, "{choice}")
+  }
+
+  "{top.join(",")}\n{bottom.join(",")}"
+}
+
+const full_exposure = ("id,time,ra,dec,width,height,limit_mag,angle", "e,40587,10,-5,2,0.5,20,30")
+const full_alert = ("id,exposure,ra,dec,mag,pos_err,mag_err", "a,e,10,5,18,0.2,0.3")
+
+test "other columns change nothing, wherever they are and whatever their names" (
+  others: List<(u8, u8)>,
+) {
+  expect read_exposures(with_others(full_exposure.0, full_exposure.1, others))
+    == read_exposures(with_others(full_exposure.0, full_exposure.1, []))
+  expect read_alerts(with_others(full_alert.0, full_alert.1, others))
+    == read_alerts(with_others(full_alert.0, full_alert.1, []))
+}
+
+test "a column that's read can't be given twice" {
+  for column in full_exposure.0.split(',') {
+    text = "{full_exposure.0},{column.upper_ascii()}\n{full_exposure.1},1"
+    expect read_exposures(text) fails BadTable { line: 1, .. }
+  }
+
+  for column in full_alert.0.split(',') {
+    expect read_alerts("{full_alert.0},{column}\n{full_alert.1},1") fails BadTable { line: 1, .. }
+  }
+}
+
 test "each of an exposure's columns goes to its own field" {
   text = "id,time,ra,dec,width,height,limit_mag,angle\ne,40587,10,-5,2,0.5,20.25,"
   (written, angle) = each(("30", 30.0), ("", 0.0))
