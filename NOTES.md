@@ -24,5 +24,5 @@
 - A track is only looked for from two of its detections that have at most one exposure between them that should have shown it. The search gives a line up once it has more absences than detections, judged at its faintest so far.
 - No track is looked for from an alert so vague that chance would put another of its exposure's alerts within its error.
 - A group that meets every rule is still left as singles if chance explains it as well, as it may in a crowded field.
-- The whole input is refused if an id repeats, or if an alert names an unknown exposure, lies outside its exposure, or is over 10 degrees from the middle of the alerts, which is what "a small patch" is taken to mean.
+- The whole input is refused if an id repeats, if a column that's read is given twice, or if an alert names an unknown exposure, lies outside its exposure, or is over 10 degrees from the middle of the alerts, which is what "a small patch" is taken to mean.
 - Magnitudes are rounded to thousandths, and a Modified Julian Date is read as UTC.

@@ -20,7 +20,8 @@ table Column | low: F64 | high: F64 | default: F64? {
 }
 
 pub fn read_exposures(text: Str) -> List<Exposure> {
-  read_rows(text, ["id", "time", "ra", "dec", "width", "height", "limit_mag"], row => Exposure {
+  required: [Str] = ["id", "time", "ra", "dec", "width", "height", "limit_mag"]
+  read_rows(text, required, optional: ["angle"], row => Exposure {
     name: name(row, "id"),
     time: moment(row),
     field: Field {
@@ -34,7 +35,8 @@ pub fn read_exposures(text: Str) -> List<Exposure> {
 }
 
 pub fn read_alerts(text: Str) -> List<Alert> {
-  read_rows(text, ["id", "exposure", "ra", "dec", "mag"], row => Alert {
+  required: [Str] = ["id", "exposure", "ra", "dec", "mag"]
+  read_rows(text, required, optional: ["pos_err", "mag_err"], row => Alert {
     name: name(row, "id"),
     exposure: name(row, "exposure"),
     place: place(row),
@@ -44,22 +46,28 @@ pub fn read_alerts(text: Str) -> List<Alert> {
   })
 }
 
+// `columns` says where in `cells` each column that's read is.
+type Row { line: Int, cells: [Text], columns: read Map<Text, Size> }
+
 fn read_rows<T: Owned>(
   text: Str,
   required: [Str],
-  read_row: fn(csv.Reader) -> T fails BadTable,
+  optional: [Str],
+  read_row: fn(Row) -> T fails BadTable,
 ) -> List<T> {
   var rows = List<T>()
   {
-    var reader = csv.named_reader(text, ',')
-    reader.rename_columns(column => column.trim().lower_ascii())
-    for column in required {
-      if not reader.names.has(column) {
-        fail BadTable { line: 1, message: "the column {column} is missing" }
+    // A named reader would refuse any repeated name, even among the columns that are ignored.
+    var reader = csv.reader(text, ',')
+    header: List<Text> = if reader.next() { reader.row } else { [] }
+    columns = find_columns(header, required, optional)
+    while reader.next() {
+      if reader.row.size != header.size {
+        fail csv.ParseError { line: reader.line, kind: :wrong_cell_count }
       }
-    }
 
-    while reader.next() { rows.push(read_row(reader)) }
+      rows.push(read_row(Row { line: reader.line, cells: reader.row, columns }))
+    }
   } catch csv.ParseError(e) {
     fail BadTable { line: e.line, message: "{e.kind.message()}" }
   }
@@ -67,13 +75,35 @@ fn read_rows<T: Owned>(
   rows
 }
 
-fn cell(row: csv.Reader, column: Str) -> Str {
-  from row
+fn find_columns(header: [Text], required: [Str], optional: [Str]) -> Map<Text, Size> {
+  var columns = Map<Text, Size>()
+  for index, heading in header {
+    column = heading.trim().lower_ascii()
+    if not (required.has(column) or optional.has(column)) { continue }
+    if columns.has(column) {
+      fail BadTable { line: 1, message: "the column {column} is given twice" }
+    }
 
-  (row.get(column) else "").trim()
+    columns[column] = index
+  }
+
+  for column in required {
+    if not columns.has(column) {
+      fail BadTable { line: 1, message: "the column {column} is missing" }
+    }
+  }
+
+  columns
 }
 
-fn name(row: csv.Reader, column: Str) -> Text {
+fn cell(row: Row, column: Str) -> Str {
+  from row
+
+  index = row.columns.get(column) else return ""
+  row.cells[index].trim()
+}
+
+fn name(row: Row, column: Str) -> Text {
   text = cell(row, column)
   if text.is_empty() {
     fail BadTable { line: row.line, message: "{column} is blank" }
@@ -82,7 +112,7 @@ fn name(row: csv.Reader, column: Str) -> Text {
   text
 }
 
-fn number(row: csv.Reader, column: Column) -> F64 {
+fn number(row: Row, column: Column) -> F64 {
   text = cell(row, column.name)
   if text.is_empty() and column.default is some(default) { return default }
   if text.to_float() is some(value) and column.low <= value <= column.high { return value }
@@ -92,16 +122,14 @@ fn number(row: csv.Reader, column: Column) -> F64 {
   }
 }
 
-fn place(row: csv.Reader) -> Coordinates {
-  Coordinates { ra: number(row, :ra), dec: number(row, :dec) }
-}
+fn place(row: Row) -> Coordinates { Coordinates { ra: number(row, :ra), dec: number(row, :dec) } }
 
-fn magnitude(row: csv.Reader, column: Column) -> Magnitude {
+fn magnitude(row: Row, column: Column) -> Magnitude {
   night.Thousandths.from_float(number(row, column), :half_even)
     else panic("the column's range is that of a magnitude")
 }
 
-fn moment(row: csv.Reader) -> Moment {
+fn moment(row: Row) -> Moment {
   text = cell(row, "time")
   time.parse(text) else from_mjd(text) else fail BadTable {
     line: row.line,

@@ -73,6 +73,11 @@ test "each error is read from its own column, up to the ends of its range" {
   expect (alert.error, alert.magnitude_error) == (position, magnitude)
 }
 
+test "a byte-order mark, CR LF and blank lines are allowed" {
+  expect read_alerts("\u{feff}id,exposure,ra,dec,mag\r\n\r\na,e,10,5,18\r\n\r\n")
+    == read_alerts("{alert_header}a,e,10,5,18")
+}
+
 test "a blank error takes its default" {
   expect read_alerts("id,exposure,ra,dec,mag,pos_err\na,e,10,5,18,")[0].error == 0.3
 }
@@ -103,6 +108,7 @@ test "a number out of range is refused, with its line" {
 test "a table of the wrong shape is refused" {
   expect read_alerts("") fails BadTable { line: 1, message: "the column id is missing" }
   expect read_alerts(exposure_header) fails BadTable { line: 1, .. }
-  expect read_alerts("{alert_header}a,e,10,5") fails BadTable { line: 2, .. }
+  expect read_alerts("id,ra,RA") fails BadTable { message: "the column ra is given twice", .. }
+  expect read_alerts("{alert_header}a,e,10,5{each("", ",18,1")}") fails BadTable { line: 2, .. }
   expect read_alerts("{alert_header} ,e,10,5,18") fails BadTable { line: 2, message: "id is blank" }
 }
