@@ -3,7 +3,7 @@ import random
 import vectors { vec2 }
 import ./globe { place_at }
 import ./group { Group }
-import ./night { Magnitude }
+import ./night { Magnitude, Thousandths }
 import ./scenes { Scene, named, names }
 
 // A line for each object and one for the singles, in alphabetical order.
@@ -240,4 +240,21 @@ fn draw_asteroid(seed: Int) -> Scene {
 
 test "a lone main-belt asteroid is one whole track, on any schedule and however sharp" (seed: u32) {
   expect draw_asteroid(seed).is_one("track")
+}
+
+// It lights up at any of the exposures but the last, and then may jump by 6 magnitudes at a time.
+fn draw_flare(seed: Int) -> Scene {
+  var rng = random.new(seed)
+  times = draw_schedule(edit rng)
+  var scene = Scene.at_hours(times)
+  for index in rng.below(times.size - 1)..times.size {
+    scene.see("f", index, 0.0, 0.0, Thousandths.units(14_000 + rng.below(6000)))
+  }
+
+  scene.blur(edit rng)
+  scene
+}
+
+test "a lone flare is one whole flare, on any schedule and however sharp" (seed: u32) {
+  expect draw_flare(seed).is_one("flare")
 }
