@@ -43,6 +43,19 @@ test "a member that the others show to be wrong is dropped" {
   expect scene.grown(:steady, ["a0", "a1", "a2", "a3"]) == "a0 a1 a3 a4"
 }
 
+test "a group that bends more than parallax could is cut down to what fits" {
+  var scene = Scene(9)
+  for exposure in 0..9 {
+    swung = 14.0 * (15.041 * F64(exposure - 4)).to_radians().cos()
+    scene.see("a", exposure, 30.0 * F64(exposure), swung)
+  }
+
+  for edit alert in scene.alerts { alert.error = 0.01 }
+  night = scene.night()
+  kept = without_outliers(:steady, Group.of(night.detections)).detections
+  expect kept.size < 9 and kept.all(seen => Fit.of(:steady, kept).passes_through(seen))
+}
+
 test "too few to fit are left as they are" {
   expect line_of_five(30.0).grown(:steady, ["a1"]) == "a1"
   expect line_of_five(0.0).grown(:still, []) == ""

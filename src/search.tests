@@ -31,6 +31,13 @@ test "a track is found in any direction, up to the top speed" {
   expect scene.candidates().has("m0 m1 m2") == (speed < 300.0)
 }
 
+test "vague alerts make a track where the sky is empty enough" {
+  var scene = Scene(5)
+  for exposure in 0..5 { scene.see("m", exposure, 250.0 * F64(exposure), 0.0) }
+  for edit alert in scene.alerts { alert.error = 60.0 }
+  expect scene.candidates().has("m0 m1 m2 m3 m4")
+}
+
 type Look = seen | missed | shallow
 
 test "a track is found whenever its pattern of sightings meets the rules" {

@@ -44,6 +44,14 @@ test "a long track may bend as parallax would bend it, and no more, however shar
   expect (scene.track() is not none) == is_track
 }
 
+test "a bend is smooth, so it doesn't excuse one detection that's off by itself" {
+  (north, is_track) = each((0.03, true), (0.2, false))
+  var scene = seen_in(9, [0, 1, 2, 3, 5, 6, 7, 8])
+  scene.see("a", 4, 120.0, north)
+  for edit alert in scene.alerts { alert.error = 0.01 }
+  expect (scene.track() is not none) == is_track
+}
+
 test "a track's brightness may vary by 4 standard deviations of its errors and its tumbling" {
   // With an error of 0.05, the odd one may be 1.02 from the mean, and so 1.53 from the others.
   (magnitude, error, is_track) = each(
