@@ -18,7 +18,7 @@ In the example, two asteroids cross, a flare starts around a cloudy exposure, an
 | `--margin N` | 0.5 | How many magnitudes deeper than an object an empty exposure must reach to count |
 | `--json` | | Print JSON, with every detection in full |
 
-It exits with 2 for bad input or options, and says where and why.
+It exits with 2 for bad input or options, and says where and why. It exits with 3 if the output couldn't be written.
 
 ## Input
 Both files are CSV with a header. Columns may come in any order, and others are ignored. List every exposure, including those with no alerts.
@@ -40,11 +40,11 @@ Both files are CSV with a header. Columns may come in any order, and others are 
 For a camera with gaps between its chips, list each chip as an exposure, all with the same time. Give honest errors: if they're understated, objects lose detections to the singles.
 
 ## Reading the report
-- A **score** is the natural logarithm of the odds against coincidence. Objects above 0 are reported, which lets through about one false one a night. Each further 2.3 makes that roughly ten times rarer. It assumes that stray alerts are spread evenly over an exposure.
+- A **score** is the natural logarithm of the odds against coincidence. Objects above 0 are reported, which lets through about one false one a night. Stray alerts too faint for any absence to count give more: about 3 in 30 exposures, and 10 in 500. Each further 2.3 makes that roughly ten times rarer. It assumes that stray alerts are spread evenly over an exposure.
 - A track is **absent in** an exposure that should have shown it and had nothing there, and **hidden in** one that had some other light there.
 - A flare's **onset** is when it became as bright as its first detection. It may have been glowing below the stated limit before then.
 
-In simulations, 10,000 alerts in 30 exposures of a square degree take about a second, and 50,000 take about a minute. So does a night of 3,000 exposures. A lower `--max-speed` is quicker.
+In simulations, 10,000 alerts in 30 exposures of a square degree take a second or two, and 50,000 take about two minutes. So does a night of 3,000 exposures with no stray alerts. Faint strays in many exposures are the worst case: 5,000 in 500 exposures take half a minute, and a night twice as long takes eight times that. A lower `--max-speed` is quicker.
 
 ## What's proved
 The proofs begin with the rows as they were read, and end with the report before it's written as text or JSON. They cover every run that gets that far.
@@ -63,5 +63,5 @@ In these, "covered", "matches" and "fitted" mean what the program's own geometry
 - The sky geometry, the fits, and the places, speeds and magnitudes that are reported for objects. Drawn nights are compared with a slow model that has its own trigonometry and its own fit, with several margins, turned fields and mixed errors, and across RA 0 and both poles.
 - Reading the CSV, including that good input is accepted, and writing the text and the JSON.
 - That blind, empty exposures change nothing.
-- That the right objects are found. The search is a heuristic, and the scores are approximate. test/survey.py and slow/large.py compare its answers with simulated nights, and it hasn't been run on real survey data.
+- That the right objects are found. The search is a heuristic, and the scores are approximate. Drawn asteroids and flares, each alone on an uneven schedule, have to come out whole. The search has to find every pattern of sightings in six exposures that makes an acceptable track. test/survey.py and slow/large.py compare its answers with simulated nights, and it hasn't been run on real survey data.
 - That a run ends, and doesn't crash. The ranges of magnitudes, position errors and options, on which the proofs rely, are checked at run time as they're read.
