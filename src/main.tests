@@ -112,6 +112,115 @@ test "the text names a track's absences and numbers a flare's episodes" with sce
   })
 }
 
+// Runs the tool on these rows. An alert's last column is its pos_err.
+fn run_on(exposure_rows: [Str], alert_rows: [Str]) -> CommandResult {
+  write_file("e.csv", "id,time,ra,dec,width,height,limit_mag\n{exposure_rows.join("\n")}\n")
+  write_file("a.csv", "id,exposure,ra,dec,mag,pos_err\n{alert_rows.join("\n")}\n")
+  run_command("e.csv a.csv")
+}
+
+fn printed(text: Str) -> CommandResult { CommandResult { stdout: "{text}\n" } }
+
+test "an asteroid that two exposures catch at one instant isn't a flare" with scenarios {
+  with_tool(() => {
+    outcome = run_on(
+      [
+        "e1,2027-01-08T03:00:00Z,149.9,0.0,0.3,0.3,21",
+        "e2,2027-01-08T03:00:00Z,150.1,0.0,0.3,0.3,21",
+        "e3,2027-01-08T03:15:00Z,149.9,0.0,0.3,0.3,21",
+      ],
+      ["a1,e1,150.0,0.01,18.0,0.2", "a2,e2,150.0,0.01,18.0,0.2", "a3,e3,150.0025,0.01,18.0,0.2"],
+    )
+    expected = """
+      0 tracks, 0 flares and 3 single detections
+
+      Single  exposure  time                              RA       Dec  magnitude
+      a1      e1        2027-01-08T03:00:00.000Z  150.000000  0.010000     18.000
+      a2      e2        2027-01-08T03:00:00.000Z  150.000000  0.010000     18.000
+      a3      e3        2027-01-08T03:15:00.000Z  150.002500  0.010000     18.000
+      """
+    expect outcome == printed(expected)
+  })
+}
+
+// Two snaps of one place, 30 seconds apart, and a later exposure that points to this RA.
+fn run_snaps(later_ra: F64) -> CommandResult {
+  run_on(
+    [
+      "e1,2027-01-08T03:00:00Z,150.0,0.0,0.3,0.3,21",
+      "e2,2027-01-08T03:00:30Z,150.0,0.0,0.3,0.3,21",
+      "e3,2027-01-08T03:20:00Z,{later_ra},0.0,0.3,0.3,21",
+    ],
+    ["a1,e1,150.0,0.01,18.0,0.2", "a2,e2,150.00008,0.01,18.0,0.2"],
+  )
+}
+
+test "two snaps are singles if no other exposure covers their place" with scenarios {
+  expected = """
+    0 tracks, 0 flares and 2 single detections
+
+    Single  exposure  time                              RA       Dec  magnitude
+    a1      e1        2027-01-08T03:00:00.000Z  150.000000  0.010000     18.000
+    a2      e2        2027-01-08T03:00:30.000Z  150.000080  0.010000     18.000
+    """
+  with_tool(() => { expect run_snaps(150.5) == printed(expected) })
+}
+
+test "two snaps are a flare if an absence backs them" with scenarios {
+  expected = """
+    0 tracks, 1 flare and 0 single detections
+
+    Flare F1, score 12.8
+      at           RA 150.000040, Dec 0.010000
+      onset after  unknown, since no earlier exposure rules it out
+      onset by     2027-01-08T03:00:00.000Z
+      peak         magnitude 18
+      last seen    2027-01-08T03:00:30.000Z
+      faded by     2027-01-08T03:20:00.000Z, when e3 saw nothing down to magnitude 21
+      alerts       a1 a2
+    """
+  with_tool(() => { expect run_snaps(150.0) == printed(expected) })
+}
+
+// One place is seen at 03:00 and at this time. The last exposure is too shallow to be an absence.
+fn run_pair(second_time: Str) -> CommandResult {
+  run_on(
+    [
+      "e1,2027-01-08T03:00:00Z,150.0,0.0,0.3,0.3,21",
+      "e2,2027-01-08T{second_time}Z,150.0,0.0,0.3,0.3,21",
+      "e3,2027-01-08T03:20:00Z,150.0,0.0,0.3,0.3,18.4",
+    ],
+    ["a1,e1,150.0,0.01,18.0,0.2", "a2,e2,150.0,0.01,18.0,0.2"],
+  )
+}
+
+test "with no absence, a pair that's 299 seconds apart is singles" with scenarios {
+  expected = """
+    0 tracks, 0 flares and 2 single detections
+
+    Single  exposure  time                              RA       Dec  magnitude
+    a1      e1        2027-01-08T03:00:00.000Z  150.000000  0.010000     18.000
+    a2      e2        2027-01-08T03:04:59.000Z  150.000000  0.010000     18.000
+    """
+  with_tool(() => { expect run_pair("03:04:59") == printed(expected) })
+}
+
+test "a pair that's 300 seconds apart is a flare, and needs no absence" with scenarios {
+  expected = """
+    0 tracks, 1 flare and 0 single detections
+
+    Flare F1, score 13.3
+      at           RA 150.000000, Dec 0.010000
+      onset after  unknown, since no earlier exposure rules it out
+      onset by     2027-01-08T03:00:00.000Z
+      peak         magnitude 18
+      last seen    2027-01-08T03:05:00.000Z
+      faded by     unknown, since no later exposure rules it out
+      alerts       a1 a2
+    """
+  with_tool(() => { expect run_pair("03:05:00") == printed(expected) })
+}
+
 test "a night with no alerts is reported as empty" with scenarios {
   with_tool(() => {
     write_file("a.csv", "id,exposure,ra,dec,mag\n")
