@@ -32,13 +32,36 @@ pub type Flare {
   claim identical(@fit, Fit.of(:still, @group.detections))
   claim every detection in @group.detections { @fit.passes_through(detection) }
 
-// Whether the flare is split and bounded just as this night's exposures say.
+// Whether this night's exposures bear the flare out, and it's split and bounded just as they say.
 pub spec fn Flare.is_true_to(self, night: Night, margin: Margin) -> Bool {
   night.has_all(@group.detections)
+    and is_borne_out(night, @group.detections, margin)
     and every episode in @episodes { episode.is_true_to(night, @fit, margin) }
     and every at in 1..@episodes.size {
       is_dark_between(night, @fit, @episodes[at - 1].last(), @episodes[at].first(), margin)
     }
+}
+
+// Whether the detections come from two times, and either span five minutes or have an absence
+// before, after or between them.
+spec fn is_borne_out(night: Night, detections: [Detection], margin: Margin) -> Bool {
+  fit = Fit.of(:still, detections)
+  first = detections.first() else return false
+  last = detections[detections.size - 1]
+  night.has_all(detections)
+    and night.time(first) < night.time(last)
+    and (night.time(last) - night.time(first) >= 300s
+      or night.images.any(image => {
+        image.exposure.time < night.time(first)
+          and is_absence(image, fit.still_spot(first.magnitude), margin)
+      })
+      or night.images.any(image => {
+        image.exposure.time > night.time(last)
+          and is_absence(image, fit.still_spot(last.magnitude), margin)
+      })
+      or any at in 1..detections.size {
+        is_dark_between(night, fit, detections[at - 1], detections[at], margin)
+      })
 }
 
 // Its bounds are judged at the flare's place, and at the brightness of the detection beside each.
@@ -120,7 +143,7 @@ spec fn is_dark_between(
   }
 }
 
-// Returns none unless the group has enough detections, all at one place.
+// Returns none unless the group is all at one place, and the night bears it out as a flare.
 pub fn Flare.of(night: Night, group: Group, margin: Margin) -> Flare? {
   proved require night.has_all(group.detections)
   claim if result is some(flare) {
@@ -128,7 +151,7 @@ pub fn Flare.of(night: Night, group: Group, margin: Margin) -> Flare? {
   }
 
   claim (result is not none)
-    == (group.detections.size >= 2 and every detection in group.detections {
+    == (is_borne_out(night, group.detections, margin) and every detection in group.detections {
       Fit.of(:still, group.detections).passes_through(detection)
     })
 

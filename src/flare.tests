@@ -1,3 +1,5 @@
+import ./link { link }
+import ./object { Settings }
 import ./scenes { Scene, whole_group }
 
 fn Scene.flare(self) -> Flare? {
@@ -74,9 +76,8 @@ test "a flare that fades past a shallow exposure is still one episode" {
 
 type Look = bright | faint | empty_deep | empty_shallow | elsewhere
 
-// The model knows each exposure only by what it showed, and asks nothing of the sky.
-test "episodes and bounds agree with a model" (looks: List<Look>) {
-  var scene = Scene(looks.size), seen = List<Size>()
+fn showing(looks: [Look]) -> Scene {
+  var scene = Scene(looks.size)
   for index, look in looks {
     match look {
       :bright => scene.see("a", index, 0.0, 0.0, 16)
@@ -85,10 +86,18 @@ test "episodes and bounds agree with a model" (looks: List<Look>) {
       :empty_shallow => scene.exposures[index].limit = 18
       :elsewhere => scene.point_away(index)
     }
-
-    if look is :bright | :faint { seen.push(index) }
   }
 
+  scene
+}
+
+fn sightings(looks: [Look]) -> List<Size> {
+  List.filled_by(looks.size, index => Size(index)).filter(index => looks[index] is :bright | :faint)
+}
+
+// The model knows each exposure only by what it showed, and asks nothing of the sky.
+test "episodes and bounds agree with a model" (looks: List<Look>) {
+  seen = sightings(looks)
   if seen.size < 2 { return }
   var expected = List<(Size?, List<Size>, Size?)>()
   for at, index in seen {
@@ -104,7 +113,39 @@ test "episodes and bounds agree with a model" (looks: List<Look>) {
     expected[expected.size - 1].2 = after
   }
 
-  expect scene.outline() == expected
+  expect showing(looks).outline() == expected
+}
+
+// These gaps add up to no time at all, to next to none, to just under five minutes and to just
+// that.
+test "a lone source is one flare if it lasts five minutes, or less with an absence, and else singles" {
+  set_time_limit(120s)
+  looks = List.filled_by(4, _ => each(Look.all))
+  seen = sightings(looks)
+  if seen.size < 2 { return }
+  var scene = showing(looks)
+  for index in 1..looks.size {
+    scene.exposures[index].time = scene.exposures[index - 1].time + each(0s, 1ms, 299_999ms)
+  }
+
+  // An absence has to rule out the detection on each side of it, and not share its time with one.
+  times = scene.exposures.map(exposure => exposure.time)
+  var has_absence = false
+  for index, look in looks {
+    neighbors = [seen.last_where(other => other < index), seen.first_where(other => other > index)]
+    if neighbors
+        .filter_map(other => other)
+        .all(other => times[other] != times[index] and rules_out(look, looks[other])) {
+      has_absence = true
+    }
+  }
+
+  span = times[seen[seen.size - 1]] - times[seen[0]]
+  is_flare = span >= 300s or (span > 0s and has_absence)
+  night = scene.night()
+  linking = link(night, Settings {})
+  expect linking.singles.size == if is_flare { 0 } else { seen.size }
+  expect linking.objects.map(object => object.motion()) == if is_flare { [:still] } else { [] }
 }
 
 fn rules_out(look: Look, seen: Look) -> Bool {

@@ -3,6 +3,7 @@ import json { Json }
 import ./flare { Episode, Flare }
 import ./link { Linking, count_in }
 import ./night { Detection, Magnitude, Night }
+import ./object { Settings }
 import ./track { Track }
 
 pub data Report { tracks: List<TrackEntry>, flares: List<FlareEntry>, singles: List<Sighting> }
@@ -113,6 +114,17 @@ spec fn EpisodeEntry.describes(self, night: Night, episode: Episode) -> Bool {
     and any seen in @detections { @peak_mag == seen.mag }
 }
 
+// Whether it rests on one instant alone, or on under five minutes with no absence to back it.
+spec fn FlareEntry.is_a_glimpse(self) -> Bool {
+  sightings = @detections()
+  (every a in sightings {
+    every b in sightings { a.time == b.time }
+  })
+    or ((every a in sightings {
+      every b in sightings { a.time - b.time < 5m }
+    }) and every episode in @episodes { episode.onset_after is none and episode.faded_by is none })
+}
+
 spec fn is_one_per_exposure(sightings: [Sighting]) -> Bool {
   every j in 0..sightings.size {
     every i in 0..j { sightings[i].exposure != sightings[j].exposure }
@@ -122,6 +134,10 @@ spec fn is_one_per_exposure(sightings: [Sighting]) -> Bool {
 // Objects are numbered in the order that they were first seen.
 pub fn Report.of(night: Night, linking: Linking) -> Report {
   proved require linking.divides(night)
+  proved require any settings: Settings {
+    every object in linking.objects { object.is_true_to(night, settings) }
+  }
+
   claim every alert in night.alerts { result.count(alert.name) == 1 }
   claim every entry in result.tracks {
     entry.detections.size >= 3 and is_one_per_exposure(entry.detections)
@@ -130,6 +146,9 @@ pub fn Report.of(night: Night, linking: Linking) -> Report {
   claim every entry in result.flares {
     entry.detections().size >= 2 and is_one_per_exposure(entry.detections())
   }
+
+  // No follow-up is spent on something that was only glimpsed.
+  claim every entry in result.flares { not entry.is_a_glimpse() }
 
   // Each entry is one of the linked objects, with that object's own absences and bounds.
   claim every entry in result.tracks {

@@ -142,6 +142,9 @@ fn check_flare(sky: Sky, entry: FlareEntry) {
     episode.4 = absences[at].filter(time => time > seen.time).min()
   }
 
+  span = detections[detections.size - 1].time - detections[0].time
+  is_bounded = expected.any(episode => episode.0 is not none or episode.4 is not none)
+  expect span >= 300s or (span > 0s and is_bounded)
   expect expected == entry.episodes.map(episode => {
     (
       episode.onset_after?.time,
