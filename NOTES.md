@@ -5,7 +5,6 @@
 - **Can an alert be a dimming?** An alert's magnitude is read as that of the difference from the reference picture, and has no sign.
 - **Does a detection "too faint to be it" leave an absence?** Here it doesn't. The spec speaks of images where nothing appeared, so any alert at the spot keeps that exposure from counting as an absence.
 - **Should a very vague alert cancel an absence?** Here it does, so one with a `pos_err` of 999 leaves most of a one-degree exposure unable to refute a track or bound an onset. Such alerts could be refused, or left out of that test.
-- **Does a flare have to be seen to stay put?** Here any two detections at one place make one, even from overlapping exposures at the same instant, or seconds apart. So an asteroid that's seen only then is reported as a flare. A least time between a flare's first and last detections would leave those as singles, along with real brief flares.
 - **Do near-Earth objects matter?** Here they don't. Motion is judged on a flat map around the middle of the alerts, which stretches speeds by up to 3% and bends fast tracks. So 295 arcseconds an hour is over the default limit at 8 degrees out, and a steady 3,000 that's followed for 4 hours is lost at 2 degrees out, whatever `--max-speed` is. Finding those needs a fit on the sphere, and far more parallax.
 
 ## Rules that must always hold
@@ -15,6 +14,7 @@
 4. An absence counts only if that exposure covered the spot, was sensitive enough, and showed nothing there.
 5. A flare's onset lies between the last absence that counts and the episode's first detection. With no such absence, the bound is left open and never guessed.
 6. The answer doesn't depend on the order of the rows, or on an empty exposure that couldn't have seen anything.
+7. Nothing is called a flare from one instant alone, or from under five minutes with no absence to back it.
 
 ## Other rules
 - Positions match within 4 standard deviations, and an exposure covers a spot only if all of that uncertainty lies inside it.

@@ -43,6 +43,7 @@ For a camera with gaps between its chips, list each chip as an exposure, all wit
 - A **score** is the natural logarithm of the odds against coincidence. Objects above 0 are reported, which lets through about one false one a night. Stray alerts too faint for any absence to count give more: about 3 in 30 exposures, and 10 in 500. Each further 2.3 makes that roughly ten times rarer. It assumes that stray alerts are spread evenly over an exposure.
 - A track is **absent in** an exposure that should have shown it and had nothing there, and **hidden in** one that had some other light there.
 - A flare's **onset** is when it became as bright as its first detection. It may have been glowing below the stated limit before then.
+- A **flare** has detections from at least two different times. If its first and last are less than 300 seconds apart, it also needs an absence: at least one onset or fading bound, of any of its episodes, has to be known. Detections that fail this may join a track, and are otherwise singles. So a real, brief flare with no absence is left as singles. A mover that's too slow to show its motion can still be called a flare, as an asteroid in two quick snaps is if a later exposure finds their place empty.
 
 In simulations, 10,000 alerts in 30 exposures of a square degree take a second or two, and 50,000 take about two minutes. So does a night of 3,000 exposures with no stray alerts. Faint strays in many exposures are the worst case: 5,000 in 500 exposures take half a minute, and a night twice as long takes eight times that. A lower `--max-speed` is quicker.
 
@@ -50,7 +51,8 @@ In simulations, 10,000 alerts in 30 exposures of a square degree take a second o
 The proofs begin with the rows as they were read, and end with the report before it's written as text or JSON. They cover every run that gets that far.
 
 - Every alert is in the report exactly once: in a track, in one of a flare's episodes, or as a single. It keeps its own id, exposure, place and magnitude, and has its exposure's time.
-- An object has at most one detection per exposure. A flare has at least two detections, and a track has at least three, from three different times.
+- An object has at most one detection per exposure. A track has at least three detections, from three different times.
+- A flare has detections from at least two different times. If they span less than 300 seconds, it has an onset or fading bound.
 - An absence is an exposure that covered the spot, reached the margin beyond the object, and had no alert that matches the spot. That goes for all of the exposure's alerts, rounding included.
 - A track lists all of its absences and no others, judged on the path that's fitted to its own detections, at its faintest. The same goes for the exposures that it's hidden in. It has at least two detections for each absence.
 - An episode's onset bound is the latest absence at the flare's place before its first detection, and its fading bound is the earliest after its last. Each is judged at the brightness of that detection, and is left open only if there's no such absence.
@@ -63,5 +65,5 @@ In these, "covered", "matches" and "fitted" mean what the program's own geometry
 - The sky geometry, the fits, and the places, speeds and magnitudes that are reported for objects. Drawn nights are compared with a slow model that has its own trigonometry and its own fit, with several margins, turned fields and mixed errors, and across RA 0 and both poles.
 - Reading the CSV, including that good input is accepted, and writing the text and the JSON.
 - That blind, empty exposures change nothing.
-- That the right objects are found. The search is a heuristic, and the scores are approximate. Drawn asteroids and flares, each alone on an uneven schedule, have to come out whole. The search has to find every pattern of sightings in six exposures that makes an acceptable track. test/survey.py and slow/large.py compare its answers with simulated nights, and it hasn't been run on real survey data.
+- That the right objects are found. The search is a heuristic, and the scores are approximate. Drawn asteroids and flares, each alone on an uneven schedule, have to come out whole. A lone source in four exposures has to be a flare just when the rule above allows it. The search has to find every pattern of sightings in six exposures that makes an acceptable track. test/survey.py and slow/large.py compare its answers with simulated nights, and it hasn't been run on real survey data.
 - That a run ends, and doesn't crash. The ranges of magnitudes, position errors and options, on which the proofs rely, are checked at run time as they're read.

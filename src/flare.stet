@@ -6,6 +6,9 @@ import ./night { Detection, Night }
 
 pub const min_detections = 2
 
+// In less time an asteroid may hardly move, so a briefer flare needs an absence to back it.
+const min_unbounded_span = 300s
+
 // A run of detections with no absence between them. `absent_before` and `absent_after` are the
 // exposures that bound its onset and its fading, and are none if the night has no such absence.
 pub type Episode {
@@ -184,6 +187,10 @@ pub fn Flare.of(night: Night, group: Group, margin: Margin) -> Flare? {
   }
 
   episodes.push(episode(night, fit, detections[start..], margin))
+  span = night.time(detections[detections.size - 1]) - night.time(detections[0])
+  is_bounded =
+    episodes.any(episode => episode.absent_before is not none or episode.absent_after is not none)
+  if span == 0s or (span < min_unbounded_span and not is_bounded) { return none }
   Flare { group, fit, episodes }
 }
 

@@ -49,6 +49,14 @@ test "two detections of a mover are left as singles" {
   expect scene.linked() == ["single m0 m1"]
 }
 
+test "detections that are too brief for a flare are free to join a track" {
+  times = [0.0, each(0.0, 0.005), 1.0, 2.0]
+  var scene = Scene.at_hours(times)
+  for index, hours in times { scene.see("m", index, 30.0 * hours, 0.0) }
+  for exposure in 2..4 { scene.exposures[exposure].limit = 18.4 }
+  expect scene.is_one("track")
+}
+
 test "a line that later pictures refute is left as singles, unless they were too shallow" {
   var scene = Scene(5)
   scene.pass("m", [0, 1, 2], 30.0, 0.0)

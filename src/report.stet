@@ -283,6 +283,31 @@ proof fn mentions_follow_ids(
   claim mentions(sightings, night.alerts[id].name) == count_in(detections, id)
 }
 
+proof fn true_flare_is_no_glimpse(
+  entry: FlareEntry,
+  night: Night,
+  found: Flare,
+  settings: Settings,
+) {
+  about entry.describes(night, found), found.is_true_to(night, settings.margin)
+
+  require entry.describes(night, found), found.is_true_to(night, settings.margin)
+
+  claim not entry.is_a_glimpse()
+
+  spec seen = entry.detections()
+  spec detections = found.group.detections
+  prove seen[0].time == night.time(detections[0])
+  prove seen[seen.size - 1].time == night.time(detections[detections.size - 1])
+  if found.episodes.size > 1 {
+    flare.episodes_are_kept_apart(found, night, settings.margin, 1)
+    prove entry.episodes[1].onset_after is not none
+  } else {
+    prove identical(found.episodes[0].detections, detections)
+    prove entry.episodes[0].describes(night, found.episodes[0])
+  }
+}
+
 proof fn episodes_show_all(entries: [EpisodeEntry], night: Night, episodes: [Episode]) {
   require entries.size == episodes.size
   require every at, entry in entries { shows(entry.detections, night, episodes[at].detections) }
