@@ -9,6 +9,14 @@ pub const min_detections = 2
 // In less time an asteroid may hardly move, so a briefer flare needs an absence to back it.
 const min_unbounded_span = 300s
 
+pub fn is_brief(night: Night, detections: [Detection]) -> Bool {
+  span(night, detections) < min_unbounded_span
+}
+
+fn span(night: Night, detections: [Detection]) -> Duration {
+  night.time(detections[detections.size - 1]) - night.time(detections[0])
+}
+
 // A run of detections with no absence between them. `absent_before` and `absent_after` are the
 // exposures that bound its onset and its fading, and are none if the night has no such absence.
 pub type Episode {
@@ -187,10 +195,12 @@ pub fn Flare.of(night: Night, group: Group, margin: Margin) -> Flare? {
   }
 
   episodes.push(episode(night, fit, detections[start..], margin))
-  span = night.time(detections[detections.size - 1]) - night.time(detections[0])
   is_bounded =
     episodes.any(episode => episode.absent_before is not none or episode.absent_after is not none)
-  if span == 0s or (span < min_unbounded_span and not is_bounded) { return none }
+  if span(night, detections) == 0s or (is_brief(night, detections) and not is_bounded) {
+    return none
+  }
+
   Flare { group, fit, episodes }
 }
 

@@ -1,5 +1,6 @@
 // Finds every flare and track that's worth considering. They may overlap.
 import ./evidence { Spot, could_show, strip }
+import ./flare
 import ./group { Group }
 import ./growth { grow }
 import ./night { Detection, Image, match_sigmas, to_float }
@@ -24,12 +25,22 @@ fn flares(judge: Judge, pool: [Detection]) -> List<Object> {
   for seed in pool {
     if is_used[seed.id] { continue }
     group = grow(judge, :still, Group.of([seed]), _ => true)
-    flare = judge.assess(:still, group) else continue
+    if judge.assess(:still, group) is some(still) {
+      found.push(still)
+    } else if not is_burst(judge, group) {
+      continue
+    }
+
     for detection in group.detections { is_used[detection.id] = true }
-    found.push(flare)
   }
 
   found
+}
+
+// Many detections in too short a time are one source even if they're no flare, and growing it again
+// from each would take far longer. A few may be chance.
+fn is_burst(judge: Judge, group: Group) -> Bool {
+  group.size() > track.min_detections and flare.is_brief(judge.night, group.detections)
 }
 
 fn tracks(judge: Judge, pool: [Detection]) -> List<Object> {
