@@ -251,6 +251,47 @@ test "bad input is refused, with where and why" with scenarios {
   })
 }
 
+// A flare appears after a deep exposure whose only alert is 8 arcminutes away, and has this error.
+fn run_with_far_alert(error: Str) -> CommandResult {
+  run_on(
+    [
+      "e1,2027-01-08T03:00:00Z,150.0,0.0,0.3,0.3,21",
+      "e2,2027-01-08T03:20:00Z,150.0,0.0,0.3,0.3,21",
+      "e3,2027-01-08T03:40:00Z,150.0,0.0,0.3,0.3,21",
+    ],
+    ["a1,e1,150.1,0.1,19.0,{error}", "a2,e2,150.0,0.01,18.0,0.2", "a3,e3,150.0,0.01,18.0,0.2"],
+  )
+}
+
+test "a pos_err of 999 is refused, with what to write in its place" with scenarios {
+  rule = "pos_err must be a number from 0.0001 to 30"
+  advice = "leave the cell blank if the error is unknown"
+  with_tool(() => {
+    expect run_with_far_alert("999") == refusal("a.csv: line 2: {rule}; {advice}")
+  })
+}
+
+test "a far alert whose pos_err is 30 or blank leaves an onset bounded" with scenarios {
+  expected = """
+    0 tracks, 1 flare and 1 single detection
+
+    Flare F1, score 12.9
+      at           RA 150.000000, Dec 0.010000
+      onset after  2027-01-08T03:00:00.000Z, when e1 saw nothing down to magnitude 21
+      onset by     2027-01-08T03:20:00.000Z
+      peak         magnitude 18
+      last seen    2027-01-08T03:40:00.000Z
+      faded by     unknown, since no later exposure rules it out
+      alerts       a2 a3
+
+    Single  exposure  time                              RA       Dec  magnitude
+    a1      e1        2027-01-08T03:00:00.000Z  150.100000  0.100000     19.000
+    """
+  with_tool(() => {
+    expect run_with_far_alert(each("30", "")) == printed(expected)
+  })
+}
+
 test "tables that disagree are refused, and nothing is reported" with scenarios {
   (exposure, alert, message) = each(
     ("e0,61413.5,150,0,1,1,21", "", "two exposures have the id e0"),
