@@ -27,6 +27,12 @@ pub fn Spot.matches(self, detection: Detection) -> Bool {
     result
   }
 
+  // No alert, however vague, is taken for a spot that's good to an arcsecond and 121 away.
+  claim if 0.0 <= @error <= 1.0
+      and (detection.position - @position).length_squared() >= 121.0 * 121.0 {
+    not result
+  }
+
   @misfit(detection) <= match_sigmas * match_sigmas
 }
 

@@ -1,4 +1,6 @@
 // These tests run the real main on a simulated machine.
+import math { tau }
+import random
 import tasks
 import server/scenarios { CommandResult, run_command, start_command, write_file }
 import ./scenes { Scene }
@@ -290,6 +292,31 @@ test "a far alert whose pos_err is 30 or blank leaves an onset bounded" with sce
   with_tool(() => {
     expect run_with_far_alert(each("30", "")) == printed(expected)
   })
+}
+
+// The errors run from 0.0001 to 10,000. The alert is from 121 to 1,700 arcseconds from the flare.
+test "a far alert is refused or leaves a flare's bounds alone, whatever its error" (seed: u32) {
+  var rng = random.new(seed), scene = Scene(4)
+  for exposure in 1..3 { scene.see("f", exposure, 0.0, 0.0) }
+  error = F64(10.0).pow(8.0 * rng.float() - 4.0)
+  var rows = "id,exposure,ra,dec,mag,pos_err\n"
+  for exposure in ["e0", "e3"] {
+    distance = 121.0 * F64(14.0).pow(rng.float())
+    angle = tau * rng.float()
+    place = scenes.place(distance * angle.cos(), distance * angle.sin())
+    rows += "v{exposure},{exposure},{place.ra},{place.dec},{12 + rng.below(9)},{error}\n"
+  }
+
+  far = input.read_alerts(rows) catch _ {
+    expect error > 30.0
+    return
+  }
+
+  scene.alerts.append(far)
+  night = scene.night()
+  [flare] = Report.of(night, link(night, defaults)).flares else panic("there's one flare")
+  expect flare.episodes.map(episode => (episode.onset_after?.exposure, episode.faded_by?.exposure))
+    == [("e0", "e3")]
 }
 
 test "tables that disagree are refused, and nothing is reported" with scenarios {
