@@ -4,7 +4,6 @@
 - **Is a night taken through one filter?** The spec names no bands, so all magnitudes are compared as they stand. A night in several filters needs its colors taken out first.
 - **Can an alert be a dimming?** An alert's magnitude is read as that of the difference from the reference picture, and has no sign.
 - **Does a detection "too faint to be it" leave an absence?** Here it doesn't. The spec speaks of images where nothing appeared, so any alert at the spot keeps that exposure from counting as an absence.
-- **Should a very vague alert cancel an absence?** Here it does, so one with a `pos_err` of 999 leaves most of a one-degree exposure unable to refute a track or bound an onset. Such alerts could be refused, or left out of that test.
 - **Do near-Earth objects matter?** Here they don't. Motion is judged on a flat map around the middle of the alerts, which stretches speeds by up to 3% and bends fast tracks. So 295 arcseconds an hour is over the default limit at 8 degrees out, and a steady 3,000 that's followed for 4 hours is lost at 2 degrees out, whatever `--max-speed` is. Finding those needs a fit on the sphere, and far more parallax.
 
 ## Rules that must always hold

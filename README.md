@@ -37,6 +37,8 @@ Both files are CSV with a header. Columns may come in any order, and others are 
 | `ra`, `dec`, `mag` | Where it was, in degrees, and how bright |
 | `pos_err`, `mag_err` | Optional standard deviations, in arcseconds per axis (0.3) and magnitudes (0.1) |
 
+`pos_err` runs from 0.0001 to 30, both included, and any other is bad input. If an error is unknown, leave its cell blank, and don't write 999.
+
 For a camera with gaps between its chips, list each chip as an exposure, all with the same time. Give honest errors: if they're understated, objects lose detections to the singles.
 
 ## Reading the report
@@ -54,6 +56,7 @@ The proofs begin with the rows as they were read, and end with the report before
 - An object has at most one detection per exposure. A track has at least three detections, from three different times.
 - A flare has detections from at least two different times. If they span less than 300 seconds, it has an onset or fading bound.
 - An absence is an exposure that covered the spot, reached the margin beyond the object, and had no alert that matches the spot. That goes for all of the exposure's alerts, rounding included.
+- If a spot is known to an arcsecond or better, no alert that's 121 arcseconds or more from it on the map matches it, whatever that alert's error.
 - A track lists all of its absences and no others, judged on the path that's fitted to its own detections, at its faintest. The same goes for the exposures that it's hidden in. It has at least two detections for each absence.
 - An episode's onset bound is the latest absence at the flare's place before its first detection, and its fading bound is the earliest after its last. Each is judged at the brightness of that detection, and is left open only if there's no such absence.
 - A flare starts a new episode just where an absence between two detections was deep enough for both. No bound reaches back or forward over another episode.

@@ -74,7 +74,7 @@ pub fn near(image: Image, spot: Spot) -> [Detection] {
 }
 
 proof fn match_is_in_reach(spot: Spot, found: Detection, largest_error: F64) {
-  require spot.is_in_range(), spot.matches(found), found.error <= largest_error <= 3600.0
+  require spot.is_in_range(), spot.matches(found), found.error <= largest_error <= 30.0
 
   spec reach = reach_sigmas * (spot.error + largest_error)
   claim spot.position.x - reach <= found.position.x <= spot.position.x + reach

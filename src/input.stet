@@ -16,7 +16,7 @@ table Column | low: F64 | high: F64 | default: F64? {
   limit_mag  | -30.0    | 40.0      | none
   mag        | -30.0    | 40.0      | none
   mag_err    | 0.0      | 10.0      | 0.1
-  pos_err    | 0.0001   | 3600.0    | 0.3
+  pos_err    | 0.0001   | 30.0      | 0.3
 }
 
 pub fn read_exposures(text: Str) -> List<Exposure> {
@@ -116,9 +116,11 @@ fn number(row: Row, column: Column) -> F64 {
   text = cell(row, column.name)
   if text.is_empty() and column.default is some(default) { return default }
   if text.to_float() is some(value) and column.low <= value <= column.high { return value }
+
+  advice = if column == :pos_err { "; leave the cell blank if the error is unknown" } else { "" }
   fail BadTable {
     line: row.line,
-    message: "{column.name} must be a number from {column.low} to {column.high}",
+    message: "{column.name} must be a number from {column.low} to {column.high}{advice}",
   }
 }
 

@@ -67,7 +67,7 @@ test "each of an exposure's columns goes to its own field" {
 }
 
 test "each error is read from its own column, up to the ends of its range" {
-  (position, magnitude) = each((0.0001, 10.0), (3600.0, 0.0))
+  (position, magnitude) = each((0.0001, 10.0), (30.0, 0.0))
   alert =
     read_alerts("id,exposure,ra,dec,mag,pos_err,mag_err\na,e,10,5,18,{position},{magnitude}")[0]
   expect (alert.error, alert.magnitude_error) == (position, magnitude)
@@ -98,10 +98,17 @@ test "a number out of range is refused, with its line" {
     "{alert_header}a,e,10,5,18\nb,e,10,{each("90.1", "", "nan", "1e999")},18"
   ) fails BadTable { line: 3, message: "dec must be a number from -90 to 90" }
   expect read_alerts("{alert_header}a,e,10,5,99") fails BadTable { line: 2, .. }
-  error = each("0", "0.00009", "3600.1")
+  error = each("0", "0.00009", "30.0001", "3600.1")
   expect read_alerts("id,exposure,ra,dec,mag,pos_err\na,e,10,5,18,{error}") fails BadTable {
     line: 2,
     ..,
+  }
+}
+
+test "a bad mag_err gets no advice that's meant for a position" {
+  expect read_alerts("id,exposure,ra,dec,mag,mag_err\na,e,10,5,18,999") fails BadTable {
+    line: 2,
+    message: "mag_err must be a number from 0 to 10",
   }
 }
 

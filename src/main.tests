@@ -314,7 +314,12 @@ test "a far alert is refused or leaves a flare's bounds alone, whatever its erro
 
   scene.alerts.append(far)
   night = scene.night()
-  [flare] = Report.of(night, link(night, defaults)).flares else panic("there's one flare")
+
+  // The far alerts may fall close enough together to make a flare of their own.
+  flares = Report.of(night, link(night, defaults)).flares
+  [flare] = flares.filter(
+    entry => entry.episodes[0].detections.map(seen => seen.id) == ["f1", "f2"]
+  ) else panic("the flare is found")
   expect flare.episodes.map(episode => (episode.onset_after?.exposure, episode.faded_by?.exposure))
     == [("e0", "e3")]
 }

@@ -11,8 +11,9 @@ pub const match_sigmas = 4.0
 // One picture. `limit` is the faintest magnitude that it could detect.
 pub data Exposure { name: Text, time: Moment, field: Field, limit: Magnitude }
 
-// In arcseconds, along each axis.
-pub type PositionError = F64 where 0.0001 <= it <= 3600.0
+// In arcseconds, along each axis. An alert cancels every absence that it matches, so it can't be
+// allowed to match much of its exposure.
+pub type PositionError = F64 where 0.0001 <= it <= 30.0
 
 // The errors are standard deviations.
 pub data Alert {
@@ -48,7 +49,7 @@ pub type Image {
     every i in 0..j { not (@detections[i].position.x > @detections[j].position.x) }
   }
   claim every detection in @detections { detection.error <= @largest_error }
-  claim 0.0 <= @largest_error <= 3600.0
+  claim 0.0 <= @largest_error <= 30.0
 
 pub type Night {
   pub readonly plane: Plane,

@@ -33,8 +33,13 @@ test "a track is found in any direction, up to the top speed" {
 
 test "vague alerts make a track where the sky is empty enough" {
   var scene = Scene(5)
-  for exposure in 0..5 { scene.see("m", exposure, 250.0 * F64(exposure), 0.0) }
-  for edit alert in scene.alerts { alert.error = 60.0 }
+  for exposure in 0..5 { scene.see("m", exposure, 125.0 * F64(exposure), 0.0) }
+  for edit alert in scene.alerts { alert.error = 30.0 }
+  for edit exposure in scene.exposures {
+    exposure.field.width = 0.5
+    exposure.field.height = 0.5
+  }
+
   expect scene.candidates().has("m0 m1 m2 m3 m4")
 }
 
