@@ -14,7 +14,7 @@ In the example, two asteroids cross, a flare starts around a cloudy exposure, an
 
 | Option | Default | Meaning |
 |-|-|-|
-| `--max-speed N` | 300 | The fastest motion to look for, in arcseconds per hour |
+| `--max-speed N` | 300 | The fastest motion to look for, in arcseconds per hour. It limits a track's fitted speed, and not each noisy step between its detections |
 | `--margin N` | 0.5 | How many magnitudes deeper than an object an empty exposure must reach to count |
 | `--json` | | Print JSON, with every detection in full |
 
@@ -68,5 +68,5 @@ In these, "covered", "matches" and "fitted" mean what the program's own geometry
 - The sky geometry, the fits, and the places, speeds and magnitudes that are reported for objects. Drawn nights are compared with a slow model that has its own trigonometry and its own fit, with several margins, turned fields and mixed errors, and across RA 0 and both poles.
 - Reading the CSV, including that good input is accepted, and writing the text and the JSON.
 - That blind, empty exposures change nothing.
-- That the right objects are found. The search is a heuristic, and the scores are approximate. Drawn asteroids and flares, each alone on an uneven schedule, have to come out whole. A lone source in four exposures has to be a flare just when the rule above allows it. The search has to find every pattern of sightings in six exposures that makes an acceptable track. test/survey.py and slow/large.py compare its answers with simulated nights, and it hasn't been run on real survey data.
+- That the right objects are found. The search is a heuristic, and the scores are approximate. Drawn asteroids and flares, each alone on an uneven schedule, have to come out whole. A lone source in four exposures has to be a flare just when the rule above allows it. The search has to find every pattern of sightings in six exposures that makes an acceptable track, and noisy tracks that are just under any `--max-speed`. test/survey.py and slow/large.py compare its answers with simulated nights, and it hasn't been run on real survey data.
 - That a run ends, and doesn't crash. The ranges of magnitudes, position errors and options, on which the proofs rely, are checked at run time as they're read.

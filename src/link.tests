@@ -3,6 +3,7 @@ import random
 import vectors { vec2 }
 import ./globe { place_at }
 import ./group { Group }
+import ./model { Course }
 import ./night { Magnitude, Thousandths }
 import ./scenes { Scene, named, names }
 
@@ -180,8 +181,8 @@ fn Scene.set_errors(edit self, error: F64) {
 }
 
 // Whether all of the night's alerts make one object of this kind.
-fn Scene.is_one(self, kind: Str) -> Bool {
-  @linked() == ["{kind} {@alerts.map(alert => alert.name).join(" ")}"]
+fn Scene.is_one(self, kind: Str, settings: Settings = Settings {}) -> Bool {
+  @linked(settings) == ["{kind} {@alerts.map(alert => alert.name).join(" ")}"]
 }
 
 test "a track keeps a detection that comes hours after the rest" {
@@ -248,6 +249,43 @@ fn draw_asteroid(seed: Int) -> Scene {
 
 test "a lone main-belt asteroid is one whole track, on any schedule and however sharp" (seed: u32) {
   expect draw_asteroid(seed).is_one("track")
+}
+
+// Whether the alerts are one whole track under a top speed that's just over their fitted speed, as
+// the slow model finds it, and aren't under one that's just below.
+fn Scene.is_limited_by_fitted_speed(self) -> Bool {
+  speed = Course.of(self, @alerts.map(alert => alert.name), is_moving: true).speed()
+  @is_one("track", Settings { max_speed: speed * 1.0001 })
+    and not @is_one("track", Settings { max_speed: speed * 0.9999 })
+}
+
+// For each exposure, how many errors a detection lies ahead of its line and beside it, or none if
+// it's missed. In both, every step that a search could start from is faster than the line.
+const zigzag: List<(F64, F64)?> = [(0.0, -1.5), (0.0, 0.0), (0.0, 1.5), (0.0, -1.5), (0.0, 0.0)]
+const lurch: List<(F64, F64)?> = [(-2.0, 0.0), (2.0, 0.0), none, none, (-2.0, 0.0), (2.0, 0.0)]
+
+// Its speed is from 0.01 to 900,000 arcseconds an hour, in any direction.
+fn draw_noisy_track(seed: Int, noise: [(F64, F64)?]) -> Scene {
+  var rng = random.new(seed)
+  step = 0.01 * F64(1000.0).pow(rng.float())
+  interval = F64(90_000.0).pow(-rng.float())
+  error = step / (4.0 + 16.0 * rng.float())
+  heading = tau * rng.float()
+  var scene = Scene.at_hours(List.filled_by(noise.size, index => interval * F64(index)))
+  for index, offset in noise {
+    (ahead, beside) = offset else continue
+    place = vec2(heading.sin(), heading.cos()) * (step * F64(index) + error * ahead)
+      + vec2(heading.cos(), -heading.sin()) * (error * beside)
+    scene.see("m", index, place.x, place.y)
+  }
+
+  scene.set_errors(error)
+  scene
+}
+
+test "any top speed limits a track's fitted speed, and not its noisy steps" (seed: u32) {
+  expect draw_noisy_track(seed, zigzag).is_limited_by_fitted_speed()
+  expect draw_noisy_track(seed, lurch).is_limited_by_fitted_speed()
 }
 
 // It lights up at any of the exposures but the last, and then may jump by 6 magnitudes at a time.

@@ -223,6 +223,35 @@ test "a pair that's 300 seconds apart is a flare, and needs no absence" with sce
   with_tool(() => { expect run_pair("03:05:00") == printed(expected) })
 }
 
+test "a track just under the top speed is found, though each of its steps is over" with scenarios {
+  with_tool(() => {
+    outcome = run_on(
+      [
+        "e1,2027-01-08T03:00:00Z,150.0,0.0,0.3,0.3,21",
+        "e2,2027-01-08T03:01:00Z,150.0,0.0,0.3,0.3,21",
+        "e3,2027-01-08T03:02:00Z,150.0,0.0,0.3,0.3,21",
+        "e4,2027-01-08T03:03:00Z,150.0,0.0,0.3,0.3,21",
+      ],
+      [
+        "a1,e1,150.0,0.01,18.0,0.3",
+        "a2,e2,150.00138,0.01025,18.0,0.3",
+        "a3,e3,150.00278,0.01025,18.0,0.3",
+        "a4,e4,150.00415,0.01,18.0,0.3",
+      ],
+    )
+    expected = """
+      1 track, 0 flares and 0 single detections
+
+      Track T1, score 29.8
+        from         RA 150.000000, Dec 0.010125 at 2027-01-08T03:00:00.000Z
+        moving       299.16 arcsec/h toward 90.0 deg
+        magnitude    18.00
+        alerts       a1 a2 a3 a4
+      """
+    expect outcome == printed(expected)
+  })
+}
+
 test "a night with no alerts is reported as empty" with scenarios {
   with_tool(() => {
     write_file("a.csv", "id,exposure,ra,dec,mag\n")

@@ -47,6 +47,9 @@ pub fn Course.of(scene: Scene, names: [Text], is_moving: Bool) -> Course {
   course
 }
 
+// In arcseconds per hour.
+pub fn Course.speed(self) -> F64 { @velocity.length() }
+
 // Its place on the straight line.
 pub fn Course.place(self, time: Moment) -> Coordinates {
   place_at(@origin, @mean + @velocity * (hours(time) - @middle))
