@@ -1,10 +1,7 @@
 # Notes
 
 ## Open questions
-- **Is a night taken through one filter?** The spec names no bands, so all magnitudes are compared as they stand. A night in several filters needs its colors taken out first.
-- **Can an alert be a dimming?** An alert's magnitude is read as that of the difference from the reference picture, and has no sign.
-- **Does a detection "too faint to be it" leave an absence?** Here it doesn't. The spec speaks of images where nothing appeared, so any alert at the spot keeps that exposure from counting as an absence.
-- **Do near-Earth objects matter?** Here they don't. Motion is judged on a flat map around the middle of the alerts, which stretches speeds by up to 3% and bends fast tracks. So 295 arcseconds an hour is over the default limit at 8 degrees out, and a steady 3,000 that's followed for 4 hours is lost at 2 degrees out, whatever `--max-speed` is. Finding those needs a fit on the sphere, and far more parallax.
+None.
 
 ## Rules that must always hold
 1. Every detection is reported once: in one object, or as a single.
@@ -16,6 +13,10 @@
 7. Nothing is called a flare from one instant alone, or from under five minutes with no absence to back it.
 
 ## Other rules
+- All of a night's magnitudes are compared as one band.
+- An alert has no sign. Its magnitude is that of its difference from the reference picture.
+- Any alert at the spot, however faint, rules out an absence.
+- Motion is judged on a flat map around the middle of the alerts. Very fast near-Earth objects, far from that middle, may be missed.
 - Positions match within 4 standard deviations, and an exposure covers a spot only if all of that uncertainty lies inside it.
 - A track's detections come from at least three different times, and its motion is at least 5 standard deviations from none.
 - A track keeps a steady brightness, give or take its errors and 0.25 magnitudes of tumbling. A flare may change by any amount.

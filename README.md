@@ -49,6 +49,13 @@ For a camera with gaps between its chips, list each chip as an exposure, all wit
 
 In simulations, 10,000 alerts in 30 exposures of a square degree take a second or two, and 50,000 take about two minutes. So does a night of 3,000 exposures with no stray alerts. Faint strays in many exposures are the worst case: 5,000 in 500 exposures take half a minute, and a night twice as long takes eight times that. A lower `--max-speed` is quicker.
 
+## Limits
+- All of a night's magnitudes are compared as one band. If it was taken through several filters, take the colors out first.
+- An alert has no sign, so a dimming is read as a brightening of the same size.
+- Any alert at the spot, however faint, rules out an absence. That exposure then can't refute a track or bound a flare there.
+- Motion is judged on a flat map around the middle of the alerts, which stretches speeds by up to 3% and bends fast tracks. So very fast near-Earth objects, far from that middle, may be missed whatever `--max-speed` is: a steady 3,000 arcseconds an hour that's followed for 4 hours is lost at 2 degrees out.
+- Set `--max-speed` a little above the fastest motion that you want. On the map, 295 arcseconds an hour is over 300 at 8 degrees out, and parallax can hide a long track that's within an arcsecond an hour or so of the limit.
+
 ## What's proved
 The proofs begin with the rows as they were read, and end with the report before it's written as text or JSON. They cover every run that gets that far.
 
