@@ -295,15 +295,11 @@ proof fn true_flare_is_no_glimpse(
 
   claim not entry.is_a_glimpse()
 
-  spec seen = entry.detections()
-  spec detections = found.group.detections
-  prove seen[0].time == night.time(detections[0])
-  prove seen[seen.size - 1].time == night.time(detections[detections.size - 1])
+  // An absence between detections bounds the second episode. Any other bounds the only one.
   if found.episodes.size > 1 {
     flare.episodes_are_kept_apart(found, night, settings.margin, 1)
     prove entry.episodes[1].onset_after is not none
   } else {
-    prove identical(found.episodes[0].detections, detections)
     prove entry.episodes[0].describes(night, found.episodes[0])
   }
 }
