@@ -45,7 +45,7 @@ For a camera with gaps between its chips, list each chip as an exposure, all wit
 - A **score** is the natural logarithm of the odds against coincidence. Objects above 0 are reported, which lets through about one false one a night. Stray alerts too faint for any absence to count give more: about 3 in 30 exposures, and 10 in 500. Each further 2.3 makes that roughly ten times rarer. It assumes that stray alerts are spread evenly over an exposure.
 - A track is **absent in** an exposure that should have shown it and had nothing there, and **hidden in** one that had some other light there.
 - A flare's **onset** is when it became as bright as its first detection. It may have been glowing below the stated limit before then.
-- A **flare** has detections from at least two different times. If its first and last are less than 300 seconds apart, it also needs an absence: at least one onset or fading bound, of any of its episodes, has to be known. Detections that fail this may join a track, and are otherwise singles. So a real, brief flare with no absence is left as singles. A mover that's too slow to show its motion can still be called a flare, as an asteroid in two quick snaps is if a later exposure finds their place empty.
+- A **flare** has detections from at least two different times. If its first and last are less than 300 seconds apart, it also needs an absence: at least one onset or fading bound, of any of its episodes, has to be known. Detections that fail this may join a track, and are otherwise singles. So a real, brief flare with no absence is left as singles. A mover that's too slow to show its motion can still be called a flare, as an asteroid in two quick snaps is if a later exposure finds their place empty. That exposure may be the very next snap, if its alert lies just too far off to match.
 
 In simulations, 10,000 alerts in 30 exposures of a square degree take a second or two, and 50,000 take about two minutes. So does a night of 3,000 exposures with no stray alerts. Faint strays in many exposures are the worst case: 5,000 in 500 exposures take half a minute, and a night twice as long takes eight times that. A lower `--max-speed` is quicker.
 
