@@ -21,7 +21,7 @@ table Column | low: F64 | high: F64 | default: F64? {
 
 pub fn read_exposures(text: Str) -> List<Exposure> {
   required: [Str] = ["id", "time", "ra", "dec", "width", "height", "limit_mag"]
-  read_rows(text, required, optional: ["angle"], row => Exposure {
+  read_rows(text, required, optional: ["angle", "band"], row => Exposure {
     name: name(row, "id"),
     time: moment(row),
     field: Field {
@@ -30,6 +30,7 @@ pub fn read_exposures(text: Str) -> List<Exposure> {
       height: number(row, :height),
       angle: number(row, :angle),
     },
+    band: if row.columns.has("band") { name(row, "band") } else { none },
     limit: magnitude(row, :limit_mag),
   })
 }

@@ -35,7 +35,9 @@ fn with_others(header: Str, row: Str, others: [(u8, u8)]) -> Text {
   "{top.join(",")}\n{bottom.join(",")}"
 }
 
-const full_exposure = ("id,time,ra,dec,width,height,limit_mag,angle", "e,40587,10,-5,2,0.5,20,30")
+const full_exposure =
+  ("id,time,ra,dec,width,height,limit_mag,angle,band", "e,40587,10,-5,2,0.5,20,30,r")
+
 const full_alert = ("id,exposure,ra,dec,mag,pos_err,mag_err", "a,e,10,5,18,0.2,0.3")
 
 test "other columns change nothing, wherever they are and whatever their names" (
@@ -64,6 +66,16 @@ test "each of an exposure's columns goes to its own field" {
   field = Field { center: Coordinates { ra: 10.0, dec: -5.0 }, width: 2.0, height: 0.5, angle }
   expect read_exposures("{text}{written}")
     == [Exposure { name: "e", time: Moment.epoch(), field, limit: 20.25 }]
+}
+
+test "a band is any text but a blank, and is trimmed" {
+  text = "id,time,ra,dec,width,height,limit_mag,Band\ne,40587,10,-5,2,0.5,20,"
+  (written, band) = each(("r", "r"), ("R", "R"), (" H alpha ", "H alpha"), (`"g,r"`, "g,r"))
+  expect read_exposures("{text}{written}")[0].band == band
+  expect read_exposures("{text}{each("", " ")}") fails BadTable {
+    line: 2,
+    message: "band is blank",
+  }
 }
 
 test "each error is read from its own column, up to the ends of its range" {

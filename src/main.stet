@@ -15,7 +15,8 @@ const defaults = Settings {}
 
 // Links a night's sky detections into flares and moving objects.
 data Options {
-  exposures: cli.File,  // CSV: id, time, ra, dec, width, height, limit_mag, and optionally angle
+  // CSV: id, time, ra, dec, width, height, limit_mag, and optionally angle and band
+  exposures: cli.File,
   alerts: cli.File,  // CSV: id, exposure, ra, dec, mag, and optionally pos_err and mag_err
   max_speed: Speed = defaults.max_speed,  // the fastest motion to look for, in arcseconds per hour
   // how many magnitudes deeper than an object an empty exposure must reach

@@ -392,3 +392,41 @@ test "a reader that goes away ends the tool with 141" with scenarios {
     expect process.wait_for_exit(1m) == 141
   })
 }
+
+// Runs the tool on these rows. An exposure's last columns are its band and its limit.
+fn run_with_bands(exposure_rows: [Str], alert_rows: [Str], options: Str = "") -> CommandResult {
+  write_file("e.csv", "id,time,ra,dec,width,height,band,limit_mag\n{exposure_rows.join("\n")}\n")
+  write_file("a.csv", "id,exposure,ra,dec,mag,pos_err\n{alert_rows.join("\n")}\n")
+  run_command("e.csv a.csv {options}".trim())
+}
+
+test "a blank band is refused" with scenarios {
+  with_tool(() => {
+    outcome = run_with_bands(
+      [
+        "e1,2027-01-08T03:00:00Z,150.0,0.0,0.3,0.3,g,21",
+        "e2,2027-01-08T03:15:00Z,150.0,0.0,0.3,0.3,,21",
+      ],
+      ["a1,e1,150.0,0.01,18.0,0.2"],
+    )
+    expect outcome == refusal("e.csv: line 3: band is blank")
+  })
+}
+
+test "a single and a bound name their band, which can't send escapes to the terminal"
+    with scenarios {
+  with_tool(() => {
+    outcome = run_with_bands(
+      [
+        "e0,61413.0,150,0,1,1,\u{1b}[2J,21",
+        "e1,61413.1,150,0,1,1,\u{1b}[2J,21",
+        "e2,61413.2,150,0,1,1,\u{1b}[2J,21",
+      ],
+      ["f1,e1,150,0,18,0.2", "f2,e2,150,0,18,0.2", "s,e2,150.1,0,19,0.2"],
+    )
+    expect outcome.stdout.contains("saw nothing down to magnitude 21 in \u{fffd}[2J\n")
+    expect outcome.stdout.contains("Dec  band  magnitude\n")
+    expect outcome.stdout.ends_with("0.000000  \u{fffd}[2J     19.000\n")
+    expect not outcome.stdout.contains("\u{1b}")
+  })
+}

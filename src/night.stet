@@ -8,8 +8,9 @@ pub type Thousandths = Decimal(3)
 // Two positions match if they're within this many standard deviations of each other.
 pub const match_sigmas = 4.0
 
-// One picture. `limit` is the faintest magnitude that it could detect.
-pub data Exposure { name: Text, time: Moment, field: Field, limit: Magnitude }
+// One picture. `limit` is the faintest magnitude that it could detect. That and its alerts'
+// magnitudes are in its `band`, which is none on a night that names no bands.
+pub data Exposure { name: Text, time: Moment, field: Field, band: Text? = none, limit: Magnitude }
 
 // In arcseconds, along each axis. An alert cancels every absence that it matches, so it can't be
 // allowed to match much of its exposure.
@@ -332,6 +333,10 @@ pub proof fn image_is_from_night(night: Night, index: Size) {
 
 pub fn Night.time(self, detection: Detection) -> Moment {
   @images[detection.exposure].exposure.time
+}
+
+pub fn Night.band_name(self, detection: Detection) -> read Text? {
+  @images[detection.exposure].exposure.band
 }
 
 pub fn to_float(magnitude: Magnitude) -> F64 { F64(magnitude.units) / 1000.0 }

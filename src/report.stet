@@ -10,10 +10,19 @@ pub data Report { tracks: List<TrackEntry>, flares: List<FlareEntry>, singles: L
 
 pub Report is Json
 
-pub data Sighting { id: Text, exposure: Text, time: Moment, ra: F64, dec: F64, mag: Magnitude }
+// On a night that names no bands, each `band` is none and is left out of the JSON.
+pub data Sighting {
+  id: Text,
+  exposure: Text,
+  band: Text?,
+  time: Moment,
+  ra: F64,
+  dec: F64,
+  mag: Magnitude,
+}
 
 // An exposure that should have shown an object and didn't.
-pub data Miss { exposure: Text, time: Moment, limit_mag: Magnitude }
+pub data Miss { exposure: Text, band: Text?, time: Moment, limit_mag: Magnitude }
 
 // The fitted position is at `time`, which is that of the first detection. The speed is in
 // arcseconds per hour, and its direction in degrees east from north.
@@ -65,6 +74,7 @@ spec fn shows(sightings: [Sighting], night: Night, detections: [Detection]) -> B
     alert = night.alerts[detections[at].id]
     seen.id == alert.name
       and seen.exposure == alert.exposure
+      and seen.band == night.images[detections[at].exposure].exposure.band
       and seen.time == night.time(detections[at])
       and identical((seen.ra, seen.dec), (alert.place.ra, alert.place.dec))
       and seen.mag == alert.magnitude
@@ -74,6 +84,7 @@ spec fn shows(sightings: [Sighting], night: Night, detections: [Detection]) -> B
 spec fn Miss.names(self, night: Night, index: Size) -> Bool {
   night.images.get(index) is some(image)
     and @exposure == image.exposure.name
+    and @band == image.exposure.band
     and @time == image.exposure.time
     and @limit_mag == image.exposure.limit
 }
@@ -257,6 +268,7 @@ fn sightings(night: Night, detections: [Detection]) -> List<Sighting> {
     Sighting {
       id: alert.name,
       exposure: alert.exposure,
+      band: night.band_name(detection),
       time: night.time(detection),
       ra: alert.place.ra,
       dec: alert.place.dec,
@@ -267,7 +279,12 @@ fn sightings(night: Night, detections: [Detection]) -> List<Sighting> {
 
 fn miss(night: Night, index: Size) -> Miss {
   exposure = night.images[index].exposure
-  Miss { exposure: exposure.name, time: exposure.time, limit_mag: exposure.limit }
+  Miss {
+    exposure: exposure.name,
+    band: exposure.band,
+    time: exposure.time,
+    limit_mag: exposure.limit,
+  }
 }
 
 proof fn mentions_follow_ids(

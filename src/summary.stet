@@ -51,23 +51,38 @@ fn episode_text(episode: EpisodeEntry) -> Text {
 fn bound(absence: Miss?, side: Str) -> Text {
   miss = absence else return "unknown, since no {side} exposure rules it out"
   limit = miss.limit_mag.text().without_trailing_zeros()
-  "{miss.time}, when {miss.exposure} saw nothing down to magnitude {limit}"
+  "{miss.time}, when {miss.exposure} saw nothing down to magnitude {in_band(limit, miss.band)}"
 }
+
+fn in_band(magnitude: Str, band: Text?) -> Text {
+  if band is some(name) { "{magnitude} in {name}" } else { magnitude }
+}
+
+const band_column = 5
 
 fn singles_text(singles: [Sighting]) -> Text {
   var rows: List<List<Text>> = [["Single", "exposure", "time", "RA", "Dec", "magnitude"]]
+  var alignments: List<unicode.Align> = [:left, :left, :left, :right, :right, :right]
+  if singles.any(seen => seen.band is not none) {
+    rows[0].insert(band_column, "band")
+    alignments.insert(band_column, :left)
+  }
+
   for seen in singles {
-    rows.push([
+    var row: List<Text> = [
       seen.id,
       seen.exposure,
       "{seen.time}",
       seen.ra.to_fixed(6),
       seen.dec.to_fixed(6),
       "{seen.mag}",
-    ])
+    ]
+
+    if seen.band is some(name) { row.insert(band_column, name) }
+    rows.push(row)
   }
 
-  unicode.format_table(rows, [:left, :left, :left, :right, :right, :right])
+  unicode.format_table(rows, alignments)
 }
 
 // Ids come from the input, so they may hold characters that a terminal would act on.
