@@ -47,7 +47,7 @@ test "a night is reported as JSON" with scenarios {
 
     [flare] = found.flares else panic("there's one flare")
     [episode] = flare.episodes else panic("it has one episode")
-    expect (flare.ra, flare.dec) == (150.1, 0.1) and episode.peak_mag == 17.5
+    expect (flare.ra, flare.dec) == (150.1, 0.1) and episode.peak.value.peak_mag == 17.5
     expect episode.onset_after?.exposure == "e0" and episode.faded_by is none
     expect episode.onset_by == episode.detections[0].time
     expect found.singles.map(seen => seen.id) == ["s3"]
@@ -64,7 +64,9 @@ test "the options change the top speed and what counts as an absence" with scena
 
 fn write_tables(scene: Scene) {
   var text = "limit_mag,angle,height,width,dec,ra,time,id\n"
+  if scene.exposures[0].band is not none { text = "band,{text}" }
   for exposure in scene.exposures {
+    if exposure.band is some(band) { text += "{band}," }
     field = exposure.field
     text += "{exposure.limit},{field.angle},{field.height},{field.width},"
     text += "{field.center.dec},{field.center.ra},{exposure.time},{exposure.name}\n"
@@ -83,8 +85,7 @@ fn write_tables(scene: Scene) {
 test "every column and the margin reach the linker, and its whole report is printed"
     with scenarios {
   with_tool(() => {
-    for seed in 0..40 {
-      sky = Sky.lively(seed)
+    for sky in List.filled_by(40, Sky.lively) + List.filled_by(40, Sky.colorful) {
       write_tables(sky.scene())
       night = sky.scene().night()
       expected = Report.of(night, link(night, sky.settings()))
@@ -428,5 +429,15 @@ test "a single and a bound name their band, which can't send escapes to the term
     expect outcome.stdout.contains("Dec  band  magnitude\n")
     expect outcome.stdout.ends_with("0.000000  \u{fffd}[2J     19.000\n")
     expect not outcome.stdout.contains("\u{1b}")
+  })
+}
+
+test "the JSON of a night with no bands has plain magnitudes, and says nothing of bands"
+    with scenarios {
+  with_tool(() => {
+    text = run_command("e.csv a.csv --json").stdout
+    expect text.contains("\"direction\": 270,\n      \"mag\": 19,\n      \"detections\"")
+    expect text.contains("\"peak_mag\": 17.500,\n          \"last_seen\"")
+    expect not (text.contains("band") or text.contains("mags"))
   })
 }

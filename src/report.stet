@@ -1,4 +1,5 @@
 // What was found, in sky coordinates and by the input's own ids.
+import format { Flat }
 import json { Json }
 import ./flare { Episode, Flare }
 import ./link { Linking, count_in }
@@ -24,8 +25,11 @@ pub data Sighting {
 // An exposure that should have shown an object and didn't.
 pub data Miss { exposure: Text, band: Text?, time: Moment, limit_mag: Magnitude }
 
+pub data InBand<T> { band: Text, mag: T }
+
 // The fitted position is at `time`, which is that of the first detection. The speed is in
-// arcseconds per hour, and its direction in degrees east from north.
+// arcseconds per hour, and its direction in degrees east from north. It has `mags` if the night has
+// bands, in the order of their first detections, and otherwise `mag`.
 pub data TrackEntry {
   id: Text,
   score: F64,
@@ -34,7 +38,8 @@ pub data TrackEntry {
   dec: F64,
   speed: F64,
   direction: F64,
-  mag: F64,
+  mag: F64?,
+  mags: List<InBand<F64>>?,
   detections: List<Sighting>,
   absences: List<Miss>,
   blends: List<Miss>,
@@ -45,13 +50,17 @@ pub data FlareEntry { id: Text, score: F64, ra: F64, dec: F64, episodes: List<Ep
 pub data EpisodeEntry {
   onset_after: Miss?,
   onset_by: Moment,
-  peak_mag: Magnitude,
+  peak: Flat<Peak>,
   last_seen: Moment,
   faded_by: Miss?,
   detections: List<Sighting>,
 }
 
 EpisodeEntry is Json { writes_null = true }
+
+// It has one or the other, as a track does. They're apart from the episode's own fields so that the
+// other isn't written as a null.
+pub data Peak { peak_mag: Magnitude? = none, peak_mags: List<InBand<Magnitude>>? = none }
 
 // How many times an alert is reported, in an object or as a single.
 pub spec fn Report.count(self, name: Str) -> Int {
@@ -119,10 +128,24 @@ spec fn EpisodeEntry.describes(self, night: Night, episode: Episode) -> Bool {
     and names_bound(@faded_by, night, episode.absent_after)
     and @onset_by == @detections[0].time
     and @last_seen == @detections[@detections.size - 1].time
-    and every seen in @detections {
-      @onset_by <= seen.time <= @last_seen and @peak_mag <= seen.mag
-    }
-    and any seen in @detections { @peak_mag == seen.mag }
+    and every seen in @detections { @onset_by <= seen.time <= @last_seen }
+    and @peak.value.describes(@detections)
+}
+
+spec fn Peak.describes(self, sightings: [Sighting]) -> Bool {
+  peaks = @peak_mags
+    else return @peak_mag is some(mag)
+      and every seen in sightings { seen.band is none }
+      and is_peak(mag, none, sightings)
+  every peak in peaks { is_peak(peak.mag, peak.band, sightings) } and every seen in sightings {
+    if seen.band is some(band) { peaks.any(peak => peak.band == band) }
+  }
+}
+
+spec fn is_peak(mag: Magnitude, band: Text?, sightings: [Sighting]) -> Bool {
+  every seen in sightings {
+    if seen.band == band { mag <= seen.mag }
+  } and any seen in sightings { seen.band == band and mag == seen.mag }
 }
 
 // Whether it rests on one instant alone, or on under five minutes with no absence to back it.
@@ -212,6 +235,7 @@ fn track_entry(night: Night, found: Track, id: Str, score: F64) -> TrackEntry {
   start = found.fit.on_line(first.hours)
   place = night.plane.coordinates(start)
   velocity = night.plane.local_step(start, found.fit.velocity())
+  means = band_means(night, detections)
   TrackEntry {
     id,
     score,
@@ -220,7 +244,8 @@ fn track_entry(night: Night, found: Track, id: Str, score: F64) -> TrackEntry {
     dec: place.dec.round_to(places),
     speed: velocity.length().round_to(2),
     direction: round_angle(velocity.x.atan2(velocity.y).to_degrees(), 1),
-    mag: track.mean_magnitude(detections).round_to(2),
+    mag: if means.is_empty() { track.mean_magnitude(detections).round_to(2) } else { none },
+    mags: if means.is_empty() { none } else { means },
     detections: sightings(night, detections),
     absences: found.absences.map(index => miss(night, index)),
     blends: found.blends.map(index => miss(night, index)),
@@ -249,15 +274,51 @@ fn episode_entry(night: Night, episode: Episode) -> EpisodeEntry {
   proved require night.has_all(episode.detections)
   claim result.describes(night, episode)
 
-  detections = episode.detections
+  detections = sightings(night, episode.detections)
   EpisodeEntry {
     onset_after: episode.absent_before.map(index => miss(night, index)),
     onset_by: night.time(episode.first()),
-    peak_mag: detections.map(seen => seen.magnitude).min() else panic("an episode was seen"),
+    peak: Flat(peak(detections)),
     last_seen: night.time(episode.last()),
     faded_by: episode.absent_after.map(index => miss(night, index)),
-    detections: sightings(night, detections),
+    detections,
   }
+}
+
+fn band_means(night: Night, detections: [Detection]) -> List<InBand<F64>> {
+  bands_of(sightings(night, detections)).map(band => {
+    own = detections.filter(seen => night.band_name(seen) == band)
+    InBand { band, mag: track.mean_magnitude(own).round_to(2) }
+  })
+}
+
+fn peak(detections: [Sighting]) -> Peak {
+  claim result.describes(detections)
+
+  bands = bands_of(detections)
+  if bands.is_empty() { return Peak { peak_mag: brightest(detections, none) } }
+  Peak { peak_mags: bands.map(band => InBand { band, mag: brightest(detections, band) }) }
+}
+
+fn brightest(detections: [Sighting], band: Text?) -> Magnitude {
+  claim is_peak(result, band, detections)
+
+  detections.filter(seen => seen.band == band).map(seen => seen.mag).min()
+    else panic("it was seen in this band")
+}
+
+// In the order that they first appear.
+fn bands_of(detections: [Sighting]) -> List<Text> {
+  claim every seen in detections {
+    if seen.band is some(band) { result.has(band) }
+  }
+
+  var bands = List<Text>()
+  for seen in detections {
+    if seen.band is some(band) { bands.push_unique(band) }
+  }
+
+  bands
 }
 
 fn sightings(night: Night, detections: [Detection]) -> List<Sighting> {

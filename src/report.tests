@@ -30,6 +30,14 @@ fn check_division(sky: Sky) {
     expect Set.of(detections.map(seen => seen.exposure)).size == detections.size
   }
 
+  scene = sky.scene()
+  for seen in reported {
+    expect scene.alerts.any(
+      alert => (alert.name, alert.exposure, alert.magnitude) == (seen.id, seen.exposure, seen.mag)
+    )
+    expect scene.exposures.any(listed => listed.name == seen.exposure and listed.band == seen.band)
+  }
+
   expect found.tracks.all(entry => Set.of(entry.detections.map(seen => seen.time)).size >= 3)
 }
 
@@ -76,6 +84,38 @@ fn check_absences(sky: Sky) {
 
 test "every reported absence covered the spot, was deep enough and was empty" (sky: Sky) {
   check_absences(sky)
+}
+
+// The magnitudes that were seen in each band, in the order of the bands' first detections.
+fn by_band(detections: [Sighting]) -> List<(Text, List<Magnitude>)> {
+  var bands = Map<Text, List<Magnitude>>()
+  for seen in detections { bands.get_or_insert(seen.band else "", []).push(seen.mag) }
+  bands.map((band, mags) => (band, mags))
+}
+
+// A sky's magnitudes all have the same error, so a track's is their plain average.
+fn check_magnitudes(found: Report) {
+  for entry in found.tracks {
+    expected = by_band(entry.detections)
+    means =
+      entry.mags else [InBand { band: "", mag: entry.mag else panic("it has one or the other") }]
+    expect (entry.mag is none) == (entry.detections[0].band is not none)
+    expect means.map(mean => mean.band) == expected.map(((band, _)) => band)
+    for at, (_, mags) in expected {
+      expect means[at].mag.is_near(mags.sum(mag => F64(mag)) / F64(mags.size), 0.0051)
+    }
+  }
+
+  for episode in found.flares.flat_map(entry => entry.episodes) {
+    peaks =
+      by_band(episode.detections).map(((band, mags)) => InBand { band, mag: mags.sorted()[0] })
+    expect episode.peak.value
+      == if peaks[0].band == "" {
+        Peak { peak_mag: peaks[0].mag }
+      } else {
+        Peak { peak_mags: peaks }
+      }
+  }
 }
 
 fn check_track(sky: Sky, entry: TrackEntry) {
@@ -160,9 +200,12 @@ fn check_against_model(sky: Sky) {
   found = sky.report()
   for entry in found.tracks { check_track(sky, entry) }
   for entry in found.flares { check_flare(sky, entry) }
+  check_magnitudes(found)
 }
 
-test "places, motions, absences and bounds are just what a slow model finds" (sky: Sky) {
+test "places, motions, magnitudes, absences and bounds are just what a slow model finds" (
+  sky: Sky,
+) {
   check_against_model(sky)
 }
 
@@ -181,6 +224,7 @@ fn check_blind(sky: Sky, blind: [(u8, Bool)]) {
   for index, (quarters, is_shallow) in blind {
     scene.exposures.push(Exposure {
       name: "blind{index}",
+      band: scene.exposures[index % 6].band,
       time: Moment.epoch() + 15m * (Int(quarters) % 30 - 4),
       field: sky.field(Picture {
         weather: if is_shallow { :clear } else { :elsewhere },
@@ -201,7 +245,7 @@ test "empty exposures that couldn't have seen anything change nothing" (
 }
 
 test "lively skies keep all of those rules" (seed: u32) {
-  sky = Sky.lively(seed)
+  sky = each(Sky.lively(seed), Sky.colorful(seed))
   check_division(sky)
   check_absences(sky)
   check_against_model(sky)

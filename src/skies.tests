@@ -32,6 +32,13 @@ pub type Weather = clear | hazy | elsewhere | narrow
 // the time of the picture before it.
 pub data Picture { weather: Weather = :clear, turn: u8 = 0, is_simultaneous: Bool = false }
 
+// `color` is how much fainter a source is through it.
+pub table Filter | color: Thousandths {
+  r              | 0
+  g              | 0.4
+  u              | 1.3
+}
+
 pub type Small = Int where -2 <= it <= 2
 
 // It's seen in the exposures whose bit in `missed` is 0, where the weather allows.
@@ -49,6 +56,7 @@ pub data Sky {
   site: Site = :equator,
   caution: Caution = :usual,
   pictures: [Picture; 6] = [Picture {}; 6],
+  filters: [Filter; 6]? = none,
   sources: List<Source>,
   seed: u8 = 0,
 }
@@ -67,11 +75,14 @@ pub fn Sky.scene(self) -> Scene {
     exposure.time = Moment.epoch() + 1h * hour
     exposure.field = @field(picture)
     if picture.weather == :hazy { exposure.limit = 18.5 }
+    filter = @filters.map(filters => filters[index])
+    exposure.band = filter.map(chosen => Text(chosen.name))
 
     for number, source in @sources.first_items(8) {
       error = source.error(index)
       place = place_at(@center(), source.offset(hour) + vec2(rng.normal(), rng.normal()) * error)
-      magnitude = Thousandths.units(18_000 + 400 * source.shade + rng.below(3) * 50)
+      magnitude =
+        Thousandths.units(18_000 + 400 * source.shade + rng.below(3) * 50) + (filter?.color else 0)
       is_missed = ((source.missed >> index) & 1) == 1
       is_outside = globe.depth_inside(exposure.field, place) < 0.0
       if is_missed or is_outside or magnitude > exposure.limit { continue }
@@ -147,4 +158,15 @@ pub fn Sky.lively(seed: Int) -> Sky {
     sources,
     seed: u8(rng.below(256)),
   }
+}
+
+// The same, taken through one to three filters.
+pub fn Sky.colorful(seed: Int) -> Sky {
+  var rng = random.new(seed + 1), filters = [Filter.r; 6]
+  count = 1 + rng.below(Filter.all.size)
+  for edit filter in filters {
+    filter = Filter.all[(seed + rng.below(count)) % Filter.all.size]
+  }
+
+  Sky { ..Sky.lively(seed), filters }
 }

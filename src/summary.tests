@@ -18,7 +18,8 @@ fn words(section: Str, label: Str) -> List<Text> {
 
 fn says(value: Str, absence: Miss?) -> Bool {
   miss = absence else return value.starts_with("unknown")
-  (start, some(limit)) = value.cut_last(' ') else return false
+  rest = value.strip_suffix(miss.band.map(band => " in {band}") else "") else return false
+  (start, some(limit)) = rest.cut_last(' ') else return false
   start == "{miss.time}, when {miss.exposure} saw nothing down to magnitude"
     and limit.to_float() == F64(miss.limit_mag)
 }
@@ -45,7 +46,7 @@ fn check_flare(section: Str, flare: FlareEntry) {
 }
 
 test "the text has every alert, absence and bound, each under its own object" (seed: u32) {
-  found = Sky.lively(seed).report()
+  found = each(Sky.lively(seed), Sky.colorful(seed)).report()
   written = text(found)
   sections = written.split_text("\n\n").list()
   objects = found.tracks.size + found.flares.size
@@ -55,5 +56,7 @@ test "the text has every alert, absence and bound, each under its own object" (s
   if sections.get(1 + objects) is some(singles) {
     expect singles.lines()[1..].map(row => row.words().list().first_items(3).join(" "))
       == found.singles.map(seen => "{seen.id} {seen.exposure} {seen.time}")
+    expect singles.lines()[1..].map(row => row.words().list()[5..].join(" "))
+      == found.singles.map(seen => Text("{seen.band else ""} {seen.mag}".trim()))
   }
 }
