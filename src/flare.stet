@@ -1,8 +1,8 @@
 // Something that stays put, and the episodes in which it was bright.
-import ./evidence { Margin, Spot, is_absence }
+import ./evidence { Margin, is_absence }
 import ./group { Group, is_in_order }
 import ./motion { Fit }
-import ./night { Detection, Night }
+import ./night { Detection, Image, Night }
 
 pub const min_detections = 2
 
@@ -17,7 +17,7 @@ fn span(night: Night, detections: [Detection]) -> Duration {
   night.time(detections[detections.size - 1]) - night.time(detections[0])
 }
 
-// A run of detections with no absence between them. `absent_before` and `absent_after` are the
+// A run of detections that didn't go dark in between. `absent_before` and `absent_after` are the
 // exposures that bound its onset and its fading, and are none if the night has no such absence.
 pub type Episode {
   pub readonly detections: List<Detection>,
@@ -53,8 +53,8 @@ pub spec fn Flare.is_true_to(self, night: Night, margin: Margin) -> Bool {
     }
 }
 
-// Whether the detections come from two times, and either span five minutes or have an absence
-// before, after or between them.
+// Whether the detections come from two times, and either span five minutes or have absences that
+// bound or split them.
 spec fn is_borne_out(night: Night, detections: [Detection], margin: Margin) -> Bool {
   fit = Fit.of(:still, detections)
   first = detections.first() else return false
@@ -62,84 +62,119 @@ spec fn is_borne_out(night: Night, detections: [Detection], margin: Margin) -> B
   night.has_all(detections)
     and night.time(first) < night.time(last)
     and (night.time(last) - night.time(first) >= 300s
-      or night.images.any(image => {
-        image.exposure.time < night.time(first)
-          and is_absence(image, fit.still_spot(first.magnitude), margin)
-      })
-      or night.images.any(image => {
-        image.exposure.time > night.time(last)
-          and is_absence(image, fit.still_spot(last.magnitude), margin)
-      })
+      or any index in 0..night.images.size {
+        could_bound_onset(index, night, fit, detections, margin)
+          or could_bound_fading(index, night, fit, detections, margin)
+      }
       or any at in 1..detections.size {
         is_dark_between(night, fit, detections[at - 1], detections[at], margin)
       })
 }
 
-// Its bounds are judged at the flare's place, and at the brightness of the detection beside each.
+// Each bound is the tightest that any of its bands offers, and is only open if none offers one.
 pub spec fn Episode.is_true_to(self, night: Night, fit: Fit, margin: Margin) -> Bool {
-  first = @first()
-  last = @last()
   night.has_all(@detections)
-    and is_last_absence(
-      @absent_before,
-      night,
-      night.time(first),
-      fit.still_spot(first.magnitude),
-      margin,
-    )
-    and is_next_absence(
-      @absent_after,
-      night,
-      night.time(last),
-      fit.still_spot(last.magnitude),
-      margin,
-    )
+    and is_onset_bound(@absent_before, night, fit, @detections, margin)
+    and is_fading_bound(@absent_after, night, fit, @detections, margin)
     and every at in 1..@detections.size {
       not is_dark_between(night, fit, @detections[at - 1], @detections[at], margin)
     }
 }
 
-// The bound is an absence before the time `seen`, and is as tight as the night allows. It's only
-// open if it has to be.
-spec fn is_last_absence(
+spec fn is_onset_bound(
   bound: Size?,
   night: Night,
-  seen: Moment,
-  spot: Spot,
+  fit: Fit,
+  detections: [Detection],
   margin: Margin,
 ) -> Bool {
-  (if bound is some(index) {
-    night.images.get(index) is some(image)
-      and image.exposure.time < seen
-      and is_absence(image, spot, margin)
-  })
-    and every image in night.images {
-      if image.exposure.time < seen and is_absence(image, spot, margin) {
+  (if bound is some(index) { could_bound_onset(index, night, fit, detections, margin) })
+    and every other, image in night.images {
+      if could_bound_onset(other, night, fit, detections, margin) {
         bound is some(index) and image.exposure.time <= night.images[index].exposure.time
       }
     }
 }
 
-spec fn is_next_absence(
+spec fn is_fading_bound(
   bound: Size?,
   night: Night,
-  seen: Moment,
-  spot: Spot,
+  fit: Fit,
+  detections: [Detection],
   margin: Margin,
 ) -> Bool {
-  (if bound is some(index) {
-    night.images.get(index) is some(image)
-      and image.exposure.time > seen
-      and is_absence(image, spot, margin)
-  })
-    and every image in night.images {
-      if image.exposure.time > seen and is_absence(image, spot, margin) {
+  (if bound is some(index) { could_bound_fading(index, night, fit, detections, margin) })
+    and every other, image in night.images {
+      if could_bound_fading(other, night, fit, detections, margin) {
         bound is some(index) and image.exposure.time >= night.images[index].exposure.time
       }
     }
 }
 
-// Whether some exposure between two detections was an absence for both of their brightnesses.
+// Whether this exposure is the last absence before the first detection in some band, and is earlier
+// than all of the detections.
+spec fn could_bound_onset(
+  index: Int,
+  night: Night,
+  fit: Fit,
+  detections: [Detection],
+  margin: Margin,
+) -> Bool {
+  night.has_all(detections)
+    and night.images.get(index) is some(image)
+    and any at, seen in detections {
+      image.exposure.time < night.time(detections[0])
+        and (every i in 0..at { night.band_name(detections[i]) != night.band_name(seen) })
+        and is_last_absence(image, night, fit, seen, margin)
+    }
+}
+
+spec fn could_bound_fading(
+  index: Int,
+  night: Night,
+  fit: Fit,
+  detections: [Detection],
+  margin: Margin,
+) -> Bool {
+  night.has_all(detections)
+    and night.images.get(index) is some(image)
+    and any at, seen in detections {
+      image.exposure.time > night.time(detections[detections.size - 1])
+        and (every i in at + 1..detections.size {
+          night.band_name(detections[i]) != night.band_name(seen)
+        })
+        and is_next_absence(image, night, fit, seen, margin)
+    }
+}
+
+// Whether it's an absence for the detection, and comes before it with no other in between.
+spec fn is_last_absence(
+  image: Image,
+  night: Night,
+  fit: Fit,
+  seen: Detection,
+  margin: Margin,
+) -> Bool {
+  night.has(seen)
+    and image.exposure.time < night.time(seen)
+    and is_absence_for(image, night, fit, seen, margin)
+    and not is_absent_between(image.exposure.time, night.time(seen), night, fit, seen, margin)
+}
+
+spec fn is_next_absence(
+  image: Image,
+  night: Night,
+  fit: Fit,
+  seen: Detection,
+  margin: Margin,
+) -> Bool {
+  night.has(seen)
+    and image.exposure.time > night.time(seen)
+    and is_absence_for(image, night, fit, seen, margin)
+    and not is_absent_between(night.time(seen), image.exposure.time, night, fit, seen, margin)
+}
+
+// Whether there's an absence for each of two detections between them. One exposure may serve both.
 spec fn is_dark_between(
   night: Night,
   fit: Fit,
@@ -147,11 +182,36 @@ spec fn is_dark_between(
   after: Detection,
   margin: Margin,
 ) -> Bool {
-  night.has(before) and night.has(after) and any image in night.images {
-    night.time(before) < image.exposure.time < night.time(after)
-      and is_absence(image, fit.still_spot(before.magnitude), margin)
-      and is_absence(image, fit.still_spot(after.magnitude), margin)
+  night.has(before)
+    and night.has(after)
+    and is_absent_between(night.time(before), night.time(after), night, fit, before, margin)
+    and is_absent_between(night.time(before), night.time(after), night, fit, after, margin)
+}
+
+spec fn is_absent_between(
+  start: Moment,
+  end: Moment,
+  night: Night,
+  fit: Fit,
+  seen: Detection,
+  margin: Margin,
+) -> Bool {
+  any image in night.images {
+    start < image.exposure.time < end and is_absence_for(image, night, fit, seen, margin)
   }
+}
+
+// It's judged at the flare's place, and at the detection's brightness in its own band.
+spec fn is_absence_for(
+  image: Image,
+  night: Night,
+  fit: Fit,
+  seen: Detection,
+  margin: Margin,
+) -> Bool {
+  night.has(seen)
+    and image.exposure.band == night.images[seen.exposure].exposure.band
+    and is_absence(image, fit.still_spot(seen.magnitude), margin)
 }
 
 // Returns none unless the group is all at one place, and the night bears it out as a flare.
@@ -204,16 +264,27 @@ pub fn Flare.of(night: Night, group: Group, margin: Margin) -> Flare? {
   Flare { group, fit, episodes }
 }
 
-// An exposure has to be deep enough for the fainter side, or the flare may only have been changing
-// from one brightness to the other.
+// Each side has to be ruled out, or the flare may only have been changing from one brightness or
+// color to the other.
 fn went_dark(night: Night, fit: Fit, before: Detection, after: Detection, margin: Margin) -> Bool {
   proved require night.has(before), night.has(after)
   claim result == is_dark_between(night, fit, before, after, margin)
 
-  spot = fit.still_spot(max(before.magnitude, after.magnitude))
-  night.images[before.exposure..after.exposure].any(image => {
-    night.time(before) < image.exposure.time < night.time(after) and is_absence(image, spot, margin)
+  [before, after].all(seen => {
+    night.images[before.exposure..after.exposure].any(image => {
+      night.time(before) < image.exposure.time < night.time(after)
+        and shows_gone(image, night, fit, seen, margin)
+    })
   })
+}
+
+// A flare may be any color, so one band says nothing about its brightness in another.
+fn shows_gone(image: Image, night: Night, fit: Fit, seen: Detection, margin: Margin) -> Bool {
+  proved require night.has(seen)
+  claim result == is_absence_for(image, night, fit, seen, margin)
+
+  image.exposure.band == night.band_name(seen)
+    and is_absence(image, fit.still_spot(seen.magnitude), margin)
 }
 
 fn episode(night: Night, fit: Fit, detections: [Detection], margin: Margin) -> Episode {
@@ -224,27 +295,60 @@ fn episode(night: Night, fit: Fit, detections: [Detection], margin: Margin) -> E
 
   claim identical(result.detections, detections) and result.is_true_to(night, fit, margin)
 
-  first = detections[0]
-  last = detections[detections.size - 1]
   Episode {
     detections,
-    absent_before: last_absence(night, night.time(first), fit.still_spot(first.magnitude), margin),
-    absent_after: next_absence(night, night.time(last), fit.still_spot(last.magnitude), margin),
+    absent_before: onset_bound(night, fit, detections, margin),
+    absent_after: fading_bound(night, fit, detections, margin),
   }
 }
 
-fn last_absence(night: Night, seen: Moment, spot: Spot, margin: Margin) -> Size? {
-  claim is_last_absence(result, night, seen, spot, margin)
+// A band whose last absence falls within the episode lit up late, and says nothing of the onset.
+fn onset_bound(night: Night, fit: Fit, detections: [Detection], margin: Margin) -> Size? {
+  proved require night.has_all(detections), is_in_order(detections)
+  claim is_onset_bound(result, night, fit, detections, margin)
 
+  var bound: Size? = none
+  for at, seen in detections {
+    // Looking back from the nearest stays quick after a long run in some other band.
+    if detections[..at].find_last_where(other => night.is_same_band(other, seen)) is not none {
+      continue
+    }
+
+    index = last_absence(night, fit, seen, margin) else continue
+    if night.images[index].exposure.time < night.time(detections[0]) {
+      bound = max(bound else index, index)
+    }
+  }
+
+  bound
+}
+
+fn fading_bound(night: Night, fit: Fit, detections: [Detection], margin: Margin) -> Size? {
+  proved require night.has_all(detections), is_in_order(detections)
+  claim is_fading_bound(result, night, fit, detections, margin)
+
+  var bound: Size? = none
+  for at, seen in detections {
+    if detections[at + 1..].any(other => night.is_same_band(other, seen)) { continue }
+    index = next_absence(night, fit, seen, margin) else continue
+    if night.images[index].exposure.time > night.time(detections[detections.size - 1]) {
+      bound = min(bound else index, index)
+    }
+  }
+
+  bound
+}
+
+fn last_absence(night: Night, fit: Fit, seen: Detection, margin: Margin) -> Size? {
   night.images.find_last_where(
-    image => image.exposure.time < seen and is_absence(image, spot, margin)
+    image => image.exposure.time < night.time(seen) and shows_gone(image, night, fit, seen, margin)
   )
 }
 
-fn next_absence(night: Night, seen: Moment, spot: Spot, margin: Margin) -> Size? {
-  claim is_next_absence(result, night, seen, spot, margin)
-
-  night.images.find_where(image => image.exposure.time > seen and is_absence(image, spot, margin))
+fn next_absence(night: Night, fit: Fit, seen: Detection, margin: Margin) -> Size? {
+  night.images.find_where(
+    image => image.exposure.time > night.time(seen) and shows_gone(image, night, fit, seen, margin)
+  )
 }
 
 // An astronomer is never told that an episode may have begun before the one before it was last
@@ -258,4 +362,20 @@ pub proof fn episodes_are_kept_apart(flare: Flare, night: Night, margin: Margin,
     and night.images[index].exposure.time > night.time(earlier.last())
   claim earlier.absent_after is some(index)
     and night.images[index].exposure.time < night.time(later.first())
+}
+
+// A flare is never said to have been dark on the word of a band that its episode wasn't seen in.
+pub proof fn bounds_are_in_seen_bands(
+  episode: Episode,
+  night: Night,
+  fit: Fit,
+  margin: Margin,
+  index: Size,
+) {
+  require episode.is_true_to(night, fit, margin)
+  require episode.absent_before == index or episode.absent_after == index
+  claim any seen in episode.detections {
+    night.band_name(seen) == night.images[index].exposure.band
+      and seen.magnitude <= night.images[index].exposure.limit
+  }
 }

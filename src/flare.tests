@@ -74,6 +74,54 @@ test "a flare that fades past a shallow exposure is still one episode" {
   expect scene.outline() == [(none, [0, 2], none)]
 }
 
+fn seen_through(bands: Str, exposures: [Size]) -> Scene {
+  var scene = seen_in(bands.words().count(), exposures)
+  scene.set_bands(bands)
+  scene
+}
+
+test "a band that a flare wasn't seen in neither splits it nor bounds it" {
+  expect seen_through("u r u r u", [1, 3]).outline() == [(none, [1, 3], none)]
+  expect seen_through("r u r R r u r", [2, 4]).outline() == [(0, [2, 4], 6)]
+}
+
+test "detections in two bands are split only by an absence for each" {
+  expect seen_through(each("g g r", "g r r"), [0, 2]).outline() == [(none, [0, 2], none)]
+  expect seen_through("g r g r", [0, 3]).outline() == [(none, [0], 2), (1, [3], none)]
+}
+
+test "a band that went dark within an episode doesn't bound it, even by an absence further out" {
+  expect seen_through("g r g r r g r", [2, 4]).outline() == [(0, [2, 4], 5)]
+  expect seen_through("r g r r", [1, 3]).outline() == [(none, [1, 3], none)]
+  expect seen_through("r r g r", [0, 2]).outline() == [(none, [0, 2], none)]
+}
+
+test "each band's bounds are judged at its own first and last brightness" {
+  var scene = seen_through("r r g r r g r r", [2, 5])
+  scene.see("a", 3, 0.0, 0.0, each(17, 20))
+  scene.see("a", 4, 0.0, 0.0, each(17, 20))
+  for exposure in [1, 6] { scene.exposures[exposure].limit = 19 }
+  before = if scene.alerts[2].magnitude == 17 { 1 } else { 0 }
+  after = if scene.alerts[3].magnitude == 17 { 6 } else { 7 }
+  expect scene.outline() == [(before, [2, 3, 4, 5], after)]
+}
+
+test "of absences at one time, the last id bounds an onset and the first a fading, in any band" {
+  var scene = seen_through(each("g g g g g g", "g r g r g r", "r g g r r g"), [2, 3])
+  for exposure in [1, 5] {
+    scene.exposures[exposure].time = scene.exposures[exposure - 1].time
+  }
+
+  expect scene.outline() == [(1, [2, 3], 4)]
+}
+
+test "a brief flare needs a bound, and an absence that gives none won't do" {
+  (bands, is_flare) = each(("u g u r", false), ("r g r r", false), ("r g u r", true))
+  var scene = seen_through(bands, [1, 3])
+  for index in 0..4 { scene.exposures[index].time = Moment.epoch() + 30s * index }
+  expect (scene.flare() is not none) == is_flare
+}
+
 type Look = bright | faint | empty_deep | empty_shallow | elsewhere
 
 fn showing(looks: [Look]) -> Scene {

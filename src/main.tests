@@ -441,3 +441,53 @@ test "the JSON of a night with no bands has plain magnitudes, and says nothing o
     expect not (text.contains("band") or text.contains("mags"))
   })
 }
+
+test "a flare in two bands is split and bounded by each band's own absences" with scenarios {
+  with_tool(() => {
+    outcome = run_with_bands(
+      [
+        "e1,2027-01-08T03:00:00Z,150.0,0.0,0.3,0.3,g,21",
+        "e2,2027-01-08T03:10:00Z,150.0,0.0,0.3,0.3,r,19",
+        "e3,2027-01-08T03:20:00Z,150.0,0.0,0.3,0.3,g,21",
+        "e4,2027-01-08T03:30:00Z,150.0,0.0,0.3,0.3,r,21",
+        "e5,2027-01-08T03:40:00Z,150.0,0.0,0.3,0.3,g,21",
+        "e6,2027-01-08T03:50:00Z,150.0,0.0,0.3,0.3,r,21",
+        "e7,2027-01-08T04:00:00Z,150.0,0.0,0.3,0.3,g,21",
+        "e8,2027-01-08T04:10:00Z,150.0,0.0,0.3,0.3,r,21",
+        "e9,2027-01-08T04:20:00Z,150.0,0.0,0.3,0.3,g,21",
+        "e10,2027-01-08T04:30:00Z,150.0,0.0,0.3,0.3,r,21",
+        "e11,2027-01-08T04:40:00Z,150.0,0.0,0.3,0.3,g,21",
+        "e12,2027-01-08T04:50:00Z,150.0,0.0,0.3,0.3,r,21",
+        "e13,2027-01-08T05:00:00Z,150.0,0.0,0.3,0.3,g,21",
+      ],
+      [
+        "a1,e3,150.0,0.01,19.0,0.2",
+        "a2,e4,150.0,0.01,18.4,0.2",
+        "a3,e6,150.0,0.01,19.4,0.2",
+        "a4,e9,150.0,0.01,17.5,0.2",
+        "a5,e11,150.0,0.01,18.5,0.2",
+      ],
+    )
+    expected = """
+      0 tracks, 1 flare and 0 single detections
+
+      Flare F1, score 45.6
+        at           RA 150.000000, Dec 0.010000
+        episode 1 of 2
+        onset after  2027-01-08T03:10:00.000Z, when e2 saw nothing down to magnitude 19 in r
+        onset by     2027-01-08T03:20:00.000Z
+        peak         magnitude 19 in g, 18.4 in r
+        last seen    2027-01-08T03:50:00.000Z
+        faded by     2027-01-08T04:10:00.000Z, when e8 saw nothing down to magnitude 21 in r
+        alerts       a1 a2 a3
+        episode 2 of 2
+        onset after  2027-01-08T04:00:00.000Z, when e7 saw nothing down to magnitude 21 in g
+        onset by     2027-01-08T04:20:00.000Z
+        peak         magnitude 17.5 in g
+        last seen    2027-01-08T04:40:00.000Z
+        faded by     2027-01-08T05:00:00.000Z, when e13 saw nothing down to magnitude 21 in g
+        alerts       a4 a5
+      """
+    expect outcome == printed(expected)
+  })
+}

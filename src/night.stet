@@ -339,4 +339,8 @@ pub fn Night.band_name(self, detection: Detection) -> read Text? {
   @images[detection.exposure].exposure.band
 }
 
+pub fn Night.is_same_band(self, a: Detection, b: Detection) -> Bool {
+  @band_name(a) == @band_name(b)
+}
+
 pub fn to_float(magnitude: Magnitude) -> F64 { F64(magnitude.units) / 1000.0 }

@@ -50,6 +50,7 @@ fn Sky.bears_out(self, miss: Miss, place: Coordinates, magnitude: Magnitude) -> 
   scene = @scene()
   exposure = scene.exposures.first_where(listed => listed.name == miss.exposure) else return false
   depth_inside(exposure.field, place) > 0.0
+    and exposure.band == miss.band
     and exposure.limit >= magnitude + @caution.margin
     and scene.alerts.all(alert => {
       alert.exposure != miss.exposure or offset_of(place, alert.place).length() > 3.95 * alert.error
@@ -69,14 +70,17 @@ fn check_absences(sky: Sky) {
   for entry in found.flares {
     place = Coordinates { ra: entry.ra, dec: entry.dec }
     for episode in entry.episodes {
-      first = episode.detections[0]
-      last = episode.detections[episode.detections.size - 1]
       if episode.onset_after is some(miss) {
-        expect miss.time < first.time and sky.bears_out(miss, place, first.mag)
+        first = episode.detections.first_where(seen => seen.band == miss.band)
+          else panic("it was seen in the band of its bound")
+        expect miss.time < episode.detections[0].time and sky.bears_out(miss, place, first.mag)
       }
 
       if episode.faded_by is some(miss) {
-        expect miss.time > last.time and sky.bears_out(miss, place, last.mag)
+        last = episode.detections.last_where(seen => seen.band == miss.band)
+          else panic("it was seen in the band of its bound")
+        expect episode.detections.all(seen => miss.time > seen.time)
+          and sky.bears_out(miss, place, last.mag)
       }
     }
   }
@@ -157,30 +161,39 @@ fn check_flare(sky: Sky, entry: FlareEntry) {
   for seen in detections {
     absences.push([])
     for exposure in scene.exposures {
+      if exposure.band != seen.band { continue }
       verdict = course.verdict(scene, exposure, seen.mag, sky.caution.margin)
       if verdict == :too_close { return }
       if verdict == :absence { absences[absences.size - 1].push(exposure.time) }
     }
   }
 
-  // Each episode is its onset's two bounds, its number of detections, and its fading's two bounds.
-  var expected = List<(Moment?, Moment, Int, Moment, Moment?)>()
+  var runs = List<List<Size>>()
   for at, seen in detections {
-    is_new = at == 0
-      or absences[at].any(
-        time => detections[at - 1].time < time < seen.time and absences[at - 1].has(time)
-      )
-    if is_new {
-      expected.push(
-        (absences[at].filter(time => time < seen.time).max(), seen.time, 0, seen.time, none)
-      )
+    is_new = at == 0 or [at - 1, at].all(side => {
+      absences[side].any(time => detections[at - 1].time < time < seen.time)
+    })
+
+    if is_new { runs.push([]) }
+    runs[runs.size - 1].push(at)
+  }
+
+  // Each episode is its onset's two bounds, its number of detections, and its fading's two bounds.
+  expected = runs.map(run => {
+    start = detections[run[0]].time
+    end = detections[run[run.size - 1]].time
+    var onsets = List<Moment>(), fadings = List<Moment>()
+    for member in run {
+      own = run.filter(at => detections[at].band == detections[member].band)
+      (first, last) = (own[0], own[own.size - 1])
+      before = absences[first].filter(time => time < detections[first].time).max()
+      after = absences[last].filter(time => time > detections[last].time).min()
+      if before is some(time) and time < start { onsets.push(time) }
+      if after is some(time) and time > end { fadings.push(time) }
     }
 
-    edit episode = expected[expected.size - 1]
-    episode.2 += 1
-    episode.3 = seen.time
-    episode.4 = absences[at].filter(time => time > seen.time).min()
-  }
+    (onsets.max(), start, Int(run.size), end, fadings.min())
+  })
 
   span = detections[detections.size - 1].time - detections[0].time
   is_bounded = expected.any(episode => episode.0 is not none or episode.4 is not none)

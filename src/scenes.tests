@@ -40,6 +40,12 @@ pub fn Scene.see(
   })
 }
 
+// Gives the exposures these bands in turn, as in "u r", and starts again if they run out.
+pub fn Scene.set_bands(edit self, bands: Str) {
+  cycle = bands.words().list()
+  for index in 0..@exposures.size { @exposures[index].band = Text(cycle[index % cycle.size]) }
+}
+
 pub fn Scene.point_away(edit self, exposure: Size) {
   @exposures[exposure].field.center = place(7200.0, 0.0)
 }
