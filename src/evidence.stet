@@ -1,13 +1,15 @@
 // What one exposure says about a place where an object should be.
-import ./night { Detection, Image, Magnitude, Night, Thousandths, match_sigmas }
+import ./band { Converted }
+import ./night { Detection, Image, Night, Thousandths, match_sigmas }
 import ./sky { Point }
 
 // How much deeper than an object an exposure has to reach before its silence means anything.
 // A source right at the limit is only found about half the time.
 pub type Margin = Thousandths where 0 <= it <= 10
 
-// Where an object should be, with the standard deviation of that position, and how bright.
-pub data Spot { position: Point, error: F64, magnitude: Magnitude }
+// Where an object should be, with the standard deviation of that position, and how bright in the
+// band of the exposure that's asked.
+pub data Spot { position: Point, error: F64, magnitude: Converted }
 
 // A line that's extended far enough can give any numbers. Beyond these, which are many times the
 // width of the sky, rounding is too coarse to narrow a search by.

@@ -1,4 +1,4 @@
-import ./night { Night }
+import ./night { Magnitude, Night }
 import ./scenes { Scene }
 
 fn spot_at(night: Night, east: F64, north: F64, magnitude: Magnitude = 18) -> Spot {

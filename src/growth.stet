@@ -1,10 +1,10 @@
 // Grows a few detections into a whole object, one exposure at a time.
+import ./brightness { Brightness }
 import ./evidence { Spot, is_absence, near }
 import ./group { Group }
 import ./motion { Fit, Motion }
 import ./night { Detection, Image }
 import ./object { Judge }
-import ./track
 
 // Adds the best free detection of each exposure that the group lacks, and then drops any that no
 // longer fit.
@@ -21,17 +21,22 @@ pub fn grow(
   var fit = Fit.of(motion, group.detections)
   if not fit.is_determined() { return group }
 
-  var faintest = track.faintest(group.detections), absences = 0
+  var brightness = Brightness.of(group.detections), absences = 0
   var walk = Walk.from(group)
   while walk.next(images, fit.hours) is some(index) {
     if group.has_exposure(index) { continue }
-    spot = fit.spot(images[index].hours, faintest)
+
+    // The spot's magnitude only matters to an absence, which takes a comparable detection.
+    faintest = brightness.faintest(images[index].band)
+    spot = fit.spot(images[index].hours, faintest else 0)
     proof night.image_is_from_night(judge.night, index)
     if best_match(judge, motion, group, images[index], spot, is_free) is some(detection) {
       group.put(detection)
       fit.add(detection)
-      faintest = max(faintest, detection.magnitude)
-    } else if motion == :steady and is_absence(images[index], spot, judge.settings.margin) {
+      brightness.add(detection)
+    } else if motion == :steady
+        and faintest is not none
+        and is_absence(images[index], spot, judge.settings.margin) {
       absences += 1
 
       // This is twice what a track is allowed, since its misses may come bunched together.
@@ -110,7 +115,7 @@ fn worst_outlier(motion: Motion, detections: [Detection]) -> Detection? {
   if not fit.passes_through(off_course) { return off_course }
   if motion == :still { return none }
 
-  mean = track.mean_magnitude(detections)
-  oddest = try detections.max_by(detection => track.brightness_misfit(detection, mean))
-  if track.is_as_bright(oddest, mean) { none } else { oddest }
+  brightness = Brightness.of(detections)
+  oddest = try detections.max_by(detection => brightness.misfit(detection))
+  if brightness.fits(oddest) { none } else { oddest }
 }

@@ -85,7 +85,8 @@ fn write_tables(scene: Scene) {
 test "every column and the margin reach the linker, and its whole report is printed"
     with scenarios {
   with_tool(() => {
-    for sky in List.filled_by(40, Sky.lively) + List.filled_by(40, Sky.colorful) {
+    for sky in List.filled_by(40, Sky.lively)
+        + List.filled_by(40, seed => Sky { ..Sky.colorful(seed), known: [] }) {
       write_tables(sky.scene())
       night = sky.scene().night()
       expected = Report.of(night, link(night, sky.settings()))
@@ -487,6 +488,190 @@ test "a flare in two bands is split and bounded by each band's own absences" wit
         last seen    2027-01-08T04:40:00.000Z
         faded by     2027-01-08T05:00:00.000Z, when e13 saw nothing down to magnitude 21 in g
         alerts       a4 a5
+      """
+    expect outcome == printed(expected)
+  })
+}
+
+test "an asteroid's brightness may differ from band to band" with scenarios {
+  with_tool(() => {
+    outcome = run_with_bands(
+      [
+        "e1,2027-01-08T03:00:00Z,150.0,0.0,0.3,0.3,u,21",
+        "e2,2027-01-08T03:15:00Z,150.0,0.0,0.3,0.3,r,21",
+        "e3,2027-01-08T03:30:00Z,150.0,0.0,0.3,0.3,u,21",
+        "e4,2027-01-08T03:45:00Z,150.0,0.0,0.3,0.3,z,22",
+        "e5,2027-01-08T04:00:00Z,150.0,0.0,0.3,0.3,r,21",
+        "e6,2027-01-08T04:15:00Z,150.0,0.0,0.3,0.3,u,20.6",
+      ],
+      [
+        "a1,e1,150.0,0.01,20.0,0.2",
+        "a2,e2,150.0025,0.01,18.0,0.2",
+        "a3,e3,150.005,0.01,20.2,0.2",
+        "a4,e5,150.01,0.01,18.0,0.2",
+      ],
+    )
+    expected = """
+      1 track, 0 flares and 0 single detections
+
+      Track T1, score 34.0
+        from         RA 150.000000, Dec 0.010000 at 2027-01-08T03:00:00.000Z
+        moving       36.00 arcsec/h toward 90.0 deg
+        magnitude    20.10 in u, 18.00 in r
+        alerts       a1 a2 a3 a4
+      """
+    expect outcome == printed(expected)
+  })
+}
+
+test "the JSON gives each band, and the magnitudes in each" with scenarios {
+  with_tool(() => {
+    outcome = run_with_bands(
+      [
+        "e1,2027-01-08T03:00:00Z,150.0,0.0,0.3,0.3,r,21",
+        "e2,2027-01-08T03:15:00Z,150.0,0.0,0.3,0.3,g,21",
+        "e3,2027-01-08T03:30:00Z,150.0,0.0,0.3,0.3,r,21",
+        "e4,2027-01-08T03:45:00Z,150.0,0.0,0.3,0.3,g,21",
+      ],
+      [
+        "a1,e1,150.01,0.01,18.25,0.2",
+        "a2,e1,149.9125,0.1125,19.5,0.2",
+        "a3,e2,150.0125,0.01,18.85,0.2",
+        "a4,e2,149.95,-0.05,17.2,0.2",
+        "a5,e3,150.015,0.01,18.25,0.2",
+        "a6,e3,149.95,-0.05,17.7,0.2",
+      ],
+      "--json",
+    )
+    expected = """
+      \{
+        "tracks": [
+          \{
+            "id": "T1",
+            "score": 15.8,
+            "time": "2027-01-08T03:00:00.000Z",
+            "ra": 150.01,
+            "dec": 0.01,
+            "speed": 36,
+            "direction": 90,
+            "mags": [
+              \{
+                "band": "r",
+                "mag": 18.25
+              },
+              \{
+                "band": "g",
+                "mag": 18.85
+              }
+            ],
+            "detections": [
+              \{
+                "id": "a1",
+                "exposure": "e1",
+                "band": "r",
+                "time": "2027-01-08T03:00:00.000Z",
+                "ra": 150.01,
+                "dec": 0.01,
+                "mag": 18.250
+              },
+              \{
+                "id": "a3",
+                "exposure": "e2",
+                "band": "g",
+                "time": "2027-01-08T03:15:00.000Z",
+                "ra": 150.0125,
+                "dec": 0.01,
+                "mag": 18.850
+              },
+              \{
+                "id": "a5",
+                "exposure": "e3",
+                "band": "r",
+                "time": "2027-01-08T03:30:00.000Z",
+                "ra": 150.015,
+                "dec": 0.01,
+                "mag": 18.250
+              }
+            ],
+            "absences": [
+              \{
+                "exposure": "e4",
+                "band": "g",
+                "time": "2027-01-08T03:45:00.000Z",
+                "limit_mag": 21.000
+              }
+            ],
+            "blends": []
+          }
+        ],
+        "flares": [
+          \{
+            "id": "F1",
+            "score": 10.8,
+            "ra": 149.95,
+            "dec": -0.05,
+            "episodes": [
+              \{
+                "onset_after": \{
+                  "exposure": "e1",
+                  "band": "r",
+                  "time": "2027-01-08T03:00:00.000Z",
+                  "limit_mag": 21.000
+                },
+                "onset_by": "2027-01-08T03:15:00.000Z",
+                "peak_mags": [
+                  \{
+                    "band": "g",
+                    "mag": 17.200
+                  },
+                  \{
+                    "band": "r",
+                    "mag": 17.700
+                  }
+                ],
+                "last_seen": "2027-01-08T03:30:00.000Z",
+                "faded_by": \{
+                  "exposure": "e4",
+                  "band": "g",
+                  "time": "2027-01-08T03:45:00.000Z",
+                  "limit_mag": 21.000
+                },
+                "detections": [
+                  \{
+                    "id": "a4",
+                    "exposure": "e2",
+                    "band": "g",
+                    "time": "2027-01-08T03:15:00.000Z",
+                    "ra": 149.95,
+                    "dec": -0.05,
+                    "mag": 17.200
+                  },
+                  \{
+                    "id": "a6",
+                    "exposure": "e3",
+                    "band": "r",
+                    "time": "2027-01-08T03:30:00.000Z",
+                    "ra": 149.95,
+                    "dec": -0.05,
+                    "mag": 17.700
+                  }
+                ]
+              }
+            ]
+          }
+        ],
+        "singles": [
+          \{
+            "id": "a2",
+            "exposure": "e1",
+            "band": "r",
+            "time": "2027-01-08T03:00:00.000Z",
+            "ra": 149.9125,
+            "dec": 0.1125,
+            "mag": 19.500
+          }
+        ]
+      }
       """
     expect outcome == printed(expected)
   })

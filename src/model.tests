@@ -113,7 +113,7 @@ pub fn Course.verdict(
   self,
   scene: Scene,
   exposure: Exposure,
-  magnitude: Magnitude,
+  magnitude: Thousandths,
   margin: Thousandths,
 ) -> Verdict {
   if exposure.limit < magnitude + margin { return :blind }
@@ -126,4 +126,10 @@ pub fn Course.verdict(
     else F64.infinity()
   if cover.abs() < rounding or clearance.abs() < rounding { return :too_close }
   if cover < 0.0 { :blind } else if clearance < 0.0 { :blend } else { :absence }
+}
+
+// What an asteroid of this magnitude in one band would be in another, if they're comparable.
+pub fn converted(scene: Scene, magnitude: Magnitude, from: Text?, to: Text?) -> Thousandths? {
+  if from == to { return magnitude }
+  magnitude + (try scene.colors.get(try to) - try scene.colors.get(try from))
 }

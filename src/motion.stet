@@ -1,7 +1,8 @@
 // Weighted least squares for something that stays put, or moves in a line at a steady speed.
 import vectors { Vec2 }
+import ./band { Converted }
 import ./evidence { Spot }
-import ./night { Detection, Magnitude, match_sigmas }
+import ./night { Detection, match_sigmas }
 import ./sky { Point }
 import ./swing { Swing, Turn, turn_at }
 
@@ -83,14 +84,14 @@ pub fn Fit.swing(self) -> Swing {
 }
 
 // Where something that stays put should be, at any time.
-pub fn Fit.still_spot(self, magnitude: Magnitude) -> Spot {
+pub fn Fit.still_spot(self, magnitude: Converted) -> Spot {
   claim identical(result.position, @position) and result.magnitude == magnitude
 
   Spot { position: @position, error: (1.0 / @weight).sqrt(), magnitude }
 }
 
 // Where the object should be. A track grows less certain the further it's extended.
-pub fn Fit.spot(self, hours: F64, magnitude: Magnitude) -> Spot {
+pub fn Fit.spot(self, hours: F64, magnitude: Converted) -> Spot {
   claim result.magnitude == magnitude
 
   match @motion {

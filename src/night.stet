@@ -1,4 +1,5 @@
 // One night's exposures and alerts, checked against each other and laid out on a map.
+import ./band { Band, Colors, Converted, are_comparable, classify, color_of }
 import ./sky { Coordinates, Field, Footprint, Plane, Point }
 
 // A larger magnitude is fainter. It's exact, so that a tie with a limit isn't left to rounding.
@@ -33,6 +34,7 @@ pub data Detection {
   hours: F64,
   position: Point,
   error: PositionError,
+  band: Band = Band {},
   magnitude: Magnitude,
   magnitude_error: F64,
 }
@@ -42,6 +44,7 @@ pub type Image {
   pub readonly exposure: Exposure,
   pub readonly hours: F64,
   pub readonly footprint: Footprint,
+  pub readonly band: Band,
   pub readonly detections: List<Detection> = [],
   pub readonly largest_error: F64 = 0.0,
 }
@@ -54,6 +57,7 @@ pub type Image {
 
 pub type Night {
   pub readonly plane: Plane,
+  pub readonly colors: Colors,
   pub readonly images: List<Image>,
   pub readonly alerts: List<Alert>,
   pub readonly detections: List<Detection>,
@@ -74,6 +78,15 @@ pub type Night {
       and detection.exposure < @images.size
       and detection.stands_for(@alerts[id], @images[detection.exposure], @plane)
   }
+  // Each image has its own band's color, and shares a family with just those that are comparable.
+  claim every image in @images {
+    image.band.color == (color_of(image.exposure.band, @colors) else 0)
+  }
+  claim every a in @images {
+    every b in @images {
+      (a.band.family == b.band.family) == are_comparable(a.exposure.band, b.exposure.band, @colors)
+    }
+  }
   // An image covers its own exposure's field, and has just that exposure's detections.
   claim every image in @images {
     identical(image.footprint, @plane.footprint(image.exposure.field))
@@ -93,6 +106,7 @@ pub spec fn Detection.stands_for(self, alert: Alert, image: Image, plane: Plane)
     and identical(@position, position)
     and image.footprint.covers(position, -match_sigmas * alert.error)
     and identical(@error, alert.error)
+    and @band == image.band
     and @magnitude == alert.magnitude
     and identical(@magnitude_error, alert.magnitude_error)
 }
@@ -116,17 +130,22 @@ pub fn Inconsistency.message(self) -> Text {
 }
 
 // Everything is put in order of time and then of name, so the order of the input can't matter.
-pub fn Night.new(take exposures: List<Exposure>, take alerts: List<Alert>) -> Night {
+pub fn Night.new(
+  take exposures: List<Exposure>,
+  take alerts: List<Alert>,
+  colors: Colors = Map(),
+) -> Night {
   // No row is lost, repeated or changed.
   claim if succeeds {
     is_permutation(result.alerts, old alerts)
       and is_permutation(result.images.map(image => image.exposure), old exposures)
+      and identical(result.colors, colors)
   }
 
   in_order = by_time(exposures)
   indexes = index_by_name(in_order)
   check_names(alerts, indexes)
-  lay_out(in_order, by_exposure(alerts, indexes), indexes)
+  lay_out(in_order, by_exposure(alerts, indexes), indexes, colors)
 }
 
 // The same rows in another order make the very same night, and the report depends on nothing else
@@ -136,11 +155,13 @@ pub proof fn row_order_is_ignored(
   alerts: List<Alert>,
   other_exposures: List<Exposure>,
   other_alerts: List<Alert>,
+  colors: Colors,
 ) {
   require is_permutation(exposures, other_exposures), is_permutation(alerts, other_alerts)
-  require Night(exposures, alerts) returns _, Night(other_exposures, other_alerts) returns _
-  claim if Night(exposures, alerts) returns night
-      and Night(other_exposures, other_alerts) returns other {
+  require Night(exposures, alerts, colors) returns _,
+    Night(other_exposures, other_alerts, colors) returns _
+  claim if Night(exposures, alerts, colors) returns night
+      and Night(other_exposures, other_alerts, colors) returns other {
     identical(night, other)
   }
 
@@ -177,7 +198,12 @@ spec fn comes_first(a: Alert, b: Alert, indexes: Map<Text, Size>) -> Bool {
   left < right or (left == right and a.name < b.name)
 }
 
-fn lay_out(exposures: [Exposure], take alerts: List<Alert>, indexes: Map<Text, Size>) -> Night {
+fn lay_out(
+  exposures: [Exposure],
+  take alerts: List<Alert>,
+  indexes: Map<Text, Size>,
+  colors: Colors,
+) -> Night {
   proved require exposures.sorted(is_earlier)
   proved require every index, exposure in exposures { indexes.get(exposure.name) == index }
   proved require every name, index in indexes {
@@ -191,19 +217,22 @@ fn lay_out(exposures: [Exposure], take alerts: List<Alert>, indexes: Map<Text, S
   claim if succeeds {
     identical(result.alerts, old alerts)
       and identical(result.images.map(image => image.exposure), exposures)
+      and identical(result.colors, colors)
   }
 
   plane = Plane.around(alerts.map(alert => alert.place))
   start = alerts.first().map(alert => exposures[indexes[alert.exposure]].time) else Moment.epoch()
-  var images = exposures.map(exposure => Image {
-    exposure,
-    hours: (exposure.time - start).float_seconds() / 3600.0,
-    footprint: plane.footprint(exposure.field),
+  bands = classify(exposures.map(exposure => exposure.band), colors)
+  var images = List.filled_by(exposures.size, index => Image {
+    exposure: exposures[index],
+    hours: (exposures[index].time - start).float_seconds() / 3600.0,
+    footprint: plane.footprint(exposures[index].field),
+    band: bands[index],
   })
 
   detections = detect(alerts, images, indexes, plane)
   distribute(edit images, detections)
-  Night { plane, images, alerts, detections }
+  Night { plane, colors, images, alerts, detections }
 }
 
 fn index_by_name(exposures: [Exposure]) -> Map<Text, Size> {
@@ -280,6 +309,7 @@ fn detect(
       hours: image.hours,
       position,
       error: alert.error,
+      band: image.band,
       magnitude: alert.magnitude,
       magnitude_error: alert.magnitude_error,
     })
@@ -294,6 +324,7 @@ fn distribute(edit images: List<Image>, detections: [Detection]) {
     identical(image.exposure, (old images)[index].exposure)
       and identical(image.hours, (old images)[index].hours)
       and identical(image.footprint, (old images)[index].footprint)
+      and image.band == (old images)[index].band
       and is_permutation(image.detections, detections.filter(found => found.exposure == index))
   }
 
@@ -343,4 +374,4 @@ pub fn Night.is_same_band(self, a: Detection, b: Detection) -> Bool {
   @band_name(a) == @band_name(b)
 }
 
-pub fn to_float(magnitude: Magnitude) -> F64 { F64(magnitude.units) / 1000.0 }
+pub fn to_float(magnitude: Converted) -> F64 { F64(magnitude.units) / 1000.0 }

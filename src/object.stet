@@ -1,5 +1,6 @@
 // An explanation for a group of detections, and how much better it is than coincidence.
 import math { tau }
+import ./brightness { Brightness }
 import ./evidence { Margin, Spot }
 import ./flare { Flare }
 import ./group { Group }
@@ -126,9 +127,9 @@ pub fn Judge.gain(self, motion: Motion, group: Group, spot: Spot, detection: Det
   brightness_cost = match motion {
     :still => flicker_cost(neighbor, detection)
     :steady => {
-      mean = track.mean_magnitude(group.detections)
-      if not track.is_as_bright(detection, mean) { return none }
-      track.brightness_misfit(detection, mean) / 2.0
+      brightness = Brightness.of(group.detections)
+      if not brightness.fits(detection) { return none }
+      brightness.misfit(detection) / 2.0
     }
   }
 
@@ -169,10 +170,8 @@ fn track_cost(moving: Track) -> F64 {
   var cost = (moving.fit.speed_sigmas().powi(2) / 2.0).ln()
   cost += moving.fit.swing().cost()
   cost += surprise * F64(moving.absences.size + moving.blends.size)
-  mean = track.mean_magnitude(moving.group.detections)
-  for detection in moving.group.detections {
-    cost += track.brightness_misfit(detection, mean) / 2.0
-  }
+  brightness = Brightness.of(moving.group.detections)
+  for detection in moving.group.detections { cost += brightness.misfit(detection) / 2.0 }
 
   cost
 }

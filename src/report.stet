@@ -1,6 +1,7 @@
 // What was found, in sky coordinates and by the input's own ids.
 import format { Flat }
 import json { Json }
+import ./brightness { mean_magnitude }
 import ./flare { Episode, Flare }
 import ./link { Linking, count_in }
 import ./night { Detection, Magnitude, Night }
@@ -244,7 +245,7 @@ fn track_entry(night: Night, found: Track, id: Str, score: F64) -> TrackEntry {
     dec: place.dec.round_to(places),
     speed: velocity.length().round_to(2),
     direction: round_angle(velocity.x.atan2(velocity.y).to_degrees(), 1),
-    mag: if means.is_empty() { track.mean_magnitude(detections).round_to(2) } else { none },
+    mag: if means.is_empty() { mean_magnitude(detections).round_to(2) } else { none },
     mags: if means.is_empty() { none } else { means },
     detections: sightings(night, detections),
     absences: found.absences.map(index => miss(night, index)),
@@ -288,7 +289,7 @@ fn episode_entry(night: Night, episode: Episode) -> EpisodeEntry {
 fn band_means(night: Night, detections: [Detection]) -> List<InBand<F64>> {
   bands_of(sightings(night, detections)).map(band => {
     own = detections.filter(seen => night.band_name(seen) == band)
-    InBand { band, mag: track.mean_magnitude(own).round_to(2) }
+    InBand { band, mag: mean_magnitude(own).round_to(2) }
   })
 }
 

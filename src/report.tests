@@ -2,8 +2,8 @@
 import random
 import ./globe { depth_inside, offset_of, place_at }
 import ./link { link }
-import ./model { Course, Verdict }
-import ./night { Alert, Exposure }
+import ./model { Course, Verdict, converted }
+import ./night { Alert, Exposure, Thousandths }
 import ./object { Settings }
 import ./scenes { Scene }
 import ./skies { Picture, Sky, Source }
@@ -46,7 +46,7 @@ test "every alert is reported once, and no object has two from one exposure" (sk
 }
 
 // Whether a reported absence is true to the input, for something at this place and brightness.
-fn Sky.bears_out(self, miss: Miss, place: Coordinates, magnitude: Magnitude) -> Bool {
+fn Sky.bears_out(self, miss: Miss, place: Coordinates, magnitude: Thousandths) -> Bool {
   scene = @scene()
   exposure = scene.exposures.first_where(listed => listed.name == miss.exposure) else return false
   depth_inside(exposure.field, place) > 0.0
@@ -57,13 +57,19 @@ fn Sky.bears_out(self, miss: Miss, place: Coordinates, magnitude: Magnitude) -> 
     })
 }
 
+// Those of its detections that are comparable with this band, converted to it.
+fn TrackEntry.magnitudes_in(self, band: Text?, scene: Scene) -> List<Thousandths> {
+  @detections.filter_map(seen => converted(scene, seen.mag, seen.band, band))
+}
+
 fn check_absences(sky: Sky) {
   found = sky.report()
   for entry in found.tracks {
     course = Course.of(sky.scene(), entry.detections.map(seen => seen.id), is_moving: true)
     for miss in entry.absences {
       (place, _) = course.expected(miss.time)
-      expect entry.detections.all(seen => sky.bears_out(miss, place, seen.mag))
+      magnitudes = entry.magnitudes_in(miss.band, sky.scene())
+      expect not magnitudes.is_empty() and magnitudes.all(mag => sky.bears_out(miss, place, mag))
     }
   }
 
@@ -134,13 +140,20 @@ fn check_track(sky: Sky, entry: TrackEntry) {
   expect offset_of(start, Coordinates { ra: entry.ra, dec: entry.dec }).length() < 0.0003
   expect entry.speed.is_near(step.length(), 0.0051) and turn.abs() < 0.051
 
-  faintest = entry.detections.map(seen => seen.mag).max() else panic("a track was seen")
+  // It's within 4 standard deviations of its errors and its tumbling from the comparable mean.
+  for seen in entry.detections {
+    magnitudes = entry.magnitudes_in(seen.band, scene)
+    mean = magnitudes.sum(mag => F64(mag)) / F64(magnitudes.size)
+    expect F64(seen.mag).is_near(mean, 4.0 * F64(0.05).hypot(0.25))
+  }
+
   for exposure in scene.exposures {
     is_seen = entry.detections.any(seen => seen.exposure == exposure.name)
-    verdict: Verdict = if is_seen {
-      :blind
-    } else {
+    verdict: Verdict = if not is_seen
+        and entry.magnitudes_in(exposure.band, scene).max() is some(faintest) {
       course.verdict(scene, exposure, faintest, sky.caution.margin)
+    } else {
+      :blind
     }
 
     if verdict == :too_close { continue }

@@ -1,9 +1,10 @@
 // Small nights for tests. Positions are in arcseconds east and north of RA 150, Dec 0.
+import ./band { Colors }
 import ./group { Group }
 import ./night { Alert, Detection, Exposure, Magnitude, Night }
 import ./sky { Coordinates, Field }
 
-pub data Scene { exposures: List<Exposure>, alerts: List<Alert> = [] }
+pub data Scene { exposures: List<Exposure>, alerts: List<Alert> = [], colors: Colors = Map() }
 
 pub fn place(east: F64, north: F64) -> Coordinates {
   Coordinates { ra: 150.0 + east / 3600.0, dec: north / 3600.0 }
@@ -51,7 +52,7 @@ pub fn Scene.point_away(edit self, exposure: Size) {
 }
 
 pub fn Scene.night(self) -> Night {
-  Night(@exposures, @alerts) catch e { panic("the scene is consistent: {e.message()}") }
+  Night(@exposures, @alerts, @colors) catch e { panic("the scene is consistent: {e.message()}") }
 }
 
 pub fn named(night: Night, name: Str) -> Detection {

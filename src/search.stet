@@ -1,4 +1,6 @@
 // Finds every flare and track that's worth considering. They may overlap.
+import ./band { Band, Converted }
+import ./brightness { could_be_as_bright }
 import ./evidence { Spot, could_show, strip }
 import ./flare
 import ./group { Group }
@@ -79,12 +81,12 @@ fn tracks(judge: Judge, pool: [Detection]) -> List<Object> {
 // would take far longer.
 fn is_seed(judge: Judge, first: Detection, second: Detection) -> Bool {
   if not judge.is_in_pool(second) or judge.is_vague(second) { return false }
-  if not track.could_be_as_bright(first, second) { return false }
-  magnitude = max(first.magnitude, second.magnitude)
+  if not could_be_as_bright(first, second) { return false }
   error = max(first.error, second.error)
   velocity = (second.position - first.position) / (second.hours - first.hours)
   var skipped = 0
   for image in judge.night.images[first.exposure + 1..second.exposure] {
+    magnitude = fainter(first, second, image.band) else continue
     position = first.position + velocity * (image.hours - first.hours)
     if could_show(image, Spot { position, error, magnitude }, judge.settings.margin) {
       skipped += 1
@@ -94,6 +96,16 @@ fn is_seed(judge: Judge, first: Detection, second: Detection) -> Bool {
   }
 
   true
+}
+
+// The fainter of those that are comparable with this band, converted to it.
+fn fainter(a: Detection, b: Detection, band: Band) -> Converted? {
+  if a.band.family != band.family {
+    return if b.band.family == band.family { b.band.convert(b.magnitude, band) } else { none }
+  }
+
+  own = a.band.convert(a.magnitude, band)
+  if b.band.family == band.family { max(own, b.band.convert(b.magnitude, band)) } else { own }
 }
 
 // The lines that each detection has been found on, by number, so that a long one isn't grown again

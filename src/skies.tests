@@ -57,6 +57,8 @@ pub data Sky {
   caution: Caution = :usual,
   pictures: [Picture; 6] = [Picture {}; 6],
   filters: [Filter; 6]? = none,
+  // The filters whose colors the linker is told.
+  known: List<Filter> = [],
   sources: List<Source>,
   seed: u8 = 0,
 }
@@ -69,6 +71,10 @@ pub fn Sky.settings(self) -> Settings { Settings { margin: @caution.margin } }
 
 pub fn Sky.scene(self) -> Scene {
   var scene = Scene(6), rng = random.new(@seed), hour = 0
+  if @filters is not none {
+    for filter in @known { scene.colors[filter.name] = filter.color }
+  }
+
   for index, picture in @pictures {
     if not picture.is_simultaneous { hour = index }
     edit exposure = scene.exposures[index]
@@ -160,7 +166,7 @@ pub fn Sky.lively(seed: Int) -> Sky {
   }
 }
 
-// The same, taken through one to three filters.
+// The same, taken through one to three filters, whose colors may be known.
 pub fn Sky.colorful(seed: Int) -> Sky {
   var rng = random.new(seed + 1), filters = [Filter.r; 6]
   count = 1 + rng.below(Filter.all.size)
@@ -168,5 +174,5 @@ pub fn Sky.colorful(seed: Int) -> Sky {
     filter = Filter.all[(seed + rng.below(count)) % Filter.all.size]
   }
 
-  Sky { ..Sky.lively(seed), filters }
+  Sky { ..Sky.lively(seed), filters, known: Filter.all.filter(_ => rng.below(2) == 0) }
 }

@@ -1,16 +1,15 @@
 // Something that moves steadily, at a steady brightness.
-import ./evidence { Margin, could_show, is_absence }
+import ./band { are_comparable }
+import ./brightness { Brightness }
+import ./evidence { Margin, Spot, could_show, is_absence }
 import ./group { Group }
 import ./motion { Fit }
-import ./night { Detection, Magnitude, Night, match_sigmas, to_float }
+import ./night { Detection, Image, Night }
 
 pub const min_detections = 3
 
 // Any slower, and the motion could be the scatter of something that stays put.
 const min_speed_sigmas = 5.0
-
-// How much an asteroid's magnitude varies as it turns, as a standard deviation.
-const tumbling = 0.25
 
 // In arcseconds per hour.
 pub type Speed = F64 where 0.0 < it <= 1_000_000.0
@@ -47,27 +46,38 @@ spec fn moves_steadily(night: Night, group: Group, max_speed: Speed) -> Bool {
     }
     and not (fit.speed_sigmas() < 5.0 or fit.velocity().length() > max_speed)
     and every seen in detections {
-      fit.passes_through(seen) and is_as_bright(seen, mean_magnitude(detections))
+      fit.passes_through(seen) and Brightness.of(detections).fits(seen)
     }
 }
 
 type Verdict = detected | blind | blend | absence
 
-// An exposure has to be deep enough to have shown the object as it was in any of its detections.
+// An exposure has to be comparable with one of the object's detections, and deep enough to have
+// shown it as it was in any of those.
 spec fn verdict(night: Night, group: Group, fit: Fit, margin: Margin, index: Int) -> Verdict {
   image = night.images.get(index) else return :blind
   if any seen in group.detections { seen.exposure == index } { return :detected }
+  if every seen in group.detections { seen.band.family != image.band.family } { return :blind }
   if every seen in group.detections {
-    is_absence(image, fit.spot(image.hours, seen.magnitude), margin)
+    if seen.band.family == image.band.family {
+      is_absence(image, as_seen(fit, image, seen), margin)
+    }
   } {
     :absence
   } else if every seen in group.detections {
-    could_show(image, fit.spot(image.hours, seen.magnitude), margin)
+    if seen.band.family == image.band.family {
+      could_show(image, as_seen(fit, image, seen), margin)
+    }
   } {
     :blend
   } else {
     :blind
   }
+}
+
+// What this image should show, if the object is as bright as it was in this detection.
+spec fn as_seen(fit: Fit, image: Image, seen: Detection) -> Spot {
+  fit.spot(image.hours, seen.magnitude + (image.band.color - seen.band.color))
 }
 
 spec fn exposures_that_are(
@@ -94,11 +104,13 @@ pub fn Track.of(night: Night, group: Group, margin: Margin, max_speed: Speed) ->
     2 * exposures_that_are(:absence, night, group, line, margin).size > group.detections.size
   claim (result is not none) == (moves_steadily(night, group, max_speed) and not is_refuted)
 
-  // An absence is deep enough to have shown the object as it was in any of its detections.
+  // An absence is deep enough to have shown the object as it was in any comparable detection.
   claim if result is some(track) {
     every index in track.absences {
       night.images.get(index) is some(image) and every seen in track.group.detections {
-        is_absence(image, track.fit.spot(image.hours, seen.magnitude), margin)
+        if seen.band.family == image.band.family {
+          is_absence(image, as_seen(track.fit, image, seen), margin)
+        }
       }
     }
   }
@@ -107,22 +119,26 @@ pub fn Track.of(night: Night, group: Group, margin: Margin, max_speed: Speed) ->
   if detections.size < min_detections or not has_three_times(night, detections) { return none }
   fit = Fit.of(:steady, detections)
   if fit.speed_sigmas() < min_speed_sigmas or fit.velocity().length() > max_speed { return none }
-  mean = mean_magnitude(detections)
-  if not detections.all(seen => fit.passes_through(seen) and is_as_bright(seen, mean)) {
-    return none
-  }
+  brightness = Brightness.of(detections)
+  if not detections.all(seen => fit.passes_through(seen) and brightness.fits(seen)) { return none }
 
-  (absences, blends) = misses(night, group, fit, margin)
+  (absences, blends) = misses(night, group, fit, brightness, margin)
   if 2 * absences.size > detections.size { return none }
   Track { group, fit, absences, blends }
 }
 
 // The absences, and the blends.
-fn misses(night: Night, group: Group, fit: Fit, margin: Margin) -> (List<Size>, List<Size>) {
+fn misses(
+  night: Night,
+  group: Group,
+  fit: Fit,
+  brightness: Brightness,
+  margin: Margin,
+) -> (List<Size>, List<Size>) {
+  proved require brightness.is_faintest_of(group.detections)
   claim result.0 == exposures_that_are(:absence, night, group, fit, margin)
   claim result.1 == exposures_that_are(:blend, night, group, fit, margin)
 
-  magnitude = faintest(group.detections)
   var absences = List<Size>(), blends = List<Size>()
   for index, image in night.images {
     invariant absences
@@ -131,6 +147,7 @@ fn misses(night: Night, group: Group, fit: Fit, margin: Margin) -> (List<Size>, 
       == range_list(0, index).filter(done => verdict(night, group, fit, margin, done) == :blend)
 
     if group.has_exposure(index) { continue }
+    magnitude = brightness.faintest(image.band) else continue
     spot = fit.spot(image.hours, magnitude)
     if is_absence(image, spot, margin) {
       absences.push(index)
@@ -149,42 +166,17 @@ fn has_three_times(night: Night, detections: [Detection]) -> Bool {
   detections.any(middle => first < night.time(middle) < last)
 }
 
-pub fn faintest(detections: [Detection]) -> Magnitude {
-  require not detections.is_empty()
-  claim every detection in detections { detection.magnitude <= result }
-  claim any detection in detections { detection.magnitude == result }
-
-  var magnitude = detections[0].magnitude
-  for detection in detections { magnitude = max(magnitude, detection.magnitude) }
-  magnitude
-}
-
-fn magnitude_variance(detection: Detection) -> F64 {
-  detection.magnitude_error * detection.magnitude_error + tumbling * tumbling
-}
-
-pub fn mean_magnitude(detections: [Detection]) -> F64 {
-  var sum = 0.0, weight = 0.0
-  for detection in detections {
-    sum += to_float(detection.magnitude) / magnitude_variance(detection)
-    weight += 1.0 / magnitude_variance(detection)
+// A track is never missed by an exposure whose band says nothing of how bright it should be there.
+pub proof fn misses_are_in_known_bands(
+  track: Track,
+  night: Night,
+  margin: Margin,
+  max_speed: Speed,
+  index: Size,
+) {
+  require track.is_true_to(night, margin, max_speed)
+  require track.absences.has(index) or track.blends.has(index)
+  claim any seen in track.group.detections {
+    are_comparable(night.band_name(seen), night.images[index].exposure.band, night.colors)
   }
-
-  sum / weight
-}
-
-// The squared difference from the object's magnitude, in standard deviations.
-pub fn brightness_misfit(detection: Detection, magnitude: F64) -> F64 {
-  difference = to_float(detection.magnitude) - magnitude
-  difference * difference / magnitude_variance(detection)
-}
-
-pub fn is_as_bright(detection: Detection, magnitude: F64) -> Bool {
-  brightness_misfit(detection, magnitude) <= match_sigmas * match_sigmas
-}
-
-// Whether there's a magnitude that both could have.
-pub fn could_be_as_bright(a: Detection, b: Detection) -> Bool {
-  spread = magnitude_variance(a).sqrt() + magnitude_variance(b).sqrt()
-  (to_float(a.magnitude) - to_float(b.magnitude)).abs() <= match_sigmas * spread
 }

@@ -1,4 +1,6 @@
 import vectors { vec2 }
+import ./band { Color }
+import ./night { Magnitude }
 import ./scenes { Scene, whole_group }
 
 fn Scene.track(self, max_speed: Speed = 300.0) -> Track? {
@@ -113,4 +115,42 @@ test "another object's light at the spot is a blend, and not an absence" {
   night = scene.night()
   track = try Track.of(night, whole_group(night).without(seen => seen.exposure == 2), 0.5, 300.0)
   expect track.absences.is_empty() and track.blends == [2]
+}
+
+// A line through exposures in these bands. It's seen in the first ones, at these magnitudes.
+fn seen_through(bands: Str, magnitudes: [Magnitude]) -> Scene {
+  var scene = Scene(bands.words().count())
+  scene.set_bands(bands)
+  for exposure, magnitude in magnitudes {
+    scene.see("a", exposure, 30.0 * F64(exposure), 0.0, magnitude)
+  }
+
+  scene
+}
+
+test "a track's brightness has to be steady only among comparable bands" {
+  expect seen_through("u g r", [20, 12, 16]).track() is not none
+  expect seen_through("u g u", [20, 12, 16]).track() is none
+  var scene = seen_through("u g r", [20, 12, 16])
+  scene.colors = Map.of_pairs([("u", 4), ("r", 0)])
+  expect scene.track() is not none
+  scene.colors[each("g", "u")] = 0
+  expect scene.track() is none
+}
+
+test "an exposure is an absence only beyond the faintest comparable detection, converted" {
+  // In i, the detections in g and r come to 18.2 and 17.8. The one in z is unrelated.
+  var scene = seen_through("g r z i u", [19, 18, 20.9])
+  scene.colors = Map.of_pairs([("g", 0.6), ("r", 0), ("i", -0.2)])
+  scene.exposures[3].limit = 18.7
+  expect (try scene.track()).absences == [3]
+  scene.exposures[3].limit = 18.699
+  expect (try scene.track()).absences.is_empty()
+}
+
+test "a magnitude may convert to one that no exposure could have" {
+  (magnitude, color, absences) = each((Magnitude(-30), Color(10), 1), (40, -10, 0))
+  var scene = seen_through("r r r u", [magnitude; 3])
+  scene.colors = Map.of_pairs([("r", color), ("u", -color)])
+  expect (try scene.track()).absences.size == absences
 }
