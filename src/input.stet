@@ -1,7 +1,8 @@
-// Reads the two CSV tables. Columns are found by name, and any others are ignored.
+// Reads the two CSV tables, and the colors. Columns are found by name, and any others are ignored.
 import csv
 import time
-import ./night { Alert, Exposure, Magnitude }
+import ./band { Colors }
+import ./night { Alert, Exposure, Magnitude, Thousandths }
 import ./sky { Coordinates, Field }
 
 pub data BadTable { line: Int, message: Text }
@@ -19,9 +20,9 @@ table Column | low: F64 | high: F64 | default: F64? {
   pos_err    | 0.0001   | 30.0      | 0.3
 }
 
-pub fn read_exposures(text: Str) -> List<Exposure> {
+pub fn read_exposures(text: Str, has_colors: Bool = false) -> List<Exposure> {
   required: [Str] = ["id", "time", "ra", "dec", "width", "height", "limit_mag"]
-  read_rows(text, required, optional: ["angle", "band"], row => Exposure {
+  (exposures, columns) = read_rows(text, required, optional: ["angle", "band"], row => Exposure {
     name: name(row, "id"),
     time: moment(row),
     field: Field {
@@ -33,6 +34,12 @@ pub fn read_exposures(text: Str) -> List<Exposure> {
     band: if row.columns.has("band") { name(row, "band") } else { none },
     limit: magnitude(row, :limit_mag),
   })
+
+  if has_colors and not columns.has("band") {
+    fail BadTable { line: 1, message: "the column band is missing, and --colors needs it" }
+  }
+
+  exposures
 }
 
 pub fn read_alerts(text: Str) -> List<Alert> {
@@ -44,19 +51,43 @@ pub fn read_alerts(text: Str) -> List<Alert> {
     error: number(row, :pos_err),
     magnitude: magnitude(row, :mag),
     magnitude_error: number(row, :mag_err),
-  })
+  }).0
+}
+
+pub data BadColors { message: Text }
+
+// Reads a list such as "u=2.1,g=0.6,r=0".
+pub fn read_colors(text: Str) -> Colors {
+  var colors: Colors = Map()
+  for entry in text.split(',') {
+    (before, some(value)) = entry.cut_last('=')
+      else fail BadColors { message: "must be like u=2.1,g=0.6,r=0" }
+    band = before.trim()
+    if band.is_empty() { fail BadColors { message: "has a blank band" } }
+    if colors.has(band) { fail BadColors { message: "gives the band {band} twice" } }
+    colors[band] = color(value)
+      else fail BadColors { message: "must give {band} a number from -10 to 10" }
+  }
+
+  colors
+}
+
+fn color(text: Str) -> Thousandths? {
+  value = try text.trim().to_float()
+  if -10.0 <= value <= 10.0 { Thousandths.from_float(value, :half_even) } else { none }
 }
 
 // `columns` says where in `cells` each column that's read is.
 type Row { line: Int, cells: [Text], columns: read Map<Text, Size> }
 
+// Returns the rows, and the columns that were found.
 fn read_rows<T: Owned>(
   text: Str,
   required: [Str],
   optional: [Str],
   read_row: fn(Row) -> T fails BadTable,
-) -> List<T> {
-  var rows = List<T>()
+) -> (List<T>, Map<Text, Size>) {
+  var rows = List<T>(), columns = Map<Text, Size>()
   {
     // A named reader would refuse any repeated name, even among the columns that are ignored.
     var reader = csv.reader(text, ',')
@@ -73,7 +104,7 @@ fn read_rows<T: Owned>(
     fail BadTable { line: e.line, message: "{e.kind.message()}" }
   }
 
-  rows
+  (rows, columns)
 }
 
 fn find_columns(header: [Text], required: [Str], optional: [Str]) -> Map<Text, Size> {
@@ -128,7 +159,7 @@ fn number(row: Row, column: Column) -> F64 {
 fn place(row: Row) -> Coordinates { Coordinates { ra: number(row, :ra), dec: number(row, :dec) } }
 
 fn magnitude(row: Row, column: Column) -> Magnitude {
-  night.Thousandths.from_float(number(row, column), :half_even)
+  Thousandths.from_float(number(row, column), :half_even)
     else panic("the column's range is that of a magnitude")
 }
 

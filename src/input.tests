@@ -131,3 +131,23 @@ test "a table of the wrong shape is refused" {
   expect read_alerts("{alert_header}a,e,10,5{each("", ",18,1")}") fails BadTable { line: 2, .. }
   expect read_alerts("{alert_header} ,e,10,5,18") fails BadTable { line: 2, message: "id is blank" }
 }
+
+test "colors are trimmed, rounded to thousandths, and run from -10 to 10" {
+  expect read_colors("r=-10, R = +10 ,H alpha=0.1236,z=1=1e-4")
+    == Map.of_pairs([("r", -10), ("R", 10), ("H alpha", 0.124), ("z=1", 0)])
+}
+
+test "a malformed list of colors is refused" {
+  list = each("", "r", "r=", "=1", " =1", "r=1,", ",r=1", "r=red", "r=nan", "r=inf")
+  expect read_colors(list) fails BadColors { .. }
+  expect read_colors("r={each("10.001", "-10.001")}") fails BadColors {
+    message: "must give r a number from -10 to 10",
+  }
+
+  expect read_colors("r=0,g=1, r=0") fails BadColors { message: "gives the band r twice" }
+}
+
+test "colors need a band column, even with no exposures" {
+  expect read_exposures(exposure_header, has_colors: true) fails BadTable { line: 1, .. }
+  expect read_exposures("band,{exposure_header}", has_colors: true).is_empty()
+}

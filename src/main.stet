@@ -2,6 +2,7 @@ import cli
 import io
 import json
 import system
+import ./band { Colors }
 import ./evidence { Margin }
 import ./input
 import ./link { link }
@@ -14,6 +15,10 @@ import ./track { Speed }
 const defaults = Settings {}
 
 // Links a night's sky detections into flares and moving objects.
+//
+// If the night was taken through several filters, name each exposure's in a `band` column. Its
+// limit and its alerts' magnitudes are in that band. A track is compared across bands only if they
+// are in --colors, and a flare never is.
 data Options {
   // CSV: id, time, ra, dec, width, height, limit_mag, and optionally angle and band
   exposures: cli.File,
@@ -21,10 +26,14 @@ data Options {
   max_speed: Speed = defaults.max_speed,  // the fastest motion to look for, in arcseconds per hour
   // how many magnitudes deeper than an object an empty exposure must reach
   margin: Margin = defaults.margin,
+  // how much fainter an asteroid is in each band (-10 to 10), as in u=2.1,g=0.6,r=0
+  colors: Text?,
   json: Bool,  // print JSON, with every detection in full
 }
 
-Options is cli.Cli { exposures as "EXPOSURES", alerts as "ALERTS" }
+Options is cli.Cli {
+  exposures as "EXPOSURES", alerts as "ALERTS", colors as "--colors LIST"
+}
 
 type BadInput { message: Text }
 
@@ -35,10 +44,17 @@ fn read_table<T: Owned>(file: cli.File, parse: fn(Str) -> T fails input.BadTable
   }
 }
 
+fn read_colors(option: Text?) -> Colors {
+  list = option else return Map()
+  input.read_colors(list) catch e { fail BadInput { message: "--colors {e.message}" } }
+}
+
 fn read_night(options: Options) -> Night {
-  exposures = read_table(options.exposures, input.read_exposures)
+  colors = read_colors(options.colors)
+  has_colors = options.colors is not none
+  exposures = read_table(options.exposures, text => input.read_exposures(text, has_colors))
   alerts = read_table(options.alerts, input.read_alerts)
-  Night(exposures, alerts) catch e { fail BadInput { message: e.message() } }
+  Night(exposures, alerts, colors) catch e { fail BadInput { message: e.message() } }
 }
 
 fn main() -> u8 {

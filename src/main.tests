@@ -82,15 +82,16 @@ fn write_tables(scene: Scene) {
   write_file("a.csv", text)
 }
 
-test "every column and the margin reach the linker, and its whole report is printed"
+test "every column, the margin and the colors reach the linker, and its whole report is printed"
     with scenarios {
   with_tool(() => {
-    for sky in List.filled_by(40, Sky.lively)
-        + List.filled_by(40, seed => Sky { ..Sky.colorful(seed), known: [] }) {
+    for sky in List.filled_by(40, Sky.lively) + List.filled_by(40, Sky.colorful) {
       write_tables(sky.scene())
       night = sky.scene().night()
       expected = Report.of(night, link(night, sky.settings()))
-      expect report_for(" --margin {sky.caution.margin}") == expected
+      colors = sky.scene().colors.map((band, color) => "{band}={color}").join(",")
+      option = if colors.is_empty() { "" } else { " --colors {colors}" }
+      expect report_for(" --margin {sky.caution.margin}{option}") == expected
     }
   })
 }
@@ -674,5 +675,127 @@ test "the JSON gives each band, and the magnitudes in each" with scenarios {
       }
       """
     expect outcome == printed(expected)
+  })
+}
+
+test "colors convert a track's faintest detection to an empty exposure's band" with scenarios {
+  with_tool(() => {
+    outcome = run_with_bands(
+      [
+        "e1,2027-01-08T03:00:00Z,150.0,0.0,0.3,0.3,r,21",
+        "e2,2027-01-08T03:10:00Z,150.0,0.0,0.3,0.3,u,21.5",
+        "e3,2027-01-08T03:20:00Z,150.0,0.0,0.3,0.3,g,21",
+        "e4,2027-01-08T03:30:00Z,150.0,0.0,0.3,0.3,g,20.1",
+        "e5,2027-01-08T03:40:00Z,150.0,0.0,0.3,0.3,r,21",
+        "e6,2027-01-08T03:50:00Z,150.0,0.0,0.3,0.3,i,19.299",
+        "e7,2027-01-08T04:00:00Z,150.0,0.0,0.3,0.3,z,22",
+      ],
+      [
+        "a1,e1,150.0,0.01,19.0,0.2",
+        "a2,e3,150.004,0.01,19.3,0.2",
+        "a3,e5,150.008,0.01,19.0,0.2",
+      ],
+      "--colors u=2.1,g=0.6,r=0,i=-0.2",
+    )
+    expected = """
+      1 track, 0 flares and 0 single detections
+
+      Track T1, score 16.5
+        from         RA 150.000000, Dec 0.010000 at 2027-01-08T03:00:00.000Z
+        moving       43.20 arcsec/h toward 90.0 deg
+        magnitude    19.00 in r, 19.30 in g
+        alerts       a1 a2 a3
+        absent in    e4
+      """
+    expect outcome == printed(expected)
+  })
+}
+
+test "colors refuse a line that's the wrong color, and the singles give their bands"
+    with scenarios {
+  with_tool(() => {
+    outcome = run_with_bands(
+      [
+        "e1,2027-01-08T03:00:00Z,150.0,0.0,0.3,0.3,g,21",
+        "e2,2027-01-08T03:15:00Z,150.0,0.0,0.3,0.3,r,21",
+        "e3,2027-01-08T03:30:00Z,150.0,0.0,0.3,0.3,g,21",
+        "e4,2027-01-08T03:45:00Z,150.0,0.0,0.3,0.3,i,21",
+        "e5,2027-01-08T03:45:30Z,150.0,0.0,0.3,0.3,i,21",
+      ],
+      [
+        "a1,e1,150.0,0.01,18.0,0.2",
+        "a2,e2,150.0025,0.01,20.0,0.2",
+        "a3,e3,150.005,0.01,18.0,0.2",
+        "a4,e4,149.95,-0.05,17.0,0.2",
+        "a5,e5,149.95,-0.05,17.0,0.2",
+      ],
+      "--colors u=2.1,g=0.6,r=0,i=-0.2",
+    )
+    expected = """
+      0 tracks, 0 flares and 5 single detections
+
+      Single  exposure  time                              RA        Dec  band  magnitude
+      a1      e1        2027-01-08T03:00:00.000Z  150.000000   0.010000  g        18.000
+      a2      e2        2027-01-08T03:15:00.000Z  150.002500   0.010000  r        20.000
+      a3      e3        2027-01-08T03:30:00.000Z  150.005000   0.010000  g        18.000
+      a4      e4        2027-01-08T03:45:00.000Z  149.950000  -0.050000  i        17.000
+      a5      e5        2027-01-08T03:45:30.000Z  149.950000  -0.050000  i        17.000
+      """
+    expect outcome == printed(expected)
+  })
+}
+
+test "colors never apply to a flare, and r isn't R" with scenarios {
+  with_tool(() => {
+    outcome = run_with_bands(
+      [
+        "e1,2027-01-08T03:00:00Z,150.0,0.0,0.3,0.3,g,21",
+        "e2,2027-01-08T03:15:00Z,150.0,0.0,0.3,0.3,r,21",
+        "e3,2027-01-08T03:30:00Z,150.0,0.0,0.3,0.3,g,21",
+        "e4,2027-01-08T03:45:00Z,150.0,0.0,0.3,0.3,r,21",
+        "e5,2027-01-08T04:00:00Z,150.0,0.0,0.3,0.3,g,21",
+        "e6,2027-01-08T04:15:00Z,150.0,0.0,0.3,0.3,R,21",
+        "e7,2027-01-08T04:30:00Z,150.0,0.0,0.3,0.3,G,21",
+      ],
+      [
+        "a1,e3,150.0,0.01,19.5,0.2",
+        "a2,e5,150.0,0.01,19.8,0.2",
+      ],
+      "--colors u=2.1,g=0.6,r=0,i=-0.2",
+    )
+    expected = """
+      0 tracks, 1 flare and 0 single detections
+
+      Flare F1, score 13.0
+        at           RA 150.000000, Dec 0.010000
+        onset after  2027-01-08T03:00:00.000Z, when e1 saw nothing down to magnitude 21 in g
+        onset by     2027-01-08T03:30:00.000Z
+        peak         magnitude 19.5 in g
+        last seen    2027-01-08T04:00:00.000Z
+        faded by     unknown, since no later exposure rules it out
+        alerts       a1 a2
+      """
+    expect outcome == printed(expected)
+  })
+}
+
+test "bad colors are refused by name, and so are colors with no band column" with scenarios {
+  with_tool(() => {
+    expect run_command("e.csv a.csv --colors r=0")
+      == refusal("e.csv: line 1: the column band is missing, and --colors needs it")
+    (list, problem) = each(
+      ("g=0.6,r=0,g=0.5", "gives the band g twice"),
+      ("g=0.6,r", "must be like u=2.1,g=0.6,r=0"),
+      ("g=0.6,z=11", "must give z a number from -10 to 10"),
+    )
+    outcome = run_with_bands(
+      [
+        "e1,2027-01-08T03:00:00Z,150.0,0.0,0.3,0.3,g,21",
+        "e2,2027-01-08T03:15:00Z,150.0,0.0,0.3,0.3,r,21",
+      ],
+      ["a1,e1,150.0,0.01,18.0,0.2"],
+      "--colors {list}",
+    )
+    expect outcome == refusal("--colors {problem}")
   })
 }
