@@ -5,10 +5,14 @@ import ./night { Detection, Thousandths, match_sigmas, to_float }
 // How much an asteroid's magnitude varies as it turns, as a standard deviation.
 const tumbling = 0.25
 
-// `faintest` has its color taken out. The weighted sum is of magnitudes in `band`, which is the
+// The weighted sum is of magnitudes in `band`, which is the
 // first detection's, so that a color can't change how one band's magnitudes round.
 type Level { band: Band, faintest: Colorless, sum: F64 = 0.0, weight: F64 = 0.0 }
-type Colorless = Thousandths where -40 <= it <= 50
+
+// A magnitude with its band's color taken out.
+pub type Colorless = Thousandths where -40 <= it <= 50
+
+pub fn colorless(detection: Detection) -> Colorless { detection.magnitude - detection.band.color }
 
 // The levels are listed by family.
 pub type Brightness { levels: List<Level?> }
@@ -37,13 +41,15 @@ pub spec fn Brightness.is_faintest_of(self, detections: [Detection]) -> Bool {
 
 pub fn Brightness.add(edit self, detection: Detection) {
   band = detection.band
-  colorless: Colorless = detection.magnitude - band.color
-  var level = @level(band.family) else Level { band, faintest: colorless }
-  level.faintest = max(level.faintest, colorless)
+  if @level(band.family) is none {
+    @levels.grow_to(band.family + 1, none)
+    @levels[band.family] = Level { band, faintest: colorless(detection) }
+  }
+
+  edit level = @levels[band.family] else panic("the family has a level")
+  level.faintest = max(level.faintest, colorless(detection))
   level.sum += magnitude_in(level.band, detection) / magnitude_variance(detection)
   level.weight += 1.0 / magnitude_variance(detection)
-  @levels.grow_to(band.family + 1, none)
-  @levels[band.family] = level
 }
 
 fn Brightness.level(self, family: Size) -> Level? { try @levels.get(family) }
@@ -71,9 +77,8 @@ pub fn mean_magnitude(detections: [Detection]) -> F64 {
   level.sum / level.weight
 }
 
-// Whether one asteroid could be as bright as both.
+// Whether one asteroid could be as bright as both. They have to be comparable.
 pub fn could_be_as_bright(a: Detection, b: Detection) -> Bool {
-  if a.band.family != b.band.family { return true }
   spread = magnitude_variance(a).sqrt() + magnitude_variance(b).sqrt()
   (to_float(a.magnitude) - magnitude_in(a.band, b)).abs() <= match_sigmas * spread
 }

@@ -96,9 +96,13 @@ proof fn match_is_in_reach(spot: Spot, found: Detection, largest_error: F64) {
   prove (spot.position.x - reach) - spot.position.x < -limit
 }
 
+pub fn is_deep_enough(image: Image, magnitude: Converted, margin: Margin) -> Bool {
+  magnitude + margin <= image.exposure.limit
+}
+
 // The whole of the spot's uncertainty has to be covered, or the object may have been just outside.
 pub fn could_show(image: Image, spot: Spot, margin: Margin) -> Bool {
-  spot.magnitude + margin <= image.exposure.limit
+  is_deep_enough(image, spot.magnitude, margin)
     and image.footprint.covers(spot.position, match_sigmas * spot.error)
 }
 

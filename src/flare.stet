@@ -270,11 +270,24 @@ fn went_dark(night: Night, fit: Fit, before: Detection, after: Detection, margin
   proved require night.has(before), night.has(after)
   claim result == is_dark_between(night, fit, before, after, margin)
 
-  [before, after].all(seen => {
-    night.images[before.exposure..after.exposure].any(image => {
-      night.time(before) < image.exposure.time < night.time(after)
-        and shows_gone(image, night, fit, seen, margin)
-    })
+  was_gone_between(night, fit, before, after, before, margin)
+    and was_gone_between(night, fit, before, after, after, margin)
+}
+
+fn was_gone_between(
+  night: Night,
+  fit: Fit,
+  before: Detection,
+  after: Detection,
+  seen: Detection,
+  margin: Margin,
+) -> Bool {
+  proved require night.has(before), night.has(after), night.has(seen)
+  claim result == is_absent_between(night.time(before), night.time(after), night, fit, seen, margin)
+
+  night.images[before.exposure + 1..after.exposure].any(image => {
+    night.time(before) < image.exposure.time < night.time(after)
+      and shows_gone(image, night, fit, seen, margin)
   })
 }
 

@@ -1,6 +1,6 @@
 // Grows a few detections into a whole object, one exposure at a time.
 import ./brightness { Brightness }
-import ./evidence { Spot, is_absence, near }
+import ./evidence { Spot, could_show, is_absence, is_deep_enough, near }
 import ./group { Group }
 import ./motion { Fit, Motion }
 import ./night { Detection, Image }
@@ -45,6 +45,43 @@ pub fn grow(
   }
 
   without_outliers(motion, group)
+}
+
+// Whether a pair's line has too many absences before it meets any alert, in just the bands that
+// it's comparable with. Most do, and then the other bands needn't be searched.
+pub fn is_refuted_at_once(judge: Judge, seed: Group) -> Bool {
+  // `grow` allows a pair two. One in unrelated bands is only needed where it has none.
+  allowed = if seed.detections[0].band.family == seed.detections[1].band.family { 2 } else { 1 }
+  images = judge.night.images
+  brightness = Brightness.of(seed.detections)
+  if not has_deep_exposures(judge, seed, brightness, allowed + 1) { return false }
+  fit = Fit.of(:steady, seed.detections)
+  var walk = Walk.from(seed), absences = 0
+  while walk.next(images, fit.hours) is some(index) {
+    faintest = brightness.faintest(images[index].band) else continue
+    if seed.has_exposure(index) { continue }
+    spot = fit.spot(images[index].hours, faintest)
+    if near(images[index], spot).any(found => spot.matches(found)) { return false }
+    if could_show(images[index], spot, judge.settings.margin) { absences += 1 }
+    if absences > allowed { return true }
+  }
+
+  false
+}
+
+// Whether this many of the exposures that the group lacks are deep enough to be absences.
+fn has_deep_exposures(judge: Judge, group: Group, brightness: Brightness, wanted: Size) -> Bool {
+  var count = 0
+  for index, image in judge.night.images {
+    faintest = brightness.faintest(image.band) else continue
+    if is_deep_enough(image, faintest, judge.settings.margin) and not group.has_exposure(index) {
+      count += 1
+    }
+
+    if count == wanted { return true }
+  }
+
+  false
 }
 
 // Visits the exposures within a group's span, and then works outward. Taking the nearest in time

@@ -106,22 +106,31 @@ pub fn Fit.spot(self, hours: F64, magnitude: Converted) -> Spot {
   }
 }
 
-// A fitted detection's squared distance from the fit, in standard deviations.
-pub fn Fit.residual(self, detection: Detection) -> F64 {
-  offset = detection.position - @spot(detection.hours, detection.magnitude).position
-  offset.length_squared() / (detection.error * detection.error)
+// A fitted detection's squared distance from the fit, in standard deviations. These are inline so
+// that a loop over a long track works out its swing only once.
+pub inline fn Fit.residual(self, detection: Detection) -> F64 {
+  if @motion == :still { return misfit(detection, @position) }
+  misfit(detection, @on_line(detection.hours) + @swing().offset(@bend(detection.hours)))
+}
+
+fn misfit(detection: Detection, position: Point) -> F64 {
+  (detection.position - position).length_squared() / (detection.error * detection.error)
 }
 
 // The same, or its distance from the straight line if that's harder to believe. Some swing would
 // fit almost any three sharp detections, but it may be far more than parallax could give.
-pub fn Fit.strain(self, detection: Detection) -> F64 {
+pub inline fn Fit.strain(self, detection: Detection) -> F64 {
   if @motion == :still { return @residual(detection) }
-  variance = detection.error * detection.error
-    + swing.likely_variance(@velocity()) * @bend(detection.hours).length_squared()
-  offset = detection.position - @on_line(detection.hours)
-  max(@residual(detection), offset.length_squared() / variance)
+  bend = @bend(detection.hours)
+  straight = @on_line(detection.hours)
+  variance =
+    detection.error * detection.error + swing.likely_variance(@velocity()) * bend.length_squared()
+  max(
+    misfit(detection, straight + @swing().offset(bend)),
+    (detection.position - straight).length_squared() / variance,
+  )
 }
 
-pub fn Fit.passes_through(self, detection: Detection) -> Bool {
+pub inline fn Fit.passes_through(self, detection: Detection) -> Bool {
   @strain(detection) <= match_sigmas * match_sigmas
 }

@@ -170,8 +170,7 @@ fn track_cost(moving: Track) -> F64 {
   var cost = (moving.fit.speed_sigmas().powi(2) / 2.0).ln()
   cost += moving.fit.swing().cost()
   cost += surprise * F64(moving.absences.size + moving.blends.size)
-  brightness = Brightness.of(moving.group.detections)
-  for detection in moving.group.detections { cost += brightness.misfit(detection) / 2.0 }
+  for detection in moving.group.detections { cost += moving.brightness.misfit(detection) / 2.0 }
 
   cost
 }

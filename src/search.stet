@@ -1,11 +1,10 @@
 // Finds every flare and track that's worth considering. They may overlap.
-import ./band { Band, Converted }
-import ./brightness { could_be_as_bright }
+import ./brightness { Colorless, colorless, could_be_as_bright }
 import ./evidence { Spot, could_show, strip }
 import ./flare
 import ./group { Group }
-import ./growth { grow }
-import ./night { Detection, Image, match_sigmas, to_float }
+import ./growth { grow, is_refuted_at_once }
+import ./night { Detection, Image, match_sigmas }
 import ./object { Judge, Object }
 import ./track
 
@@ -50,6 +49,7 @@ fn tracks(judge: Judge, pool: [Detection]) -> List<Object> {
   claim judge.vouches_for(result)
 
   images = judge.night.images
+  families = Families.new(images)
   var found = List<Object>(), lines = Lines.new(judge.night.detections.size)
   for first in pool {
     if judge.is_vague(first) { continue }
@@ -59,13 +59,16 @@ fn tracks(judge: Judge, pool: [Detection]) -> List<Object> {
       if image.hours == first.hours { continue }
       travel = judge.settings.max_speed * (image.hours - first.hours)
       widest = travel + match_sigmas * (first.error + image.largest_error)
+      witnesses = families.witnesses(images, first.exposure, index)
       for second in strip(image, first.position.x - widest, first.position.x + widest) {
         // One vague alert widens the strip, and mustn't make a pair of everything else in it.
         reach = travel + match_sigmas * (first.error + second.error)
         if (second.position - first.position).length_squared() > reach * reach { continue }
-        if lines.joins(first, second) or not is_seed(judge, first, second) { continue }
+        if lines.joins(first, second) or not is_seed(judge, witnesses, first, second) { continue }
 
-        group = grow(judge, :steady, Group.of([first, second]), _ => true)
+        seed = Group.of([first, second])
+        if families.members.size > 1 and is_refuted_at_once(judge, seed) { continue }
+        group = grow(judge, :steady, seed, _ => true)
         lines.record(group)
         if judge.assess(:steady, group) is some(moving) { found.push(moving) }
       }
@@ -79,33 +82,75 @@ fn tracks(judge: Judge, pool: [Detection]) -> List<Object> {
 // still have a blend, or an exposure that's too shallow only for the track's faintest detection. So
 // a pair is tried if at most one exposure between them should have shown it. Trying every pair
 // would take far longer.
-fn is_seed(judge: Judge, first: Detection, second: Detection) -> Bool {
+fn is_seed(judge: Judge, witnesses: Witnesses, first: Detection, second: Detection) -> Bool {
   if not judge.is_in_pool(second) or judge.is_vague(second) { return false }
-  if not could_be_as_bright(first, second) { return false }
-  error = max(first.error, second.error)
-  velocity = (second.position - first.position) / (second.hours - first.hours)
-  var skipped = 0
-  for image in judge.night.images[first.exposure + 1..second.exposure] {
-    magnitude = fainter(first, second, image.band) else continue
-    position = first.position + velocity * (image.hours - first.hours)
-    if could_show(image, Spot { position, error, magnitude }, judge.settings.margin) {
-      skipped += 1
-    }
-
-    if skipped > 1 { return false }
+  if first.band.family == second.band.family {
+    faintest = max(colorless(first), colorless(second))
+    return count_shown(judge, witnesses.of_first, first, second, faintest) <= 1
+      and could_be_as_bright(first, second)
   }
 
-  true
+  shown = count_shown(judge, witnesses.of_first, first, second, colorless(first))
+  shown <= 1
+    and shown + count_shown(judge, witnesses.of_second, first, second, colorless(second)) <= 1
 }
 
-// The fainter of those that are comparable with this band, converted to it.
-fn fainter(a: Detection, b: Detection, band: Band) -> Converted? {
-  if a.band.family != band.family {
-    return if b.band.family == band.family { b.band.convert(b.magnitude, band) } else { none }
+// How many of these exposures should have shown the pair's line. It stops counting at 2.
+inline fn count_shown(
+  judge: Judge,
+  exposures: [Size],
+  first: Detection,
+  second: Detection,
+  faintest: Colorless,
+) -> Int {
+  error = max(first.error, second.error)
+  velocity = (second.position - first.position) / (second.hours - first.hours)
+  var count = 0
+  for index in exposures {
+    image = judge.night.images[index]
+    position = first.position + velocity * (image.hours - first.hours)
+    spot = Spot { position, error, magnitude: faintest + image.band.color }
+    if could_show(image, spot, judge.settings.margin) { count += 1 }
+    if count > 1 { break }
   }
 
-  own = a.band.convert(a.magnitude, band)
-  if b.band.family == band.family { max(own, b.band.convert(b.magnitude, band)) } else { own }
+  count
+}
+
+// The exposures that can rule a pair out as a seed, by which of the two they're comparable with.
+type Witnesses { of_first: [Size], of_second: [Size] }
+
+// The exposures in each family of bands, and where each exposure comes in its own.
+type Families { members: List<List<Size>> = [], ranks: List<Size> = [] }
+
+fn Families.new(images: [Image]) -> Families {
+  var families = Families {}
+  for index, image in images {
+    families.members.grow_to(image.band.family + 1, [])
+    families.ranks.push(families.members[image.band.family].size)
+    families.members[image.band.family].push(index)
+  }
+
+  families
+}
+
+// For a pair in one family, they're that family's exposures between the two. That would rule out
+// too few pairs in unrelated bands, so those also answer to the first's family after the second,
+// and to the second's before the first. A track that's seen there has a longer pair in one family.
+// If it has no such pair to start from, then its absences are few enough only if two of its
+// detections are in families that have none, and those two make a seed.
+fn Families.witnesses(self, images: [Image], first: Size, second: Size) -> Witnesses {
+  from self
+
+  own = @members[images[first].band.family]
+  if images[first].band.family == images[second].band.family {
+    return Witnesses { of_first: own[@ranks[first] + 1..@ranks[second]], of_second: [] }
+  }
+
+  Witnesses {
+    of_first: own[@ranks[first] + 1..],
+    of_second: @members[images[second].band.family][..@ranks[second]],
+  }
 }
 
 // The lines that each detection has been found on, by number, so that a long one isn't grown again

@@ -1,3 +1,5 @@
+import random
+import ./night { Thousandths }
 import ./object { Settings }
 import ./scenes { Scene, names }
 
@@ -97,4 +99,58 @@ test "in six exposures, any track that would be accepted is found, whatever its 
   whole = night.detections.filter(found => night.alerts[found.id].name.starts_with("m"))
   accepted = Judge(night, Settings {}, night.detections).assess(:steady, Group.of(whole))
   expect scene.candidates().has(names(night, whole)) == (accepted is not none)
+}
+
+// Each exposure has a band's number, and whether it shows the mover, which differs by band.
+fn check_found_in_bands(looks: [(Int, Bool)]) {
+  var scene = Scene(looks.size)
+  for exposure, (band, is_seen) in looks {
+    scene.exposures[exposure].band = "b{band}"
+    if is_seen {
+      scene.see("m", exposure, 40.0 * F64(exposure), 0.0, Thousandths.units(20_000 - 3000 * band))
+    }
+  }
+
+  seen = looks.filter(((_, is_seen)) => is_seen)
+  absences = looks.count(((band, is_seen)) => not is_seen and seen.has((band, true)))
+  whole = scene.alerts.map(alert => alert.name).join(" ")
+  expect scene.candidates().has(whole) == (seen.size >= 3 and 2 * absences <= seen.size)
+}
+
+test "in six exposures, any track that meets the rules is found, whatever their bands" {
+  set_time_limit(120s)
+  var looks = List<(Int, Bool)>(), bands = 0
+  for _ in 0..6 {
+    band = each(0..=bands)
+    bands = max(bands, band + 1)
+    looks.push((band, each(true, false)))
+  }
+
+  check_found_in_bands(looks)
+}
+
+test "in a longer night of several bands, a track that meets the rules is found" (seed: u32) {
+  var rng = random.new(seed)
+  bands = 2 + rng.below(9)
+  chances = List.filled_by(bands, _ => [0.0, 0.5, 0.9][rng.below(3)])
+  check_found_in_bands(List.filled_by(7 + rng.below(14), _ => {
+    band = rng.below(bands)
+    (band, rng.float() < chances[band])
+  }))
+}
+
+test "a track in pairs of snaps, each pair in its own band, is found in a crowd" {
+  var scene = Scene(6), rng = random.new(1)
+  apart = each(0s, 5s)
+  scene.set_bands("u u g g r r")
+  for exposure in 0..6 {
+    time = 30m * (exposure / 2) + apart * (exposure % 2)
+    scene.exposures[exposure].time = Moment.epoch() + time
+    scene.see("m", exposure, 0.01 * time.float_seconds(), 0.0)
+    for index in 0..300 {
+      scene.see("n{index}-", exposure, 3000.0 * rng.float() - 1500.0, 3000.0 * rng.float() - 1500.0)
+    }
+  }
+
+  expect scene.candidates().has("m0 m1 m2 m3 m4 m5")
 }

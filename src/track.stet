@@ -19,6 +19,7 @@ pub type Speed = F64 where 0.0 < it <= 1_000_000.0
 pub type Track {
   pub readonly group: Group,
   pub readonly fit: Fit,
+  pub readonly brightness: Brightness,
   pub readonly absences: List<Size>,
   pub readonly blends: List<Size>,
 }
@@ -124,7 +125,7 @@ pub fn Track.of(night: Night, group: Group, margin: Margin, max_speed: Speed) ->
 
   (absences, blends) = misses(night, group, fit, brightness, margin)
   if 2 * absences.size > detections.size { return none }
-  Track { group, fit, absences, blends }
+  Track { group, fit, brightness, absences, blends }
 }
 
 // The absences, and the blends.

@@ -14,6 +14,7 @@ from datetime import datetime
 
 MARGIN = 0.5
 SIDE = 3600  # A field is one degree square.
+COLORS = {"u": 2.1, "g": 0.6, "r": 0, "i": -0.2, "z": -0.2, "y": -0.3}
 
 
 def on_sky(center, east, north):
@@ -46,26 +47,33 @@ def flare(rng, onset):
     return lambda hour: (east, north, peak + fading * (hour - onset) if hour >= onset else 99)
 
 
-def simulate(rng, center, exposures, hours, movers, flares, noise, is_bent=False):
-    """Writes the two tables. Returns each alert's source, and each flare's onset as an MJD."""
+def simulate(rng, center, exposures, hours, movers, flares, noise, is_bent=False, bands=""):
+    """Writes the two tables. Returns each alert's source, and each flare's onset as an MJD.
+
+    The exposures go through `bands` in turn. An asteroid has nearly the usual colors, and a flare any.
+    """
     onsets = {f"flare{n}": rng.uniform(-1, hours) for n in range(flares)}
     sources = {f"track{n}": mover(rng, hours, is_bent) for n in range(movers)}
     sources.update({name: flare(rng, onset) for name, onset in onsets.items()})
+    colors = {(name, band): rng.uniform(-1.5, 1.5) if name in onsets else rng.gauss(COLORS[band], 0.1)
+              for name in sources for band in sorted(set(bands))}
     truth = {}
     with open("exposures.csv", "w") as pictures, open("alerts.csv", "w") as alerts:
-        print("id,time,ra,dec,width,height,limit_mag", file=pictures)
+        print("id,time,ra,dec,width,height,limit_mag" + (",band" if bands else ""), file=pictures)
         print("id,exposure,ra,dec,mag,pos_err,mag_err", file=alerts)
         for index in range(exposures):
             hour = hours * (index + rng.uniform(0, 0.5)) / exposures
             is_cloudy = index % 7 == 5
             limit = rng.uniform(17, 19) if is_cloudy else rng.uniform(20.5, 21.2)
             ra, dec = center
-            print(f"e{index},{61413 + hour / 24},{ra},{dec},1,1,{limit}", file=pictures)
+            band = bands and bands[index % len(bands)]
+            print(f"e{index},{61413 + hour / 24},{ra},{dec},1,1,{limit}" + (band and f",{band}"), file=pictures)
 
             lights = [(name, *at(hour)) for name, at in sources.items()]
             lights += [(None, rng.uniform(-SIDE / 2, SIDE / 2), rng.uniform(-SIDE / 2, SIDE / 2),
                         limit - rng.expovariate(1.5)) for _ in range(noise)]
             for name, east, north, magnitude in lights:
+                magnitude += colors.get((name, band), 0)
                 # Half are found at the limit, and nearly all at the margin above it.
                 found = 0.5 * math.erfc((magnitude - limit) / (MARGIN / 1.5))
                 if max(abs(east), abs(north)) > SIDE / 2 or rng.random() >= found:
@@ -84,10 +92,12 @@ def mjd(timestamp):
     return datetime.fromisoformat(timestamp.replace("Z", "+00:00")).timestamp() / 86400 + 40587
 
 
-def check_night(name, least_found, center=(150, 20), **sky):
+def check_night(name, least_found, center=(150, 20), has_colors=False, **sky):
     truth, onsets = simulate(random.Random(name), center, **sky)
     started = time.monotonic()
     command = [os.environ["PROGRAM"], "exposures.csv", "alerts.csv", "--json"]
+    if has_colors:
+        command += ["--colors", ",".join(f"{band}={color}" for band, color in COLORS.items())]
     report = json.loads(subprocess.run(command, check=True, stdout=subprocess.PIPE).stdout)
     seconds = time.monotonic() - started
 
@@ -130,3 +140,8 @@ if __name__ == "__main__":
     check_night("noisy", 0.97, exposures=30, hours=6, movers=100, flares=100, noise=200)
     check_night("cadence", 1, exposures=500, hours=6, movers=10, flares=20, noise=2)
     check_night("bent", 1, exposures=20, hours=8, movers=100, flares=100, noise=20, is_bent=True)
+    for has_colors in [False, True]:
+        sky = dict(has_colors=has_colors, exposures=18, hours=6, movers=200, flares=200, noise=20)
+        check_night("two bands", 1, bands="ur", **sky)
+        check_night("six bands", 1, bands="ugrizy", **sky)
+        check_night("blocks", 1, bands="ggggggrrrrrriiiiii", **sky)
