@@ -5,10 +5,51 @@ import ./group { Group }
 import ./motion { Fit, Motion }
 import ./night { Detection, Image }
 import ./object { Judge }
+import ./track
+
+// Any alert on a line is as bright as it should be, if it's the first in its family of bands. One
+// that's there by chance mustn't turn that family's empty exposures against a good track, so a line
+// that's refuted is grown again without the family that's most to blame.
+pub fn grow(
+  judge: Judge,
+  motion: Motion,
+  take group: Group,
+  is_free: fn(Detection) -> Bool,
+) -> Group {
+  proved require judge.night.has_all(group.detections)
+  claim judge.night.has_all(result.detections)
+
+  var barred = List<Size>()
+  loop {
+    group =
+      extend(judge, motion, group, found => is_free(found) and not barred.has(found.band.family))
+    if motion == :still { return group }
+    family = refuting_family(judge, group) else return group
+    barred.push(family)
+    group = group.without(found => found.band.family == family)
+  }
+}
+
+// The family whose absences most outweigh its detections, if the line is refuted and has others.
+fn refuting_family(judge: Judge, group: Group) -> Size? {
+  detections = group.detections
+  if detections.size < track.min_detections { return none }
+  if detections.all(seen => seen.band.family == detections[0].band.family) { return none }
+  fit = Fit.of(:steady, detections)
+  if not fit.is_determined() { return none }
+  (absences, _) =
+    track.misses(judge.night, group, fit, Brightness.of(detections), judge.settings.margin)
+  if 2 * absences.size <= detections.size { return none }
+
+  var excess = Map<Size, Int>()
+  for seen in detections { excess.get_or_insert(seen.band.family, 0) -= 1 }
+  for index in absences { excess[judge.night.images[index].band.family] += 2 }
+  (try detections.max_by(seen => excess[seen.band.family])).band.family
+}
 
 // Adds the best free detection of each exposure that the group lacks, and then drops any that no
 // longer fit.
-pub fn grow(
+fn extend(
   judge: Judge,
   motion: Motion,
   take group: Group,
@@ -50,7 +91,7 @@ pub fn grow(
 // Whether a pair's line has too many absences before it meets any alert, in just the bands that
 // it's comparable with. Most do, and then the other bands needn't be searched.
 pub fn is_refuted_at_once(judge: Judge, seed: Group) -> Bool {
-  // `grow` allows a pair two. One in unrelated bands is only needed where it has none.
+  // `extend` allows a pair two. One in unrelated bands is only needed where it has none.
   allowed = if seed.detections[0].band.family == seed.detections[1].band.family { 2 } else { 1 }
   images = judge.night.images
   brightness = Brightness.of(seed.detections)

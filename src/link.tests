@@ -304,3 +304,55 @@ fn draw_flare(seed: Int) -> Scene {
 test "a lone flare is one whole flare, on any schedule and however sharp" (seed: u32) {
   expect draw_flare(seed).is_one("flare")
 }
+
+// The mover is too faint to see in any band but r.
+test "a track that passes over an alert in an unrelated band isn't refuted by that band" {
+  bands = each("r u r u r u u u", "r r u u u u u u u r", "u u u g g g r g u r g u r g u")
+  var scene = Scene(bands.words().count())
+  scene.set_bands(bands)
+  var mover = List<Text>(), strays = List<Text>(), crossed_bands = Set<Text>()
+  for index, band in bands.words().list() {
+    if band == "r" {
+      scene.see("m", index, 30.0 * F64(index), 0.0)
+      mover.push("m{index}")
+    } else if not mover.is_empty() and not crossed_bands.has(band) {
+      scene.see("s", index, 30.0 * F64(index), 0.0, 15)
+      strays.push("s{index}")
+      crossed_bands.add(band)
+    }
+  }
+
+  expect scene.linked() == ["single {strays.join(" ")}", "track {mover.join(" ")}"]
+}
+
+test "a track that passes over a flare in an unrelated band leaves it its detection" {
+  var scene = Scene(each(6, 8, 12))
+  scene.set_bands("r u")
+  seen = List.filled_by(scene.exposures.size / 2, index => Size(2 * index))
+  for exposure in seen { scene.see("m", exposure, 30.0 * F64(exposure - 3), 0.0) }
+  scene.pass("f", [1, 3, 5], 0.0, 0.0, 16)
+  expect scene.linked() == ["flare f1 f3 f5", "track {seen.map(index => "m{index}").join(" ")}"]
+}
+
+test "at a crossing, brightness is compared within a band, or by the colors" {
+  // They differ by 0.6 in each band, and at the crossing each lies closer to the other's line.
+  var scene = Scene(5)
+  has_colors = each(false, true)
+  scene.set_bands(if has_colors { "r r u r r" } else { "r u u u r" })
+  if has_colors { scene.colors = Map.of_pairs([("u", -2), ("r", 0)]) }
+  for index, band in scene.exposures.map(listed => listed.band) {
+    (a, b) = if band == "r" {
+      (Magnitude(18), Magnitude(18.6))
+    } else if has_colors {
+      (16, 16.6)
+    } else {
+      (19, 18.4)
+    }
+
+    hours = F64(index - 2)
+    scene.see("a", index, if index == 2 { 0.2 } else { 30.0 * hours }, 0.0, a)
+    scene.see("b", index, if index == 2 { 0.0 } else { 0.2 }, 30.0 * hours, b)
+  }
+
+  expect scene.linked() == crossed
+}

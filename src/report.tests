@@ -1,5 +1,6 @@
 // The rules in NOTES.md, checked on the reports of drawn nights.
 import random
+import ./band { Color }
 import ./globe { depth_inside, offset_of, place_at }
 import ./link { link }
 import ./model { Course, Verdict, converted }
@@ -270,6 +271,53 @@ test "empty exposures that couldn't have seen anything change nothing" (
   check_blind(sky, blind)
 }
 
+// Each is as deep as can be, and has a time in quarter hours.
+fn check_other_band(sky: Sky, times: [u8]) {
+  var scene = sky.scene()
+  for index, quarters in times {
+    scene.exposures.push(Exposure {
+      name: "other{index}",
+      time: Moment.epoch() + 15m * (Int(quarters) % 30 - 4),
+      field: sky.field(Picture {}),
+      band: "z",
+      limit: 40,
+    })
+  }
+
+  expect scene.report(sky.settings()) == sky.report()
+}
+
+test "empty exposures in a band that nothing was seen in change nothing" (
+  seed: u32,
+  times: List<u8>,
+) {
+  check_other_band(Sky.colorful(seed), times)
+}
+
+// Each object's score, detections, and absences or bounds.
+fn Report.outline(self) -> List<(F64, List<Text>, List<Text?>)> {
+  tracks = @tracks.map(entry => {
+    misses: List<Text?> = (entry.absences + entry.blends).map(miss => some(miss.exposure))
+    (entry.score, entry.detections.map(seen => seen.id), misses)
+  })
+
+  tracks + @flares.flat_map(entry => entry.episodes.map(episode => {
+    bounds: List<Text?> = [episode.onset_after?.exposure, episode.faded_by?.exposure]
+    (entry.score, episode.detections.map(seen => seen.id), bounds)
+  }))
+}
+
+test "a night all in one band is linked as if it had none, whatever that band's color" (
+  seed: u32,
+  color: Color?,
+) {
+  sky = Sky.lively(seed)
+  var scene = sky.scene()
+  scene.set_bands("g")
+  if color is some(known) { scene.colors = Map.of_pairs([("g", known), ("r", 0)]) }
+  expect scene.report(sky.settings()).outline() == sky.report().outline()
+}
+
 test "lively skies keep all of those rules" (seed: u32) {
   sky = each(Sky.lively(seed), Sky.colorful(seed))
   check_division(sky)
@@ -299,4 +347,18 @@ test "lively skies are rich in absences, blends, bounds and episodes" {
   expect tracks.count(entry => not entry.blends.is_empty()) >= 15
   expect flares.count(entry => entry.episodes[0].onset_after is not none) >= 40
   expect flares.count(entry => entry.episodes.size > 1) >= 40
+}
+
+test "colorful skies are rich in objects that span bands, and in absences that colors decide" {
+  reports = List.filled_by(800, seed => Sky.colorful(seed).report())
+  tracks = reports.flat_map(found => found.tracks)
+  episodes = reports.flat_map(found => found.flares).flat_map(entry => entry.episodes)
+  expect tracks.count(entry => by_band(entry.detections).size > 1 and not entry.absences.is_empty())
+    >= 20
+  expect tracks.count(
+    entry => entry.absences.any(miss => entry.detections.all(seen => seen.band != miss.band))
+  ) >= 3
+  expect episodes.count(
+    episode => by_band(episode.detections).size > 1 and episode.onset_after is not none
+  ) >= 10
 }

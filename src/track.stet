@@ -129,7 +129,7 @@ pub fn Track.of(night: Night, group: Group, margin: Margin, max_speed: Speed) ->
 }
 
 // The absences, and the blends.
-fn misses(
+pub fn misses(
   night: Night,
   group: Group,
   fit: Fit,
