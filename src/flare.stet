@@ -45,6 +45,8 @@ pub type Flare {
 
 // Whether this night's exposures bear the flare out, and it's split and bounded just as they say.
 pub spec fn Flare.is_true_to(self, night: Night, margin: Margin) -> Bool {
+  opaque
+
   night.has_all(@group.detections)
     and is_borne_out(night, @group.detections, margin)
     and every episode in @episodes { episode.is_true_to(night, @fit, margin) }
@@ -111,8 +113,6 @@ spec fn is_fading_bound(
     }
 }
 
-// Whether this exposure is the last absence before the first detection in some band, and is earlier
-// than all of the detections.
 spec fn could_bound_onset(
   index: Int,
   night: Night,
@@ -120,13 +120,7 @@ spec fn could_bound_onset(
   detections: [Detection],
   margin: Margin,
 ) -> Bool {
-  night.has_all(detections)
-    and night.images.get(index) is some(image)
-    and any at, seen in detections {
-      image.exposure.time < night.time(detections[0])
-        and (every i in 0..at { night.band_name(detections[i]) != night.band_name(seen) })
-        and is_last_absence(image, night, fit, seen, margin)
-    }
+  any at in 0..detections.size { offers_onset(index, at, night, fit, detections, margin) }
 }
 
 spec fn could_bound_fading(
@@ -136,15 +130,43 @@ spec fn could_bound_fading(
   detections: [Detection],
   margin: Margin,
 ) -> Bool {
+  any at in 0..detections.size { offers_fading(index, at, night, fit, detections, margin) }
+}
+
+// Whether the detection `at` is the first in its band, and this exposure is the last absence before
+// it, and is earlier than all of the detections.
+spec fn offers_onset(
+  index: Int,
+  at: Int,
+  night: Night,
+  fit: Fit,
+  detections: [Detection],
+  margin: Margin,
+) -> Bool {
   night.has_all(detections)
     and night.images.get(index) is some(image)
-    and any at, seen in detections {
-      image.exposure.time > night.time(detections[detections.size - 1])
-        and (every i in at + 1..detections.size {
-          night.band_name(detections[i]) != night.band_name(seen)
-        })
-        and is_next_absence(image, night, fit, seen, margin)
-    }
+    and detections.get(at) is some(seen)
+    and (every i in 0..at { night.band_name(detections[i]) != night.band_name(seen) })
+    and is_last_absence(image, night, fit, seen, margin)
+    and image.exposure.time < night.time(detections[0])
+}
+
+spec fn offers_fading(
+  index: Int,
+  at: Int,
+  night: Night,
+  fit: Fit,
+  detections: [Detection],
+  margin: Margin,
+) -> Bool {
+  night.has_all(detections)
+    and night.images.get(index) is some(image)
+    and detections.get(at) is some(seen)
+    and (every i in at + 1..detections.size {
+      night.band_name(detections[i]) != night.band_name(seen)
+    })
+    and is_next_absence(image, night, fit, seen, margin)
+    and image.exposure.time > night.time(detections[detections.size - 1])
 }
 
 // Whether it's an absence for the detection, and comes before it with no other in between.
@@ -255,6 +277,10 @@ pub fn Flare.of(night: Night, group: Group, margin: Margin) -> Flare? {
   }
 
   episodes.push(episode(night, fit, detections[start..], margin))
+  prove if episodes.size > 1 { episodes[1].absent_before is not none } by {
+    onset_is_after(episodes[1], night.time(episodes[0].last()), night, fit, margin)
+  }
+
   is_bounded =
     episodes.any(episode => episode.absent_before is not none or episode.absent_after is not none)
   if span(night, detections) == 0s or (is_brief(night, detections) and not is_bounded) {
@@ -301,7 +327,7 @@ fn shows_gone(image: Image, night: Night, fit: Fit, seen: Detection, margin: Mar
 }
 
 fn episode(night: Night, fit: Fit, detections: [Detection], margin: Margin) -> Episode {
-  proved require night.has_all(detections), is_in_order(detections)
+  proved require night.has_all(detections), is_in_order(detections), detections.size > 0
   proved require every at in 1..detections.size {
     not is_dark_between(night, fit, detections[at - 1], detections[at], margin)
   }
@@ -315,53 +341,101 @@ fn episode(night: Night, fit: Fit, detections: [Detection], margin: Margin) -> E
   }
 }
 
-// A band whose last absence falls within the episode lit up late, and says nothing of the onset.
 fn onset_bound(night: Night, fit: Fit, detections: [Detection], margin: Margin) -> Size? {
-  proved require night.has_all(detections), is_in_order(detections)
+  proved require night.has_all(detections)
   claim is_onset_bound(result, night, fit, detections, margin)
 
   var bound: Size? = none
-  for at, seen in detections {
-    // Looking back from the nearest stays quick after a long run in some other band.
-    if detections[..at].find_last_where(other => night.is_same_band(other, seen)) is not none {
-      continue
+  for at in 0..detections.size {
+    invariant if bound is some(index) { could_bound_onset(index, night, fit, detections, margin) }
+    invariant every done in 0..at {
+      every other, image in night.images {
+        if offers_onset(other, done, night, fit, detections, margin) {
+          bound is some(index) and image.exposure.time <= night.images[index].exposure.time
+        }
+      }
     }
 
-    index = last_absence(night, fit, seen, margin) else continue
-    if night.images[index].exposure.time < night.time(detections[0]) {
-      bound = max(bound else index, index)
-    }
+    index = onset_in_band(at, night, fit, detections, margin) else continue
+    bound = max(bound else index, index)
   }
 
   bound
 }
 
 fn fading_bound(night: Night, fit: Fit, detections: [Detection], margin: Margin) -> Size? {
-  proved require night.has_all(detections), is_in_order(detections)
+  proved require night.has_all(detections)
   claim is_fading_bound(result, night, fit, detections, margin)
 
   var bound: Size? = none
-  for at, seen in detections {
-    if detections[at + 1..].any(other => night.is_same_band(other, seen)) { continue }
-    index = next_absence(night, fit, seen, margin) else continue
-    if night.images[index].exposure.time > night.time(detections[detections.size - 1]) {
-      bound = min(bound else index, index)
+  for at in 0..detections.size {
+    invariant if bound is some(index) { could_bound_fading(index, night, fit, detections, margin) }
+    invariant every done in 0..at {
+      every other, image in night.images {
+        if offers_fading(other, done, night, fit, detections, margin) {
+          bound is some(index) and image.exposure.time >= night.images[index].exposure.time
+        }
+      }
     }
+
+    index = fading_in_band(at, night, fit, detections, margin) else continue
+    bound = min(bound else index, index)
   }
 
   bound
 }
 
-fn last_absence(night: Night, fit: Fit, seen: Detection, margin: Margin) -> Size? {
-  night.images.find_last_where(
+// The onset bound that a detection offers, if it's the first in its band. A band whose last absence
+// falls within the episode lit up late, and offers none.
+fn onset_in_band(
+  at: Size,
+  night: Night,
+  fit: Fit,
+  detections: [Detection],
+  margin: Margin,
+) -> Size? {
+  proved require night.has_all(detections), at < detections.size
+  claim if result is some(index) { offers_onset(index, at, night, fit, detections, margin) }
+  claim every other, image in night.images {
+    if offers_onset(other, at, night, fit, detections, margin) {
+      result is some(index) and image.exposure.time <= night.images[index].exposure.time
+    }
+  }
+
+  // Looking back from the nearest stays quick after a long run in some other band.
+  seen = detections[at]
+  if detections[..at].find_last_where(other => night.is_same_band(other, seen)) is not none {
+    return none
+  }
+
+  index = try night.images.find_last_where(
     image => image.exposure.time < night.time(seen) and shows_gone(image, night, fit, seen, margin)
   )
+  if night.images[index].exposure.time < night.time(detections[0]) { index } else { none }
 }
 
-fn next_absence(night: Night, fit: Fit, seen: Detection, margin: Margin) -> Size? {
-  night.images.find_where(
+fn fading_in_band(
+  at: Size,
+  night: Night,
+  fit: Fit,
+  detections: [Detection],
+  margin: Margin,
+) -> Size? {
+  proved require night.has_all(detections), at < detections.size
+  claim if result is some(index) { offers_fading(index, at, night, fit, detections, margin) }
+  claim every other, image in night.images {
+    if offers_fading(other, at, night, fit, detections, margin) {
+      result is some(index) and image.exposure.time >= night.images[index].exposure.time
+    }
+  }
+
+  seen = detections[at]
+  if detections[at + 1..].any(other => night.is_same_band(other, seen)) { return none }
+  index = try night.images.find_where(
     image => image.exposure.time > night.time(seen) and shows_gone(image, night, fit, seen, margin)
   )
+  last = detections[detections.size - 1]
+  if night.images[index].exposure.time > night.time(last) { index } else { none }
 }
 
 // An astronomer is never told that an episode may have begun before the one before it was last
@@ -375,6 +449,42 @@ pub proof fn episodes_are_kept_apart(flare: Flare, night: Night, margin: Margin,
     and night.images[index].exposure.time > night.time(earlier.last())
   claim earlier.absent_after is some(index)
     and night.images[index].exposure.time < night.time(later.first())
+
+  prove is_dark_between(night, flare.fit, earlier.last(), later.first(), margin)
+  onset_is_after(later, night.time(earlier.last()), night, flare.fit, margin)
+  fading_is_before(earlier, night.time(later.first()), night, flare.fit, margin)
+}
+
+proof fn onset_is_after(episode: Episode, start: Moment, night: Night, fit: Fit, margin: Margin) {
+  require episode.is_true_to(night, fit, margin)
+  require is_absent_between(start, night.time(episode.first()), night, fit, episode.first(), margin)
+  claim episode.absent_before is some(index) and night.images[index].exposure.time > start
+
+  seen = episode.first()
+  last = night.images.find_last_where(
+    image => image.exposure.time < night.time(seen)
+      and is_absence_for(image, night, fit, seen, margin)
+  )
+  if last is some(index) {
+    prove offers_onset(index, 0, night, fit, episode.detections, margin)
+    prove could_bound_onset(index, night, fit, episode.detections, margin)
+  }
+}
+
+proof fn fading_is_before(episode: Episode, end: Moment, night: Night, fit: Fit, margin: Margin) {
+  require episode.is_true_to(night, fit, margin)
+  require is_absent_between(night.time(episode.last()), end, night, fit, episode.last(), margin)
+  claim episode.absent_after is some(index) and night.images[index].exposure.time < end
+
+  seen = episode.last()
+  next = night.images.find_where(
+    image => image.exposure.time > night.time(seen)
+      and is_absence_for(image, night, fit, seen, margin)
+  )
+  if next is some(index) {
+    prove offers_fading(index, episode.detections.size - 1, night, fit, episode.detections, margin)
+    prove could_bound_fading(index, night, fit, episode.detections, margin)
+  }
 }
 
 // A flare is never said to have been dark on the word of a band that its episode wasn't seen in.

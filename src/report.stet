@@ -138,9 +138,11 @@ spec fn Peak.describes(self, sightings: [Sighting]) -> Bool {
     else return @peak_mag is some(mag)
       and every seen in sightings { seen.band is none }
       and is_peak(mag, none, sightings)
-  every peak in peaks { is_peak(peak.mag, peak.band, sightings) } and every seen in sightings {
-    if seen.band is some(band) { peaks.any(peak => peak.band == band) }
-  }
+  not peaks.is_empty()
+    and every peak in peaks { is_peak(peak.mag, peak.band, sightings) }
+    and every seen in sightings {
+      if seen.band is some(band) { peaks.any(peak => peak.band == band) }
+    }
 }
 
 spec fn is_peak(mag: Magnitude, band: Text?, sightings: [Sighting]) -> Bool {

@@ -32,6 +32,8 @@ pub type Track {
 
 // Whether the group moves steadily, and the track lists all of its absences and blends, once each.
 pub spec fn Track.is_true_to(self, night: Night, margin: Margin, max_speed: Speed) -> Bool {
+  opaque
+
   moves_steadily(night, @group, max_speed)
     and @absences == exposures_that_are(:absence, night, @group, @fit, margin)
     and @blends == exposures_that_are(:blend, night, @group, @fit, margin)
@@ -56,6 +58,8 @@ type Verdict = detected | blind | blend | absence
 // An exposure has to be comparable with one of the object's detections, and deep enough to have
 // shown it as it was in any of those.
 spec fn verdict(night: Night, group: Group, fit: Fit, margin: Margin, index: Int) -> Verdict {
+  opaque
+
   image = night.images.get(index) else return :blind
   if any seen in group.detections { seen.exposure == index } { return :detected }
   if every seen in group.detections { seen.band.family != image.band.family } { return :blind }
@@ -141,23 +145,44 @@ pub fn misses(
   claim result.1 == exposures_that_are(:blend, night, group, fit, margin)
 
   var absences = List<Size>(), blends = List<Size>()
-  for index, image in night.images {
+  for index in 0..night.images.size {
     invariant absences
       == range_list(0, index).filter(done => verdict(night, group, fit, margin, done) == :absence)
     invariant blends
       == range_list(0, index).filter(done => verdict(night, group, fit, margin, done) == :blend)
 
-    if group.has_exposure(index) { continue }
-    magnitude = brightness.faintest(image.band) else continue
-    spot = fit.spot(image.hours, magnitude)
-    if is_absence(image, spot, margin) {
-      absences.push(index)
-    } else if could_show(image, spot, margin) {
-      blends.push(index)
+    match weigh(night, group, fit, brightness, margin, index) {
+      :absence => absences.push(index)
+      :blend => blends.push(index)
+      :detected | :blind => {}
     }
   }
 
   (absences, blends)
+}
+
+fn weigh(
+  night: Night,
+  group: Group,
+  fit: Fit,
+  brightness: Brightness,
+  margin: Margin,
+  index: Size,
+) -> Verdict {
+  proved require brightness.is_faintest_of(group.detections), index < night.images.size
+  claim result == verdict(night, group, fit, margin, index)
+
+  if group.has_exposure(index) { return :detected }
+  image = night.images[index]
+  magnitude = brightness.faintest(image.band) else return :blind
+  spot = fit.spot(image.hours, magnitude)
+  if is_absence(image, spot, margin) {
+    :absence
+  } else if could_show(image, spot, margin) {
+    :blend
+  } else {
+    :blind
+  }
 }
 
 // A line fits any two times, so exposures that share one don't test it.
@@ -179,5 +204,12 @@ pub proof fn misses_are_in_known_bands(
   require track.absences.has(index) or track.blends.has(index)
   claim any seen in track.group.detections {
     are_comparable(night.band_name(seen), night.images[index].exposure.band, night.colors)
+  }
+
+  prove verdict(night, track.group, track.fit, margin, index) is :absence | :blend
+  prove any seen in track.group.detections { seen.band.family == night.images[index].band.family }
+  prove night.has_all(track.group.detections)
+  prove every seen in track.group.detections { seen.band == night.images[seen.exposure].band } by {
+    prove seen.stands_for(night.alerts[seen.id], night.images[seen.exposure], night.plane)
   }
 }
