@@ -450,7 +450,6 @@ pub proof fn episodes_are_kept_apart(flare: Flare, night: Night, margin: Margin,
   claim earlier.absent_after is some(index)
     and night.images[index].exposure.time < night.time(later.first())
 
-  prove is_dark_between(night, flare.fit, earlier.last(), later.first(), margin)
   onset_is_after(later, night.time(earlier.last()), night, flare.fit, margin)
   fading_is_before(earlier, night.time(later.first()), night, flare.fit, margin)
 }
@@ -467,7 +466,6 @@ proof fn onset_is_after(episode: Episode, start: Moment, night: Night, fit: Fit,
   )
   if last is some(index) {
     prove offers_onset(index, 0, night, fit, episode.detections, margin)
-    prove could_bound_onset(index, night, fit, episode.detections, margin)
   }
 }
 
@@ -483,7 +481,6 @@ proof fn fading_is_before(episode: Episode, end: Moment, night: Night, fit: Fit,
   )
   if next is some(index) {
     prove offers_fading(index, episode.detections.size - 1, night, fit, episode.detections, margin)
-    prove could_bound_fading(index, night, fit, episode.detections, margin)
   }
 }
 

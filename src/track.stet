@@ -209,7 +209,4 @@ pub proof fn misses_are_in_known_bands(
   prove verdict(night, track.group, track.fit, margin, index) is :absence | :blend
   prove any seen in track.group.detections { seen.band.family == night.images[index].band.family }
   prove night.has_all(track.group.detections)
-  prove every seen in track.group.detections { seen.band == night.images[seen.exposure].band } by {
-    prove seen.stands_for(night.alerts[seen.id], night.images[seen.exposure], night.plane)
-  }
 }
