@@ -71,7 +71,8 @@ fn extend(
     faintest = brightness.faintest(images[index].band)
     spot = fit.spot(images[index].hours, faintest else 0)
     proof night.image_is_from_night(judge.night, index)
-    if best_match(judge, motion, group, images[index], spot, is_free) is some(detection) {
+    if best_match(judge, motion, group, brightness, images[index], spot, is_free)
+        is some(detection) {
       group.put(detection)
       fit.add(detection)
       brightness.add(detection)
@@ -154,6 +155,7 @@ fn best_match(
   judge: Judge,
   motion: Motion,
   group: Group,
+  brightness: Brightness,
   image: Image,
   spot: Spot,
   is_free: fn(Detection) -> Bool,
@@ -166,7 +168,7 @@ fn best_match(
       continue
     }
 
-    if judge.gain(motion, group, spot, detection) is some(gain) and gain > best_gain {
+    if judge.gain(motion, group, brightness, spot, detection) is some(gain) and gain > best_gain {
       best = detection
       best_gain = gain
     }

@@ -122,12 +122,18 @@ pub fn Judge.assess(self, motion: Motion, group: Group) -> Object? {
 
 // Roughly what adding a detection would add to a group's score, where `spot` is the group's
 // prediction for it. This is far cheaper than assessing the larger group.
-pub fn Judge.gain(self, motion: Motion, group: Group, spot: Spot, detection: Detection) -> F64? {
+pub fn Judge.gain(
+  self,
+  motion: Motion,
+  group: Group,
+  brightness: Brightness,
+  spot: Spot,
+  detection: Detection,
+) -> F64? {
   neighbor = group.detections[max(group.slot(detection.exposure) - 1, 0)]
   brightness_cost = match motion {
     :still => flicker_cost(neighbor, detection)
     :steady => {
-      brightness = Brightness.of(group.detections)
       if not brightness.fits(detection) { return none }
       brightness.misfit(detection) / 2.0
     }
