@@ -64,7 +64,7 @@ fn tracks(judge: Judge, pool: [Detection]) -> List<Object> {
         // One vague alert widens the strip, and mustn't make a pair of everything else in it.
         reach = travel + match_sigmas * (first.error + second.error)
         if (second.position - first.position).length_squared() > reach * reach { continue }
-        if lines.joins(first, second) or not is_seed(judge, witnesses, first, second) { continue }
+        if not is_seed(judge, witnesses, first, second) or lines.joins(first, second) { continue }
 
         seed = Group.of([first, second])
         if families.members.size > 1 and is_refuted_at_once(judge, seed) { continue }
