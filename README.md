@@ -16,6 +16,7 @@ In the example, two asteroids cross, a flare starts around a cloudy exposure, an
 |-|-|-|
 | `--max-speed N` | 300 | The fastest motion to look for, in arcseconds per hour. It limits a track's fitted speed, and not each noisy step between its detections |
 | `--margin N` | 0.5 | How many magnitudes deeper than an object an empty exposure must reach to count |
+| `--colors LIST` | | How much fainter an asteroid is in each band than in some common one, from -10 to 10, as in `u=2.1,g=0.6,r=0`. See [Bands](#bands) |
 | `--json` | | Print JSON, with every detection in full |
 
 It exits with 2 for bad input or options, and says where and why. It exits with 3 if the output couldn't be written.
@@ -30,6 +31,7 @@ Both files are CSV with a header. Columns may come in any order, and others are 
 | `ra`, `dec`, `width`, `height` | The center and size of the rectangle covered, in degrees on the sky |
 | `angle` | Optional: which way the height runs, in degrees east from north (0) |
 | `limit_mag` | The faintest magnitude that it could detect |
+| `band` | Optional: the filter, as any text. `r` and `R` differ, and a blank cell is bad input |
 
 | Alerts | |
 |-|-|
@@ -41,16 +43,44 @@ Both files are CSV with a header. Columns may come in any order, and others are 
 
 For a camera with gaps between its chips, list each chip as an exposure, all with the same time. Give honest errors: if they're understated, objects lose detections to the singles.
 
+## Bands
+If the night was taken through several filters, give the exposures a `band` column. An exposure's limit and its alerts' magnitudes are in its band.
+
+    tmp/flares example/bands/exposures.csv example/bands/alerts.csv --colors u=2.1,g=0.6,r=0
+
+There, an asteroid is 2.1 magnitudes fainter in u than in r, and a blue flare doesn't show in r at all. The whole output is in [example/bands/report.txt](example/bands/report.txt), and includes:
+
+    Track T1, score 46.6
+      magnitude    20.10 in u, 18.00 in r, 18.61 in g
+
+    Flare F1, score 21.7
+      onset after  2027-01-08T03:00:00.000Z, when e1 saw nothing down to magnitude 21 in u
+      onset by     2027-01-08T03:30:00.000Z
+      peak         magnitude 17.8 in u, 19.1 in g
+
+- Two bands are **comparable** if they're the same, or both are in `--colors`. Their magnitudes then convert by the difference of their values. The option needs a `band` column, and ignores any band that no exposure has.
+- A **track** has to keep a steady brightness only among comparable bands. An empty exposure counts against it only if it's comparable with one of its detections, and reaches the margin beyond the faintest of those, converted.
+- A **flare** may be any color, so `--colors` never applies, and an exposure is an absence for a detection only in that detection's own band. A new episode starts where there's an absence for each of two consecutive detections, strictly between them.
+- Each band that an episode was seen in offers its latest absence before it was first seen there. The **onset** bound is the latest of those that's earlier than the whole episode, and the fading bound is the mirror image.
+- Reported magnitudes are never converted, and bands are listed in the order of their first detections. In JSON, every detection, absence, blend and bound has a `band`. A track has `mags` in place of `mag`, and an episode has `peak_mags` in place of `peak_mag`. Each is a list of `band` and `mag`.
+
 ## Reading the report
 - A **score** is the natural logarithm of the odds against coincidence. Objects above 0 are reported, which lets through about one false one a night. Stray alerts too faint for any absence to count give more: about 3 in 30 exposures, and 10 in 500. Each further 2.3 makes that roughly ten times rarer. It assumes that stray alerts are spread evenly over an exposure.
 - A track is **absent in** an exposure that should have shown it and had nothing there, and **hidden in** one that had some other light there.
-- A flare's **onset** is when it became as bright as its first detection. It may have been glowing below the stated limit before then.
+- A flare's **onset** is when it became as bright as its first detection, or with bands, as its first in the bound's band. It may have been glowing below the stated limit before then.
 - A **flare** has detections from at least two different times. If its first and last are less than 300 seconds apart, it also needs an absence: at least one onset or fading bound, of any of its episodes, has to be known. Detections that fail this may join a track, and are otherwise singles. So a real, brief flare with no absence is left as singles. A mover that's too slow to show its motion can still be called a flare, as an asteroid in two quick snaps is if a later exposure finds their place empty. That exposure may be the very next snap, if its alert lies just too far off to match.
 
 In simulations, 10,000 alerts in 30 exposures of a square degree take a second or two, and 50,000 take about two minutes. So does a night of 3,000 exposures with no stray alerts. Faint strays in many exposures are the worst case: 5,000 in 500 exposures take half a minute, and a night twice as long takes eight times that. A lower `--max-speed` is quicker.
 
+A night with bands takes about as long if `--colors` lists them. Without it, two or three bands take up to about one and a half times as long, and six about twice. Unrelated bands that are each used only once or twice are the exception, since hardly any exposure can then rule a line out: six bands in 12 exposures take up to four times as long, and 30 in 30 take 14 seconds in place of a fifth of one. Hundreds of such bands are impractical without `--colors`.
+
 ## Limits
-- All of a night's magnitudes are compared as one band. If it was taken through several filters, take the colors out first.
+- With no `band` column, all of a night's magnitudes are compared as one band.
+- With bands, an onset bound says only that the flare was below the stated limit in that one band. It may already have been bright in another, so the onset can be earlier than the bound. The same goes for a fading. A flare with no absence in any band that it was seen in has no bound, however deep the others are.
+- Repeat flares are harder to tell apart, since a split needs an absence in the band of the detection on each side. Two flares with only another band's exposures between them come out as one episode.
+- A flare's score takes its color for a change of brightness, so in a crowded field, one that's seen just twice is more often left as singles.
+- Without `--colors`, any three alerts in a line in three unrelated bands can make a track, and fewer exposures can refute one. In simulations with several hundred stray alerts in each exposure, expect 0.1 to 0.6 false objects a night if each band is used at least twice, much as in one band. Six bands that are used once each gave 1.3, against 0.15 in one band and under 0.1 with `--colors`. A night of 30 bands, once each, gave 8.
+- One list of colors serves for all asteroids, and a difference from it counts as tumbling. A wrong color can lose tracks, so leave out a band whose color you don't know. A band whose name has a comma can't be listed.
 - An alert has no sign, so a dimming is read as a brightening of the same size.
 - Any alert at the spot, however faint, rules out an absence. That exposure then can't refute a track or bound a flare there.
 - Motion is judged on a flat map around the middle of the alerts, which stretches speeds by up to 3% and bends fast tracks. So very fast near-Earth objects, far from that middle, may be missed whatever `--max-speed` is: a steady 3,000 arcseconds an hour that's followed for 4 hours is lost at 2 degrees out.
@@ -59,21 +89,23 @@ In simulations, 10,000 alerts in 30 exposures of a square degree take a second o
 ## What's proved
 The proofs begin with the rows as they were read, and end with the report before it's written as text or JSON. They cover every run that gets that far.
 
-- Every alert is in the report exactly once: in a track, in one of a flare's episodes, or as a single. It keeps its own id, exposure, place and magnitude, and has its exposure's time.
+- Every alert is in the report exactly once: in a track, in one of a flare's episodes, or as a single. It keeps its own id, exposure, place and magnitude, and has its exposure's time and band.
 - An object has at most one detection per exposure. A track has at least three detections, from three different times.
 - A flare has detections from at least two different times. If they span less than 300 seconds, it has an onset or fading bound.
 - An absence is an exposure that covered the spot, reached the margin beyond the object, and had no alert that matches the spot. That goes for all of the exposure's alerts, rounding included.
 - If a spot is known to an arcsecond or better, no alert that's 121 arcseconds or more from it on the map matches it, whatever that alert's error.
-- A track lists all of its absences and no others, judged on the path that's fitted to its own detections, at its faintest. The same goes for the exposures that it's hidden in. It has at least two detections for each absence.
-- An episode's onset bound is the latest absence at the flare's place before its first detection, and its fading bound is the earliest after its last. Each is judged at the brightness of that detection, and is left open only if there's no such absence.
-- A flare starts a new episode just where an absence between two detections was deep enough for both. No bound reaches back or forward over another episode.
-- If the same rows are accepted in two orders, the linker is given the very same night.
+- A track lists all of its absences and no others, judged on the path that's fitted to its own detections, and at the faintest of those that are comparable with the exposure, converted to its band. The same goes for the exposures that it's hidden in. Neither is ever in a band that's comparable with none of its detections. It has at least two detections for each absence.
+- Each band that an episode was seen in offers the latest absence in that band before its first detection there, judged at the flare's place and that detection's brightness. The onset bound is the latest offer that's earlier than the whole episode, and is left open only if there's none. The fading bound is the mirror image. No bound is in a band that its episode wasn't seen in.
+- A flare starts a new episode just where there's an absence for each of two consecutive detections between them, in its own band. No bound reaches back or forward over another episode.
+- If the same rows are accepted in two orders, with the same colors, the linker is given the very same night.
 
 In these, "covered", "matches" and "fitted" mean what the program's own geometry says, which is only tested. Nor do they say that any object is found: a report of nothing but singles would satisfy them.
 
 ## What's only tested
-- The sky geometry, the fits, and the places, speeds and magnitudes that are reported for objects. Drawn nights are compared with a slow model that has its own trigonometry and its own fit, with several margins, turned fields and mixed errors, and across RA 0 and both poles.
-- Reading the CSV, including that good input is accepted, and writing the text and the JSON.
-- That blind, empty exposures change nothing.
-- That the right objects are found. The search is a heuristic, and the scores are approximate. Drawn asteroids and flares, each alone on an uneven schedule, have to come out whole. A lone source in four exposures has to be a flare just when the rule above allows it. The search has to find every pattern of sightings in six exposures that makes an acceptable track, and noisy tracks that are just under any `--max-speed`. test/survey.py and slow/large.py compare its answers with simulated nights, and it hasn't been run on real survey data.
-- That a run ends, and doesn't crash. The ranges of magnitudes, position errors and options, on which the proofs rely, are checked at run time as they're read.
+- The sky geometry, the fits, and the places, speeds and magnitudes that are reported for objects. Drawn nights are compared with a slow model that has its own trigonometry and its own fit, with several margins, turned fields, mixed errors, bands and colors, and across RA 0 and both poles.
+- That a track's brightness is steady among comparable bands, and which of several absences at one time is given as a bound.
+- Reading the CSV and `--colors`, including that good input is accepted, and writing the text and the JSON.
+- That blind, empty exposures change nothing, and nor do empty ones in an unrelated band that nothing was seen in.
+- That a night all in one band gives the same objects, scores and bounds as it does with no `band` column.
+- That the right objects are found. The search is a heuristic, and the scores are approximate. Drawn asteroids and flares, each alone on an uneven schedule, have to come out whole. A lone source in four exposures has to be a flare just when the rule above allows it. The search has to find every pattern of sightings in six exposures that makes an acceptable track, in any mix of unrelated bands, and noisy tracks that are just under any `--max-speed`. test/survey.py and slow/large.py compare its answers with simulated nights, and it hasn't been run on real survey data.
+- That a run ends, and doesn't crash. The ranges of magnitudes, colors, position errors and options, on which the proofs rely, are checked at run time as they're read.

@@ -108,6 +108,21 @@ test "the example night is reported as text" with scenarios {
   })
 }
 
+const banded_exposures: [u8] = embed "../example/bands/exposures.csv"
+const banded_alerts: [u8] = embed "../example/bands/alerts.csv"
+const banded_report: [u8] = embed "../example/bands/report.txt"
+
+test "the example night with bands is reported as text, and the help gives its colors"
+    with scenarios {
+  with_tool(() => {
+    write_file("e.csv", banded_exposures)
+    write_file("a.csv", banded_alerts)
+    expect run_command("e.csv a.csv --colors u=2.1,g=0.6,r=0")
+      == CommandResult { stdout: banded_report.utf8_lossy() }
+    expect run_command("--help").stdout.contains("u=2.1,g=0.6,r=0")
+  })
+}
+
 test "the text names a track's absences and numbers a flare's episodes" with scenarios {
   with_tool(() => {
     write_file("a.csv", "{alerts}\ng0,e0,150.2,0.2,18\ng3,e3,150.2,0.2,18")
