@@ -89,8 +89,8 @@ fn extend(
   without_outliers(motion, group)
 }
 
-// Whether a pair's line has too many absences before it meets any alert, in just the bands that
-// it's comparable with. Most do, and then the other bands needn't be searched.
+// Whether a pair's line has too many absences before it meets any trusted alert, in just the bands
+// that it's comparable with. Most do, and then the other bands needn't be searched.
 pub fn is_refuted_at_once(judge: Judge, seed: Group) -> Bool {
   // `extend` allows a pair two. One in unrelated bands is only needed where it has none.
   allowed = if seed.detections[0].band.family == seed.detections[1].band.family { 2 } else { 1 }
@@ -103,7 +103,12 @@ pub fn is_refuted_at_once(judge: Judge, seed: Group) -> Bool {
     faintest = brightness.faintest(images[index].band) else continue
     if seed.has_exposure(index) { continue }
     spot = fit.spot(images[index].hours, faintest)
-    if near(images[index], spot).any(found => spot.matches(found)) { return false }
+    nearby = near(images[index], spot)
+    if nearby.any(found => spot.matches(found)) {
+      if nearby.any(found => spot.matches(found) and not found.is_doubtful) { return false }
+      continue
+    }
+
     if could_show(images[index], spot, judge.settings.margin) { absences += 1 }
     if absences > allowed { return true }
   }

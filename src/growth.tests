@@ -60,3 +60,14 @@ test "too few to fit are left as they are" {
   expect line_of_five(30.0).grown(:steady, ["a1"]) == "a1"
   expect line_of_five(0.0).grown(:still, []) == ""
 }
+
+test "a doubtful alert on a pair's line is no absence, and doesn't keep later ones from counting" {
+  var scene = Scene(6)
+  for exposure in 0..3 { scene.see("a", exposure, 30.0 * F64(exposure), 0.0) }
+  (is_doubtful, count, is_refuted) = each((false, 6, false), (true, 5, false), (true, 6, true))
+  scene.alerts[2].is_doubtful = is_doubtful
+  scene.exposures.truncate(count)
+  night = scene.night()
+  judge = Judge(night, Settings {}, night.detections.filter(found => not found.is_doubtful))
+  expect is_refuted_at_once(judge, Group.of(night.detections[..2])) == is_refuted
+}

@@ -46,15 +46,16 @@ pub fn link(night: Night, settings: Settings) -> Linking {
   // Every object keeps its rules, for this very night and these settings.
   claim every object in result.objects { object.is_true_to(night, settings) }
 
-  var catalog = Catalog(), pool = night.detections
+  var catalog = Catalog(), pool = trusted(night.detections)
   loop {
     judge = Judge(night, settings, pool)
     contest.settle(judge, edit catalog, search.candidates(judge, pool))
     singles = catalog.unlinked(night.detections)
+    rest = trusted(singles)
 
     // Most of a busy night's alerts belong to plain objects. With those set aside, a coincidence
     // among the rest is far less likely, so a short flare or track can stand out on a second look.
-    if singles.is_empty() or singles.size > pool.size / 2 {
+    if rest.is_empty() or rest.size > pool.size / 2 {
       linking = Linking { objects: catalog.objects.values(), singles }
       prove every id in 0..night.detections.size { linking.count(id) == 1 } by {
         counted_once_in_objects(night, linking.objects, id)
@@ -68,8 +69,13 @@ pub fn link(night: Night, settings: Settings) -> Linking {
       return linking
     }
 
-    pool = singles
+    pool = rest
   }
+}
+
+// Doubtful detections are in no pool, so they join nothing and don't make a field seem crowded.
+fn trusted(detections: [Detection]) -> List<Detection> {
+  detections.filter(detection => not detection.is_doubtful)
 }
 
 proof fn counted_once(detections: [Detection], id: Int) {

@@ -149,9 +149,13 @@ test "a loose pair stands out once a crowd of plain objects is set aside" {
     }
   }
 
+  // However many doubtful alerts are left over, they don't prevent the second look.
+  for index in 0..each(0, 3700) { scene.see("d{index}-", index % 4, -900.0, 0.4 * F64(index)) }
+  scene.doubt(["d"])
+
   night = scene.night()
   pair = Group.of([named(night, "f1"), named(night, "f2")])
-  expect Judge(night, Settings {}, night.detections).assess(:still, pair) is none
+  expect Judge(night, Settings {}, trusted(night.detections)).assess(:still, pair) is none
   expect scene.linked(Settings { max_speed: 10.0 }).has("flare f1 f2")
 }
 
@@ -355,4 +359,34 @@ test "at a crossing, brightness is compared within a band, or by the colors" {
   }
 
   expect scene.linked() == crossed
+}
+
+test "a doubtful alert is a single, and its object makes do without it" {
+  var scene = Scene(4)
+  scene.pass("m", [0, 1, 2, 3], 30.0, 10.0)
+  for exposure in 1..4 { scene.see("f", exposure, 0.0, 200.0) }
+  scene.doubt(["m1", "f3"])
+  expect scene.linked() == ["flare f1 f2", "single m1 f3", "track m0 m2 m3"]
+  scene.doubt(["m2", "f1"])
+  expect scene.linked() == ["single m0 f1 m1 f2 m2 f3 m3"]
+  scene.doubt(["m", "f"])
+  expect scene.linked() == ["single m0 f1 m1 f2 m2 f3 m3"]
+}
+
+test "a trusted alert is linked, though a doubtful one fits better" {
+  var scene = Scene(5)
+  speed = each(0.0, 30.0)
+  scene.pass("a", [0, 1, 3, 4], speed, 0.0)
+  scene.see("a", 2, 0.0, 0.4)
+  scene.see("d", 2, 0.0, 0.0)
+  scene.doubt(["d"])
+  expect scene.linked().has("single d2") and scene.linked().size == 2
+}
+
+test "a line isn't refuted by exposures that have doubtful alerts on it" {
+  var scene = Scene(7)
+  scene.set_bands(each("r", "r r r r r r u"))
+  scene.pass("m", [0, 1, 2, 3, 4, 5, 6], 30.0, 0.0)
+  scene.doubt(["m3", "m4", "m5", "m6"])
+  expect scene.linked() == ["single m3 m4 m5 m6", "track m0 m1 m2"]
 }

@@ -17,7 +17,8 @@ pub data Exposure { name: Text, time: Moment, field: Field, band: Text? = none, 
 // allowed to match much of its exposure.
 pub type PositionError = F64 where 0.0001 <= it <= 30.0
 
-// The errors are standard deviations.
+// The errors are standard deviations. A doubtful alert joins no object, but its exposure still
+// showed something there.
 pub data Alert {
   name: Text,
   exposure: Text,
@@ -25,6 +26,7 @@ pub data Alert {
   error: PositionError,
   magnitude: Magnitude,
   magnitude_error: F64,
+  is_doubtful: Bool = false,
 }
 
 // An alert as the linker sees it. `id` indexes the night's alerts, and `exposure` its images.
@@ -37,6 +39,7 @@ pub data Detection {
   band: Band = Band {},
   magnitude: Magnitude,
   magnitude_error: F64,
+  is_doubtful: Bool = false,
 }
 
 // An exposure on the map, with what it detected.
@@ -109,6 +112,7 @@ pub spec fn Detection.stands_for(self, alert: Alert, image: Image, plane: Plane)
     and @band == image.band
     and @magnitude == alert.magnitude
     and identical(@magnitude_error, alert.magnitude_error)
+    and @is_doubtful == alert.is_doubtful
 }
 
 pub type Inconsistency =
@@ -312,6 +316,7 @@ fn detect(
       band: image.band,
       magnitude: alert.magnitude,
       magnitude_error: alert.magnitude_error,
+      is_doubtful: alert.is_doubtful,
     })
   }
 

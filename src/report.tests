@@ -1,5 +1,6 @@
 // The rules in NOTES.md, checked on the reports of drawn nights.
 import random
+import vectors { vec2 }
 import ./band { Color }
 import ./globe { depth_inside, offset_of, place_at }
 import ./link { link }
@@ -32,6 +33,10 @@ fn check_division(sky: Sky) {
   }
 
   scene = sky.scene()
+  for alert in scene.alerts {
+    if alert.is_doubtful { expect found.singles.any(seen => seen.id == alert.name) }
+  }
+
   for seen in reported {
     expect scene.alerts.any(
       alert => (alert.name, alert.exposure, alert.magnitude) == (seen.id, seen.exposure, seen.mag)
@@ -319,7 +324,7 @@ test "a night all in one band is linked as if it had none, whatever that band's 
 }
 
 test "lively skies keep all of those rules" (seed: u32) {
-  sky = each(Sky.lively(seed), Sky.colorful(seed))
+  sky = Sky { ..each(Sky.lively(seed), Sky.colorful(seed)), has_doubts: each(false, true) }
   check_division(sky)
   check_absences(sky)
   check_against_model(sky)
@@ -361,4 +366,61 @@ test "colorful skies are rich in objects that span bands, and in absences that c
   expect episodes.count(
     episode => by_band(episode.detections).size > 1 and episode.onset_after is not none
   ) >= 10
+}
+
+test "a doubtful alert at a flare's place neither bounds it nor splits it" {
+  var scene = Scene(7)
+  for exposure in 1..6 { scene.see("f", exposure, 0.0, 0.0) }
+  scene.doubt(["f1", "f3", "f5"])
+  [(_, detections, bounds)] = scene.report(Settings {}).outline() else panic("it's one episode")
+  expect detections == ["f2", "f4"] and bounds == ["e0", "e6"]
+}
+
+test "a track is hidden where it has a doubtful alert, and scores as if that weren't there" {
+  var scene = Scene(5)
+  for exposure in 0..5 { scene.see("m", exposure, 30.0 * F64(exposure), 0.0) }
+  scene.doubt(["m2"])
+  hidden = scene.report(Settings {}).tracks[0]
+  _ = scene.alerts.remove(2)
+  absent = scene.report(Settings {}).tracks[0]
+  expect absent.absences.map(miss => miss.exposure) == ["e2"]
+  expect hidden == TrackEntry { ..absent, absences: [], blends: absent.absences }
+}
+
+// Artifacts are put in the wide exposures, too far off to be at any object's spot. Each is in a
+// pair, on either side of the center, so that the middle of the alerts hardly moves.
+test "doubtful alerts that lie elsewhere change no object, score or bound" (
+  seed: u32,
+  artifacts: List<(u8, u8)>,
+) {
+  sky = each(Sky.lively(seed), Sky.colorful(seed))
+  var scene = sky.scene()
+  for number, (index, step) in artifacts {
+    exposure = Int(index) % 6
+    if sky.pictures[exposure].weather is :narrow | :elsewhere { continue }
+    for side in [-1.0, 1.0] {
+      scene.alerts.push(Alert {
+        name: "d{number}{side}",
+        exposure: "e{exposure}",
+        place: place_at(sky.center(), vec2(side * (900.0 + F64(step % 4)), 0.0)),
+        error: 0.2,
+        magnitude: 18,
+        magnitude_error: 0.05,
+        is_doubtful: true,
+      })
+    }
+  }
+
+  expect scene.report(sky.settings()).outline() == sky.report().outline()
+}
+
+// No exposure is deep enough for an absence, so there's none for a doubtful alert to rule out.
+test "with no absence at stake, the others are linked as if doubtful alerts weren't there" (
+  seed: u32,
+) {
+  var scene = Sky { ..each(Sky.lively(seed), Sky.colorful(seed)), has_doubts: true }.scene()
+  settings = Settings { margin: 10 }
+  found = scene.report(settings)
+  scene.alerts.retain(alert => not alert.is_doubtful)
+  expect found.outline() == scene.report(settings).outline()
 }

@@ -41,6 +41,13 @@ pub fn Scene.see(
   })
 }
 
+// Marks the alerts whose names start with any of these as doubtful.
+pub fn Scene.doubt(edit self, prefixes: [Str]) {
+  for edit alert in @alerts {
+    if prefixes.any(prefix => alert.name.starts_with(prefix)) { alert.is_doubtful = true }
+  }
+}
+
 // Gives the exposures these bands in turn, as in "u r", and starts again if they run out.
 pub fn Scene.set_bands(edit self, bands: Str) {
   cycle = bands.words().list()

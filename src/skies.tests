@@ -60,6 +60,8 @@ pub data Sky {
   // The filters whose colors the linker is told.
   known: List<Filter> = [],
   sources: List<Source>,
+  // Whether about a quarter of the alerts are doubtful.
+  has_doubts: Bool = false,
   seed: u8 = 0,
 }
 
@@ -100,6 +102,7 @@ pub fn Sky.scene(self) -> Scene {
         error,
         magnitude,
         magnitude_error: 0.05,
+        is_doubtful: @has_doubts and rng.below(4) == 0,
       })
     }
   }
