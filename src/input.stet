@@ -7,17 +7,21 @@ import ./sky { Coordinates, Field }
 
 pub data BadTable { line: Int, message: Text }
 
+// How likely the survey thinks it is that an alert is real.
+pub type Reliability = F64 where 0.0 <= it <= 1.0
+
 // The numeric columns, with their ranges. One that has a default may be blank or left out.
-table Column | low: F64 | high: F64 | default: F64? {
-  ra         | 0.0      | 360.0     | none
-  dec        | -90.0    | 90.0      | none
-  width      | 0.0001   | 90.0      | none
-  height     | 0.0001   | 90.0      | none
-  angle      | -360.0   | 360.0     | 0.0
-  limit_mag  | -30.0    | 40.0      | none
-  mag        | -30.0    | 40.0      | none
-  mag_err    | 0.0      | 10.0      | 0.1
-  pos_err    | 0.0001   | 30.0      | 0.3
+table Column  | low: F64 | high: F64 | default: F64? {
+  ra          | 0.0      | 360.0     | none
+  dec         | -90.0    | 90.0      | none
+  width       | 0.0001   | 90.0      | none
+  height      | 0.0001   | 90.0      | none
+  angle       | -360.0   | 360.0     | 0.0
+  limit_mag   | -30.0    | 40.0      | none
+  mag         | -30.0    | 40.0      | none
+  mag_err     | 0.0      | 10.0      | 0.1
+  pos_err     | 0.0001   | 30.0      | 0.3
+  reliability | 0.0      | 1.0       | 1.0  // So a blank is never doubtful.
 }
 
 pub fn read_exposures(text: Str, has_colors: Bool = false) -> List<Exposure> {
@@ -42,8 +46,10 @@ pub fn read_exposures(text: Str, has_colors: Bool = false) -> List<Exposure> {
   exposures
 }
 
-pub fn read_alerts(text: Str) -> List<Alert> {
-  required: [Str] = ["id", "exposure", "ra", "dec", "mag"]
+// The reliability column is only read if there's a minimum.
+pub fn read_alerts(text: Str, min_reliability: Reliability? = none) -> List<Alert> {
+  var required: List<Str> = ["id", "exposure", "ra", "dec", "mag"]
+  if min_reliability is not none { required.push("reliability") }
   read_rows(text, required, optional: ["pos_err", "mag_err"], row => Alert {
     name: name(row, "id"),
     exposure: name(row, "exposure"),
@@ -51,6 +57,7 @@ pub fn read_alerts(text: Str) -> List<Alert> {
     error: number(row, :pos_err),
     magnitude: magnitude(row, :mag),
     magnitude_error: number(row, :mag_err),
+    is_doubtful: min_reliability is some(least) and number(row, :reliability) < least,
   }).0
 }
 

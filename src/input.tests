@@ -151,3 +151,46 @@ test "colors need a band column, even with no exposures" {
   expect read_exposures(exposure_header, has_colors: true) fails BadTable { line: 1, .. }
   expect read_exposures("band,{exposure_header}", has_colors: true).is_empty()
 }
+
+const rated_header = "id,exposure,ra,dec,mag,reliability\n"
+
+test "an alert is doubtful only if its reliability is below the minimum" {
+  (written, minimum, is_doubtful) = each(
+    ("0.2999999", 0.3, true),
+    (" 0.30 ", 0.3, false),
+    ("3e-1", 0.3, false),
+    ("0", 0.0, false),
+    ("0", 0.0000001, true),
+    ("0.9999999", 1.0, true),
+    ("1", 1.0, false),
+    ("", 1.0, false),
+    (" ", 1.0, false),
+  )
+  expect read_alerts("{rated_header}a,e,10,5,18,{written}", minimum)
+    == [Alert { ..read_alerts("{alert_header}a,e,10,5,18")[0], is_doubtful }]
+}
+
+test "a bad reliability is refused under any minimum, and ignored under none" {
+  text = "{rated_header}a,e,10,5,18,1\nb,e,10,5,18,{each("-0.001", "1.001", "n/a", "nan", "inf")}"
+  expect read_alerts(text, each(0.0, 1.0)) fails BadTable {
+    line: 3,
+    message: "reliability must be a number from 0 to 1",
+  }
+
+  expect read_alerts(text) == read_alerts("{alert_header}a,e,10,5,18\nb,e,10,5,18")
+}
+
+test "a minimum needs just one reliability column, even with no alerts" {
+  twice = "Reliability,{rated_header}"
+  expect read_alerts(alert_header, 0.0) fails BadTable {
+    line: 1,
+    message: "the column reliability is missing",
+  }
+
+  expect read_alerts(twice, 0.0) fails BadTable {
+    line: 1,
+    message: "the column reliability is given twice",
+  }
+
+  expect read_alerts(twice).is_empty()
+}

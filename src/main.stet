@@ -4,7 +4,7 @@ import json
 import system
 import ./band { Colors }
 import ./evidence { Margin }
-import ./input
+import ./input { Reliability }
 import ./link { link }
 import ./night { Inconsistency, Night }
 import ./object { Settings }
@@ -19,6 +19,10 @@ const defaults = Settings {}
 // If the night was taken through several filters, name each exposure's in a `band` column. Its
 // limit and its alerts' magnitudes are in that band. A track is compared across bands only if they
 // are in --colors, and a flare never is.
+//
+// With --min-reliability, the alerts need a `reliability` column, of numbers from 0 to 1 or blanks.
+// An alert that's below N is doubtful. It joins no track or flare, and is listed as a single, but
+// its exposure still doesn't count as empty at that spot. One at N, or blank, isn't doubtful.
 data Options {
   // CSV: id, time, ra, dec, width, height, limit_mag, and optionally angle and band
   exposures: cli.File,
@@ -28,7 +32,8 @@ data Options {
   margin: Margin = defaults.margin,
   // how much fainter an asteroid is in each band (-10 to 10), as in u=2.1,g=0.6,r=0
   colors: Text?,
-  json: Bool,  // print JSON, with every detection in full
+  min_reliability: Reliability?,  // don't link alerts whose reliability is below N
+  json: Bool,                     // print JSON, with every detection in full
 }
 
 Options is cli.Cli {
@@ -53,7 +58,7 @@ fn read_night(options: Options) -> Night {
   colors = read_colors(options.colors)
   has_colors = options.colors is not none
   exposures = read_table(options.exposures, text => input.read_exposures(text, has_colors))
-  alerts = read_table(options.alerts, input.read_alerts)
+  alerts = read_table(options.alerts, text => input.read_alerts(text, options.min_reliability))
   Night(exposures, alerts, colors) catch e { fail BadInput { message: e.message() } }
 }
 
