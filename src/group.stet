@@ -1,8 +1,10 @@
 // The detections that one object is made of.
-import ./night { Detection }
+import ./night { Detection, are_trusted }
 
 pub type Group { pub readonly detections: List<Detection> }
   claim is_in_order(@detections)
+  // So no doubtful alert is ever part of a track or a flare.
+  claim are_trusted(@detections)
 
 // They're in order of exposure, and no exposure gives two.
 pub spec fn is_in_order(detections: [Detection]) -> Bool {
@@ -12,6 +14,7 @@ pub spec fn is_in_order(detections: [Detection]) -> Bool {
 }
 
 pub fn Group.of(detections: [Detection]) -> Group {
+  proved require are_trusted(detections)
   claim every member in result.detections { member.is_among(detections) }
 
   var group = Group { detections: [] }
@@ -41,6 +44,7 @@ pub fn Group.has(self, detection: Detection) -> Bool {
 
 // Adds a detection, in place of any that the group has from the same exposure.
 pub fn Group.put(edit self, detection: Detection) {
+  proved require not detection.is_doubtful
   claim every member in @detections {
     identical(member, detection) or member.is_among(old @detections)
   }

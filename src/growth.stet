@@ -165,7 +165,7 @@ fn best_match(
   spot: Spot,
   is_free: fn(Detection) -> Bool,
 ) -> Detection? {
-  claim if result is some(found) { found.is_among(image.detections) }
+  claim if result is some(found) { found.is_among(image.detections) and judge.is_in_pool(found) }
 
   var best: Detection? = none, best_gain = 0.0
   for detection in near(image, spot) {

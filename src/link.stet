@@ -78,6 +78,16 @@ fn trusted(detections: [Detection]) -> List<Detection> {
   detections.filter(detection => not detection.is_doubtful)
 }
 
+pub proof fn doubtful_is_single(night: Night, linking: Linking, id: Size) {
+  require linking.divides(night), id < night.alerts.size, night.alerts[id].is_doubtful
+  claim count_in(linking.singles, id) == 1
+
+  prove night.detections[id].is_doubtful
+  prove every object in linking.objects { not object.has(id) }
+
+  counted_once_in_objects(night, linking.objects, id)
+}
+
 proof fn counted_once(detections: [Detection], id: Int) {
   require every j in 0..detections.size {
     every i in 0..j { detections[i].id != detections[j].id }

@@ -102,6 +102,10 @@ pub spec fn Detection.is_among(self, detections: [Detection]) -> Bool {
   any other in detections { identical(other, self) }
 }
 
+pub spec fn are_trusted(detections: [Detection]) -> Bool {
+  every detection in detections { not detection.is_doubtful }
+}
+
 pub spec fn Detection.stands_for(self, alert: Alert, image: Image, plane: Plane) -> Bool {
   alert.exposure == image.exposure.name
     and identical(@hours, image.hours)

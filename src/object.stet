@@ -5,7 +5,7 @@ import ./evidence { Margin, Spot }
 import ./flare { Flare }
 import ./group { Group }
 import ./motion { Fit, Motion }
-import ./night { Detection, Night, to_float }
+import ./night { Detection, Night, are_trusted, to_float }
 import ./track { Speed, Track }
 
 pub type Explanation = flare(Flare) | track(Track)
@@ -63,9 +63,14 @@ pub type Judge {
   // For each exposure, how many of the pool fell on a square arcsecond of it.
   densities: List<F64>,
 }
+  claim @is_in_pool.size == @night.detections.size
+  claim every id, detection in @night.detections {
+    if detection.is_doubtful { not @is_in_pool[id] }
+  }
 
 pub fn Judge.new(night: Night, settings: Settings, pool: [Detection]) -> Judge {
   from night
+  proved require night.has_all(pool), are_trusted(pool)
 
   var is_in_pool = List.filled(night.detections.size, false)
   var densities = List.filled(night.images.size, 0.0)
@@ -81,7 +86,11 @@ pub spec fn Judge.vouches_for(self, objects: [Object]) -> Bool {
   every object in objects { object.is_true_to(@night, @settings) }
 }
 
-pub fn Judge.is_in_pool(self, detection: Detection) -> Bool { @is_in_pool[detection.id] }
+pub fn Judge.is_in_pool(self, detection: Detection) -> Bool {
+  claim if result and @night.has(detection) { not detection.is_doubtful }
+
+  @is_in_pool[detection.id]
+}
 
 // Whether its error is so large that chance would put another alert within it. `gain` finds nothing
 // in such a detection.

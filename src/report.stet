@@ -3,7 +3,7 @@ import format { Flat }
 import json { Json }
 import ./brightness { mean_magnitude }
 import ./flare { Episode, Flare }
-import ./link { Linking, count_in }
+import ./link { Linking, count_in, doubtful_is_single }
 import ./night { Detection, Magnitude, Night }
 import ./object { Settings }
 import ./track { Track }
@@ -182,6 +182,13 @@ pub fn Report.of(night: Night, linking: Linking) -> Report {
 
   claim every entry in result.flares {
     entry.detections().size >= 2 and is_one_per_exposure(entry.detections())
+  }
+
+  // Each doubtful alert is a single, and so is in no track or flare.
+  claim every id, alert in night.alerts {
+    if alert.is_doubtful { mentions(result.singles, alert.name) == 1 }
+  } by {
+    if alert.is_doubtful { doubtful_is_single(night, linking, id) }
   }
 
   // No follow-up is spent on something that was only glimpsed.

@@ -4,13 +4,13 @@ import ./evidence { Spot, could_show, strip }
 import ./flare
 import ./group { Group }
 import ./growth { grow, is_refuted_at_once }
-import ./night { Detection, Image, match_sigmas }
+import ./night { Detection, Image, are_trusted, match_sigmas }
 import ./object { Judge, Object }
 import ./track
 
 // The best come first.
 pub fn candidates(judge: Judge, pool: [Detection]) -> List<Object> {
-  proved require judge.night.has_all(pool)
+  proved require judge.night.has_all(pool), are_trusted(pool)
   claim judge.vouches_for(result)
 
   var found = flares(judge, pool) + tracks(judge, pool)
@@ -19,7 +19,7 @@ pub fn candidates(judge: Judge, pool: [Detection]) -> List<Object> {
 }
 
 fn flares(judge: Judge, pool: [Detection]) -> List<Object> {
-  proved require judge.night.has_all(pool)
+  proved require judge.night.has_all(pool), are_trusted(pool)
   claim judge.vouches_for(result)
 
   var found = List<Object>(), is_used = List.filled(judge.night.detections.size, false)
@@ -45,7 +45,7 @@ fn is_burst(judge: Judge, group: Group) -> Bool {
 }
 
 fn tracks(judge: Judge, pool: [Detection]) -> List<Object> {
-  proved require judge.night.has_all(pool)
+  proved require judge.night.has_all(pool), are_trusted(pool)
   claim judge.vouches_for(result)
 
   images = judge.night.images
