@@ -82,9 +82,6 @@ pub proof fn doubtful_is_single(night: Night, linking: Linking, id: Size) {
   require linking.divides(night), id < night.alerts.size, night.alerts[id].is_doubtful
   claim count_in(linking.singles, id) == 1
 
-  prove night.detections[id].is_doubtful
-  prove every object in linking.objects { not object.has(id) }
-
   counted_once_in_objects(night, linking.objects, id)
 }
 
