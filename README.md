@@ -17,6 +17,7 @@ In the example, two asteroids cross, a flare starts around a cloudy exposure, an
 | `--max-speed N` | 300 | The fastest motion to look for, in arcseconds per hour. It limits a track's fitted speed, and not each noisy step between its detections |
 | `--margin N` | 0.5 | How many magnitudes deeper than an object an empty exposure must reach to count |
 | `--colors LIST` | | How much fainter an asteroid is in each band than in some common one, from -10 to 10, as in `u=2.1,g=0.6,r=0`. See [Bands](#bands) |
+| `--min-reliability N` | | Don't link alerts whose `reliability` is below N, from 0 to 1. See [Doubtful alerts](#doubtful-alerts) |
 | `--json` | | Print JSON, with every detection in full |
 
 It exits with 2 for bad input or options, and says where and why. It exits with 3 if the output couldn't be written.
@@ -38,6 +39,7 @@ Both files are CSV with a header. Columns may come in any order, and others are 
 | `id`, `exposure` | The alert's own id, and its exposure's |
 | `ra`, `dec`, `mag` | Where it was, in degrees, and how bright |
 | `pos_err`, `mag_err` | Optional standard deviations, in arcseconds per axis (0.3) and magnitudes (0.1) |
+| `reliability` | Only read with `--min-reliability`, which needs it: how likely the alert is to be real, from 0 to 1, or blank |
 
 `pos_err` runs from 0.0001 to 30, both included, and any other is bad input. If an error is unknown, leave its cell blank, and don't write 999.
 
@@ -64,9 +66,20 @@ There, an asteroid is 2.1 magnitudes fainter in u than in r, and a blue flare do
 - Each band that an episode was seen in offers its latest absence before it was first seen there. The **onset** bound is the latest of those that's earlier than the whole episode, and the fading bound is the mirror image.
 - Reported magnitudes are never converted, and bands are listed in the order of their first detections. In JSON, every detection, absence, blend and bound has a `band`. A track has `mags` in place of `mag`, and an episode has `peak_mags` in place of `peak_mag`. Each is a list of `band` and `mag`.
 
+## Doubtful alerts
+Artifacts round a bright star come back in picture after picture, and can be linked into false flares and tracks. If the survey rates its alerts, give them a `reliability` column, and say how low a rating you'll accept.
+
+    tmp/flares exposures.csv alerts.csv --min-reliability 0.5
+
+- An alert is **doubtful** if its reliability is below N. One that's exactly at N, or blank, isn't. Without the option, the column is ignored, whatever it holds.
+- A doubtful alert joins no track or flare. It's listed and counted among the singles, and looks like any other there.
+- The other alerts are linked and scored as if it weren't in the file, so a track of three that loses one alert is no longer a track.
+- The exception is that **it still rules out an absence at its own spot**, since the exposure did show something there. That exposure can't bound, split or back a flare, or refute a track. A track is listed as hidden in it, which costs the same score as an absence.
+- It's still checked as input, and counts toward the middle of the alerts. So a great many on one side can move the map enough to change a score's last digit.
+
 ## Reading the report
 - A **score** is the natural logarithm of the odds against coincidence. Objects above 0 are reported, which lets through about one false one a night. Stray alerts too faint for any absence to count give more: about 3 in 30 exposures, and 10 in 500. Each further 2.3 makes that roughly ten times rarer. It assumes that stray alerts are spread evenly over an exposure.
-- A track is **absent in** an exposure that should have shown it and had nothing there, and **hidden in** one that had some other light there.
+- A track is **absent in** an exposure that should have shown it and had nothing there, and **hidden in** one that had some other light there, or a doubtful alert.
 - A flare's **onset** is when it became as bright as its first detection, or with bands, as its first in the bound's band. It may have been glowing below the stated limit before then.
 - A **flare** has detections from at least two different times. If its first and last are less than 300 seconds apart, it also needs an absence: at least one onset or fading bound, of any of its episodes, has to be known. Detections that fail this may join a track, and are otherwise singles. So a real, brief flare with no absence is left as singles. A mover that's too slow to show its motion can still be called a flare, as an asteroid in two quick snaps is if a later exposure finds their place empty. That exposure may be the very next snap, if its alert lies just too far off to match.
 
@@ -82,7 +95,7 @@ A night with bands takes about as long if `--colors` lists them. Without it, two
 - Without `--colors`, any three alerts in a line in three unrelated bands can make a track, and fewer exposures can refute one. In simulations with several hundred stray alerts in each exposure, expect 0.1 to 0.6 false objects a night if each band is used at least twice, much as in one band. Six bands that are used once each gave 1.3, against 0.15 in one band and under 0.1 with `--colors`. A night of 30 bands, once each, gave 8.
 - One list of colors serves for all asteroids, and a difference from it counts as tumbling. A wrong color can lose tracks, so leave out a band whose color you don't know. A band whose name has a comma can't be listed.
 - An alert has no sign, so a dimming is read as a brightening of the same size.
-- Any alert at the spot, however faint, rules out an absence. That exposure then can't refute a track or bound a flare there.
+- Any alert at the spot, however faint or doubtful, rules out an absence. That exposure then can't refute a track or bound a flare there.
 - Motion is judged on a flat map around the middle of the alerts, which stretches speeds by up to 3% and bends fast tracks. So very fast near-Earth objects, far from that middle, may be missed whatever `--max-speed` is: a steady 3,000 arcseconds an hour that's followed for 4 hours is lost at 2 degrees out.
 - Set `--max-speed` a little above the fastest motion that you want. On the map, 295 arcseconds an hour is over 300 at 8 degrees out, and parallax can hide a long track that's within an arcsecond an hour or so of the limit.
 
@@ -90,9 +103,10 @@ A night with bands takes about as long if `--colors` lists them. Without it, two
 The proofs begin with the rows as they were read, and end with the report before it's written as text or JSON. They cover every run that gets that far.
 
 - Every alert is in the report exactly once: in a track, in one of a flare's episodes, or as a single. It keeps its own id, exposure, place and magnitude, and has its exposure's time and band.
+- An alert that was read as doubtful is a single, and is in no track or flare.
 - An object has at most one detection per exposure. A track has at least three detections, from three different times.
 - A flare has detections from at least two different times. If they span less than 300 seconds, it has an onset or fading bound.
-- An absence is an exposure that covered the spot, reached the margin beyond the object, and had no alert that matches the spot. That goes for all of the exposure's alerts, rounding included.
+- An absence is an exposure that covered the spot, reached the margin beyond the object, and had no alert that matches the spot. That goes for all of the exposure's alerts, even the doubtful ones, rounding included.
 - If a spot is known to an arcsecond or better, no alert that's 121 arcseconds or more from it on the map matches it, whatever that alert's error.
 - A track lists all of its absences and no others, judged on the path that's fitted to its own detections, and at the faintest of those that are comparable with the exposure, converted to its band. The same goes for the exposures that it's hidden in. Neither is ever in a band that's comparable with none of its detections. It has at least two detections for each absence.
 - Each band that an episode was seen in offers the latest absence in that band before its first detection there, judged at the flare's place and that detection's brightness. The onset bound is the latest offer that's earlier than the whole episode, and is left open only if there's none. The fading bound is the mirror image. No bound is in a band that its episode wasn't seen in.
@@ -104,8 +118,9 @@ In these, "covered", "matches" and "fitted" mean what the program's own geometry
 ## What's only tested
 - The sky geometry, the fits, and the places, speeds and magnitudes that are reported for objects. Drawn nights are compared with a slow model that has its own trigonometry and its own fit, with several margins, turned fields, mixed errors, bands and colors, and across RA 0 and both poles.
 - That a track's brightness is steady among comparable bands, and which of several absences at one time is given as a bound.
-- Reading the CSV and `--colors`, including that good input is accepted, and writing the text and the JSON.
+- Reading the CSV and the options, including which alerts are doubtful and that good input is accepted, and writing the text and the JSON.
 - That blind, empty exposures change nothing, and nor do empty ones in an unrelated band that nothing was seen in.
+- That the other alerts are linked and scored as if the doubtful ones weren't there, apart from absences, and that reliabilities change nothing if no alert is doubtful. test/artifacts.py tries this on simulated nights.
 - That a night all in one band gives the same objects, scores and bounds as it does with no `band` column.
 - That the right objects are found. The search is a heuristic, and the scores are approximate. Drawn asteroids and flares, each alone on an uneven schedule, have to come out whole. A lone source in four exposures has to be a flare just when the rule above allows it. The search has to find every pattern of sightings in six exposures that makes an acceptable track, in any mix of unrelated bands, and noisy tracks that are just under any `--max-speed`. test/survey.py and slow/large.py compare its answers with simulated nights, and it hasn't been run on real survey data.
 - That a run ends, and doesn't crash. The ranges of magnitudes, colors, position errors and options, on which the proofs rely, are checked at run time as they're read.
