@@ -100,20 +100,32 @@ A night with bands takes about as long if `--colors` lists them. Without it, two
 - Set `--max-speed` a little above the fastest motion that you want. On the map, 295 arcseconds an hour is over 300 at 8 degrees out, and parallax can hide a long track that's within an arcsecond an hour or so of the limit.
 
 ## What's proved
-The proofs begin with the rows as they were read, and end with the report before it's written as text or JSON. They cover every run that gets that far.
+These hold for every run that finishes, from the rows as they were read to the report before it's written as text or JSON.
 
+Alerts and objects:
 - Every alert is in the report exactly once: in a track, in one of a flare's episodes, or as a single. It keeps its own id, exposure, place and magnitude, and has its exposure's time and band.
 - An alert that was read as doubtful is a single, and is in no track or flare.
-- An object has at most one detection per exposure. A track has at least three detections, from three different times.
-- A flare has detections from at least two different times. If they span less than 300 seconds, it has an onset or fading bound.
-- An absence is an exposure that covered the spot, reached the margin beyond the object, and had no alert that matches the spot. That goes for all of the exposure's alerts, even the doubtful ones, rounding included.
-- If a spot is known to an arcsecond or better, no alert that's 121 arcseconds or more from it on the map matches it, whatever that alert's error.
-- A track lists all of its absences and no others, judged on the path that's fitted to its own detections, and at the faintest of those that are comparable with the exposure, converted to its band. The same goes for the exposures that it's hidden in. Neither is ever in a band that's comparable with none of its detections. It has at least two detections for each absence.
-- Each band that an episode was seen in offers the latest absence in that band before its first detection there, judged at the flare's place and that detection's brightness. The onset bound is the latest offer that's earlier than the whole episode, and is left open only if there's none. The fading bound is the mirror image. No bound is in a band that its episode wasn't seen in.
-- A flare starts a new episode just where there's an absence for each of two consecutive detections between them, in its own band. No bound reaches back or forward over another episode.
-- If the same rows are accepted in two orders, with the same colors, the linker is given the very same night.
+- An object has at most one detection per exposure.
+- The order of the rows makes no difference to what the search is given.
 
-In these, "covered", "matches" and "fitted" mean what the program's own geometry says, which is only tested. Nor do they say that any object is found: a report of nothing but singles would satisfy them.
+Absences:
+- An absence is an exposure that covered the spot, reached the margin beyond the object, and had no alert that matches the spot, not even a doubtful one.
+- An alert 121 arcseconds or more away on the map never rules out an absence, however large its error, if the spot is known to an arcsecond or better.
+
+Tracks:
+- A track has detections from at least three different times, and at least two detections for each absence.
+- It lists all the exposures that it's absent or hidden in, and no others. Each is judged on the track's fitted path, at its faintest comparable detection, converted to that exposure's band. An exposure that's comparable with none of its detections is never listed.
+
+Flares:
+- A flare has detections from at least two different times. If they span less than 300 seconds, it has an onset or fading bound.
+- An absence for one of its detections is judged at the flare's place, in that detection's band and at its brightness.
+- A new episode starts exactly where, between two consecutive detections, there's an absence for each. No bound reaches over another episode.
+- An episode's first detection in each band offers its latest earlier absence as a bound. The onset bound is the latest offer that comes before the whole episode, and is left open only if there's none. The fading bound is the mirror image. No bound is in a band that the episode wasn't seen in.
+
+What these don't say:
+- **That the objects are the right ones.** A report of nothing but singles would satisfy them. So would one that calls a mover a string of flares, or joins two flares into a track. [REVIEWS.md](REVIEWS.md) has nights where those two happen.
+- **That the source was really gone at an absence.** An alert matches only within 4 standard deviations. If the source's own alert is measured further off, that exposure counts as empty, and can split a flare or give it a false bound.
+- **That the geometry is right.** "Covered", "matches" and "fitted" mean what the program works out, which is only tested.
 
 ## What's only tested
 - The sky geometry, the fits, and the places, speeds and magnitudes that are reported for objects. Drawn nights are compared with a slow model that has its own trigonometry and its own fit, with several margins, turned fields, mixed errors, bands and colors, and across RA 0 and both poles.
