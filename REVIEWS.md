@@ -64,3 +64,59 @@ These follow the rules as they're written, but could hurt a user.
 - Times from the year 1 to 9999, with offsets and in odd forms, and options at and past their limits.
 - 400 random small nights, with tied times, bands, colors and vague alerts, at RA 0 and both poles. None crashed, and no doubtful alert was linked. No answer changed with the order of the rows, with blind exposures or empty ones in an unrelated band, or with a minimum reliability that doubts nothing.
 - Lone sources from 0 to 290 arcseconds an hour at three cadences, movers side by side, a mover that crosses a flare, and nights of paired snaps with only movers and strays.
+
+## 2027-01-09, second review, at fdc2bb6
+The code is the same as above, and so are the exposures, errors and options unless a case says otherwise. This review looked at sources that fade through the limit, uneven schedules, crossings and other kinds of survey.
+
+### Bugs, worst first
+
+**6. A bright, brief flare is left as singles if it's also caught faint at both ends.**
+
+Nine exposures, e1 to e9, a minute apart from 03:00, and these alerts:
+
+    id,exposure,ra,dec,mag
+    a3,e3,150,0,20.6
+    a4,e4,150,0,17
+    a5,e5,150,0,15
+    a6,e6,150,0,17
+    a7,e7,150,0,20.6
+
+- Right: a flare that peaks at 15. Four exposures, two on each side, are empty to 6 magnitudes below that. All five alerts together fail README.md's rule for flares under 300 seconds, since 20.6 is within the margin. But a4 to a6 meet it, with e2 and e8 as bounds, and NOTES.md leaves such a group as singles only "if chance explains it as well". With a3 and a7 deleted, or made doubtful, the program reports that flare, at 24.6.
+- Got: "0 tracks, 0 flares and 5 single detections". Seeing more of the flare made it vanish.
+- It's common at a quick cadence. I simulated 200 lone flares in 120 exposures 10 seconds apart, with peaks of 16 to 19, rising from the limit in 20 to 60 s and fading back in 60 to 200 s. 98 were left as singles, each with 10 to 29 alerts at one spot.
+
+**7. A few ordinary faint or fading sources in many exposures take a quarter of an hour or more.**
+
+1,000 exposures, 20 seconds apart. Each has the same ten alerts of magnitude 20.6, at RA 150 and Dec -0.45, -0.35 and so on to 0.45. There are no strays, and no two sources are closer than 360 arcseconds.
+
+- Right: seconds. At magnitude 20.5, the same 10,000 alerts give the same ten flares in 1 s.
+- Got: 950 s, and over a gigabyte of memory. With 500 exposures it's 60 s.
+- Bright flares do it too, as they fade through the limit. These are simulated 6-hour nights of 30 flares (peaks of 17 to 20, fading 0.5 to 3 magnitudes an hour), with no strays or movers. README.md gives two minutes for "a night of 3,000 exposures with no stray alerts", and warns only of faint strays.
+
+| Exposures | Alerts | Time | Without the fifth or so that are fainter than 20.5 |
+|-|-|-|-|
+| 2,000 | 16,015 | 975 s | 1.5 s |
+| 3,000 | 24,076 | Stopped after 20 minutes | 4 s |
+
+**8. On a night with a gap, an asteroid and a nearby flare are swapped for a false track and a false flare.**
+
+20 exposures: ten a minute apart from 03:00, and ten from 07:00. An asteroid of magnitude 18 is in all of them, at RA 150 and Dec 0.00005 times the minutes since 03:00, which is 10.8 arcseconds an hour. A flare of magnitude 18 is in the last ten, at RA 150.005 and Dec 0. There's no noise, and the two are always over 45 arcseconds apart.
+
+- Right: a track of 20 going north, and a flare of 10. With the flare at RA 150.02, the program reports just that, and the scores total 432.0.
+- Got: a track going east at 4.5 arcseconds an hour, made of the asteroid's first ten alerts and the flare's ten. The asteroid's last ten are a flare, with an onset bound. They score 279.3 and 119.5, a total of 398.8, and neither is real.
+- This is like bug 1, but it needs no quick snaps or strays, and it loses an asteroid that was seen in every exposure. One simulated night on such a schedule, with 100 movers, 100 flares and 20 strays an exposure, lost two asteroids this way. With the blocks' exposures 20 seconds apart, it had 23 false tracks, scoring up to 183, though most of those were bug 1's kind.
+
+### For the owner to decide
+These follow the rules as they're written, but could hurt a user.
+
+- **Repeat flares are usually merged, in one band too, and the second onset is lost.** Take 20 exposures 10 minutes apart, with one source at 17, 19 and 20.6 in e2 to e4, and at 15, 17 and 19 in e17 to e19. The report has one episode that peaks at 15, with "onset by" 03:10. That flare began after 05:30, following 12 empty exposures. With 20.5 in place of 20.6 there are two episodes. A split needs an absence for the last faint detection, and a flare that's followed until it fades out rarely has one. Of 200 simulated pairs over three hours apart, 187 were merged at a cadence of a minute, 174 at 5 minutes and 89 at 15. README.md warns of merging only with bands.
+- **A still source that drifts by one stated error is a track.** With honest scatter of 0.3 in 500 exposures, a drift of 0.3 arcseconds over the night, as refraction might give, made a track in 36 of 40 nights. The flare and its bounds are then gone. Nothing allows for an error that the alerts share.
+- **One faint detection can save a refuted track.** Three alerts of magnitude 19 in a line are refuted by five later empty exposures. Make the third 20.6, with `mag_err` 0.4, and they're a track of magnitude 19.22 and score 19.7, with no absence listed.
+- **Alerts that are given twice under new ids double the objects, with no warning.** A night of 39 objects gave 78.
+
+### Tried, and found nothing
+- 960 crossings of two movers, at 3 to 90 degrees and three cadences, with equal and unequal brightness, and with and without blends. Each gave two tracks, and none was swapped.
+- Mosaics, dithered fields, fields 0.05 and 10 degrees wide, three bands at the same instant, long cloudy spells, and every exposure given twice.
+- Position errors from 0.001 to 15, and mixed. At 5 and over, a sixth or more of the objects are missed or called flares, which such errors may fairly cause.
+- `--max-speed` up to 100,000, `--margin 3`, 1,000 exposures of other fields, and 200,000 doubtful alerts. None took over 21 s, on a night that takes 1 s without them.
+- Lines that end in CR alone, `nan` after a cell of two lines, and a margin with four decimals. Each is refused, with the right line or option.
