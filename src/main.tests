@@ -2,7 +2,9 @@
 import math { tau }
 import random
 import tasks
+import time
 import server/scenarios { CommandResult, run_command, start_command, write_file }
+import ./night { Magnitude }
 import ./scenes { Scene }
 import ./skies { Sky }
 
@@ -1046,4 +1048,66 @@ test "doubtful alerts count toward the middle of the patch" with scenarios {
     expect run_rated(pictures, rows, "--min-reliability 0.5")
       == refusal("alert a is over 10 degrees from the middle of the alerts")
   })
+}
+
+// Rows for e1, e2 and so on, from 03:00. Each covers a square degree, down to magnitude 21.
+fn exposure_rows(offsets: [Duration]) -> List<Text> {
+  start = time.parse("2027-01-08T03:00:00Z") else panic("it's a time")
+  List.filled_by(offsets.size, at => "e{at + 1},{start + offsets[at]},150,0,1,1,21")
+}
+
+fn evenly(count: Size, step: Duration) -> List<Text> {
+  exposure_rows(List.filled_by(count, at => step * at))
+}
+
+// Rows for a source that stays at one place, from the numbers of its exposures and its magnitudes.
+fn light_curve(points: [(Int, Magnitude)], source: Str = "a", at: Str = "150,0.01") -> List<Text> {
+  points.map(((exposure, mag)) => "{source}{exposure},e{exposure},{at},{mag},")
+}
+
+fn run_night(pictures: [Text], lights: [Text], options: Str = "") -> CommandResult {
+  write_file("e.csv", "id,time,ra,dec,width,height,limit_mag\n{pictures.join("\n")}\n")
+  write_file("a.csv", "id,exposure,ra,dec,mag,pos_err\n{lights.join("\n")}\n")
+  run_command("e.csv a.csv {options}".trim())
+}
+
+test "a bright, brief flare is found though it's also caught faint at both ends" with scenarios {
+  expected = """
+    0 tracks, 1 flare and 0 single detections
+
+    Flare F1, score 48.2
+      at           RA 150.000000, Dec 0.010000
+      onset after  unknown, since no earlier exposure rules it out
+      onset by     2027-01-08T03:02:00.000Z
+      peak         magnitude 15
+      last seen    2027-01-08T03:06:00.000Z
+      faded by     unknown, since no later exposure rules it out
+      alerts       a3 a4 a5 a6 a7
+    """
+  lights = light_curve([(3, 20.6), (4, 17), (5, 15), (6, 17), (7, 20.6)])
+  with_tool(() => { expect run_night(evenly(9, 1m), lights) == printed(expected) })
+}
+
+test "a brief flare's peak has to be the whole margin above an empty exposure's limit"
+    with scenarios {
+  expected = """
+    0 tracks, 1 flare and 3 single detections
+
+    Flare F1, score 27.6
+      at           RA 150.000000, Dec 0.010000
+      onset after  unknown, since no earlier exposure rules it out
+      onset by     2027-01-08T03:01:00.000Z
+      peak         magnitude 20.5
+      last seen    2027-01-08T03:03:00.000Z
+      faded by     unknown, since no later exposure rules it out
+      alerts       a2 a3 a4
+
+    Single  exposure  time                              RA       Dec  magnitude
+    b2      e2        2027-01-08T03:01:00.000Z  150.300000  0.300000     20.800
+    b3      e3        2027-01-08T03:02:00.000Z  150.300000  0.300000     20.501
+    b4      e4        2027-01-08T03:03:00.000Z  150.300000  0.300000     20.800
+    """
+  lights = light_curve([(2, 20.8), (3, 20.5), (4, 20.8)])
+    + light_curve([(2, 20.8), (3, 20.501), (4, 20.8)], "b", "150.3,0.3")
+  with_tool(() => { expect run_night(evenly(5, 1m), lights) == printed(expected) })
 }
