@@ -55,8 +55,8 @@ pub spec fn Flare.is_true_to(self, night: Night, margin: Margin) -> Bool {
     }
 }
 
-// Whether the detections come from two times, and either span five minutes or have absences that
-// bound or split them.
+// Whether the detections come from two times, and either span five minutes, or have an absence for
+// any one of them that's earlier or later than all, or have absences that split them.
 spec fn is_borne_out(night: Night, detections: [Detection], margin: Margin) -> Bool {
   fit = Fit.of(:still, detections)
   first = detections.first() else return false
@@ -64,9 +64,9 @@ spec fn is_borne_out(night: Night, detections: [Detection], margin: Margin) -> B
   night.has_all(detections)
     and night.time(first) < night.time(last)
     and (night.time(last) - night.time(first) >= 300s
-      or any index in 0..night.images.size {
-        could_bound_onset(index, night, fit, detections, margin)
-          or could_bound_fading(index, night, fit, detections, margin)
+      or any image in night.images {
+        (image.exposure.time < night.time(first) or image.exposure.time > night.time(last))
+          and any seen in detections { is_absence_for(image, night, fit, seen, margin) }
       }
       or any at in 1..detections.size {
         is_dark_between(night, fit, detections[at - 1], detections[at], margin)

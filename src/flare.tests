@@ -1,4 +1,6 @@
+import random
 import ./link { link }
+import ./night { Thousandths }
 import ./object { Settings }
 import ./scenes { Scene, whole_group }
 
@@ -188,7 +190,15 @@ test "a lone source is one flare if it lasts five minutes, or less with an absen
     }
   }
 
-  span = times[seen[seen.size - 1]] - times[seen[0]]
+  // One that's earlier or later than all of the detections may rule out any of them.
+  (start, end) = (times[seen[0]], times[seen[seen.size - 1]])
+  for index, look in looks {
+    if not (start <= times[index] <= end) and seen.any(other => rules_out(look, looks[other])) {
+      has_absence = true
+    }
+  }
+
+  span = end - start
   is_flare = span >= 300s or (span > 0s and has_absence)
   night = scene.night()
   linking = link(night, Settings {})
@@ -198,4 +208,27 @@ test "a lone source is one flare if it lasts five minutes, or less with an absen
 
 fn rules_out(look: Look, seen: Look) -> Bool {
   look == :empty_deep or (look == :empty_shallow and seen == :bright)
+}
+
+// It's seen every 10 seconds, mostly near the limit, in up to three bands. The night's one empty
+// exposure is its first or its last.
+test "a brief flare is whole if an empty exposure rules out any part of it, and else singles" (
+  seed: u32,
+) {
+  var rng = random.new(seed), scene = Scene(3 + rng.below(12))
+  empty = if rng.below(2) == 0 { 0 } else { scene.exposures.size - 1 }
+  bands = 1 + rng.below(3)
+  for index in 0..scene.exposures.size {
+    scene.exposures[index].time = Moment.epoch() + 10s * index
+    scene.exposures[index].band = "b{rng.below(bands)}"
+    magnitude = Thousandths.units(20_900 - rng.below([400, 400, 600, 6000][rng.below(4)]))
+    if index != empty { scene.see("a", index, 0.0, 0.0, magnitude) }
+  }
+
+  night = scene.night()
+  is_backed = night.detections.any(
+    seen => seen.magnitude <= 20.5 and night.band_name(seen) == scene.exposures[empty].band
+  )
+  sizes = link(night, Settings {}).objects.map(object => object.group().size())
+  expect sizes == if is_backed { [scene.alerts.size] } else { [] }
 }

@@ -216,7 +216,11 @@ fn check_flare(sky: Sky, entry: FlareEntry) {
 
   span = detections[detections.size - 1].time - detections[0].time
   is_bounded = expected.any(episode => episode.0 is not none or episode.4 is not none)
-  expect span >= 300s or (span > 0s and is_bounded)
+  is_backed = is_bounded
+    or absences.any(
+      times => times.any(time => not (detections[0].time <= time <= detections[0].time + span))
+    )
+  expect span >= 300s or (span > 0s and is_backed)
   expect expected == entry.episodes.map(episode => {
     (
       episode.onset_after?.time,
