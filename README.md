@@ -81,7 +81,7 @@ Artifacts round a bright star come back in picture after picture, and can be lin
 - A **score** is the natural logarithm of the odds against coincidence. Objects above 0 are reported, which lets through about one false one a night. Stray alerts too faint for any absence to count give more: about 3 in 30 exposures, and 10 in 500. Each further 2.3 makes that roughly ten times rarer. It assumes that stray alerts are spread evenly over an exposure.
 - A track is **absent in** an exposure that should have shown it and had nothing there, and **hidden in** one that had some other light there, or a doubtful alert.
 - A flare's **onset** is when it became as bright as its first detection, or with bands, as its first in the bound's band. It may have been glowing below the stated limit before then.
-- A **flare** has detections from at least two different times. If its first and last are less than 300 seconds apart, it also needs an absence: at least one onset or fading bound, of any of its episodes, has to be known. Detections that fail this may join a track, and are otherwise singles. So a real, brief flare with no absence is left as singles. A mover that's too slow to show its motion can still be called a flare, as an asteroid in two quick snaps is if a later exposure finds their place empty. That exposure may be the very next snap, if its alert lies just too far off to match.
+- A **flare** has detections from at least two different times. If its first and last are less than 300 seconds apart, it also needs absences that split it into episodes, or one for any of its detections, in that detection's band, that's earlier than all of them or later than all. Bounds are judged at its first and last detections, so if those are faint, both may still be unknown. Detections that fail this may join a track, and are otherwise singles. So a real, brief flare with no absence is left as singles. A mover that's too slow to show its motion can still be called a flare, as an asteroid in two quick snaps is if a later exposure finds their place empty. That exposure may be the very next snap, if its alert lies just too far off to match.
 
 In simulations, 10,000 alerts in 30 exposures of a square degree take a second or two, and 50,000 take about two minutes. So does a night of 3,000 exposures with no stray alerts. Faint strays in many exposures are the worst case: 5,000 in 500 exposures take half a minute, and a night twice as long takes eight times that. A lower `--max-speed` is quicker.
 
@@ -117,7 +117,7 @@ Tracks:
 - It lists all the exposures that it's absent or hidden in, and no others. Each is judged on the track's fitted path, at its faintest comparable detection, converted to that exposure's band. An exposure that's comparable with none of its detections is never listed.
 
 Flares:
-- A flare has detections from at least two different times. If they span less than 300 seconds, it has an onset or fading bound.
+- A flare has detections from at least two different times. If they span less than 300 seconds, it has several episodes, or one of its detections has an absence that's earlier than all of them or later than all.
 - An absence for one of its detections is judged at the flare's place, in that detection's band and at its brightness.
 - A new episode starts exactly where, between two consecutive detections, there's an absence for each. No bound reaches over another episode.
 - An episode's first detection in each band offers its latest earlier absence as a bound. The onset bound is the latest offer that comes before the whole episode, and is left open only if there's none. The fading bound is the mirror image. No bound is in a band that the episode wasn't seen in.

@@ -55,8 +55,8 @@ pub spec fn Flare.is_true_to(self, night: Night, margin: Margin) -> Bool {
     }
 }
 
-// Whether the detections come from two times, and either span five minutes, or have an absence for
-// any one of them that's earlier or later than all, or have absences that split them.
+// Whether the detections come from two times, and either span five minutes or have absences that
+// back or split them.
 spec fn is_borne_out(night: Night, detections: [Detection], margin: Margin) -> Bool {
   fit = Fit.of(:still, detections)
   first = detections.first() else return false
@@ -64,13 +64,20 @@ spec fn is_borne_out(night: Night, detections: [Detection], margin: Margin) -> B
   night.has_all(detections)
     and night.time(first) < night.time(last)
     and (night.time(last) - night.time(first) >= 300s
-      or any image in night.images {
-        (image.exposure.time < night.time(first) or image.exposure.time > night.time(last))
-          and any seen in detections { is_absence_for(image, night, fit, seen, margin) }
-      }
+      or is_absent_outside(night, fit, detections, margin)
       or any at in 1..detections.size {
         is_dark_between(night, fit, detections[at - 1], detections[at], margin)
       })
+}
+
+// Whether any one of the detections has an absence that's earlier than all, or later than all.
+spec fn is_absent_outside(night: Night, fit: Fit, detections: [Detection], margin: Margin) -> Bool {
+  first = detections.first() else return false
+  last = detections[detections.size - 1]
+  night.has_all(detections) and any image in night.images {
+    (image.exposure.time < night.time(first) or image.exposure.time > night.time(last))
+      and any seen in detections { is_absence_for(image, night, fit, seen, margin) }
+  }
 }
 
 // Each bound is the tightest that any of its bands offers, and is only open if none offers one.
@@ -277,17 +284,27 @@ pub fn Flare.of(night: Night, group: Group, margin: Margin) -> Flare? {
   }
 
   episodes.push(episode(night, fit, detections[start..], margin))
-  prove if episodes.size > 1 { episodes[1].absent_before is not none } by {
-    onset_is_after(episodes[1], night.time(episodes[0].last()), night, fit, margin)
-  }
-
-  is_bounded =
-    episodes.any(episode => episode.absent_before is not none or episode.absent_after is not none)
-  if span(night, detections) == 0s or (is_brief(night, detections) and not is_bounded) {
+  if span(night, detections) == 0s { return none }
+  if is_brief(night, detections)
+      and episodes.size == 1
+      and not was_gone_outside(night, fit, detections, margin) {
     return none
   }
 
   Flare { group, fit, episodes }
+}
+
+// Such an absence needn't be a bound, since the flare may have been fainter at its ends.
+fn was_gone_outside(night: Night, fit: Fit, detections: [Detection], margin: Margin) -> Bool {
+  proved require night.has_all(detections), detections.size > 0
+  claim result == is_absent_outside(night, fit, detections, margin)
+
+  start = night.time(detections[0])
+  end = night.time(detections[detections.size - 1])
+  night.images.any(image => {
+    not (start <= image.exposure.time <= end)
+      and detections.any(seen => shows_gone(image, night, fit, seen, margin))
+  })
 }
 
 // Each side has to be ruled out, or the flare may only have been changing from one brightness or

@@ -117,8 +117,9 @@ test "of absences at one time, the last id bounds an onset and the first a fadin
   expect scene.outline() == [(1, [2, 3], 4)]
 }
 
-test "a brief flare needs a bound, and an absence that gives none won't do" {
-  (bands, is_flare) = each(("u g u r", false), ("r g r r", false), ("r g u r", true))
+test "a brief flare needs an absence in one of its own bands, and one within its episode won't do" {
+  (bands, is_flare) =
+    each(("u g u r", false), ("u g r r", false), ("r g r r", true), ("r g u r", true))
   var scene = seen_through(bands, [1, 3])
   for index in 0..4 { scene.exposures[index].time = Moment.epoch() + 30s * index }
   expect (scene.flare() is not none) == is_flare

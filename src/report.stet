@@ -2,8 +2,10 @@
 import format { Flat }
 import json { Json }
 import ./brightness { mean_magnitude }
+import ./evidence { is_absence }
 import ./flare { Episode, Flare }
 import ./link { Linking, count_in, doubtful_is_single }
+import ./motion { Fit }
 import ./night { Detection, Magnitude, Night }
 import ./object { Settings }
 import ./track { Track }
@@ -151,15 +153,23 @@ spec fn is_peak(mag: Magnitude, band: Text?, sightings: [Sighting]) -> Bool {
   } and any seen in sightings { seen.band == band and mag == seen.mag }
 }
 
-// Whether it rests on one instant alone, or on under five minutes with no absence to back it.
-spec fn FlareEntry.is_a_glimpse(self) -> Bool {
+// Whether it rests on one instant alone, or on under five minutes with no absence to back it. An
+// absence that backs it either is a bound, or rules out one of its sightings at the fitted place.
+spec fn FlareEntry.is_a_glimpse(self, night: Night, fit: Fit) -> Bool {
   sightings = @detections()
   (every a in sightings {
     every b in sightings { a.time == b.time }
   })
     or ((every a in sightings {
       every b in sightings { a.time - b.time < 5m }
-    }) and every episode in @episodes { episode.onset_after is none and episode.faded_by is none })
+    })
+      and every episode in @episodes { episode.onset_after is none and episode.faded_by is none }
+      and every image in night.images {
+        every seen in sightings {
+          not (image.exposure.band == seen.band and is_absence(image, fit.still_spot(seen.mag), 0))
+            or sightings[0].time <= image.exposure.time <= sightings[sightings.size - 1].time
+        }
+      })
 }
 
 spec fn is_one_per_exposure(sightings: [Sighting]) -> Bool {
@@ -192,7 +202,13 @@ pub fn Report.of(night: Night, linking: Linking) -> Report {
   }
 
   // No follow-up is spent on something that was only glimpsed.
-  claim every entry in result.flares { not entry.is_a_glimpse() }
+  claim every entry in result.flares {
+    any object in linking.objects {
+      object.explanation is :flare(found)
+        and entry.describes(night, found)
+        and not entry.is_a_glimpse(night, found.fit)
+    }
+  }
 
   // Each entry is one of the linked objects, with that object's own absences and bounds.
   claim every entry in result.tracks {
@@ -381,9 +397,9 @@ proof fn true_flare_is_no_glimpse(
 
   require entry.describes(night, found), found.is_true_to(night, settings.margin)
 
-  claim not entry.is_a_glimpse()
+  claim not entry.is_a_glimpse(night, found.fit)
 
-  // An absence between detections bounds the second episode. Any other bounds the only one.
+  // An absence between detections bounds the second episode.
   if found.episodes.size > 1 {
     flare.episodes_are_kept_apart(found, night, settings.margin, 1)
     prove entry.episodes[1].onset_after is not none
