@@ -1111,3 +1111,48 @@ test "a brief flare's peak has to be the whole margin above an empty exposure's 
     + light_curve([(2, 20.8), (3, 20.501), (4, 20.8)], "b", "150.3,0.3")
   with_tool(() => { expect run_night(evenly(5, 1m), lights) == printed(expected) })
 }
+
+test "a flare that fades to the limit and comes back has two episodes" with scenarios {
+  expected = """
+    0 tracks, 1 flare and 0 single detections
+
+    Flare F1, score 58.9
+      at           RA 150.000000, Dec 0.010000
+      episode 1 of 2
+      onset after  2027-01-08T03:00:00.000Z, when e1 saw nothing down to magnitude 21
+      onset by     2027-01-08T03:10:00.000Z
+      peak         magnitude 17
+      last seen    2027-01-08T03:30:00.000Z
+      faded by     unknown, since no later exposure rules it out
+      alerts       a2 a3 a4
+      episode 2 of 2
+      onset after  2027-01-08T05:30:00.000Z, when e16 saw nothing down to magnitude 21
+      onset by     2027-01-08T05:40:00.000Z
+      peak         magnitude 15
+      last seen    2027-01-08T06:00:00.000Z
+      faded by     2027-01-08T06:10:00.000Z, when e20 saw nothing down to magnitude 22
+      alerts       a17 a18 a19
+    """
+  pictures = evenly(19, 10m) + ["e20,2027-01-08T06:10:00Z,150,0,1,1,22"]
+  lights = light_curve([(2, 17), (3, 19), (4, 20.6), (17, 15), (18, 17), (19, 19)])
+  with_tool(() => { expect run_night(pictures, lights) == printed(expected) })
+}
+
+test "a flare that's missed once as it fades through the limit has one episode" with scenarios {
+  expected = """
+    0 tracks, 1 flare and 0 single detections
+
+    Flare F1, score 40.7
+      at           RA 150.000000, Dec 0.010000
+      onset after  2027-01-08T03:00:00.000Z, when e1 saw nothing down to magnitude 21
+      onset by     2027-01-08T03:10:00.000Z
+      peak         magnitude 17
+      last seen    2027-01-08T03:50:00.000Z
+      faded by     unknown, since no later exposure rules it out
+      alerts       a2 a3 a4 a6
+    """
+  lights = light_curve([(2, 17), (3, 19), (4, 20.4), (6, 20.7)])
+  with_tool(() => {
+    expect run_night(evenly(8, 10m), lights) == printed(expected)
+  })
+}
