@@ -471,6 +471,27 @@ pub proof fn episodes_are_kept_apart(flare: Flare, night: Night, margin: Margin,
   fading_is_before(earlier, night.time(later.first()), night, flare.fit, margin)
 }
 
+// A source that was bright, went dark and came back never loses its second onset, however faint it
+// had become before it went.
+pub proof fn repeat_is_never_merged(
+  flare: Flare,
+  night: Night,
+  margin: Margin,
+  number: Size,
+  bright: Size,
+  back: Size,
+) {
+  require flare.is_true_to(night, margin), number < flare.episodes.size
+  require bright < back < flare.episodes[number].detections.size
+
+  spec seen = flare.episodes[number].detections
+  spec start = night.time(seen[back - 1])
+  spec end = night.time(seen[back])
+  claim not (night.band_name(seen[bright]) == night.band_name(seen[back - 1])
+    and is_absent_between(start, end, night, flare.fit, seen[bright], margin)
+    and is_absent_between(start, end, night, flare.fit, seen[back], margin))
+}
+
 proof fn onset_is_after(episode: Episode, start: Moment, night: Night, fit: Fit, margin: Margin) {
   require episode.is_true_to(night, fit, margin)
   require is_absent_between(start, night.time(episode.first()), night, fit, episode.first(), margin)

@@ -156,12 +156,19 @@ test "episodes and bounds agree with a model" (looks: List<Look>) {
     after =
       looks[index..].find_where(look => rules_out(look, looks[index])).map(n => Size(index + n))
     is_new = at == 0 or looks[seen[at - 1]..index].any(look => {
-      rules_out(look, looks[index]) and rules_out(look, looks[seen[at - 1]])
+      rules_out(look, looks[index])
+        and expected[expected.size - 1].1.any(earlier => rules_out(look, looks[earlier]))
     })
 
     if is_new { expected.push((before, [], none)) }
     expected[expected.size - 1].1.push(index)
     expected[expected.size - 1].2 = after
+  }
+
+  for at in 1..expected.size {
+    if expected[at - 1].2 is some(after) and after >= expected[at].1[0] {
+      expected[at - 1].2 = none
+    }
   }
 
   expect showing(looks).outline() == expected
@@ -179,15 +186,16 @@ test "a lone source is one flare if it lasts five minutes, or less with an absen
     scene.exposures[index].time = scene.exposures[index - 1].time + each(0s, 1ms, 299_999ms)
   }
 
-  // An absence has to rule out the detection on each side of it, and not share its time with one.
+  // An absence between two detections has to rule out the next one, and any that came before.
   times = scene.exposures.map(exposure => exposure.time)
   var has_absence = false
-  for index, look in looks {
-    neighbors = [seen.last_where(other => other < index), seen.first_where(other => other > index)]
-    if neighbors
-        .filter_map(other => other)
-        .all(other => times[other] != times[index] and rules_out(look, looks[other])) {
-      has_absence = true
+  for at in 1..seen.size {
+    for index, look in looks {
+      if times[seen[at - 1]] < times[index] < times[seen[at]]
+          and rules_out(look, looks[seen[at]])
+          and seen[..at].any(other => rules_out(look, looks[other])) {
+        has_absence = true
+      }
     }
   }
 
@@ -232,4 +240,33 @@ test "a brief flare is whole if an empty exposure rules out any part of it, and 
   )
   sizes = link(night, Settings {}).objects.map(object => object.group().size())
   expect sizes == if is_backed { [scene.alerts.size] } else { [] }
+}
+
+// Each outburst starts bright and fades at its own rate, and is followed down to the limit. Only
+// the night's last exposure is deep enough to show that one has faded from there.
+test "each outburst of a repeat flare is an episode, whose bounds reach over no other" (seed: u32) {
+  var rng = random.new(seed), curve = List<Thousandths?>(), outbursts = List<List<Size>>()
+  for _ in 0..2 + rng.below(3) {
+    curve.grow_by(1 + rng.below(5), none)
+    outbursts.push([])
+    fading = Thousandths.units(200 + rng.below(800))
+    var magnitude = Thousandths.units(15_000 + rng.below(5000))
+    while magnitude <= 21 {
+      outbursts[outbursts.size - 1].push(curve.size)
+      curve.push(magnitude)
+      magnitude += fading
+    }
+  }
+
+  var scene = Scene(curve.size + 1)
+  scene.exposures[curve.size].limit = 22
+  for index, point in curve {
+    if point is some(magnitude) { scene.see("a", index, 0.0, 0.0, magnitude) }
+  }
+
+  expect scene.outline() == outbursts.map(seen => {
+    last = seen[seen.size - 1]
+    is_faded = last + 1 == curve.size or (curve[last] is some(magnitude) and magnitude <= 20.5)
+    (some(Size(seen[0] - 1)), seen, if is_faded { some(Size(last + 1)) } else { none })
+  })
 }

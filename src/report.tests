@@ -189,9 +189,13 @@ fn check_flare(sky: Sky, entry: FlareEntry) {
 
   var runs = List<List<Size>>()
   for at, seen in detections {
-    is_new = at == 0 or [at - 1, at].all(side => {
-      absences[side].any(time => detections[at - 1].time < time < seen.time)
-    })
+    is_new = at == 0 or {
+      own = runs[runs.size - 1].filter(other => detections[other].band == detections[at - 1].band)
+      brightest = own.min_by(other => detections[other].mag) else panic("the last one is there")
+      [brightest, at].all(
+        side => absences[side].any(time => detections[at - 1].time < time < seen.time)
+      )
+    }
 
     if is_new { runs.push([]) }
     runs[runs.size - 1].push(at)
@@ -201,6 +205,7 @@ fn check_flare(sky: Sky, entry: FlareEntry) {
   expected = runs.map(run => {
     start = detections[run[0]].time
     end = detections[run[run.size - 1]].time
+    next = detections.get(run[run.size - 1] + 1)
     var onsets = List<Moment>(), fadings = List<Moment>()
     for member in run {
       own = run.filter(at => detections[at].band == detections[member].band)
@@ -208,7 +213,9 @@ fn check_flare(sky: Sky, entry: FlareEntry) {
       before = absences[first].filter(time => time < detections[first].time).max()
       after = absences[last].filter(time => time > detections[last].time).min()
       if before is some(time) and time < start { onsets.push(time) }
-      if after is some(time) and time > end { fadings.push(time) }
+      if after is some(time) and time > end and not (next is some(seen) and time >= seen.time) {
+        fadings.push(time)
+      }
     }
 
     (onsets.max(), start, Int(run.size), end, fadings.min())
