@@ -12,7 +12,7 @@
 6. The answer doesn't depend on the order of the rows, or on an empty exposure that couldn't have seen anything.
 7. Nothing is called a flare from one instant alone, or from under five minutes with no absence to back it.
 8. An empty exposure never counts against an object whose brightness in that band is unknown: for a flare, any band that its episode wasn't seen in, and for a track, any that's comparable with none of its detections.
-9. No bound reaches over another episode.
+9. No bound reaches over another episode. A fading is judged at an episode's last detection in each band, and an offer counts only if it's earlier than the next episode's first detection. With none, the bound is unknown.
 10. A night that's all in one band gives the same objects, scores and bounds as it does with no `band` column.
 11. No doubtful alert is ever part of a track or a flare. An alert is doubtful if its reliability is below `--min-reliability`.
 12. Without `--min-reliability`, or with no doubtful alert, reliabilities change no answer.
@@ -32,7 +32,7 @@
 - An exposure is an absence for a track, or hides it, only if it reaches the margin beyond the faintest detection that's comparable with it, converted to its band.
 - A long track may bend as much as parallax bends a main-belt asteroid, or less if it's slower than 6 arcseconds an hour. Its absences are judged along that bend, but the reported position and motion are those of the best straight line.
 - Where objects want the same detection, it goes where it most raises the total score. A blend of two objects goes to one of them, and a track that goes without loses score but is not refuted.
-- A flare starts a new episode where, strictly between two consecutive detections, there's an absence for each in its own band. Detections at one time are in the order of their exposures' ids. An episode may have just one detection.
+- A flare starts a new episode where, strictly between two consecutive detections, there's an absence for each in its own band. The earlier is judged at the brightest that its episode has been so far in that band, and the later at its own magnitude. Detections at one time are in the order of their exposures' ids. An episode may have just one detection.
 - An exposure at the very time of a detection doesn't bound that detection's episode.
 - A track is only looked for from two of its detections that have at most one exposure between them that should have shown it, and that are no further apart than `--max-speed` and their errors allow. Parallax gets no allowance there, so a long, sharp track with absences can be missed within an arcsecond an hour or so of the limit. The search gives a line up once it has more absences than detections, judged at its faintest so far.
 - For two detections in unrelated bands, the exposures that count in that way are those comparable with the first that come after it, and those comparable with the second that come before it. Such a pair's line is given up if it has two absences before it meets any alert in its own bands that isn't doubtful.

@@ -62,8 +62,8 @@ There, an asteroid is 2.1 magnitudes fainter in u than in r, and a blue flare do
 
 - Two bands are **comparable** if they're the same, or both are in `--colors`. Their magnitudes then convert by the difference of their values. The option needs a `band` column, and ignores any band that no exposure has.
 - A **track** has to keep a steady brightness only among comparable bands. An empty exposure counts against it only if it's comparable with one of its detections, and reaches the margin beyond the faintest of those, converted.
-- A **flare** may be any color, so `--colors` never applies, and an exposure is an absence for a detection only in that detection's own band. A new episode starts where there's an absence for each of two consecutive detections, strictly between them.
-- Each band that an episode was seen in offers its latest absence before it was first seen there. The **onset** bound is the latest of those that's earlier than the whole episode, and the fading bound is the mirror image.
+- A **flare** may be any color, so `--colors` never applies, and an exposure is an absence for a detection only in that detection's own band. A new episode starts where there's an absence for each of two consecutive detections, strictly between them. The earlier one is judged at the brightest that its episode has been so far in its band.
+- Each band that an episode was seen in offers its latest absence before it was first seen there. The **onset** bound is the latest of those that's earlier than the whole episode, and the fading bound is the mirror image, if that's earlier than the next episode.
 - Reported magnitudes are never converted, and bands are listed in the order of their first detections. In JSON, every detection, absence, blend and bound has a `band`. A track has `mags` in place of `mag`, and an episode has `peak_mags` in place of `peak_mag`. Each is a list of `band` and `mag`.
 
 ## Doubtful alerts
@@ -81,6 +81,7 @@ Artifacts round a bright star come back in picture after picture, and can be lin
 - A **score** is the natural logarithm of the odds against coincidence. Objects above 0 are reported, which lets through about one false one a night. Stray alerts too faint for any absence to count give more: about 3 in 30 exposures, and 10 in 500. Each further 2.3 makes that roughly ten times rarer. It assumes that stray alerts are spread evenly over an exposure.
 - A track is **absent in** an exposure that should have shown it and had nothing there, and **hidden in** one that had some other light there, or a doubtful alert.
 - A flare's **onset** is when it became as bright as its first detection, or with bands, as its first in the bound's band. It may have been glowing below the stated limit before then.
+- A new **episode** starts where the source was gone: between two detections, there's an absence for the later one, and one for the earlier episode at its brightest so far. So an episode that fades to the limit is still told from the next, though when it had faded by may be unknown. One that flickers at the limit can have short episodes in its tail.
 - A **flare** has detections from at least two different times. If its first and last are less than 300 seconds apart, it also needs absences that split it into episodes, or one for any of its detections, in that detection's band, that's earlier than all of them or later than all. Bounds are judged at its first and last detections, so if those are faint, both may still be unknown. Detections that fail this may join a track, and are otherwise singles. So a real, brief flare with no absence is left as singles. A mover that's too slow to show its motion can still be called a flare, as an asteroid in two quick snaps is if a later exposure finds their place empty. That exposure may be the very next snap, if its alert lies just too far off to match.
 
 In simulations, 10,000 alerts in 30 exposures of a square degree take a second or two, and 50,000 take about two minutes. So does a night of 3,000 exposures with no stray alerts. Faint strays in many exposures are the worst case: 5,000 in 500 exposures take half a minute, and a night twice as long takes eight times that. A lower `--max-speed` is quicker.
@@ -90,7 +91,8 @@ A night with bands takes about as long if `--colors` lists them. Without it, two
 ## Limits
 - With no `band` column, all of a night's magnitudes are compared as one band.
 - With bands, an onset bound says only that the flare was below the stated limit in that one band. It may already have been bright in another, so the onset can be earlier than the bound. The same goes for a fading. A flare with no absence in any band that it was seen in has no bound, however deep the others are.
-- Repeat flares are harder to tell apart, since a split needs an absence in the band of the detection on each side. Two flares with only another band's exposures between them come out as one episode.
+- A repeat flare is merged with the episode before it if it's first caught within the margin of the limit, since no absence counts for that detection.
+- With bands, repeat flares are harder to tell apart, since a split needs an absence in the band of the detection on each side. Two flares with only another band's exposures between them come out as one episode.
 - A flare's score takes its color for a change of brightness, so in a crowded field, one that's seen just twice is more often left as singles.
 - Without `--colors`, any three alerts in a line in three unrelated bands can make a track, and fewer exposures can refute one. In simulations with several hundred stray alerts in each exposure, expect 0.1 to 0.6 false objects a night if each band is used at least twice, much as in one band. Six bands that are used once each gave 1.3, against 0.15 in one band and under 0.1 with `--colors`. A night of 30 bands, once each, gave 8.
 - One list of colors serves for all asteroids, and a difference from it counts as tumbling. A wrong color can lose tracks, so leave out a band whose color you don't know. A band whose name has a comma can't be listed.
@@ -119,8 +121,8 @@ Tracks:
 Flares:
 - A flare has detections from at least two different times. If they span less than 300 seconds, it has several episodes, or one of its detections has an absence that's earlier than all of them or later than all.
 - An absence for one of its detections is judged at the flare's place, in that detection's band and at its brightness.
-- A new episode starts exactly where, between two consecutive detections, there's an absence for each. No bound reaches over another episode.
-- An episode's first detection in each band offers its latest earlier absence as a bound. The onset bound is the latest offer that comes before the whole episode, and is left open only if there's none. The fading bound is the mirror image. No bound is in a band that the episode wasn't seen in.
+- A new episode starts exactly where, between two consecutive detections, there's an absence for the later one, and one for the earlier at the brightest that its episode has been so far in its band. No bound reaches over another episode.
+- An episode's first detection in each band offers its latest earlier absence as a bound. The onset bound is the latest offer that comes before the whole episode, and is left open only if there's none. The fading bound is the mirror image, of the offers that are earlier than the next episode. No bound is in a band that the episode wasn't seen in.
 
 What these don't say:
 - **That the objects are the right ones.** A report of nothing but singles would satisfy them. So would one that calls a mover a string of flares, or joins two flares into a track. [REVIEWS.md](REVIEWS.md) has nights where those two happen.

@@ -49,10 +49,22 @@ pub spec fn Flare.is_true_to(self, night: Night, margin: Margin) -> Bool {
 
   night.has_all(@group.detections)
     and is_borne_out(night, @group.detections, margin)
-    and every episode in @episodes { episode.is_true_to(night, @fit, margin) }
     and every at in 1..@episodes.size {
-      is_dark_between(night, @fit, @episodes[at - 1].last(), @episodes[at].first(), margin)
+      @episodes[at - 1].is_followed_by(@episodes[at].first(), night, @fit, margin)
     }
+    and @episodes.last() is some(last)
+    and last.is_true_to(night, @fit, none, margin)
+}
+
+spec fn Episode.is_followed_by(
+  self,
+  next: Detection,
+  night: Night,
+  fit: Fit,
+  margin: Margin,
+) -> Bool {
+  is_dark_between(night, fit, @detections, next, margin)
+    and @is_true_to(night, fit, night.time(next), margin)
 }
 
 // Whether the detections come from two times, and either span five minutes or have absences that
@@ -66,7 +78,7 @@ spec fn is_borne_out(night: Night, detections: [Detection], margin: Margin) -> B
     and (night.time(last) - night.time(first) >= 300s
       or is_absent_outside(night, fit, detections, margin)
       or any at in 1..detections.size {
-        is_dark_between(night, fit, detections[at - 1], detections[at], margin)
+        is_dark_between(night, fit, detections[..at], detections[at], margin)
       })
 }
 
@@ -81,12 +93,19 @@ spec fn is_absent_outside(night: Night, fit: Fit, detections: [Detection], margi
 }
 
 // Each bound is the tightest that any of its bands offers, and is only open if none offers one.
-pub spec fn Episode.is_true_to(self, night: Night, fit: Fit, margin: Margin) -> Bool {
+// `next` is when the next episode was first seen, if there is one.
+pub spec fn Episode.is_true_to(
+  self,
+  night: Night,
+  fit: Fit,
+  next: Moment?,
+  margin: Margin,
+) -> Bool {
   night.has_all(@detections)
     and is_onset_bound(@absent_before, night, fit, @detections, margin)
-    and is_fading_bound(@absent_after, night, fit, @detections, margin)
+    and is_fading_bound(@absent_after, night, fit, @detections, next, margin)
     and every at in 1..@detections.size {
-      not is_dark_between(night, fit, @detections[at - 1], @detections[at], margin)
+      not is_dark_between(night, fit, @detections[..at], @detections[at], margin)
     }
 }
 
@@ -110,11 +129,14 @@ spec fn is_fading_bound(
   night: Night,
   fit: Fit,
   detections: [Detection],
+  next: Moment?,
   margin: Margin,
 ) -> Bool {
-  (if bound is some(index) { could_bound_fading(index, night, fit, detections, margin) })
+  (if bound is some(index) {
+    could_bound_fading(index, night, fit, detections, next, margin)
+  })
     and every other, image in night.images {
-      if could_bound_fading(other, night, fit, detections, margin) {
+      if could_bound_fading(other, night, fit, detections, next, margin) {
         bound is some(index) and image.exposure.time >= night.images[index].exposure.time
       }
     }
@@ -135,9 +157,12 @@ spec fn could_bound_fading(
   night: Night,
   fit: Fit,
   detections: [Detection],
+  next: Moment?,
   margin: Margin,
 ) -> Bool {
-  any at in 0..detections.size { offers_fading(index, at, night, fit, detections, margin) }
+  any at in 0..detections.size {
+    offers_fading(index, at, night, fit, detections, next, margin)
+  }
 }
 
 // Whether the detection `at` is the first in its band, and this exposure is the last absence before
@@ -158,12 +183,14 @@ spec fn offers_onset(
     and image.exposure.time < night.time(detections[0])
 }
 
+// The mirror image, which also has to be earlier than the next episode.
 spec fn offers_fading(
   index: Int,
   at: Int,
   night: Night,
   fit: Fit,
   detections: [Detection],
+  next: Moment?,
   margin: Margin,
 ) -> Bool {
   night.has_all(detections)
@@ -174,6 +201,7 @@ spec fn offers_fading(
     })
     and is_next_absence(image, night, fit, seen, margin)
     and image.exposure.time > night.time(detections[detections.size - 1])
+    and (if next is some(start) { image.exposure.time < start })
 }
 
 // Whether it's an absence for the detection, and comes before it with no other in between.
@@ -203,18 +231,24 @@ spec fn is_next_absence(
     and not is_absent_between(night.time(seen), image.exposure.time, night, fit, seen, margin)
 }
 
-// Whether there's an absence for each of two detections between them. One exposure may serve both.
+// Whether there's an absence for each side, between an episode's latest detection and the one
+// after. The episode is judged at its brightest so far in that latest band. One exposure may serve
+// both.
 spec fn is_dark_between(
   night: Night,
   fit: Fit,
-  before: Detection,
+  so_far: [Detection],
   after: Detection,
   margin: Margin,
 ) -> Bool {
-  night.has(before)
+  before = so_far.last() else return false
+  night.has_all(so_far)
     and night.has(after)
-    and is_absent_between(night.time(before), night.time(after), night, fit, before, margin)
     and is_absent_between(night.time(before), night.time(after), night, fit, after, margin)
+    and any seen in so_far {
+      night.band_name(seen) == night.band_name(before)
+        and is_absent_between(night.time(before), night.time(after), night, fit, seen, margin)
+    }
 }
 
 spec fn is_absent_between(
@@ -264,26 +298,32 @@ pub fn Flare.of(night: Night, group: Group, margin: Margin) -> Flare? {
   for end in 1..detections.size {
     invariant 0 <= start < end
     invariant identical(episodes.flat_map(episode => episode.detections), detections[..start])
-    invariant every episode in episodes { episode.is_true_to(night, fit, margin) }
     invariant every at in 1..episodes.size {
-      is_dark_between(night, fit, episodes[at - 1].last(), episodes[at].first(), margin)
+      episodes[at - 1].is_followed_by(episodes[at].first(), night, fit, margin)
     }
 
     invariant if episodes.last() is some(previous) {
-      is_dark_between(night, fit, previous.last(), detections[start], margin)
+      previous.is_followed_by(detections[start], night, fit, margin)
     }
 
     invariant every at in start + 1..end {
-      not is_dark_between(night, fit, detections[at - 1], detections[at], margin)
+      not is_dark_between(night, fit, detections[start..at], detections[at], margin)
     }
 
-    if went_dark(night, fit, detections[end - 1], detections[end], margin) {
-      episodes.push(episode(night, fit, detections[start..end], margin))
+    invariant if start > 0 {
+      any at in 1..detections.size {
+        is_dark_between(night, fit, detections[..at], detections[at], margin)
+      }
+    }
+
+    so_far = detections[start..end]
+    if went_dark(night, fit, so_far, detections[end], margin) {
+      episodes.push(episode(night, fit, so_far, night.time(detections[end]), margin))
       start = end
     }
   }
 
-  episodes.push(episode(night, fit, detections[start..], margin))
+  episodes.push(episode(night, fit, detections[start..], none, margin))
   if span(night, detections) == 0s { return none }
   if is_brief(night, detections)
       and episodes.size == 1
@@ -308,13 +348,21 @@ fn was_gone_outside(night: Night, fit: Fit, detections: [Detection], margin: Mar
 }
 
 // Each side has to be ruled out, or the flare may only have been changing from one brightness or
-// color to the other.
-fn went_dark(night: Night, fit: Fit, before: Detection, after: Detection, margin: Margin) -> Bool {
-  proved require night.has(before), night.has(after)
-  claim result == is_dark_between(night, fit, before, after, margin)
+// color to the other. An episode that has faded to the limit is ruled out as it was when brighter.
+fn went_dark(
+  night: Night,
+  fit: Fit,
+  so_far: [Detection],
+  after: Detection,
+  margin: Margin,
+) -> Bool {
+  proved require night.has_all(so_far), so_far.size > 0, night.has(after)
+  claim result == is_dark_between(night, fit, so_far, after, margin)
 
-  was_gone_between(night, fit, before, after, before, margin)
-    and was_gone_between(night, fit, before, after, after, margin)
+  before = so_far[so_far.size - 1]
+  was_gone_between(night, fit, before, after, after, margin) and so_far.any(seen => {
+    night.is_same_band(seen, before) and was_gone_between(night, fit, before, after, seen, margin)
+  })
 }
 
 fn was_gone_between(
@@ -343,18 +391,24 @@ fn shows_gone(image: Image, night: Night, fit: Fit, seen: Detection, margin: Mar
     and is_absence(image, fit.still_spot(seen.magnitude), margin)
 }
 
-fn episode(night: Night, fit: Fit, detections: [Detection], margin: Margin) -> Episode {
+fn episode(
+  night: Night,
+  fit: Fit,
+  detections: [Detection],
+  next: Moment?,
+  margin: Margin,
+) -> Episode {
   proved require night.has_all(detections), is_in_order(detections), detections.size > 0
   proved require every at in 1..detections.size {
-    not is_dark_between(night, fit, detections[at - 1], detections[at], margin)
+    not is_dark_between(night, fit, detections[..at], detections[at], margin)
   }
 
-  claim identical(result.detections, detections) and result.is_true_to(night, fit, margin)
+  claim identical(result.detections, detections) and result.is_true_to(night, fit, next, margin)
 
   Episode {
     detections,
     absent_before: onset_bound(night, fit, detections, margin),
-    absent_after: fading_bound(night, fit, detections, margin),
+    absent_after: fading_bound(night, fit, detections, next, margin),
   }
 }
 
@@ -380,22 +434,31 @@ fn onset_bound(night: Night, fit: Fit, detections: [Detection], margin: Margin) 
   bound
 }
 
-fn fading_bound(night: Night, fit: Fit, detections: [Detection], margin: Margin) -> Size? {
+fn fading_bound(
+  night: Night,
+  fit: Fit,
+  detections: [Detection],
+  next: Moment?,
+  margin: Margin,
+) -> Size? {
   proved require night.has_all(detections)
-  claim is_fading_bound(result, night, fit, detections, margin)
+  claim is_fading_bound(result, night, fit, detections, next, margin)
 
   var bound: Size? = none
   for at in 0..detections.size {
-    invariant if bound is some(index) { could_bound_fading(index, night, fit, detections, margin) }
+    invariant if bound is some(index) {
+      could_bound_fading(index, night, fit, detections, next, margin)
+    }
+
     invariant every done in 0..at {
       every other, image in night.images {
-        if offers_fading(other, done, night, fit, detections, margin) {
+        if offers_fading(other, done, night, fit, detections, next, margin) {
           bound is some(index) and image.exposure.time >= night.images[index].exposure.time
         }
       }
     }
 
-    index = fading_in_band(at, night, fit, detections, margin) else continue
+    index = fading_in_band(at, night, fit, detections, next, margin) else continue
     bound = min(bound else index, index)
   }
 
@@ -436,12 +499,16 @@ fn fading_in_band(
   night: Night,
   fit: Fit,
   detections: [Detection],
+  next: Moment?,
   margin: Margin,
 ) -> Size? {
   proved require night.has_all(detections), at < detections.size
-  claim if result is some(index) { offers_fading(index, at, night, fit, detections, margin) }
+  claim if result is some(index) {
+    offers_fading(index, at, night, fit, detections, next, margin)
+  }
+
   claim every other, image in night.images {
-    if offers_fading(other, at, night, fit, detections, margin) {
+    if offers_fading(other, at, night, fit, detections, next, margin) {
       result is some(index) and image.exposure.time >= night.images[index].exposure.time
     }
   }
@@ -451,8 +518,9 @@ fn fading_in_band(
   index = try night.images.find_where(
     image => image.exposure.time > night.time(seen) and shows_gone(image, night, fit, seen, margin)
   )
-  last = detections[detections.size - 1]
-  if night.images[index].exposure.time > night.time(last) { index } else { none }
+  time = night.images[index].exposure.time
+  if next is some(start) and time >= start { return none }
+  if time > night.time(detections[detections.size - 1]) { index } else { none }
 }
 
 // An astronomer is never told that an episode may have begun before the one before it was last
@@ -464,11 +532,11 @@ pub proof fn episodes_are_kept_apart(flare: Flare, night: Night, margin: Margin,
   spec later = flare.episodes[at]
   claim later.absent_before is some(index)
     and night.images[index].exposure.time > night.time(earlier.last())
-  claim earlier.absent_after is some(index)
-    and night.images[index].exposure.time < night.time(later.first())
+  claim if earlier.absent_after is some(index) {
+    night.images[index].exposure.time < night.time(later.first())
+  }
 
   onset_is_after(later, night.time(earlier.last()), night, flare.fit, margin)
-  fading_is_before(earlier, night.time(later.first()), night, flare.fit, margin)
 }
 
 // A source that was bright, went dark and came back never loses its second onset, however faint it
@@ -493,7 +561,8 @@ pub proof fn repeat_is_never_merged(
 }
 
 proof fn onset_is_after(episode: Episode, start: Moment, night: Night, fit: Fit, margin: Margin) {
-  require episode.is_true_to(night, fit, margin)
+  require night.has_all(episode.detections)
+  require is_onset_bound(episode.absent_before, night, fit, episode.detections, margin)
   require is_absent_between(start, night.time(episode.first()), night, fit, episode.first(), margin)
   claim episode.absent_before is some(index) and night.images[index].exposure.time > start
 
@@ -507,30 +576,16 @@ proof fn onset_is_after(episode: Episode, start: Moment, night: Night, fit: Fit,
   }
 }
 
-proof fn fading_is_before(episode: Episode, end: Moment, night: Night, fit: Fit, margin: Margin) {
-  require episode.is_true_to(night, fit, margin)
-  require is_absent_between(night.time(episode.last()), end, night, fit, episode.last(), margin)
-  claim episode.absent_after is some(index) and night.images[index].exposure.time < end
-
-  seen = episode.last()
-  next = night.images.find_where(
-    image => image.exposure.time > night.time(seen)
-      and is_absence_for(image, night, fit, seen, margin)
-  )
-  if next is some(index) {
-    prove offers_fading(index, episode.detections.size - 1, night, fit, episode.detections, margin)
-  }
-}
-
 // A flare is never said to have been dark on the word of a band that its episode wasn't seen in.
 pub proof fn bounds_are_in_seen_bands(
   episode: Episode,
   night: Night,
   fit: Fit,
+  next: Moment?,
   margin: Margin,
   index: Size,
 ) {
-  require episode.is_true_to(night, fit, margin)
+  require episode.is_true_to(night, fit, next, margin)
   require episode.absent_before == index or episode.absent_after == index
   claim any seen in episode.detections {
     night.band_name(seen) == night.images[index].exposure.band
