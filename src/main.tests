@@ -1156,3 +1156,30 @@ test "a flare that's missed once as it fades through the limit has one episode" 
     expect run_night(evenly(8, 10m), lights) == printed(expected)
   })
 }
+
+test "two flares in pairs of snaps aren't joined into a track" with scenarios {
+  expected = """
+    0 tracks, 2 flares and 0 single detections
+
+    Flare F1, score 14.2
+      at           RA 150.000000, Dec 0.010000
+      onset after  unknown, since no earlier exposure rules it out
+      onset by     2027-01-08T03:00:00.000Z
+      peak         magnitude 18
+      last seen    2027-01-08T03:00:17.000Z
+      faded by     2027-01-08T03:30:00.000Z, when e3 saw nothing down to magnitude 21
+      alerts       a1 a2
+
+    Flare F2, score 14.2
+      at           RA 150.000000, Dec 0.040000
+      onset after  2027-01-08T03:00:17.000Z, when e2 saw nothing down to magnitude 21
+      onset by     2027-01-08T03:30:00.000Z
+      peak         magnitude 18
+      last seen    2027-01-08T03:30:17.000Z
+      faded by     2027-01-08T04:00:00.000Z, when e5 saw nothing down to magnitude 21
+      alerts       b3 b4
+    """
+  pictures = exposure_rows([0s, 17s, 30m, 30m + 17s, 1h, 1h + 17s])
+  lights = light_curve([(1, 18), (2, 18)]) + light_curve([(3, 18), (4, 18)], "b", "150,0.04")
+  with_tool(() => { expect run_night(pictures, lights) == printed(expected) })
+}
