@@ -390,3 +390,75 @@ test "a line isn't refuted by exposures that have doubtful alerts on it" {
   scene.doubt(["m3", "m4", "m5", "m6"])
   expect scene.linked() == ["single m3 m4 m5 m6", "track m0 m1 m2"]
 }
+
+// Visits that are half an hour apart, each of some snaps in quick succession.
+fn Scene.in_snaps(visits: Size, snaps: Size, apart: Duration) -> Scene {
+  var scene = Scene(visits * snaps)
+  for index in 0..visits * snaps {
+    scene.exposures[index].time = Moment.epoch() + 30m * (index / snaps) + apart * (index % snaps)
+  }
+
+  scene
+}
+
+fn Scene.hours(self, exposure: Size) -> F64 {
+  (@exposures[exposure].time - Moment.epoch()).float_seconds() / 3600.0
+}
+
+// Adds 100 flares that fade through the limit, and 20 strays to each exposure, with honest scatter.
+fn Scene.fill_with_flares(edit self, edit rng: random.Rng) {
+  for number in 0..100 {
+    place = vec2(rng.float() - 0.5, rng.float() - 0.5) * 3500.0
+    (onset, peak, fading) =
+      (3.0 * rng.float() - 0.5, 17.0 + 3.5 * rng.float(), 2.0 + 6.0 * rng.float())
+    for index in 0..@exposures.size {
+      magnitude = peak + fading * (@hours(index) - onset)
+      if @hours(index) < onset or magnitude > 21.0 { continue }
+      seen = place + vec2(rng.normal(), rng.normal()) * 0.2
+      @see(
+        "f{number}-",
+        index,
+        seen.x,
+        seen.y,
+        Thousandths.from_float(magnitude, :half_even) else panic("it's in range"),
+      )
+    }
+  }
+
+  for number in 0..20 * @exposures.size {
+    place = vec2(rng.float() - 0.5, rng.float() - 0.5) * 3500.0
+    @see("s{number}-", number / 20, place.x, place.y, Thousandths.units(21_000 - rng.below(1500)))
+  }
+}
+
+test "nights in quick snaps, with no mover, give under one false track each" {
+  (snaps, apart) = each((2, 17s), (2, 2s), (2, 60s), (3, 17s))
+  var rng = random.new(1), tracks = 0
+  for _ in 0..5 {
+    var scene = Scene.in_snaps(6, snaps, apart)
+    scene.fill_with_flares(edit rng)
+    tracks += scene.linked().count(line => line.starts_with("track"))
+  }
+
+  expect tracks < 5
+}
+
+// A lone asteroid, which is seen in each snap of the first visits.
+fn Scene.see_in_visits(edit self, seen: Size, speed: F64, magnitude: Magnitude) {
+  for index in 0..@exposures.size {
+    if @hours(index) < 0.5 * F64(seen) { @see("m", index, speed * @hours(index), 0.0, magnitude) }
+  }
+}
+
+test "an asteroid in three visits is a track, however faint or slow, and though a fourth misses it" {
+  var scene = Scene.in_snaps(each(3, 4), each(1, 2, 3), 17s)
+  scene.see_in_visits(3, each(3.0, 30.0, 290.0), each(18, 20.9))
+  expect scene.is_one("track")
+}
+
+test "a bright asteroid in two pairs of snaps is a track if it has no absence" {
+  var scene = Scene.in_snaps(each(2, 3), 2, 17s)
+  scene.see_in_visits(2, each(3.0, 30.0, 200.0), each(18, 20.5))
+  for index in 4..scene.exposures.size { scene.exposures[index].limit = 18 }
+  expect scene.is_one("track")
+}
