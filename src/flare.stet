@@ -10,11 +10,7 @@ pub const min_detections = 2
 const min_unbounded_span = 300s
 
 pub fn is_brief(night: Night, detections: [Detection]) -> Bool {
-  span(night, detections) < min_unbounded_span
-}
-
-fn span(night: Night, detections: [Detection]) -> Duration {
-  night.time(detections[detections.size - 1]) - night.time(detections[0])
+  night.span(detections) < min_unbounded_span
 }
 
 // A run of detections that didn't go dark in between. `absent_before` and `absent_after` are the
@@ -324,7 +320,7 @@ pub fn Flare.of(night: Night, group: Group, margin: Margin) -> Flare? {
   }
 
   episodes.push(episode(night, fit, detections[start..], none, margin))
-  if span(night, detections) == 0s { return none }
+  if night.span(detections) == 0s { return none }
   if is_brief(night, detections)
       and episodes.size == 1
       and not was_gone_outside(night, fit, detections, margin) {

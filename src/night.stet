@@ -375,6 +375,11 @@ pub fn Night.time(self, detection: Detection) -> Moment {
   @images[detection.exposure].exposure.time
 }
 
+// From the first of some detections to the last.
+pub fn Night.span(self, detections: [Detection]) -> Duration {
+  @time(detections[detections.size - 1]) - @time(detections[0])
+}
+
 pub fn Night.band_name(self, detection: Detection) -> read Text? {
   @images[detection.exposure].exposure.band
 }

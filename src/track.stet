@@ -1,7 +1,7 @@
 // Something that moves steadily, at a steady brightness.
 import ./band { are_comparable }
 import ./brightness { Brightness }
-import ./evidence { Margin, Spot, could_show, is_absence }
+import ./evidence { Margin, Spot, could_show, is_absence, is_deep_enough }
 import ./group { Group }
 import ./motion { Fit }
 import ./night { Detection, Image, Night }
@@ -10,6 +10,10 @@ pub const min_detections = 3
 
 // Any slower, and the motion could be the scatter of something that stays put.
 const min_speed_sigmas = 5.0
+
+// The snaps of one visit span less than this, and the next visit is at least this much later.
+const max_visit_span = 2m
+const min_visit_gap = 5m
 
 // In arcseconds per hour.
 pub type Speed = F64 where 0.0 < it <= 1_000_000.0
@@ -35,6 +39,7 @@ pub spec fn Track.is_true_to(self, night: Night, margin: Margin, max_speed: Spee
   opaque
 
   moves_steadily(night, @group, max_speed)
+    and not could_be_still_sources(night, @group, margin)
     and @absences == exposures_that_are(:absence, night, @group, @fit, margin)
     and @blends == exposures_that_are(:blend, night, @group, @fit, margin)
 }
@@ -51,6 +56,27 @@ spec fn moves_steadily(night: Night, group: Group, max_speed: Speed) -> Bool {
     and every seen in detections {
       fit.passes_through(seen) and Brightness.of(detections).fits(seen)
     }
+}
+
+// Whether it's seen in just two visits, and either has an absence or is ever too faint for one.
+spec fn could_be_still_sources(night: Night, group: Group, margin: Margin) -> Bool {
+  detections = group.detections
+  night.has_all(detections)
+    and are_two_visits(night, detections)
+    and (exposures_that_are(:absence, night, group, Fit.of(:steady, detections), margin).size > 0
+      or any seen in detections {
+        night.images[seen.exposure].exposure.limit - seen.magnitude < margin
+      })
+}
+
+spec fn are_two_visits(night: Night, detections: [Detection]) -> Bool {
+  night.has_all(detections) and any at in 1..detections.size {
+    night.time(detections[at - 1]) - night.time(detections[0]) < 120s
+      and night.time(detections[at]) - night.time(detections[at - 1]) >= 300s
+      and night.time(detections[detections.size - 1]) - night.time(detections[at]) < 120s
+      and stays_put(detections[..at])
+      and stays_put(detections[at..])
+  }
 }
 
 type Verdict = detected | blind | blend | absence
@@ -103,11 +129,15 @@ pub fn Track.of(night: Night, group: Group, margin: Margin, max_speed: Speed) ->
     identical(track.group, group) and track.is_true_to(night, margin, max_speed)
   }
 
-  // A steady mover is refused if its absences are too many, and for no other reason.
+  // A steady mover is refused if its absences are too many, or if it could be two still sources,
+  // and for no other reason.
   spec line = Fit.of(:steady, group.detections)
   spec is_refuted =
     2 * exposures_that_are(:absence, night, group, line, margin).size > group.detections.size
-  claim (result is not none) == (moves_steadily(night, group, max_speed) and not is_refuted)
+  claim (result is not none)
+    == (moves_steadily(night, group, max_speed)
+      and not is_refuted
+      and not could_be_still_sources(night, group, margin))
 
   // An absence is deep enough to have shown the object as it was in any comparable detection.
   claim if result is some(track) {
@@ -129,7 +159,41 @@ pub fn Track.of(night: Night, group: Group, margin: Margin, max_speed: Speed) ->
 
   (absences, blends) = misses(night, group, fit, brightness, margin)
   if 2 * absences.size > detections.size { return none }
+
+  // A line joins any two places, so only the other exposures can test one that's seen in two
+  // visits. It has to be bright enough for them to refute it, and none of them may.
+  if is_seen_in_two_visits(night, detections) {
+    is_bright =
+      detections.all(seen => is_deep_enough(night.images[seen.exposure], seen.magnitude, margin))
+    if not (is_bright and absences.is_empty()) { return none }
+  }
+
   Track { group, fit, brightness, absences, blends }
+}
+
+// Whether the detections come from just two visits, and show no motion within either.
+fn is_seen_in_two_visits(night: Night, detections: [Detection]) -> Bool {
+  proved require night.has_all(detections)
+  claim result == are_two_visits(night, detections)
+
+  for at in 1..detections.size {
+    if night.time(detections[at]) - night.time(detections[at - 1]) >= min_visit_gap
+        and is_one_visit(night, detections[..at])
+        and is_one_visit(night, detections[at..]) {
+      return true
+    }
+  }
+
+  false
+}
+
+fn is_one_visit(night: Night, detections: [Detection]) -> Bool {
+  night.span(detections) < max_visit_span and stays_put(detections)
+}
+
+fn stays_put(detections: [Detection]) -> Bool {
+  place = Fit.of(:still, detections)
+  detections.all(seen => place.passes_through(seen))
 }
 
 // The absences, and the blends.

@@ -154,3 +154,43 @@ test "a magnitude may convert to one that no exposure could have" {
   scene.colors = Map.of_pairs([("r", color), ("u", -color)])
   expect (try scene.track()).absences.size == absences
 }
+
+// A mover in exposures at these times, and an empty one at the end that's too shallow to count.
+fn seen_at(times: [Duration], speed: F64 = 10.0) -> Scene {
+  var scene = Scene(times.size + 1)
+  scene.exposures[times.size].limit = 17
+  for exposure, time in times {
+    scene.exposures[exposure].time = Moment.epoch() + time
+    scene.see("a", exposure, speed * time.float_seconds() / 3600.0, 0.0)
+  }
+
+  scene
+}
+
+test "in two visits, a track can have no absence, and no detection that's too faint for one" {
+  var scene = seen_at([0s, 17s, 30m, 30m + 17s])
+  (limit, later_limit, is_track) = each(
+    (Magnitude(18.5), Magnitude(18.499), true),
+    (Magnitude(18.499), Magnitude(18.499), false),
+    (Magnitude(18.5), Magnitude(18.5), false),
+  )
+  scene.exposures[each(0..4)].limit = limit
+  scene.exposures[4].limit = later_limit
+  expect (scene.track() is not none) == is_track
+}
+
+test "two visits each last under two minutes, are five apart, and show no motion by themselves" {
+  (first, gap, second, speed, is_two_visits) = each(
+    (119s, 5m, 119s, 20.0, true),
+    (0s, 5m, 1s, 20.0, true),
+    (120s, 5m, 119s, 20.0, false),
+    (119s, 5m, 120s, 20.0, false),
+    (119s, 299s, 119s, 20.0, false),
+    (60s, 5m, 1s, 95.0, true),
+    (60s, 5m, 1s, 97.0, false),
+    (1s, 5m, 60s, 97.0, false),
+  )
+  var scene = seen_at([0s, first, first + gap, first + gap + second], speed)
+  scene.exposures[4].limit = 21
+  expect (scene.track() is none) == is_two_visits
+}
