@@ -1183,3 +1183,22 @@ test "two flares in pairs of snaps aren't joined into a track" with scenarios {
   lights = light_curve([(1, 18), (2, 18)]) + light_curve([(3, 18), (4, 18)], "b", "150,0.04")
   with_tool(() => { expect run_night(pictures, lights) == printed(expected) })
 }
+
+// The ticket's movers go north by this many arcseconds in each exposure.
+fn check_only_singles(count: Size, step: Duration, arcseconds: F64, options: Str) {
+  lights = List.filled_by(count, at => {
+    "a{at + 1},e{at + 1},150,{(arcseconds * F64(at + 1) / 3600.0).to_fixed(6)},18,"
+  })
+
+  outcome = run_night(evenly(count, step), lights, options)
+  expect outcome.exit_code == 0
+  expect outcome.stdout.lines()[0] == "0 tracks, 0 flares and {count} single detections"
+}
+
+test "a mover that's over the top speed is singles, and not a string of flares" with scenarios {
+  with_tool(() => { check_only_singles(60, 10s, 1.0, "") })
+}
+
+test "so is an ordinary asteroid under a lower top speed" with scenarios {
+  with_tool(() => { check_only_singles(30, 1m, 0.6, "--max-speed 30") })
+}
