@@ -462,3 +462,57 @@ test "a bright asteroid in two pairs of snaps is a track if it has no absence" {
   for index in 4..scene.exposures.size { scene.exposures[index].limit = 18 }
   expect scene.is_one("track")
 }
+
+// A mover with honest scatter, from a tenth of an arcsecond to two in each exposure, in any
+// direction. The exposures are evenly spaced, or in two blocks, or in pairs of snaps.
+fn draw_creeper(seed: Int) -> (Scene, F64) {
+  var rng = random.new(seed)
+  count = 2 * (12 + rng.below(14))
+  interval = 5s * (1 + rng.below(12))
+  block = [count, count / 2, 2][rng.below(3)]
+  speed = (0.1 + 1.9 * rng.float()) * 3600.0 / interval.float_seconds()
+  heading = tau * rng.float()
+  velocity = vec2(heading.sin(), heading.cos()) * speed
+  magnitude = [Magnitude(18), Magnitude(20.8)][rng.below(2)]
+  var scene = Scene(count)
+  for index in 0..count {
+    scene.exposures[index].time = Moment.epoch() + interval * index + 5m * (index / block)
+    scene.exposures[index].field.width = 2.0
+    scene.exposures[index].field.height = 2.0
+    place = velocity * scene.hours(index) + vec2(rng.normal(), rng.normal()) * 0.2
+    scene.see("m", index, place.x, place.y, magnitude)
+  }
+
+  (scene, speed)
+}
+
+test "a mover that's over any top speed is nothing but singles" (seed: u32) {
+  (scene, speed) = draw_creeper(seed)
+  expect scene.is_one("single", Settings { max_speed: speed * [0.05, 0.7][seed % 2] })
+}
+
+test "a mover that's too fast leaves a flare and a track that it crosses their detections" {
+  var scene = Scene.in_snaps(1, 40, 10s)
+  for index in 0..40 {
+    scene.see("fast", index, 0.0, F64(index - 20))
+    scene.see("m", index, 0.5 * F64(index - 10), -10.0, 19)
+    if index >= 15 { scene.see("f", index, 0.0, 0.0, 17) }
+  }
+
+  expect scene.linked()
+    == [("flare", "f"), ("single", "fast"), ("track", "m")].map(((kind, source)) => {
+      own = scene.alerts.filter(alert => alert.name.trim_chars(digits) == source)
+      "{kind} {own.map(alert => alert.name).join(" ")}"
+    })
+}
+
+const digits = ascii_set("0123456789")
+
+test "two flares in pairs of snaps aren't taken for a mover that's too fast" {
+  var scene = Scene.in_snaps(2, 2, 17s)
+  for index in 0..4 {
+    scene.see(if index < 2 { "a" } else { "b" }, index, 50.0 * F64(index / 2), 0.0)
+  }
+
+  expect scene.linked(Settings { max_speed: 30.0 }) == ["flare a0 a1", "flare b2 b3"]
+}
