@@ -32,6 +32,7 @@
 - An exposure is an absence for a track, or hides it, only if it reaches the margin beyond the faintest detection that's comparable with it, converted to its band.
 - A long track may bend as much as parallax bends a main-belt asteroid, or less if it's slower than 6 arcseconds an hour. Its absences are judged along that bend, but the reported position and motion are those of the best straight line.
 - Where objects want the same detection, it goes where it most raises the total score. A blend of two objects goes to one of them, and a track that goes without loses score but is not refuted.
+- A mover that's over `--max-speed` competes for detections as a track would, unless it's seen in just two visits, and those that it wins are singles.
 - A flare starts a new episode where, strictly between two consecutive detections, there's an absence for each in its own band. The earlier is judged at the brightest that its episode has been so far in that band, and the later at its own magnitude. Detections at one time are in the order of their exposures' ids. An episode may have just one detection.
 - An exposure at the very time of a detection doesn't bound that detection's episode.
 - A track is only looked for from two of its detections that have at most one exposure between them that should have shown it, and that are no further apart than `--max-speed` and their errors allow. Parallax gets no allowance there, so a long, sharp track with absences can be missed within an arcsecond an hour or so of the limit. The search gives a line up once it has more absences than detections, judged at its faintest so far.

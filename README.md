@@ -14,7 +14,7 @@ In the example, two asteroids cross, a flare starts around a cloudy exposure, an
 
 | Option | Default | Meaning |
 |-|-|-|
-| `--max-speed N` | 300 | The fastest motion to look for, in arcseconds per hour. It limits a track's fitted speed, and not each noisy step between its detections |
+| `--max-speed N` | 300 | The fastest motion to look for, in arcseconds per hour. It limits a track's fitted speed, and not each noisy step between its detections. A faster mover is left as singles |
 | `--margin N` | 0.5 | How many magnitudes deeper than an object an empty exposure must reach to count |
 | `--colors LIST` | | How much fainter an asteroid is in each band than in some common one, from -10 to 10, as in `u=2.1,g=0.6,r=0`. See [Bands](#bands) |
 | `--min-reliability N` | | Don't link alerts whose `reliability` is below N, from 0 to 1. See [Doubtful alerts](#doubtful-alerts) |
@@ -100,6 +100,7 @@ A night with bands takes about as long if `--colors` lists them. Without it, two
 - An alert has no sign, so a dimming is read as a brightening of the same size.
 - Any alert at the spot, however faint or doubtful, rules out an absence. That exposure then can't refute a track or bound a flare there.
 - Motion is judged on a flat map around the middle of the alerts, which stretches speeds by up to 3% and bends fast tracks. So very fast near-Earth objects, far from that middle, may be missed whatever `--max-speed` is: a steady 3,000 arcseconds an hour that's followed for 4 hours is lost at 2 degrees out.
+- A mover that's over `--max-speed` is left as singles if its line would be a track but for its speed. It can still come out as flares if it's seen in just two visits, or too briefly to show its motion, or if its line is refuted, or is lost between quick snaps in a crowded field.
 - Set `--max-speed` a little above the fastest motion that you want. On the map, 295 arcseconds an hour is over 300 at 8 degrees out, and parallax can hide a long track that's within an arcsecond an hour or so of the limit.
 
 ## What's proved
@@ -116,7 +117,7 @@ Absences:
 - An alert 121 arcseconds or more away on the map never rules out an absence, however large its error, if the spot is known to an arcsecond or better.
 
 Tracks:
-- A track has detections from at least three different times, and at least two detections for each absence.
+- A track has detections from at least three different times, and at least two detections for each absence. Its fitted speed on the map isn't over `--max-speed`.
 - One that's seen in just two visits has no absence, and no detection within the margin of its exposure's limit.
 - It lists all the exposures that it's absent or hidden in, and no others. Each is judged on the track's fitted path, at its faintest comparable detection, converted to that exposure's band. An exposure that's comparable with none of its detections is never listed.
 
@@ -127,7 +128,7 @@ Flares:
 - An episode's first detection in each band offers its latest earlier absence as a bound. The onset bound is the latest offer that comes before the whole episode, and is left open only if there's none. The fading bound is the mirror image, of the offers that are earlier than the next episode. No bound is in a band that the episode wasn't seen in.
 
 What these don't say:
-- **That the objects are the right ones.** A report of nothing but singles would satisfy them. So would one that calls a mover a string of flares, or joins two flares into a track. [REVIEWS.md](REVIEWS.md) has nights where those two happen.
+- **That the objects are the right ones.** A report of nothing but singles would satisfy them. So would one that calls a mover a string of flares, or joins two flares into a track. [REVIEWS.md](REVIEWS.md) has nights where those two still happen, with a refuted mover and with two close sources.
 - **That the source was really gone at an absence.** An alert matches only within 4 standard deviations. If the source's own alert is measured further off, that exposure counts as empty, and can split a flare or give it a false bound.
 - **That the geometry is right.** "Covered", "matches" and "fitted" mean what the program works out, which is only tested.
 

@@ -34,6 +34,23 @@ pub fn Catalog.add(edit self, object: Object) {
   @objects[number] = object
 }
 
+pub fn Catalog.without(self, should_drop: fn(Object) -> Bool) -> Catalog {
+  claim every _, kept in result.objects {
+    not should_drop(kept) and any _, object in @objects { identical(object, kept) }
+  }
+
+  var rest = Catalog()
+  for object in @objects.values() {
+    invariant every _, kept in rest.objects {
+      not should_drop(kept) and any _, other in @objects { identical(other, kept) }
+    }
+
+    if not should_drop(object) { rest.add(object) }
+  }
+
+  rest
+}
+
 fn Catalog.remove(edit self, number: Int) {
   claim every id: Int {
     @owners.get(id) == if (old @owners).get(id) == number { none } else { (old @owners).get(id) }

@@ -46,17 +46,25 @@ pub fn link(night: Night, settings: Settings) -> Linking {
   // Every object keeps its rules, for this very night and these settings.
   claim every object in result.objects { object.is_true_to(night, settings) }
 
+  // No track's fitted speed is over the limit.
+  claim every object in result.objects {
+    if object.explanation is :track(found) {
+      not (found.fit.velocity().length() > settings.max_speed)
+    }
+  }
+
   var catalog = Catalog(), pool = trusted(night.detections)
   loop {
     judge = Judge(night, settings, pool)
     contest.settle(judge, edit catalog, search.candidates(judge, pool))
-    singles = catalog.unlinked(night.detections)
-    rest = trusted(singles)
+    rest = trusted(catalog.unlinked(night.detections))
 
     // Most of a busy night's alerts belong to plain objects. With those set aside, a coincidence
     // among the rest is far less likely, so a short flare or track can stand out on a second look.
     if rest.is_empty() or rest.size > pool.size / 2 {
-      linking = Linking { objects: catalog.objects.values(), singles }
+      reported = catalog.without(object => object.is_too_fast(settings))
+      singles = reported.unlinked(night.detections)
+      linking = Linking { objects: reported.objects.values(), singles }
       prove every id in 0..night.detections.size { linking.count(id) == 1 } by {
         counted_once_in_objects(night, linking.objects, id)
         counted_once(linking.singles, id)

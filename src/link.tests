@@ -50,6 +50,12 @@ test "two detections of a mover are left as singles" {
   expect scene.linked() == ["single m0 m1"]
 }
 
+test "a track may not be too fast" {
+  var scene = Scene(3)
+  scene.pass("m", [0, 1, 2], 301.0, 0.0)
+  expect scene.is_one("single") and scene.is_one("track", Settings { max_speed: 400.0 })
+}
+
 test "detections that are too brief for a flare are free to join a track" {
   times = [0.0, each(0.0, 0.005), 1.0, 2.0]
   var scene = Scene.at_hours(times)

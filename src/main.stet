@@ -7,10 +7,9 @@ import ./evidence { Margin }
 import ./input { Reliability }
 import ./link { link }
 import ./night { Inconsistency, Night }
-import ./object { Settings }
+import ./object { Settings, Speed }
 import ./report { Report }
 import ./summary
-import ./track { Speed }
 
 const defaults = Settings {}
 

@@ -6,7 +6,7 @@ import ./flare { Flare }
 import ./group { Group }
 import ./motion { Fit, Motion }
 import ./night { Detection, Night, are_trusted, to_float }
-import ./track { Speed, Track }
+import ./track { Track, is_seen_in_two_visits }
 
 pub type Explanation = flare(Flare) | track(Track)
 
@@ -28,7 +28,7 @@ pub spec fn Object.has(self, id: Int) -> Bool {
 pub spec fn Object.is_true_to(self, night: Night, settings: Settings) -> Bool {
   night.has_all(@group().detections) and match @explanation {
     :flare(flare) => flare.is_true_to(night, settings.margin)
-    :track(track) => track.is_true_to(night, settings.margin, settings.max_speed)
+    :track(track) => track.is_true_to(night, settings.margin)
   }
 }
 
@@ -45,6 +45,15 @@ pub fn Object.fit(self) -> Fit {
     :track(track) => track.fit
   }
 }
+
+// Such a mover competes for detections like any other, so that they aren't taken for a string of
+// flares, but it isn't reported.
+pub fn Object.is_too_fast(self, settings: Settings) -> Bool {
+  @explanation is :track(track) and track.fit.velocity().length() > settings.max_speed
+}
+
+// In arcseconds per hour.
+pub type Speed = F64 where 0.0 < it <= 1_000_000.0
 
 pub data Settings { margin: Margin = 0.5, max_speed: Speed = 300.0 }
 
@@ -118,7 +127,7 @@ pub fn Judge.assess(self, motion: Motion, group: Group) -> Object? {
 
   explanation: Explanation = match motion {
     :still => :flare(try Flare.of(@night, group, @settings.margin))
-    :steady => :track(try Track.of(@night, group, @settings.margin, @settings.max_speed))
+    :steady => :track(try Track.of(@night, group, @settings.margin))
   }
 
   score = match explanation {
@@ -126,7 +135,13 @@ pub fn Judge.assess(self, motion: Motion, group: Group) -> Object? {
     :track(track) => @alignment(track.group, track.fit) - track_cost(track)
   }
 
-  if score > 0.0 { Object { explanation, score } } else { none }
+  // At some speed, any two visits' flares would make a mover.
+  object = Object { explanation, score }
+  if object.is_too_fast(@settings) and is_seen_in_two_visits(@night, group.detections) {
+    return none
+  }
+
+  if score > 0.0 { object } else { none }
 }
 
 // Roughly what adding a detection would add to a group's score, where `spot` is the group's

@@ -6,7 +6,9 @@ import ./scenes { Scene, names }
 fn Scene.candidates(self) -> List<Text> {
   night = @night()
   found = candidates(Judge(night, Settings {}, night.detections), night.detections)
-  found.map(candidate => names(night, candidate.group().detections))
+  found
+    .filter(candidate => not candidate.is_too_fast(Settings {}))
+    .map(candidate => names(night, candidate.group().detections))
 }
 
 test "a flare and a track are each found once, the better first" {

@@ -15,9 +15,6 @@ const min_speed_sigmas = 5.0
 const max_visit_span = 2m
 const min_visit_gap = 5m
 
-// In arcseconds per hour.
-pub type Speed = F64 where 0.0 < it <= 1_000_000.0
-
 // `absences` and `blends` are the exposures that should have shown the object and gave it no
 // detection. An absence had nothing at the spot, and a blend had something else's light.
 pub type Track {
@@ -35,16 +32,16 @@ pub type Track {
   claim every detection in @group.detections { @fit.passes_through(detection) }
 
 // Whether the group moves steadily, and the track lists all of its absences and blends, once each.
-pub spec fn Track.is_true_to(self, night: Night, margin: Margin, max_speed: Speed) -> Bool {
+pub spec fn Track.is_true_to(self, night: Night, margin: Margin) -> Bool {
   opaque
 
-  moves_steadily(night, @group, max_speed)
+  moves_steadily(night, @group)
     and not could_be_still_sources(night, @group, margin)
     and @absences == exposures_that_are(:absence, night, @group, @fit, margin)
     and @blends == exposures_that_are(:blend, night, @group, @fit, margin)
 }
 
-spec fn moves_steadily(night: Night, group: Group, max_speed: Speed) -> Bool {
+spec fn moves_steadily(night: Night, group: Group) -> Bool {
   detections = group.detections
   fit = Fit.of(:steady, detections)
   night.has_all(detections)
@@ -52,7 +49,7 @@ spec fn moves_steadily(night: Night, group: Group, max_speed: Speed) -> Bool {
     and any middle in detections {
       night.time(detections[0]) < night.time(middle) < night.time(detections[detections.size - 1])
     }
-    and not (fit.speed_sigmas() < 5.0 or fit.velocity().length() > max_speed)
+    and not (fit.speed_sigmas() < 5.0)
     and every seen in detections {
       fit.passes_through(seen) and Brightness.of(detections).fits(seen)
     }
@@ -123,10 +120,10 @@ spec fn exposures_that_are(
 }
 
 // Returns none unless the group is a moving object that the empty exposures don't refute.
-pub fn Track.of(night: Night, group: Group, margin: Margin, max_speed: Speed) -> Track? {
+pub fn Track.of(night: Night, group: Group, margin: Margin) -> Track? {
   proved require night.has_all(group.detections)
   claim if result is some(track) {
-    identical(track.group, group) and track.is_true_to(night, margin, max_speed)
+    identical(track.group, group) and track.is_true_to(night, margin)
   }
 
   // A steady mover is refused if its absences are too many, or if it could be two still sources,
@@ -135,7 +132,7 @@ pub fn Track.of(night: Night, group: Group, margin: Margin, max_speed: Speed) ->
   spec is_refuted =
     2 * exposures_that_are(:absence, night, group, line, margin).size > group.detections.size
   claim (result is not none)
-    == (moves_steadily(night, group, max_speed)
+    == (moves_steadily(night, group)
       and not is_refuted
       and not could_be_still_sources(night, group, margin))
 
@@ -153,7 +150,7 @@ pub fn Track.of(night: Night, group: Group, margin: Margin, max_speed: Speed) ->
   detections = group.detections
   if detections.size < min_detections or not has_three_times(night, detections) { return none }
   fit = Fit.of(:steady, detections)
-  if fit.speed_sigmas() < min_speed_sigmas or fit.velocity().length() > max_speed { return none }
+  if fit.speed_sigmas() < min_speed_sigmas { return none }
   brightness = Brightness.of(detections)
   if not detections.all(seen => fit.passes_through(seen) and brightness.fits(seen)) { return none }
 
@@ -172,7 +169,7 @@ pub fn Track.of(night: Night, group: Group, margin: Margin, max_speed: Speed) ->
 }
 
 // Whether the detections come from just two visits, and show no motion within either.
-fn is_seen_in_two_visits(night: Night, detections: [Detection]) -> Bool {
+pub fn is_seen_in_two_visits(night: Night, detections: [Detection]) -> Bool {
   proved require night.has_all(detections)
   claim result == are_two_visits(night, detections)
 
@@ -257,14 +254,8 @@ fn has_three_times(night: Night, detections: [Detection]) -> Bool {
 }
 
 // A track is never missed by an exposure whose band says nothing of how bright it should be there.
-pub proof fn misses_are_in_known_bands(
-  track: Track,
-  night: Night,
-  margin: Margin,
-  max_speed: Speed,
-  index: Size,
-) {
-  require track.is_true_to(night, margin, max_speed)
+pub proof fn misses_are_in_known_bands(track: Track, night: Night, margin: Margin, index: Size) {
+  require track.is_true_to(night, margin)
   require track.absences.has(index) or track.blends.has(index)
   claim any seen in track.group.detections {
     are_comparable(night.band_name(seen), night.images[index].exposure.band, night.colors)

@@ -3,9 +3,9 @@ import ./band { Color }
 import ./night { Magnitude }
 import ./scenes { Scene, whole_group }
 
-fn Scene.track(self, max_speed: Speed = 300.0) -> Track? {
+fn Scene.track(self) -> Track? {
   night = @night()
-  Track.of(night, whole_group(night), 0.5, max_speed)
+  Track.of(night, whole_group(night), 0.5)
 }
 
 fn seen_in(count: Size, exposures: [Size], speed: F64 = 30.0) -> Scene {
@@ -73,10 +73,9 @@ test "a track's motion has to be 5 standard deviations from none" {
   expect seen_in(3, [0, 1, 2], 0.71).track() is not none
 }
 
-test "a track has to move, but not too fast" {
-  expect seen_in(3, [0, 1, 2], each(0.0, 0.6, 301.0)).track() is none
+test "a track has to move" {
+  expect seen_in(3, [0, 1, 2], each(0.0, 0.6)).track() is none
   expect seen_in(3, [0, 1, 2], 0.8).track() is not none
-  expect seen_in(3, [0, 1, 2], 301.0).track(max_speed: 400.0) is not none
 }
 
 test "a track survives one absence for every two detections" {
@@ -113,7 +112,7 @@ test "another object's light at the spot is a blend, and not an absence" {
   var scene = seen_in(4, [0, 1, 3])
   scene.see("b", 2, 60.0, 0.0, 14)
   night = scene.night()
-  track = try Track.of(night, whole_group(night).without(seen => seen.exposure == 2), 0.5, 300.0)
+  track = try Track.of(night, whole_group(night).without(seen => seen.exposure == 2), 0.5)
   expect track.absences.is_empty() and track.blends == [2]
 }
 
