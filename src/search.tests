@@ -156,3 +156,25 @@ test "a track in pairs of snaps, each pair in its own band, is found in a crowd"
 
   expect scene.candidates().has("m0 m1 m2 m3 m4 m5")
 }
+
+// No exposure is an absence for any of these, and each is missed in a third of them. The asteroid
+// passes over one of the still sources while that's dark, and there may be a gap of hours.
+test "a faint asteroid of any speed is found whole, among faint sources that stay put" (seed: u32) {
+  var rng = random.new(seed), scene = Scene(20 + rng.below(30))
+  count = scene.exposures.size
+  (interval, gap, crossing) = (1m * (2 + rng.below(8)), 1h * rng.below(3), rng.below(count))
+  times = List.filled_by(count, index => interval * index + gap * (2 * index / count))
+  hours = times.map(time => time.float_seconds() / 3600.0)
+  slowest = 6.0 / hours[count - 1]
+  speed = slowest * (150.0 / slowest).pow(rng.float())
+  for index, time in times {
+    scene.exposures[index].time = Moment.epoch() + time
+    east = speed * (hours[index] - hours[crossing])
+    if index % 3 != 1 { scene.see("m", index, east, 0.0, 20.8) }
+    if rng.below(3) > 0 and east.abs() > 2.0 { scene.see("f", index, 0.0, 0.0, 20.7) }
+    if rng.below(3) > 0 { scene.see("g", index, 0.0, 40.0, 20.7) }
+  }
+
+  mover = scene.alerts.map(alert => alert.name).filter(name => name.starts_with("m"))
+  expect scene.candidates().has(mover.join(" "))
+}
