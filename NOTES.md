@@ -36,6 +36,7 @@
 - A flare starts a new episode where, strictly between two consecutive detections, there's an absence for each in its own band. The earlier is judged at the brightest that its episode has been so far in that band, and the later at its own magnitude. Detections at one time are in the order of their exposures' ids. An episode may have just one detection.
 - An exposure at the very time of a detection doesn't bound that detection's episode.
 - A track is only looked for from two of its detections that have at most one exposure between them that should have shown it, and that are no further apart than `--max-speed` and their errors allow. Parallax gets no allowance there, so a long, sharp track with absences can be missed within an arcsecond an hour or so of the limit. The search gives a line up once it has more absences than detections, judged at its faintest so far.
+- Nor is a track looked for from two detections if either belongs to a still source or a line of eight or more that was seen twice between them.
 - For two detections in unrelated bands, the exposures that count in that way are those comparable with the first that come after it, and those comparable with the second that come before it. Such a pair's line is given up if it has two absences before it meets any alert in its own bands that isn't doubtful.
 - A line that's seen in unrelated bands and has too many absences is tried again without the band, or the bands in `--colors`, whose absences most outweigh their detections. Its alerts in those bands are then left to other objects, or as singles.
 - No track is looked for from an alert so vague that chance would put another of its exposure's alerts within its error.

@@ -84,7 +84,7 @@ Artifacts round a bright star come back in picture after picture, and can be lin
 - A new **episode** starts where the source was gone: between two detections, there's an absence for the later one, and one for the earlier episode at its brightest so far. So an episode that fades to the limit is still told from the next, though when it had faded by may be unknown. One that flickers at the limit can have short episodes in its tail.
 - A **flare** has detections from at least two different times. If its first and last are less than 300 seconds apart, it also needs absences that split it into episodes, or one for any of its detections, in that detection's band, that's earlier than all of them or later than all. Bounds are judged at its first and last detections, so if those are faint, both may still be unknown. Detections that fail this may join a track, and are otherwise singles. So a real, brief flare with no absence is left as singles. A mover that's too slow to show its motion can still be called a flare, as an asteroid in two quick snaps is if a later exposure finds their place empty. That exposure may be the very next snap, if its alert lies just too far off to match.
 
-In simulations, 10,000 alerts in 30 exposures of a square degree take a second or two, and 50,000 take about two minutes. So does a night of 3,000 exposures with no stray alerts. Faint strays in many exposures are the worst case: 5,000 in 500 exposures take half a minute, and a night twice as long takes eight times that. A lower `--max-speed` is quicker.
+In simulations, 10,000 alerts in 30 exposures of a square degree take a second or two, and 50,000 take about half a minute. A few dozen sources in 3,000 exposures with no stray alerts take 5 to 20 seconds, even if they're faint or fading. Faint strays in many exposures are the worst case: 5,000 in 500 exposures take half a minute, and a night twice as long takes eight times that. A lower `--max-speed` is quicker, though a mover that's over it may still take as long as a track.
 
 A night with bands takes about as long if `--colors` lists them. Without it, two or three bands take up to about one and a half times as long, and six about twice. Unrelated bands that are each used only once or twice are the exception, since hardly any exposure can then rule a line out: six bands in 12 exposures take up to four times as long, and 30 in 30 take 14 seconds in place of a fifth of one. Hundreds of such bands are impractical without `--colors`.
 

@@ -4,7 +4,7 @@ import ./evidence { Spot, could_show, strip }
 import ./flare
 import ./group { Group }
 import ./growth { grow, is_refuted_at_once }
-import ./night { Detection, Image, are_trusted, match_sigmas }
+import ./night { Detection, Image, Night, are_trusted, match_sigmas }
 import ./object { Judge, Object }
 import ./track
 
@@ -13,12 +13,14 @@ pub fn candidates(judge: Judge, pool: [Detection]) -> List<Object> {
   proved require judge.night.has_all(pool), are_trusted(pool)
   claim judge.vouches_for(result)
 
-  var found = flares(judge, pool) + tracks(judge, pool)
+  var sources = Sources.new(judge.night)
+  var found = flares(judge, pool, edit sources)
+  found += tracks(judge, pool, edit sources)
   found.sort_by(candidate => -candidate.score)
   found
 }
 
-fn flares(judge: Judge, pool: [Detection]) -> List<Object> {
+fn flares(judge: Judge, pool: [Detection], edit sources: Sources) -> List<Object> {
   proved require judge.night.has_all(pool), are_trusted(pool)
   claim judge.vouches_for(result)
 
@@ -32,6 +34,7 @@ fn flares(judge: Judge, pool: [Detection]) -> List<Object> {
       continue
     }
 
+    sources.record(group)
     for detection in group.detections { is_used[detection.id] = true }
   }
 
@@ -44,7 +47,7 @@ fn is_burst(judge: Judge, group: Group) -> Bool {
   group.size() > track.min_detections and flare.is_brief(judge.night, group.detections)
 }
 
-fn tracks(judge: Judge, pool: [Detection]) -> List<Object> {
+fn tracks(judge: Judge, pool: [Detection], edit sources: Sources) -> List<Object> {
   proved require judge.night.has_all(pool), are_trusted(pool)
   claim judge.vouches_for(result)
 
@@ -54,6 +57,7 @@ fn tracks(judge: Judge, pool: [Detection]) -> List<Object> {
   for first in pool {
     if judge.is_vague(first) { continue }
     for index in first.exposure + 1..images.size {
+      if index > sources.latest_partner[first.id] { break }
       image = images[index]
       proof night.image_is_from_night(judge.night, index)
       if image.hours == first.hours { continue }
@@ -64,13 +68,16 @@ fn tracks(judge: Judge, pool: [Detection]) -> List<Object> {
         // One vague alert widens the strip, and mustn't make a pair of everything else in it.
         reach = travel + match_sigmas * (first.error + second.error)
         if (second.position - first.position).length_squared() > reach * reach { continue }
+        if first.exposure < sources.earliest_partner[second.id] { continue }
         if not is_seed(judge, witnesses, first, second) or lines.joins(first, second) { continue }
 
         seed = Group.of([first, second])
         if families.members.size > 1 and is_refuted_at_once(judge, seed) { continue }
         group = grow(judge, :steady, seed, _ => true)
         lines.record(group)
-        if judge.assess(:steady, group) is some(moving) { found.push(moving) }
+        moving = judge.assess(:steady, group) else continue
+        sources.record(group)
+        found.push(moving)
       }
     }
   }
@@ -150,6 +157,31 @@ fn Families.witnesses(self, images: [Image], first: Size, second: Size) -> Witne
   Witnesses {
     of_first: own[@ranks[first] + 1..],
     of_second: @members[images[second].band.family][..@ranks[second]],
+  }
+}
+
+// So many detections at one place, or on one track, are no coincidence.
+const min_source_detections = 8
+
+// No exposure rules out a pair that's too faint for an absence, so a line would be grown from each
+// detection of one faint source to each of the next. But a pair isn't needed if either one's own
+// source was seen twice in between: if that source moves, it has closer pairs to be found from. So
+// these are the first and last exposures that each detection may be paired with, by its id.
+type Sources { earliest_partner: List<Size>, latest_partner: List<Size> }
+
+fn Sources.new(night: Night) -> Sources {
+  Sources {
+    earliest_partner: List.filled(night.detections.size, 0),
+    latest_partner: List.filled(night.detections.size, night.images.size),
+  }
+}
+
+fn Sources.record(edit self, group: Group) {
+  if group.size() < min_source_detections { return }
+  for at in 2..group.size() {
+    (earlier, later) = (group.detections[at - 2], group.detections[at])
+    @latest_partner[earlier.id] = min(@latest_partner[earlier.id], later.exposure)
+    @earliest_partner[later.id] = max(@earliest_partner[later.id], earlier.exposure)
   }
 }
 
