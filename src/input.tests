@@ -194,3 +194,8 @@ test "a minimum needs just one reliability column, even with no alerts" {
 
   expect read_alerts(twice).is_empty()
 }
+
+test "an entry with more than one = is refused, whatever lies between them" {
+  entry = "g={each("", "0.6", "0.6;r", "0.6 r", "0.6:r=0:i")}=0"
+  expect read_colors("{each("", "u=2.1,")}{entry}{each("", ",z=1")}") fails BadColors { .. }
+}

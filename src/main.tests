@@ -803,6 +803,7 @@ test "bad colors are refused by name, and so are colors with no band column" wit
     (list, problem) = each(
       ("g=0.6,r=0,g=0.5", "gives the band g twice"),
       ("g=0.6,r", "must be like u=2.1,g=0.6,r=0"),
+      ("g=0.6;r=0", "must be like u=2.1,g=0.6,r=0"),
       ("g=0.6,z=11", "must give z a number from -10 to 10"),
     )
     outcome = run_with_bands(
