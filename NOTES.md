@@ -20,7 +20,7 @@
 ## Other rules
 - With no `band` column, all of a night's magnitudes are compared as one band.
 - Two bands are comparable if they're the same, or both are in `--colors`. Colors never apply to a flare, and reported magnitudes are never converted.
-- In `--colors`, spaces around a band or a value are ignored, and a band's name runs up to the last `=`. A band whose name has a comma can't be given a color.
+- In `--colors`, spaces around a band or a value are ignored, and an entry with more than one `=` is refused. A band whose name has a comma or an `=` can't be given a color.
 - An alert has no sign. Its magnitude is that of its difference from the reference picture.
 - Any alert at the spot, however faint or doubtful, rules out an absence.
 - A doubtful alert is checked like any other, and counts toward the middle of the alerts. Apart from that and from absences, the others are linked and scored as if it weren't in the file.

@@ -96,7 +96,7 @@ A night with bands takes about as long if `--colors` lists them. Without it, two
 - With bands, repeat flares are harder to tell apart, since a split needs an absence in the band of the detection on each side. Two flares with only another band's exposures between them come out as one episode.
 - A flare's score takes its color for a change of brightness, so in a crowded field, one that's seen just twice is more often left as singles.
 - Without `--colors`, any three alerts in a line in three unrelated bands can make a track, and fewer exposures can refute one. In simulations with several hundred stray alerts in each exposure, expect 0.1 to 0.6 false objects a night if each band is used at least twice, much as in one band. Six bands that are used once each gave 1.3, against 0.15 in one band and under 0.1 with `--colors`. A night of 30 bands, once each, gave 8.
-- One list of colors serves for all asteroids, and a difference from it counts as tumbling. A wrong color can lose tracks, so leave out a band whose color you don't know. A band whose name has a comma can't be listed.
+- One list of colors serves for all asteroids, and a difference from it counts as tumbling. A wrong color can lose tracks, so leave out a band whose color you don't know. A band whose name has a comma or an `=` can't be listed.
 - An alert has no sign, so a dimming is read as a brightening of the same size.
 - Any alert at the spot, however faint or doubtful, rules out an absence. That exposure then can't refute a track or bound a flare there.
 - Motion is judged on a flat map around the middle of the alerts, which stretches speeds by up to 3% and bends fast tracks. So very fast near-Earth objects, far from that middle, may be missed whatever `--max-speed` is: a steady 3,000 arcseconds an hour that's followed for 4 hours is lost at 2 degrees out.

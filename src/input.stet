@@ -67,7 +67,7 @@ pub data BadColors { message: Text }
 pub fn read_colors(text: Str) -> Colors {
   var colors: Colors = Map()
   for entry in text.split(',') {
-    (before, some(value)) = entry.cut_last('=')
+    [before, value] = entry.split('=').list()
       else fail BadColors { message: "must be like u=2.1,g=0.6,r=0" }
     band = before.trim()
     if band.is_empty() { fail BadColors { message: "has a blank band" } }

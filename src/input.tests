@@ -133,8 +133,8 @@ test "a table of the wrong shape is refused" {
 }
 
 test "colors are trimmed, rounded to thousandths, and run from -10 to 10" {
-  expect read_colors("r=-10, R = +10 ,H alpha=0.1236,z=1=1e-4")
-    == Map.of_pairs([("r", -10), ("R", 10), ("H alpha", 0.124), ("z=1", 0)])
+  expect read_colors("r=-10, R = +10 ,H alpha=0.1236,z=1e-4")
+    == Map.of_pairs([("r", -10), ("R", 10), ("H alpha", 0.124), ("z", 0)])
 }
 
 test "a malformed list of colors is refused" {
