@@ -1,7 +1,7 @@
 # Notes
 
 ## Open questions
-- Should a doubtful alert at an object's spot still rule out an absence there? For now it does. The ticket for `--min-reliability` has the other alerts linked "as if it weren't in the file", but by rule 4 an absence "showed nothing there". A real source that's rated low once would otherwise get a false onset bound, or have its track refuted. So that exposure doesn't bound, split or back a flare, and a track is hidden in it and not absent. If the owner wants it to count as empty, rule 4 has to change.
+None.
 
 ## Rules that must always hold
 1. Every detection is reported once, with its own band and magnitude: in one object, or as a single.
@@ -10,7 +10,7 @@
 4. An absence counts only if that exposure covered the spot, was sensitive enough, and showed nothing there, not even a doubtful alert.
 5. A flare's onset lies between the last absence that counts and the episode's first detection. Each band that the episode was seen in offers its last absence before it was first seen there, which counts if it's earlier than the whole episode. With no such absence, the bound is left open and never guessed.
 6. The answer doesn't depend on the order of the rows, or on an empty exposure that couldn't have seen anything.
-7. Nothing is called a flare from one instant alone, or from under five minutes with no absence to back it.
+7. Nothing is called a flare from one instant alone, or from under five minutes with no absence to back it. Absences that split it will do, and so will one for any of its detections, in that detection's band, that's earlier than all of them or later than all.
 8. An empty exposure never counts against an object whose brightness in that band is unknown: for a flare, any band that its episode wasn't seen in, and for a track, any that's comparable with none of its detections.
 9. No bound reaches over another episode. A fading is judged at an episode's last detection in each band, and an offer counts only if it's earlier than the next episode's first detection. With none, the bound is unknown.
 10. A night that's all in one band gives the same objects, scores and bounds as it does with no `band` column.
@@ -22,7 +22,7 @@
 - Two bands are comparable if they're the same, or both are in `--colors`. Colors never apply to a flare, and reported magnitudes are never converted.
 - In `--colors`, spaces around a band or a value are ignored, and an entry with more than one `=` is refused. A band whose name has a comma or an `=` can't be given a color.
 - An alert has no sign. Its magnitude is that of its difference from the reference picture.
-- Any alert at the spot, however faint or doubtful, rules out an absence.
+- Any alert at the spot, however faint or doubtful, rules out an absence. That exposure doesn't bound, split or back a flare, and a track is hidden in it and not absent.
 - A doubtful alert is checked like any other, and counts toward the middle of the alerts. Apart from that and from absences, the others are linked and scored as if it weren't in the file.
 - Reliabilities aren't rounded before they're compared. Even `--min-reliability 0` needs the column, and checks its cells.
 - Motion is judged on a flat map around the middle of the alerts. Very fast near-Earth objects, far from that middle, may be missed.

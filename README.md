@@ -97,6 +97,7 @@ A night with bands takes about as long if `--colors` lists them. Without it, two
 - A flare's score takes its color for a change of brightness, so in a crowded field, one that's seen just twice is more often left as singles.
 - Without `--colors`, any three alerts in a line in three unrelated bands can make a track, and fewer exposures can refute one. In simulations with several hundred stray alerts in each exposure, expect 0.1 to 0.6 false objects a night if each band is used at least twice, much as in one band. Six bands that are used once each gave 1.3, against 0.15 in one band and under 0.1 with `--colors`. A night of 30 bands, once each, gave 8.
 - One list of colors serves for all asteroids, and a difference from it counts as tumbling. A wrong color can lose tracks, so leave out a band whose color you don't know. A band whose name has a comma or an `=` can't be listed.
+- On a night with a long gap, an asteroid on one side of it can be joined to a nearby flare on the other, as a false track.
 - An alert has no sign, so a dimming is read as a brightening of the same size.
 - Any alert at the spot, however faint or doubtful, rules out an absence. That exposure then can't refute a track or bound a flare there.
 - Motion is judged on a flat map around the middle of the alerts, which stretches speeds by up to 3% and bends fast tracks. So very fast near-Earth objects, far from that middle, may be missed whatever `--max-speed` is: a steady 3,000 arcseconds an hour that's followed for 4 hours is lost at 2 degrees out.
@@ -140,4 +141,6 @@ What these don't say:
 - That the other alerts are linked and scored as if the doubtful ones weren't there, apart from absences, and that reliabilities change nothing if no alert is doubtful. test/artifacts.py tries this on simulated nights.
 - That a night all in one band gives the same objects, scores and bounds as it does with no `band` column.
 - That the right objects are found. The search is a heuristic, and the scores are approximate. Drawn asteroids and flares, each alone on an uneven schedule, have to come out whole. A lone source in four exposures has to be a flare just when the rule above allows it. The search has to find every pattern of sightings in six exposures that makes an acceptable track, in any mix of unrelated bands, and noisy tracks that are just under any `--max-speed`. test/survey.py and slow/large.py compare its answers with simulated nights, and it hasn't been run on real survey data.
+- That a mover over `--max-speed` is left as singles, and that quick snaps give few false tracks. Both are tried on drawn nights.
+- How long a run takes. test/faint.py compares nights of a few faint, fading or moving sources with a bright one.
 - That a run ends, and doesn't crash. The ranges of magnitudes, colors, position errors and options, on which the proofs rely, are checked at run time as they're read.
