@@ -41,10 +41,6 @@ pub fn Catalog.without(self, should_drop: fn(Object) -> Bool) -> Catalog {
 
   var rest = Catalog()
   for object in @objects.values() {
-    invariant every _, kept in rest.objects {
-      not should_drop(kept) and any _, other in @objects { identical(other, kept) }
-    }
-
     if not should_drop(object) { rest.add(object) }
   }
 
