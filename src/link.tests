@@ -192,7 +192,11 @@ fn Scene.set_errors(edit self, error: F64) {
 
 // Whether all of the night's alerts make one object of this kind.
 fn Scene.is_one(self, kind: Str, settings: Settings = Settings {}) -> Bool {
-  @linked(settings) == ["{kind} {@alerts.map(alert => alert.name).join(" ")}"]
+  [line] = @linked(settings) else return false
+  (found, some(members)) = line.cut(' ') else return false
+  found == kind
+    and members.words().map(name => Text(name)).sorted()
+      == @alerts.map(alert => alert.name).sorted()
 }
 
 test "a track keeps a detection that comes hours after the rest" {
@@ -259,6 +263,10 @@ fn draw_asteroid(seed: Int) -> Scene {
 
 test "a lone main-belt asteroid is one whole track, on any schedule and however sharp" (seed: u32) {
   expect draw_asteroid(seed).is_one("track")
+}
+
+test "so is one that's seen in several exposures at one time" {
+  expect draw_asteroid(2_418_223_982).is_one("track")
 }
 
 // Whether the alerts are one whole track under a top speed that's just over their fitted speed, as
