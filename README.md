@@ -89,7 +89,7 @@ In simulations, 10,000 alerts in 30 exposures of a square degree take a second o
 A night with bands takes about as long if `--colors` lists them. Without it, two or three bands take up to about one and a half times as long, and six about twice. Unrelated bands that are each used only once or twice are the exception, since hardly any exposure can then rule a line out: six bands in 12 exposures take up to four times as long, and 30 in 30 take 14 seconds in place of a fifth of one. Hundreds of such bands are impractical without `--colors`.
 
 ## Limits
-- **A track that's seen in just two visits** has to have no absence, and every detection has to be at least the margin brighter than its own exposure's limit. A visit here is a run of detections that spans under 2 minutes and shows no motion by itself, and the two are at least 5 minutes apart. A line joins any two places, so a flare's two snaps and a stray would otherwise make a track. The price is that an asteroid in just two visits is lost if it's faint or has an absence, and its snaps are then singles, or flares if an absence backs them. Two bright, still sources can also still be joined if no other exposure could refute the line, as on a night of only two visits. In simulations of six visits in paired snaps, with 100 flares and 20 strays an exposure, this cut false tracks from about 12 a night to under 0.1, and lost no asteroid that was seen in three visits.
+- **A track that's seen in just two visits** has to have no absence, and every detection has to be at least the margin brighter than its own exposure's limit. A visit here is a run of detections that spans under 2 minutes, and the two are at least 5 minutes apart. The rule doesn't apply if the motion shows within the visits themselves, at 5 standard deviations in all. A line joins any two places, so a flare's two snaps and a stray would otherwise make a track. The price is that an asteroid in just two visits is lost if it's faint or has an absence, and its snaps are then singles, or flares if an absence backs them. Two bright, still sources can also still be joined if no other exposure could refute the line, as on a night of only two visits. In simulations of six visits in paired snaps, with 100 flares and 20 strays an exposure, this cut false tracks from about 12 a night to under 0.1, and lost no asteroid that was seen in three visits.
 - With no `band` column, all of a night's magnitudes are compared as one band.
 - With bands, an onset bound says only that the flare was below the stated limit in that one band. It may already have been bright in another, so the onset can be earlier than the bound. The same goes for a fading. A flare with no absence in any band that it was seen in has no bound, however deep the others are.
 - A repeat flare is merged with the episode before it if it's first caught within the margin of the limit, since no absence counts for that detection.
@@ -119,7 +119,7 @@ Absences:
 
 Tracks:
 - A track has detections from at least three different times, and at least two detections for each absence. Its fitted speed on the map isn't over `--max-speed`.
-- One that's seen in just two visits has no absence, and no detection within the margin of its exposure's limit.
+- One that's seen in just two visits, as [Limits](#limits) defines them, has no absence, and no detection within the margin of its exposure's limit.
 - It lists all the exposures that it's absent or hidden in, and no others. Each is judged on the track's fitted path, at its faintest comparable detection, converted to that exposure's band. An exposure that's comparable with none of its detections is never listed.
 
 Flares:

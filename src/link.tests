@@ -505,6 +505,11 @@ test "a mover that's over any top speed is nothing but singles" (seed: u32) {
   expect scene.is_one("single", Settings { max_speed: speed * [0.05, 0.7][seed % 2] })
 }
 
+test "so is one in two short blocks, though all of each block's alerts match one place" {
+  (scene, speed) = draw_creeper(566_272)
+  expect scene.is_one("single", Settings { max_speed: speed * 0.05 })
+}
+
 test "a mover that's too fast leaves a flare and a track that it crosses their detections" {
   var scene = Scene.in_snaps(1, 40, 10s)
   for index in 0..40 {

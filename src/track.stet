@@ -71,8 +71,7 @@ spec fn are_two_visits(night: Night, detections: [Detection]) -> Bool {
     night.time(detections[at - 1]) - night.time(detections[0]) < 120s
       and night.time(detections[at]) - night.time(detections[at - 1]) >= 300s
       and night.time(detections[detections.size - 1]) - night.time(detections[at]) < 120s
-      and stays_put(detections[..at])
-      and stays_put(detections[at..])
+      and sigmas_of_motion(detections[..at]).hypot(sigmas_of_motion(detections[at..])) < 5.0
   }
 }
 
@@ -168,15 +167,17 @@ pub fn Track.of(night: Night, group: Group, margin: Margin) -> Track? {
   Track { group, fit, brightness, absences, blends }
 }
 
-// Whether the detections come from just two visits, and show no motion within either.
+// Whether the detections come from just two visits, and show no motion within them.
 pub fn is_seen_in_two_visits(night: Night, detections: [Detection]) -> Bool {
   proved require night.has_all(detections)
   claim result == are_two_visits(night, detections)
 
   for at in 1..detections.size {
+    (earlier, later) = (detections[..at], detections[at..])
     if night.time(detections[at]) - night.time(detections[at - 1]) >= min_visit_gap
-        and is_one_visit(night, detections[..at])
-        and is_one_visit(night, detections[at..]) {
+        and night.span(earlier) < max_visit_span
+        and night.span(later) < max_visit_span
+        and sigmas_of_motion(earlier).hypot(sigmas_of_motion(later)) < min_speed_sigmas {
       return true
     }
   }
@@ -184,13 +185,10 @@ pub fn is_seen_in_two_visits(night: Night, detections: [Detection]) -> Bool {
   false
 }
 
-fn is_one_visit(night: Night, detections: [Detection]) -> Bool {
-  night.span(detections) < max_visit_span and stays_put(detections)
-}
-
-fn stays_put(detections: [Detection]) -> Bool {
-  place = Fit.of(:still, detections)
-  detections.all(seen => place.passes_through(seen))
+// One instant shows none.
+fn sigmas_of_motion(detections: [Detection]) -> F64 {
+  fit = Fit.of(:steady, detections)
+  if fit.is_determined() { fit.speed_sigmas() } else { 0.0 }
 }
 
 // The absences, and the blends.

@@ -185,9 +185,11 @@ test "two visits each last under two minutes, are five apart, and show no motion
     (120s, 5m, 119s, 20.0, false),
     (119s, 5m, 120s, 20.0, false),
     (119s, 299s, 119s, 20.0, false),
-    (60s, 5m, 1s, 95.0, true),
-    (60s, 5m, 1s, 97.0, false),
-    (1s, 5m, 60s, 97.0, false),
+    (60s, 5m, 1s, 84.0, true),
+    (60s, 5m, 1s, 85.0, false),
+    (1s, 5m, 60s, 85.0, false),
+    (60s, 5m, 60s, 59.0, true),
+    (60s, 5m, 60s, 61.0, false),
   )
   var scene = seen_at([0s, first, first + gap, first + gap + second], speed)
   scene.exposures[4].limit = 21
