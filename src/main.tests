@@ -9,7 +9,7 @@ import ./scenes { Scene }
 import ./skies { Sky }
 
 // The second exposure is shallow.
-const exposures = """
+const sample_exposures = """
   id,time,ra,dec,width,height,limit_mag
   e0,2027-01-08T01:00:00Z,150,0,1,1,21
   e1,2027-01-08T02:00:00Z,150,0,1,1,18.2
@@ -18,7 +18,7 @@ const exposures = """
   e4,2027-01-08T05:00:00Z,150,0,1,1,21
   """
 
-const alerts = """
+const sample_alerts = """
   id,exposure,ra,dec,mag
   m0,e0,150.00,0,19
   m2,e2,149.98,0,19
@@ -29,8 +29,17 @@ const alerts = """
   s3,e3,149.8,-0.2,20
   """
 
+// The machine starts with the samples in e.csv and a.csv.
 fn with_tool(scene: fn()) {
-  scenarios.run(main, autostart: false, files: [("e.csv", exposures), ("a.csv", alerts)], scene)
+  samples = [("e.csv", sample_exposures.bytes), ("a.csv", sample_alerts.bytes)]
+  scenarios.run(main, autostart: false, files: samples, scene)
+}
+
+// Runs the tool on these two tables, which it saves as e.csv and a.csv.
+fn run_night(exposures: [u8], alerts: [u8], options: Str = "") -> CommandResult {
+  write_file("e.csv", exposures)
+  write_file("a.csv", alerts)
+  run_command("e.csv a.csv {options}".trim())
 }
 
 fn report_for(options: Str) -> Report {
@@ -104,9 +113,8 @@ const example_report: [u8] = embed "../example/report.txt"
 
 test "the example night is reported as text" with scenarios {
   with_tool(() => {
-    write_file("e.csv", example_exposures)
-    write_file("a.csv", example_alerts)
-    expect run_command("e.csv a.csv") == CommandResult { stdout: example_report.utf8_lossy() }
+    expect run_night(example_exposures, example_alerts)
+      == CommandResult { stdout: example_report.utf8_lossy() }
   })
 }
 
@@ -117,9 +125,7 @@ const banded_report: [u8] = embed "../example/bands/report.txt"
 test "the example night with bands is reported as text, and the help gives its colors"
     with scenarios {
   with_tool(() => {
-    write_file("e.csv", banded_exposures)
-    write_file("a.csv", banded_alerts)
-    expect run_command("e.csv a.csv --colors u=2.1,g=0.6,r=0")
+    expect run_night(banded_exposures, banded_alerts, "--colors u=2.1,g=0.6,r=0")
       == CommandResult { stdout: banded_report.utf8_lossy() }
     expect run_command("--help").stdout.contains("u=2.1,g=0.6,r=0")
   })
@@ -127,32 +133,30 @@ test "the example night with bands is reported as text, and the help gives its c
 
 test "the text names a track's absences and numbers a flare's episodes" with scenarios {
   with_tool(() => {
-    write_file("a.csv", "{alerts}\ng0,e0,150.2,0.2,18\ng3,e3,150.2,0.2,18")
-    text = run_command("e.csv a.csv").stdout
+    alerts = "{sample_alerts}\ng0,e0,150.2,0.2,18\ng3,e3,150.2,0.2,18"
+    text = run_night(sample_exposures, alerts).stdout
     expect text.contains("  absent in    e4\n")
     expect text.contains("  episode 2 of 2\n  onset after  2027-01-08T03:00:00.000Z, when e2 saw")
   })
-}
-
-// Runs the tool on these rows. An alert's last column is its pos_err.
-fn run_on(exposure_rows: [Str], alert_rows: [Str]) -> CommandResult {
-  write_file("e.csv", "id,time,ra,dec,width,height,limit_mag\n{exposure_rows.join("\n")}\n")
-  write_file("a.csv", "id,exposure,ra,dec,mag,pos_err\n{alert_rows.join("\n")}\n")
-  run_command("e.csv a.csv")
 }
 
 fn printed(text: Str) -> CommandResult { CommandResult { stdout: "{text}\n" } }
 
 test "an asteroid that two exposures catch at one instant isn't a flare" with scenarios {
   with_tool(() => {
-    outcome = run_on(
-      [
-        "e1,2027-01-08T03:00:00Z,149.9,0.0,0.3,0.3,21",
-        "e2,2027-01-08T03:00:00Z,150.1,0.0,0.3,0.3,21",
-        "e3,2027-01-08T03:15:00Z,149.9,0.0,0.3,0.3,21",
-      ],
-      ["a1,e1,150.0,0.01,18.0,0.2", "a2,e2,150.0,0.01,18.0,0.2", "a3,e3,150.0025,0.01,18.0,0.2"],
-    )
+    exposures = """
+      id,time,ra,dec,width,height,limit_mag
+      e1,2027-01-08T03:00:00Z,149.9,0.0,0.3,0.3,21
+      e2,2027-01-08T03:00:00Z,150.1,0.0,0.3,0.3,21
+      e3,2027-01-08T03:15:00Z,149.9,0.0,0.3,0.3,21
+      """
+    alerts = """
+      id,exposure,ra,dec,mag,pos_err
+      a1,e1,150.0,0.01,18.0,0.2
+      a2,e2,150.0,0.01,18.0,0.2
+      a3,e3,150.0025,0.01,18.0,0.2
+      """
+    outcome = run_night(exposures, alerts)
     expected = """
       0 tracks, 0 flares and 3 single detections
 
@@ -167,14 +171,18 @@ test "an asteroid that two exposures catch at one instant isn't a flare" with sc
 
 // Two snaps of one place, 30 seconds apart, and a later exposure that points to this RA.
 fn run_snaps(later_ra: F64) -> CommandResult {
-  run_on(
-    [
-      "e1,2027-01-08T03:00:00Z,150.0,0.0,0.3,0.3,21",
-      "e2,2027-01-08T03:00:30Z,150.0,0.0,0.3,0.3,21",
-      "e3,2027-01-08T03:20:00Z,{later_ra},0.0,0.3,0.3,21",
-    ],
-    ["a1,e1,150.0,0.01,18.0,0.2", "a2,e2,150.00008,0.01,18.0,0.2"],
-  )
+  exposures = """
+    id,time,ra,dec,width,height,limit_mag
+    e1,2027-01-08T03:00:00Z,150.0,0.0,0.3,0.3,21
+    e2,2027-01-08T03:00:30Z,150.0,0.0,0.3,0.3,21
+    e3,2027-01-08T03:20:00Z,{later_ra},0.0,0.3,0.3,21
+    """
+  alerts = """
+    id,exposure,ra,dec,mag,pos_err
+    a1,e1,150.0,0.01,18.0,0.2
+    a2,e2,150.00008,0.01,18.0,0.2
+    """
+  run_night(exposures, alerts)
 }
 
 test "two snaps are singles if no other exposure covers their place" with scenarios {
@@ -206,14 +214,18 @@ test "two snaps are a flare if an absence backs them" with scenarios {
 
 // One place is seen at 03:00 and at this time. The last exposure is too shallow to be an absence.
 fn run_pair(second_time: Str) -> CommandResult {
-  run_on(
-    [
-      "e1,2027-01-08T03:00:00Z,150.0,0.0,0.3,0.3,21",
-      "e2,2027-01-08T{second_time}Z,150.0,0.0,0.3,0.3,21",
-      "e3,2027-01-08T03:20:00Z,150.0,0.0,0.3,0.3,18.4",
-    ],
-    ["a1,e1,150.0,0.01,18.0,0.2", "a2,e2,150.0,0.01,18.0,0.2"],
-  )
+  exposures = """
+    id,time,ra,dec,width,height,limit_mag
+    e1,2027-01-08T03:00:00Z,150.0,0.0,0.3,0.3,21
+    e2,2027-01-08T{second_time}Z,150.0,0.0,0.3,0.3,21
+    e3,2027-01-08T03:20:00Z,150.0,0.0,0.3,0.3,18.4
+    """
+  alerts = """
+    id,exposure,ra,dec,mag,pos_err
+    a1,e1,150.0,0.01,18.0,0.2
+    a2,e2,150.0,0.01,18.0,0.2
+    """
+  run_night(exposures, alerts)
 }
 
 test "with no absence, a pair that's 299 seconds apart is singles" with scenarios {
@@ -245,20 +257,21 @@ test "a pair that's 300 seconds apart is a flare, and needs no absence" with sce
 
 test "a track just under the top speed is found, though each of its steps is over" with scenarios {
   with_tool(() => {
-    outcome = run_on(
-      [
-        "e1,2027-01-08T03:00:00Z,150.0,0.0,0.3,0.3,21",
-        "e2,2027-01-08T03:01:00Z,150.0,0.0,0.3,0.3,21",
-        "e3,2027-01-08T03:02:00Z,150.0,0.0,0.3,0.3,21",
-        "e4,2027-01-08T03:03:00Z,150.0,0.0,0.3,0.3,21",
-      ],
-      [
-        "a1,e1,150.0,0.01,18.0,0.3",
-        "a2,e2,150.00138,0.01025,18.0,0.3",
-        "a3,e3,150.00278,0.01025,18.0,0.3",
-        "a4,e4,150.00415,0.01,18.0,0.3",
-      ],
-    )
+    exposures = """
+      id,time,ra,dec,width,height,limit_mag
+      e1,2027-01-08T03:00:00Z,150.0,0.0,0.3,0.3,21
+      e2,2027-01-08T03:01:00Z,150.0,0.0,0.3,0.3,21
+      e3,2027-01-08T03:02:00Z,150.0,0.0,0.3,0.3,21
+      e4,2027-01-08T03:03:00Z,150.0,0.0,0.3,0.3,21
+      """
+    alerts = """
+      id,exposure,ra,dec,mag,pos_err
+      a1,e1,150.0,0.01,18.0,0.3
+      a2,e2,150.00138,0.01025,18.0,0.3
+      a3,e3,150.00278,0.01025,18.0,0.3
+      a4,e4,150.00415,0.01,18.0,0.3
+      """
+    outcome = run_night(exposures, alerts)
     expected = """
       1 track, 0 flares and 0 single detections
 
@@ -274,15 +287,15 @@ test "a track just under the top speed is found, though each of its steps is ove
 
 test "a night with no alerts is reported as empty" with scenarios {
   with_tool(() => {
-    write_file("a.csv", "id,exposure,ra,dec,mag\n")
-    expect run_command("e.csv a.csv").stdout == "0 tracks, 0 flares and 0 single detections\n"
+    expect run_night(sample_exposures, "id,exposure,ra,dec,mag\n").stdout
+      == "0 tracks, 0 flares and 0 single detections\n"
   })
 }
 
 test "an id can't send escapes to the terminal" with scenarios {
   with_tool(() => {
-    write_file("a.csv", alerts.replace("3,e3", "\u{1b}[2J,e3"))
-    expect run_command("e.csv a.csv").stdout.count("\u{fffd}[2J") == 3
+    alerts = sample_alerts.replace("3,e3", "\u{1b}[2J,e3")
+    expect run_night(sample_exposures, alerts).stdout.count("\u{fffd}[2J") == 3
   })
 }
 
@@ -294,24 +307,28 @@ test "bad input is refused, with where and why" with scenarios {
   with_tool(() => {
     expect run_command("e.csv x") == refusal("x: no such file or folder")
     expect run_command("a.csv e.csv") == refusal("a.csv: line 1: the column time is missing")
-    write_file("a.csv", "{alerts}\nx,e0,150,0,bright")
-    expect run_command("e.csv a.csv")
+    expect run_night(sample_exposures, "{sample_alerts}\nx,e0,150,0,bright")
       == refusal("a.csv: line 9: mag must be a number from -30 to 40")
-    write_file("a.csv", "{alerts}\nx,e9,150,0,18")
-    expect run_command("e.csv a.csv") == refusal("alert x is from the unknown exposure e9")
+    expect run_night(sample_exposures, "{sample_alerts}\nx,e9,150,0,18")
+      == refusal("alert x is from the unknown exposure e9")
   })
 }
 
 // A flare appears after a deep exposure whose only alert is 8 arcminutes away, and has this error.
 fn run_with_far_alert(error: Str) -> CommandResult {
-  run_on(
-    [
-      "e1,2027-01-08T03:00:00Z,150.0,0.0,0.3,0.3,21",
-      "e2,2027-01-08T03:20:00Z,150.0,0.0,0.3,0.3,21",
-      "e3,2027-01-08T03:40:00Z,150.0,0.0,0.3,0.3,21",
-    ],
-    ["a1,e1,150.1,0.1,19.0,{error}", "a2,e2,150.0,0.01,18.0,0.2", "a3,e3,150.0,0.01,18.0,0.2"],
-  )
+  exposures = """
+    id,time,ra,dec,width,height,limit_mag
+    e1,2027-01-08T03:00:00Z,150.0,0.0,0.3,0.3,21
+    e2,2027-01-08T03:20:00Z,150.0,0.0,0.3,0.3,21
+    e3,2027-01-08T03:40:00Z,150.0,0.0,0.3,0.3,21
+    """
+  alerts = """
+    id,exposure,ra,dec,mag,pos_err
+    a1,e1,150.1,0.1,19.0,{error}
+    a2,e2,150.0,0.01,18.0,0.2
+    a3,e3,150.0,0.01,18.0,0.2
+    """
+  run_night(exposures, alerts)
 }
 
 test "a pos_err of 999 is refused, with what to write in its place" with scenarios {
@@ -386,14 +403,13 @@ test "tables that disagree are refused, and nothing is reported" with scenarios 
   )
 
   with_tool(() => {
-    write_file("e.csv", "{exposures}\n{exposure}")
-    write_file("a.csv", "{alerts}\n{alert}")
-    expect run_command("e.csv a.csv") == refusal(message)
+    expect run_night("{sample_exposures}\n{exposure}", "{sample_alerts}\n{alert}")
+      == refusal(message)
   })
 }
 
 test "damaged input doesn't crash or hang the program" (position: u16, new_byte: u8?) {
-  var damaged = copy "{exposures}|{alerts}".bytes
+  var damaged = copy "{sample_exposures}|{sample_alerts}".bytes
   index = Int(position) % damaged.size
   if new_byte is some(byte) { damaged[index] = byte } else { damaged.truncate(index) }
   text = damaged.utf8_lossy()
@@ -413,22 +429,18 @@ test "a reader that goes away ends the tool with 141" with scenarios {
   })
 }
 
-// Runs the tool on these rows. An exposure's last columns are its band and its limit.
-fn run_with_bands(exposure_rows: [Str], alert_rows: [Str], options: Str = "") -> CommandResult {
-  write_file("e.csv", "id,time,ra,dec,width,height,band,limit_mag\n{exposure_rows.join("\n")}\n")
-  write_file("a.csv", "id,exposure,ra,dec,mag,pos_err\n{alert_rows.join("\n")}\n")
-  run_command("e.csv a.csv {options}".trim())
-}
-
 test "a blank band is refused" with scenarios {
   with_tool(() => {
-    outcome = run_with_bands(
-      [
-        "e1,2027-01-08T03:00:00Z,150.0,0.0,0.3,0.3,g,21",
-        "e2,2027-01-08T03:15:00Z,150.0,0.0,0.3,0.3,,21",
-      ],
-      ["a1,e1,150.0,0.01,18.0,0.2"],
-    )
+    exposures = """
+      id,time,ra,dec,width,height,band,limit_mag
+      e1,2027-01-08T03:00:00Z,150.0,0.0,0.3,0.3,g,21
+      e2,2027-01-08T03:15:00Z,150.0,0.0,0.3,0.3,,21
+      """
+    alerts = """
+      id,exposure,ra,dec,mag,pos_err
+      a1,e1,150.0,0.01,18.0,0.2
+      """
+    outcome = run_night(exposures, alerts)
     expect outcome == refusal("e.csv: line 3: band is blank")
   })
 }
@@ -436,14 +448,19 @@ test "a blank band is refused" with scenarios {
 test "a single and a bound name their band, which can't send escapes to the terminal"
     with scenarios {
   with_tool(() => {
-    outcome = run_with_bands(
-      [
-        "e0,61413.0,150,0,1,1,\u{1b}[2J,21",
-        "e1,61413.1,150,0,1,1,\u{1b}[2J,21",
-        "e2,61413.2,150,0,1,1,\u{1b}[2J,21",
-      ],
-      ["f1,e1,150,0,18,0.2", "f2,e2,150,0,18,0.2", "s,e2,150.1,0,19,0.2"],
-    )
+    exposures = """
+      id,time,ra,dec,width,height,band,limit_mag
+      e0,61413.0,150,0,1,1,\u{1b}[2J,21
+      e1,61413.1,150,0,1,1,\u{1b}[2J,21
+      e2,61413.2,150,0,1,1,\u{1b}[2J,21
+      """
+    alerts = """
+      id,exposure,ra,dec,mag,pos_err
+      f1,e1,150,0,18,0.2
+      f2,e2,150,0,18,0.2
+      s,e2,150.1,0,19,0.2
+      """
+    outcome = run_night(exposures, alerts)
     expect outcome.stdout.contains("saw nothing down to magnitude 21 in \u{fffd}[2J\n")
     expect outcome.stdout.contains("Dec  band  magnitude\n")
     expect outcome.stdout.ends_with("0.000000  \u{fffd}[2J     19.000\n")
@@ -463,30 +480,31 @@ test "the JSON of a night with no bands has plain magnitudes, and says nothing o
 
 test "a flare in two bands is split and bounded by each band's own absences" with scenarios {
   with_tool(() => {
-    outcome = run_with_bands(
-      [
-        "e1,2027-01-08T03:00:00Z,150.0,0.0,0.3,0.3,g,21",
-        "e2,2027-01-08T03:10:00Z,150.0,0.0,0.3,0.3,r,19",
-        "e3,2027-01-08T03:20:00Z,150.0,0.0,0.3,0.3,g,21",
-        "e4,2027-01-08T03:30:00Z,150.0,0.0,0.3,0.3,r,21",
-        "e5,2027-01-08T03:40:00Z,150.0,0.0,0.3,0.3,g,21",
-        "e6,2027-01-08T03:50:00Z,150.0,0.0,0.3,0.3,r,21",
-        "e7,2027-01-08T04:00:00Z,150.0,0.0,0.3,0.3,g,21",
-        "e8,2027-01-08T04:10:00Z,150.0,0.0,0.3,0.3,r,21",
-        "e9,2027-01-08T04:20:00Z,150.0,0.0,0.3,0.3,g,21",
-        "e10,2027-01-08T04:30:00Z,150.0,0.0,0.3,0.3,r,21",
-        "e11,2027-01-08T04:40:00Z,150.0,0.0,0.3,0.3,g,21",
-        "e12,2027-01-08T04:50:00Z,150.0,0.0,0.3,0.3,r,21",
-        "e13,2027-01-08T05:00:00Z,150.0,0.0,0.3,0.3,g,21",
-      ],
-      [
-        "a1,e3,150.0,0.01,19.0,0.2",
-        "a2,e4,150.0,0.01,18.4,0.2",
-        "a3,e6,150.0,0.01,19.4,0.2",
-        "a4,e9,150.0,0.01,17.5,0.2",
-        "a5,e11,150.0,0.01,18.5,0.2",
-      ],
-    )
+    exposures = """
+      id,time,ra,dec,width,height,band,limit_mag
+      e1,2027-01-08T03:00:00Z,150.0,0.0,0.3,0.3,g,21
+      e2,2027-01-08T03:10:00Z,150.0,0.0,0.3,0.3,r,19
+      e3,2027-01-08T03:20:00Z,150.0,0.0,0.3,0.3,g,21
+      e4,2027-01-08T03:30:00Z,150.0,0.0,0.3,0.3,r,21
+      e5,2027-01-08T03:40:00Z,150.0,0.0,0.3,0.3,g,21
+      e6,2027-01-08T03:50:00Z,150.0,0.0,0.3,0.3,r,21
+      e7,2027-01-08T04:00:00Z,150.0,0.0,0.3,0.3,g,21
+      e8,2027-01-08T04:10:00Z,150.0,0.0,0.3,0.3,r,21
+      e9,2027-01-08T04:20:00Z,150.0,0.0,0.3,0.3,g,21
+      e10,2027-01-08T04:30:00Z,150.0,0.0,0.3,0.3,r,21
+      e11,2027-01-08T04:40:00Z,150.0,0.0,0.3,0.3,g,21
+      e12,2027-01-08T04:50:00Z,150.0,0.0,0.3,0.3,r,21
+      e13,2027-01-08T05:00:00Z,150.0,0.0,0.3,0.3,g,21
+      """
+    alerts = """
+      id,exposure,ra,dec,mag,pos_err
+      a1,e3,150.0,0.01,19.0,0.2
+      a2,e4,150.0,0.01,18.4,0.2
+      a3,e6,150.0,0.01,19.4,0.2
+      a4,e9,150.0,0.01,17.5,0.2
+      a5,e11,150.0,0.01,18.5,0.2
+      """
+    outcome = run_night(exposures, alerts)
     expected = """
       0 tracks, 1 flare and 0 single detections
 
@@ -513,22 +531,23 @@ test "a flare in two bands is split and bounded by each band's own absences" wit
 
 test "an asteroid's brightness may differ from band to band" with scenarios {
   with_tool(() => {
-    outcome = run_with_bands(
-      [
-        "e1,2027-01-08T03:00:00Z,150.0,0.0,0.3,0.3,u,21",
-        "e2,2027-01-08T03:15:00Z,150.0,0.0,0.3,0.3,r,21",
-        "e3,2027-01-08T03:30:00Z,150.0,0.0,0.3,0.3,u,21",
-        "e4,2027-01-08T03:45:00Z,150.0,0.0,0.3,0.3,z,22",
-        "e5,2027-01-08T04:00:00Z,150.0,0.0,0.3,0.3,r,21",
-        "e6,2027-01-08T04:15:00Z,150.0,0.0,0.3,0.3,u,20.6",
-      ],
-      [
-        "a1,e1,150.0,0.01,20.0,0.2",
-        "a2,e2,150.0025,0.01,18.0,0.2",
-        "a3,e3,150.005,0.01,20.2,0.2",
-        "a4,e5,150.01,0.01,18.0,0.2",
-      ],
-    )
+    exposures = """
+      id,time,ra,dec,width,height,band,limit_mag
+      e1,2027-01-08T03:00:00Z,150.0,0.0,0.3,0.3,u,21
+      e2,2027-01-08T03:15:00Z,150.0,0.0,0.3,0.3,r,21
+      e3,2027-01-08T03:30:00Z,150.0,0.0,0.3,0.3,u,21
+      e4,2027-01-08T03:45:00Z,150.0,0.0,0.3,0.3,z,22
+      e5,2027-01-08T04:00:00Z,150.0,0.0,0.3,0.3,r,21
+      e6,2027-01-08T04:15:00Z,150.0,0.0,0.3,0.3,u,20.6
+      """
+    alerts = """
+      id,exposure,ra,dec,mag,pos_err
+      a1,e1,150.0,0.01,20.0,0.2
+      a2,e2,150.0025,0.01,18.0,0.2
+      a3,e3,150.005,0.01,20.2,0.2
+      a4,e5,150.01,0.01,18.0,0.2
+      """
+    outcome = run_night(exposures, alerts)
     expected = """
       1 track, 0 flares and 0 single detections
 
@@ -544,23 +563,23 @@ test "an asteroid's brightness may differ from band to band" with scenarios {
 
 test "the JSON gives each band, and the magnitudes in each" with scenarios {
   with_tool(() => {
-    outcome = run_with_bands(
-      [
-        "e1,2027-01-08T03:00:00Z,150.0,0.0,0.3,0.3,r,21",
-        "e2,2027-01-08T03:15:00Z,150.0,0.0,0.3,0.3,g,21",
-        "e3,2027-01-08T03:30:00Z,150.0,0.0,0.3,0.3,r,21",
-        "e4,2027-01-08T03:45:00Z,150.0,0.0,0.3,0.3,g,21",
-      ],
-      [
-        "a1,e1,150.01,0.01,18.25,0.2",
-        "a2,e1,149.9125,0.1125,19.5,0.2",
-        "a3,e2,150.0125,0.01,18.85,0.2",
-        "a4,e2,149.95,-0.05,17.2,0.2",
-        "a5,e3,150.015,0.01,18.25,0.2",
-        "a6,e3,149.95,-0.05,17.7,0.2",
-      ],
-      "--json",
-    )
+    exposures = """
+      id,time,ra,dec,width,height,band,limit_mag
+      e1,2027-01-08T03:00:00Z,150.0,0.0,0.3,0.3,r,21
+      e2,2027-01-08T03:15:00Z,150.0,0.0,0.3,0.3,g,21
+      e3,2027-01-08T03:30:00Z,150.0,0.0,0.3,0.3,r,21
+      e4,2027-01-08T03:45:00Z,150.0,0.0,0.3,0.3,g,21
+      """
+    alerts = """
+      id,exposure,ra,dec,mag,pos_err
+      a1,e1,150.01,0.01,18.25,0.2
+      a2,e1,149.9125,0.1125,19.5,0.2
+      a3,e2,150.0125,0.01,18.85,0.2
+      a4,e2,149.95,-0.05,17.2,0.2
+      a5,e3,150.015,0.01,18.25,0.2
+      a6,e3,149.95,-0.05,17.7,0.2
+      """
+    outcome = run_night(exposures, alerts, "--json")
     expected = """
       \{
         "tracks": [
@@ -697,23 +716,23 @@ test "the JSON gives each band, and the magnitudes in each" with scenarios {
 
 test "colors convert a track's faintest detection to an empty exposure's band" with scenarios {
   with_tool(() => {
-    outcome = run_with_bands(
-      [
-        "e1,2027-01-08T03:00:00Z,150.0,0.0,0.3,0.3,r,21",
-        "e2,2027-01-08T03:10:00Z,150.0,0.0,0.3,0.3,u,21.5",
-        "e3,2027-01-08T03:20:00Z,150.0,0.0,0.3,0.3,g,21",
-        "e4,2027-01-08T03:30:00Z,150.0,0.0,0.3,0.3,g,20.1",
-        "e5,2027-01-08T03:40:00Z,150.0,0.0,0.3,0.3,r,21",
-        "e6,2027-01-08T03:50:00Z,150.0,0.0,0.3,0.3,i,19.299",
-        "e7,2027-01-08T04:00:00Z,150.0,0.0,0.3,0.3,z,22",
-      ],
-      [
-        "a1,e1,150.0,0.01,19.0,0.2",
-        "a2,e3,150.004,0.01,19.3,0.2",
-        "a3,e5,150.008,0.01,19.0,0.2",
-      ],
-      "--colors u=2.1,g=0.6,r=0,i=-0.2",
-    )
+    exposures = """
+      id,time,ra,dec,width,height,band,limit_mag
+      e1,2027-01-08T03:00:00Z,150.0,0.0,0.3,0.3,r,21
+      e2,2027-01-08T03:10:00Z,150.0,0.0,0.3,0.3,u,21.5
+      e3,2027-01-08T03:20:00Z,150.0,0.0,0.3,0.3,g,21
+      e4,2027-01-08T03:30:00Z,150.0,0.0,0.3,0.3,g,20.1
+      e5,2027-01-08T03:40:00Z,150.0,0.0,0.3,0.3,r,21
+      e6,2027-01-08T03:50:00Z,150.0,0.0,0.3,0.3,i,19.299
+      e7,2027-01-08T04:00:00Z,150.0,0.0,0.3,0.3,z,22
+      """
+    alerts = """
+      id,exposure,ra,dec,mag,pos_err
+      a1,e1,150.0,0.01,19.0,0.2
+      a2,e3,150.004,0.01,19.3,0.2
+      a3,e5,150.008,0.01,19.0,0.2
+      """
+    outcome = run_night(exposures, alerts, "--colors u=2.1,g=0.6,r=0,i=-0.2")
     expected = """
       1 track, 0 flares and 0 single detections
 
@@ -731,23 +750,23 @@ test "colors convert a track's faintest detection to an empty exposure's band" w
 test "colors refuse a line that's the wrong color, and the singles give their bands"
     with scenarios {
   with_tool(() => {
-    outcome = run_with_bands(
-      [
-        "e1,2027-01-08T03:00:00Z,150.0,0.0,0.3,0.3,g,21",
-        "e2,2027-01-08T03:15:00Z,150.0,0.0,0.3,0.3,r,21",
-        "e3,2027-01-08T03:30:00Z,150.0,0.0,0.3,0.3,g,21",
-        "e4,2027-01-08T03:45:00Z,150.0,0.0,0.3,0.3,i,21",
-        "e5,2027-01-08T03:45:30Z,150.0,0.0,0.3,0.3,i,21",
-      ],
-      [
-        "a1,e1,150.0,0.01,18.0,0.2",
-        "a2,e2,150.0025,0.01,20.0,0.2",
-        "a3,e3,150.005,0.01,18.0,0.2",
-        "a4,e4,149.95,-0.05,17.0,0.2",
-        "a5,e5,149.95,-0.05,17.0,0.2",
-      ],
-      "--colors u=2.1,g=0.6,r=0,i=-0.2",
-    )
+    exposures = """
+      id,time,ra,dec,width,height,band,limit_mag
+      e1,2027-01-08T03:00:00Z,150.0,0.0,0.3,0.3,g,21
+      e2,2027-01-08T03:15:00Z,150.0,0.0,0.3,0.3,r,21
+      e3,2027-01-08T03:30:00Z,150.0,0.0,0.3,0.3,g,21
+      e4,2027-01-08T03:45:00Z,150.0,0.0,0.3,0.3,i,21
+      e5,2027-01-08T03:45:30Z,150.0,0.0,0.3,0.3,i,21
+      """
+    alerts = """
+      id,exposure,ra,dec,mag,pos_err
+      a1,e1,150.0,0.01,18.0,0.2
+      a2,e2,150.0025,0.01,20.0,0.2
+      a3,e3,150.005,0.01,18.0,0.2
+      a4,e4,149.95,-0.05,17.0,0.2
+      a5,e5,149.95,-0.05,17.0,0.2
+      """
+    outcome = run_night(exposures, alerts, "--colors u=2.1,g=0.6,r=0,i=-0.2")
     expected = """
       0 tracks, 0 flares and 5 single detections
 
@@ -764,22 +783,22 @@ test "colors refuse a line that's the wrong color, and the singles give their ba
 
 test "colors never apply to a flare, and r isn't R" with scenarios {
   with_tool(() => {
-    outcome = run_with_bands(
-      [
-        "e1,2027-01-08T03:00:00Z,150.0,0.0,0.3,0.3,g,21",
-        "e2,2027-01-08T03:15:00Z,150.0,0.0,0.3,0.3,r,21",
-        "e3,2027-01-08T03:30:00Z,150.0,0.0,0.3,0.3,g,21",
-        "e4,2027-01-08T03:45:00Z,150.0,0.0,0.3,0.3,r,21",
-        "e5,2027-01-08T04:00:00Z,150.0,0.0,0.3,0.3,g,21",
-        "e6,2027-01-08T04:15:00Z,150.0,0.0,0.3,0.3,R,21",
-        "e7,2027-01-08T04:30:00Z,150.0,0.0,0.3,0.3,G,21",
-      ],
-      [
-        "a1,e3,150.0,0.01,19.5,0.2",
-        "a2,e5,150.0,0.01,19.8,0.2",
-      ],
-      "--colors u=2.1,g=0.6,r=0,i=-0.2",
-    )
+    exposures = """
+      id,time,ra,dec,width,height,band,limit_mag
+      e1,2027-01-08T03:00:00Z,150.0,0.0,0.3,0.3,g,21
+      e2,2027-01-08T03:15:00Z,150.0,0.0,0.3,0.3,r,21
+      e3,2027-01-08T03:30:00Z,150.0,0.0,0.3,0.3,g,21
+      e4,2027-01-08T03:45:00Z,150.0,0.0,0.3,0.3,r,21
+      e5,2027-01-08T04:00:00Z,150.0,0.0,0.3,0.3,g,21
+      e6,2027-01-08T04:15:00Z,150.0,0.0,0.3,0.3,R,21
+      e7,2027-01-08T04:30:00Z,150.0,0.0,0.3,0.3,G,21
+      """
+    alerts = """
+      id,exposure,ra,dec,mag,pos_err
+      a1,e3,150.0,0.01,19.5,0.2
+      a2,e5,150.0,0.01,19.8,0.2
+      """
+    outcome = run_night(exposures, alerts, "--colors u=2.1,g=0.6,r=0,i=-0.2")
     expected = """
       0 tracks, 1 flare and 0 single detections
 
@@ -806,14 +825,16 @@ test "bad colors are refused by name, and so are colors with no band column" wit
       ("g=0.6;r=0", "must be like u=2.1,g=0.6,r=0"),
       ("g=0.6,z=11", "must give z a number from -10 to 10"),
     )
-    outcome = run_with_bands(
-      [
-        "e1,2027-01-08T03:00:00Z,150.0,0.0,0.3,0.3,g,21",
-        "e2,2027-01-08T03:15:00Z,150.0,0.0,0.3,0.3,r,21",
-      ],
-      ["a1,e1,150.0,0.01,18.0,0.2"],
-      "--colors {list}",
-    )
+    exposures = """
+      id,time,ra,dec,width,height,band,limit_mag
+      e1,2027-01-08T03:00:00Z,150.0,0.0,0.3,0.3,g,21
+      e2,2027-01-08T03:15:00Z,150.0,0.0,0.3,0.3,r,21
+      """
+    alerts = """
+      id,exposure,ra,dec,mag,pos_err
+      a1,e1,150.0,0.01,18.0,0.2
+      """
+    outcome = run_night(exposures, alerts, "--colors {list}")
     expect outcome == refusal("--colors {problem}")
   })
 }
@@ -826,29 +847,20 @@ const four_exposures = """
   e4,2027-01-08T03:45:00Z,150.0,0.0,0.3,0.3,21
   """
 
-// Runs the tool on these alerts, whose last column is their reliability.
-fn run_rated(exposure_table: Str, alert_rows: [Str], options: Str = "") -> CommandResult {
-  write_file("e.csv", exposure_table)
-  write_file("a.csv", "id,exposure,ra,dec,mag,reliability\n{alert_rows.join("\n")}\n")
-  run_command("e.csv a.csv {options}".trim())
-}
-
 test "doubtful alerts are listed among the singles, in their usual places" with scenarios {
   with_tool(() => {
-    outcome = run_rated(
-      four_exposures,
-      [
-        "a1,e1,150.000000,0.010000,18.0,0.9",
-        "a2,e2,150.002500,0.010000,18.0,0.95",
-        "a3,e3,150.005000,0.010000,18.0,0.8",
-        "a4,e4,150.007500,0.010000,18.0,1",
-        "b1,e1,149.970000,-0.020000,19.0,0.1",
-        "b2,e2,149.970000,-0.020000,19.3,0",
-        "b4,e4,149.970000,-0.020000,18.8,0.25",
-        "c3,e3,150.040000,0.050000,20.0,0.7",
-      ],
-      "--min-reliability 0.5",
-    )
+    alerts = """
+      id,exposure,ra,dec,mag,reliability
+      a1,e1,150.000000,0.010000,18.0,0.9
+      a2,e2,150.002500,0.010000,18.0,0.95
+      a3,e3,150.005000,0.010000,18.0,0.8
+      a4,e4,150.007500,0.010000,18.0,1
+      b1,e1,149.970000,-0.020000,19.0,0.1
+      b2,e2,149.970000,-0.020000,19.3,0
+      b4,e4,149.970000,-0.020000,18.8,0.25
+      c3,e3,150.040000,0.050000,20.0,0.7
+      """
+    outcome = run_night(four_exposures, alerts, "--min-reliability 0.5")
     expected = """
       1 track, 0 flares and 4 single detections
 
@@ -870,15 +882,17 @@ test "doubtful alerts are listed among the singles, in their usual places" with 
 
 test "without --min-reliability, the column is ignored, whatever it holds" with scenarios {
   with_tool(() => {
-    outcome = run_rated(four_exposures, [
-      "a1,e1,150.000000,0.010000,18.0,0.9",
-      "a2,e2,150.002500,0.010000,18.0,0.95",
-      "a3,e3,150.005000,0.010000,18.0,0.8",
-      "a4,e4,150.007500,0.010000,18.0,1",
-      "b1,e1,149.970000,-0.020000,19.0,0.1",
-      "b2,e2,149.970000,-0.020000,19.3,n/a",
-      "b4,e4,149.970000,-0.020000,18.8,0.25",
-    ])
+    alerts = """
+      id,exposure,ra,dec,mag,reliability
+      a1,e1,150.000000,0.010000,18.0,0.9
+      a2,e2,150.002500,0.010000,18.0,0.95
+      a3,e3,150.005000,0.010000,18.0,0.8
+      a4,e4,150.007500,0.010000,18.0,1
+      b1,e1,149.970000,-0.020000,19.0,0.1
+      b2,e2,149.970000,-0.020000,19.3,n/a
+      b4,e4,149.970000,-0.020000,18.8,0.25
+      """
+    outcome = run_night(four_exposures, alerts)
     expected = """
       1 track, 1 flare and 0 single detections
 
@@ -912,23 +926,21 @@ test "without --min-reliability, the column is ignored, whatever it holds" with 
 test "a track of three can't spare an alert, and one at the minimum or blank is linked"
     with scenarios {
   with_tool(() => {
-    pictures = """
+    exposures = """
       id,time,ra,dec,width,height,limit_mag
       e1,2027-01-08T03:00:00Z,150.0,0.0,0.3,0.3,21
       e2,2027-01-08T03:15:00Z,150.0,0.0,0.3,0.3,21
       e3,2027-01-08T03:30:00Z,150.0,0.0,0.3,0.3,21
       """
-    outcome = run_rated(
-      pictures,
-      [
-        "a1,e1,150.000000,0.010000,18.0,0.9",
-        "a2,e2,150.002500,0.010000,18.0,0.2999",
-        "a3,e3,150.005000,0.010000,18.0,0.9",
-        "f2,e2,149.970000,-0.020000,17.0,0.30",
-        "f3,e3,149.970000,-0.020000,17.5,",
-      ],
-      "--min-reliability 0.3",
-    )
+    alerts = """
+      id,exposure,ra,dec,mag,reliability
+      a1,e1,150.000000,0.010000,18.0,0.9
+      a2,e2,150.002500,0.010000,18.0,0.2999
+      a3,e3,150.005000,0.010000,18.0,0.9
+      f2,e2,149.970000,-0.020000,17.0,0.30
+      f3,e3,149.970000,-0.020000,17.5,
+      """
+    outcome = run_night(exposures, alerts, "--min-reliability 0.3")
     expected = """
       0 tracks, 1 flare and 3 single detections
 
@@ -952,7 +964,7 @@ test "a track of three can't spare an alert, and one at the minimum or blank is 
 
 test "a doubtful alert keeps its band, and its track is scored without it" with scenarios {
   with_tool(() => {
-    pictures = """
+    exposures = """
       id,time,ra,dec,width,height,band,limit_mag
       e1,2027-01-08T03:00:00Z,150.0,0.0,0.3,0.3,g,21
       e2,2027-01-08T03:15:00Z,150.0,0.0,0.3,0.3,r,21
@@ -960,17 +972,15 @@ test "a doubtful alert keeps its band, and its track is scored without it" with 
       e4,2027-01-08T03:45:00Z,150.0,0.0,0.3,0.3,r,21
       e5,2027-01-08T04:00:00Z,150.0,0.0,0.3,0.3,g,18.8
       """
-    outcome = run_rated(
-      pictures,
-      [
-        "a1,e1,150.000000,0.010000,18.6,0.9",
-        "a2,e2,150.002500,0.010000,18.0,0.9",
-        "a3,e3,150.005000,0.010000,18.6,0.9",
-        "a4,e4,150.007500,0.010000,18.0,0.9",
-        "a5,e5,150.010000,0.010000,18.7,0.2",
-      ],
-      "--min-reliability 0.5 --colors g=0.6,r=0",
-    )
+    alerts = """
+      id,exposure,ra,dec,mag,reliability
+      a1,e1,150.000000,0.010000,18.6,0.9
+      a2,e2,150.002500,0.010000,18.0,0.9
+      a3,e3,150.005000,0.010000,18.6,0.9
+      a4,e4,150.007500,0.010000,18.0,0.9
+      a5,e5,150.010000,0.010000,18.7,0.2
+      """
+    outcome = run_night(exposures, alerts, "--min-reliability 0.5 --colors g=0.6,r=0")
     expected = """
       1 track, 0 flares and 1 single detection
 
@@ -987,24 +997,25 @@ test "a doubtful alert keeps its band, and its track is scored without it" with 
   })
 }
 
-const rated_track: List<Str> = [
-  "a1,e1,150.000000,0.010000,18.0,0.9",
-  "a2,e2,150.002500,0.010000,18.0,0.95",
-  "a3,e3,150.005000,0.010000,18.0,0.8",
-  "a4,e4,150.007500,0.010000,18.0,1",
-]
+const rated_track = """
+  id,exposure,ra,dec,mag,reliability
+  a1,e1,150.000000,0.010000,18.0,0.9
+  a2,e2,150.002500,0.010000,18.0,0.95
+  a3,e3,150.005000,0.010000,18.0,0.8
+  a4,e4,150.007500,0.010000,18.0,1
+  """
 
 test "--min-reliability runs from 0 to 1, and any other is refused by name" with scenarios {
   with_tool(() => {
     for least in ["0", "0.8"] {
-      expect run_rated(four_exposures, rated_track, "--min-reliability {least}")
-        == run_rated(four_exposures, rated_track)
+      expect run_night(four_exposures, rated_track, "--min-reliability {least}")
+        == run_night(four_exposures, rated_track)
     }
 
-    expect run_rated(four_exposures, rated_track, "--min-reliability 1").stdout
+    expect run_night(four_exposures, rated_track, "--min-reliability 1").stdout
       .starts_with("0 tracks, 0 flares and 4 single detections")
     for least in ["50", "1.001", "-0.001", "high", "nan", ""] {
-      outcome = run_rated(four_exposures, rated_track, "--min-reliability {least}")
+      outcome = run_night(four_exposures, rated_track, "--min-reliability {least}")
       expect outcome.exit_code == 2 and outcome.stdout == ""
       expect outcome.stderr.lines()[0].contains("--min-reliability")
     }
@@ -1015,14 +1026,11 @@ test "--min-reliability runs from 0 to 1, and any other is refused by name" with
 
 test "a missing reliability column is refused by name, and a bad cell by its line" with scenarios {
   with_tool(() => {
-    var rows = copy rated_track
-    rows[1] = "a2,e2,150.002500,0.010000,18.0,1.2"
-    expect run_rated(four_exposures, rows, "--min-reliability 0.5")
+    expect run_night(four_exposures, rated_track.replace("0.95", "1.2"), "--min-reliability 0.5")
       == refusal("a.csv: line 3: reliability must be a number from 0 to 1")
 
-    unrated = rated_track.map(row => Text(row.cut_last(',').0))
-    write_file("a.csv", "id,exposure,ra,dec,mag\n{unrated.join("\n")}\n")
-    expect run_command("e.csv a.csv --min-reliability 0.5")
+    unrated = rated_track.lines().map(row => Text(row.cut_last(',').0)).join("\n")
+    expect run_night(four_exposures, unrated, "--min-reliability 0.5")
       == refusal("a.csv: line 1: the column reliability is missing")
   })
 }
@@ -1036,40 +1044,38 @@ test "a doubtful alert is checked like any other" with scenarios {
   )
 
   with_tool(() => {
-    expect run_rated(four_exposures, rated_track + [row], "--min-reliability 0.5")
+    expect run_night(four_exposures, "{rated_track}\n{row}", "--min-reliability 0.5")
       == refusal(message)
   })
 }
 
 test "doubtful alerts count toward the middle of the patch" with scenarios {
   with_tool(() => {
-    pictures = "{four_exposures}\nfar,61413.5,165,0,1,1,21"
-    rows: [Str] = ["a,e1,150,0,18,1", "b,far,165,0,18,0", "c,far,165,0,18,0", "d,far,165,0,18,0"]
-    expect run_rated(pictures, rows[..2], "--min-reliability 0.5").exit_code == 0
-    expect run_rated(pictures, rows, "--min-reliability 0.5")
+    exposures = "{four_exposures}\nfar,61413.5,165,0,1,1,21"
+    balanced = "id,exposure,ra,dec,mag,reliability\na,e1,150,0,18,1\nb,far,165,0,18,0"
+    lopsided = "{balanced}\nc,far,165,0,18,0\nd,far,165,0,18,0"
+    expect run_night(exposures, balanced, "--min-reliability 0.5").exit_code == 0
+    expect run_night(exposures, lopsided, "--min-reliability 0.5")
       == refusal("alert a is over 10 degrees from the middle of the alerts")
   })
 }
 
-// Rows for e1, e2 and so on, from 03:00. Each covers a square degree, down to magnitude 21.
-fn exposure_rows(offsets: [Duration]) -> List<Text> {
+// The exposures e1, e2 and so on, from 03:00. Each covers a square degree, down to magnitude 21.
+fn exposures_at(offsets: [Duration]) -> Text {
   start = time.parse("2027-01-08T03:00:00Z") else panic("it's a time")
-  List.filled_by(offsets.size, at => "e{at + 1},{start + offsets[at]},150,0,1,1,21")
+  rows = List.filled_by(offsets.size, at => "e{at + 1},{start + offsets[at]},150,0,1,1,21\n")
+  "id,time,ra,dec,width,height,limit_mag\n{rows.join("")}"
 }
 
-fn evenly(count: Size, step: Duration) -> List<Text> {
-  exposure_rows(List.filled_by(count, at => step * at))
+fn evenly(count: Size, step: Duration) -> Text {
+  exposures_at(List.filled_by(count, at => step * at))
 }
+
+fn alert_table(rows: [Text]) -> Text { "id,exposure,ra,dec,mag,pos_err\n{rows.join("\n")}\n" }
 
 // Rows for a source that stays at one place, from the numbers of its exposures and its magnitudes.
 fn light_curve(points: [(Int, Magnitude)], source: Str = "a", at: Str = "150,0.01") -> List<Text> {
   points.map(((exposure, mag)) => "{source}{exposure},e{exposure},{at},{mag},")
-}
-
-fn run_night(pictures: [Text], lights: [Text], options: Str = "") -> CommandResult {
-  write_file("e.csv", "id,time,ra,dec,width,height,limit_mag\n{pictures.join("\n")}\n")
-  write_file("a.csv", "id,exposure,ra,dec,mag,pos_err\n{lights.join("\n")}\n")
-  run_command("e.csv a.csv {options}".trim())
 }
 
 test "a bright, brief flare is found though it's also caught faint at both ends" with scenarios {
@@ -1086,7 +1092,9 @@ test "a bright, brief flare is found though it's also caught faint at both ends"
       alerts       a3 a4 a5 a6 a7
     """
   lights = light_curve([(3, 20.6), (4, 17), (5, 15), (6, 17), (7, 20.6)])
-  with_tool(() => { expect run_night(evenly(9, 1m), lights) == printed(expected) })
+  with_tool(() => {
+    expect run_night(evenly(9, 1m), alert_table(lights)) == printed(expected)
+  })
 }
 
 test "a brief flare's peak has to be the whole margin above an empty exposure's limit"
@@ -1110,7 +1118,9 @@ test "a brief flare's peak has to be the whole margin above an empty exposure's 
     """
   lights = light_curve([(2, 20.8), (3, 20.5), (4, 20.8)])
     + light_curve([(2, 20.8), (3, 20.501), (4, 20.8)], "b", "150.3,0.3")
-  with_tool(() => { expect run_night(evenly(5, 1m), lights) == printed(expected) })
+  with_tool(() => {
+    expect run_night(evenly(5, 1m), alert_table(lights)) == printed(expected)
+  })
 }
 
 test "a flare that fades to the limit and comes back has two episodes" with scenarios {
@@ -1134,9 +1144,11 @@ test "a flare that fades to the limit and comes back has two episodes" with scen
       faded by     2027-01-08T06:10:00.000Z, when e20 saw nothing down to magnitude 22
       alerts       a17 a18 a19
     """
-  pictures = evenly(19, 10m) + ["e20,2027-01-08T06:10:00Z,150,0,1,1,22"]
+  exposures = evenly(19, 10m) + "e20,2027-01-08T06:10:00Z,150,0,1,1,22\n"
   lights = light_curve([(2, 17), (3, 19), (4, 20.6), (17, 15), (18, 17), (19, 19)])
-  with_tool(() => { expect run_night(pictures, lights) == printed(expected) })
+  with_tool(() => {
+    expect run_night(exposures, alert_table(lights)) == printed(expected)
+  })
 }
 
 test "a flare that's missed once as it fades through the limit has one episode" with scenarios {
@@ -1154,7 +1166,7 @@ test "a flare that's missed once as it fades through the limit has one episode" 
     """
   lights = light_curve([(2, 17), (3, 19), (4, 20.4), (6, 20.7)])
   with_tool(() => {
-    expect run_night(evenly(8, 10m), lights) == printed(expected)
+    expect run_night(evenly(8, 10m), alert_table(lights)) == printed(expected)
   })
 }
 
@@ -1180,18 +1192,20 @@ test "two flares in pairs of snaps aren't joined into a track" with scenarios {
       faded by     2027-01-08T04:00:00.000Z, when e5 saw nothing down to magnitude 21
       alerts       b3 b4
     """
-  pictures = exposure_rows([0s, 17s, 30m, 30m + 17s, 1h, 1h + 17s])
+  exposures = exposures_at([0s, 17s, 30m, 30m + 17s, 1h, 1h + 17s])
   lights = light_curve([(1, 18), (2, 18)]) + light_curve([(3, 18), (4, 18)], "b", "150,0.04")
-  with_tool(() => { expect run_night(pictures, lights) == printed(expected) })
+  with_tool(() => {
+    expect run_night(exposures, alert_table(lights)) == printed(expected)
+  })
 }
 
-// The ticket's movers go north by this many arcseconds in each exposure.
+// A lone mover goes north by this many arcseconds in each exposure.
 fn check_only_singles(count: Size, step: Duration, arcseconds: F64, options: Str) {
   lights = List.filled_by(count, at => {
     "a{at + 1},e{at + 1},150,{(arcseconds * F64(at + 1) / 3600.0).to_fixed(6)},18,"
   })
 
-  outcome = run_night(evenly(count, step), lights, options)
+  outcome = run_night(evenly(count, step), alert_table(lights), options)
   expect outcome.exit_code == 0
   expect outcome.stdout.lines()[0] == "0 tracks, 0 flares and {count} single detections"
 }
@@ -1200,6 +1214,6 @@ test "a mover that's over the top speed is singles, and not a string of flares" 
   with_tool(() => { check_only_singles(60, 10s, 1.0, "") })
 }
 
-test "so is an ordinary asteroid under a lower top speed" with scenarios {
+test "an ordinary asteroid is singles if the top speed is set below its own" with scenarios {
   with_tool(() => { check_only_singles(30, 1m, 0.6, "--max-speed 30") })
 }
