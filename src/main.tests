@@ -30,16 +30,22 @@ const sample_alerts = """
   """
 
 // The machine starts with the samples in e.csv and a.csv.
-fn with_tool(scene: fn()) {
+pub fn with_tool(scene: fn()) {
   samples = [("e.csv", sample_exposures.bytes), ("a.csv", sample_alerts.bytes)]
   scenarios.run(main, autostart: false, files: samples, scene)
 }
 
 // Runs the tool on these two tables, which it saves as e.csv and a.csv.
-fn run_night(exposures: [u8], alerts: [u8], options: Str = "") -> CommandResult {
+pub fn run_night(exposures: [u8], alerts: [u8], options: Str = "") -> CommandResult {
   write_file("e.csv", exposures)
   write_file("a.csv", alerts)
   run_command("e.csv a.csv {options}".trim())
+}
+
+pub fn printed(text: Str) -> CommandResult { CommandResult { stdout: "{text}\n" } }
+
+pub fn refusal(message: Str) -> CommandResult {
+  CommandResult { exit_code: 2, stderr: "flares: {message}\n" }
 }
 
 fn report_for(options: Str) -> Report {
@@ -139,8 +145,6 @@ test "the text names a track's absences and numbers a flare's episodes" with sce
     expect text.contains("  episode 2 of 2\n  onset after  2027-01-08T03:00:00.000Z, when e2 saw")
   })
 }
-
-fn printed(text: Str) -> CommandResult { CommandResult { stdout: "{text}\n" } }
 
 test "an asteroid that two exposures catch at one instant isn't a flare" with scenarios {
   with_tool(() => {
@@ -299,10 +303,6 @@ test "an id can't send escapes to the terminal" with scenarios {
   })
 }
 
-fn refusal(message: Str) -> CommandResult {
-  CommandResult { exit_code: 2, stderr: "flares: {message}\n" }
-}
-
 test "bad input is refused, with where and why" with scenarios {
   with_tool(() => {
     expect run_command("e.csv x") == refusal("x: no such file or folder")
@@ -429,22 +429,6 @@ test "a reader that goes away ends the tool with 141" with scenarios {
   })
 }
 
-test "a blank band is refused" with scenarios {
-  with_tool(() => {
-    exposures = """
-      id,time,ra,dec,width,height,band,limit_mag
-      e1,2027-01-08T03:00:00Z,150.0,0.0,0.3,0.3,g,21
-      e2,2027-01-08T03:15:00Z,150.0,0.0,0.3,0.3,,21
-      """
-    alerts = """
-      id,exposure,ra,dec,mag,pos_err
-      a1,e1,150.0,0.01,18.0,0.2
-      """
-    outcome = run_night(exposures, alerts)
-    expect outcome == refusal("e.csv: line 3: band is blank")
-  })
-}
-
 test "a single and a bound name their band, which can't send escapes to the terminal"
     with scenarios {
   with_tool(() => {
@@ -475,89 +459,6 @@ test "the JSON of a night with no bands has plain magnitudes, and says nothing o
     expect text.contains("\"direction\": 270,\n      \"mag\": 19,\n      \"detections\"")
     expect text.contains("\"peak_mag\": 17.500,\n          \"last_seen\"")
     expect not (text.contains("band") or text.contains("mags"))
-  })
-}
-
-test "a flare in two bands is split and bounded by each band's own absences" with scenarios {
-  with_tool(() => {
-    exposures = """
-      id,time,ra,dec,width,height,band,limit_mag
-      e1,2027-01-08T03:00:00Z,150.0,0.0,0.3,0.3,g,21
-      e2,2027-01-08T03:10:00Z,150.0,0.0,0.3,0.3,r,19
-      e3,2027-01-08T03:20:00Z,150.0,0.0,0.3,0.3,g,21
-      e4,2027-01-08T03:30:00Z,150.0,0.0,0.3,0.3,r,21
-      e5,2027-01-08T03:40:00Z,150.0,0.0,0.3,0.3,g,21
-      e6,2027-01-08T03:50:00Z,150.0,0.0,0.3,0.3,r,21
-      e7,2027-01-08T04:00:00Z,150.0,0.0,0.3,0.3,g,21
-      e8,2027-01-08T04:10:00Z,150.0,0.0,0.3,0.3,r,21
-      e9,2027-01-08T04:20:00Z,150.0,0.0,0.3,0.3,g,21
-      e10,2027-01-08T04:30:00Z,150.0,0.0,0.3,0.3,r,21
-      e11,2027-01-08T04:40:00Z,150.0,0.0,0.3,0.3,g,21
-      e12,2027-01-08T04:50:00Z,150.0,0.0,0.3,0.3,r,21
-      e13,2027-01-08T05:00:00Z,150.0,0.0,0.3,0.3,g,21
-      """
-    alerts = """
-      id,exposure,ra,dec,mag,pos_err
-      a1,e3,150.0,0.01,19.0,0.2
-      a2,e4,150.0,0.01,18.4,0.2
-      a3,e6,150.0,0.01,19.4,0.2
-      a4,e9,150.0,0.01,17.5,0.2
-      a5,e11,150.0,0.01,18.5,0.2
-      """
-    outcome = run_night(exposures, alerts)
-    expected = """
-      0 tracks, 1 flare and 0 single detections
-
-      Flare F1, score 45.6
-        at           RA 150.000000, Dec 0.010000
-        episode 1 of 2
-        onset after  2027-01-08T03:10:00.000Z, when e2 saw nothing down to magnitude 19 in r
-        onset by     2027-01-08T03:20:00.000Z
-        peak         magnitude 19 in g, 18.4 in r
-        last seen    2027-01-08T03:50:00.000Z
-        faded by     2027-01-08T04:10:00.000Z, when e8 saw nothing down to magnitude 21 in r
-        alerts       a1 a2 a3
-        episode 2 of 2
-        onset after  2027-01-08T04:00:00.000Z, when e7 saw nothing down to magnitude 21 in g
-        onset by     2027-01-08T04:20:00.000Z
-        peak         magnitude 17.5 in g
-        last seen    2027-01-08T04:40:00.000Z
-        faded by     2027-01-08T05:00:00.000Z, when e13 saw nothing down to magnitude 21 in g
-        alerts       a4 a5
-      """
-    expect outcome == printed(expected)
-  })
-}
-
-test "an asteroid's brightness may differ from band to band" with scenarios {
-  with_tool(() => {
-    exposures = """
-      id,time,ra,dec,width,height,band,limit_mag
-      e1,2027-01-08T03:00:00Z,150.0,0.0,0.3,0.3,u,21
-      e2,2027-01-08T03:15:00Z,150.0,0.0,0.3,0.3,r,21
-      e3,2027-01-08T03:30:00Z,150.0,0.0,0.3,0.3,u,21
-      e4,2027-01-08T03:45:00Z,150.0,0.0,0.3,0.3,z,22
-      e5,2027-01-08T04:00:00Z,150.0,0.0,0.3,0.3,r,21
-      e6,2027-01-08T04:15:00Z,150.0,0.0,0.3,0.3,u,20.6
-      """
-    alerts = """
-      id,exposure,ra,dec,mag,pos_err
-      a1,e1,150.0,0.01,20.0,0.2
-      a2,e2,150.0025,0.01,18.0,0.2
-      a3,e3,150.005,0.01,20.2,0.2
-      a4,e5,150.01,0.01,18.0,0.2
-      """
-    outcome = run_night(exposures, alerts)
-    expected = """
-      1 track, 0 flares and 0 single detections
-
-      Track T1, score 34.0
-        from         RA 150.000000, Dec 0.010000 at 2027-01-08T03:00:00.000Z
-        moving       36.00 arcsec/h toward 90.0 deg
-        magnitude    20.10 in u, 18.00 in r
-        alerts       a1 a2 a3 a4
-      """
-    expect outcome == printed(expected)
   })
 }
 
@@ -711,352 +612,6 @@ test "the JSON gives each band, and the magnitudes in each" with scenarios {
       }
       """
     expect outcome == printed(expected)
-  })
-}
-
-test "colors convert a track's faintest detection to an empty exposure's band" with scenarios {
-  with_tool(() => {
-    exposures = """
-      id,time,ra,dec,width,height,band,limit_mag
-      e1,2027-01-08T03:00:00Z,150.0,0.0,0.3,0.3,r,21
-      e2,2027-01-08T03:10:00Z,150.0,0.0,0.3,0.3,u,21.5
-      e3,2027-01-08T03:20:00Z,150.0,0.0,0.3,0.3,g,21
-      e4,2027-01-08T03:30:00Z,150.0,0.0,0.3,0.3,g,20.1
-      e5,2027-01-08T03:40:00Z,150.0,0.0,0.3,0.3,r,21
-      e6,2027-01-08T03:50:00Z,150.0,0.0,0.3,0.3,i,19.299
-      e7,2027-01-08T04:00:00Z,150.0,0.0,0.3,0.3,z,22
-      """
-    alerts = """
-      id,exposure,ra,dec,mag,pos_err
-      a1,e1,150.0,0.01,19.0,0.2
-      a2,e3,150.004,0.01,19.3,0.2
-      a3,e5,150.008,0.01,19.0,0.2
-      """
-    outcome = run_night(exposures, alerts, "--colors u=2.1,g=0.6,r=0,i=-0.2")
-    expected = """
-      1 track, 0 flares and 0 single detections
-
-      Track T1, score 16.5
-        from         RA 150.000000, Dec 0.010000 at 2027-01-08T03:00:00.000Z
-        moving       43.20 arcsec/h toward 90.0 deg
-        magnitude    19.00 in r, 19.30 in g
-        alerts       a1 a2 a3
-        absent in    e4
-      """
-    expect outcome == printed(expected)
-  })
-}
-
-test "colors refuse a line that's the wrong color, and the singles give their bands"
-    with scenarios {
-  with_tool(() => {
-    exposures = """
-      id,time,ra,dec,width,height,band,limit_mag
-      e1,2027-01-08T03:00:00Z,150.0,0.0,0.3,0.3,g,21
-      e2,2027-01-08T03:15:00Z,150.0,0.0,0.3,0.3,r,21
-      e3,2027-01-08T03:30:00Z,150.0,0.0,0.3,0.3,g,21
-      e4,2027-01-08T03:45:00Z,150.0,0.0,0.3,0.3,i,21
-      e5,2027-01-08T03:45:30Z,150.0,0.0,0.3,0.3,i,21
-      """
-    alerts = """
-      id,exposure,ra,dec,mag,pos_err
-      a1,e1,150.0,0.01,18.0,0.2
-      a2,e2,150.0025,0.01,20.0,0.2
-      a3,e3,150.005,0.01,18.0,0.2
-      a4,e4,149.95,-0.05,17.0,0.2
-      a5,e5,149.95,-0.05,17.0,0.2
-      """
-    outcome = run_night(exposures, alerts, "--colors u=2.1,g=0.6,r=0,i=-0.2")
-    expected = """
-      0 tracks, 0 flares and 5 single detections
-
-      Single  exposure  time                              RA        Dec  band  magnitude
-      a1      e1        2027-01-08T03:00:00.000Z  150.000000   0.010000  g        18.000
-      a2      e2        2027-01-08T03:15:00.000Z  150.002500   0.010000  r        20.000
-      a3      e3        2027-01-08T03:30:00.000Z  150.005000   0.010000  g        18.000
-      a4      e4        2027-01-08T03:45:00.000Z  149.950000  -0.050000  i        17.000
-      a5      e5        2027-01-08T03:45:30.000Z  149.950000  -0.050000  i        17.000
-      """
-    expect outcome == printed(expected)
-  })
-}
-
-test "colors never apply to a flare, and r isn't R" with scenarios {
-  with_tool(() => {
-    exposures = """
-      id,time,ra,dec,width,height,band,limit_mag
-      e1,2027-01-08T03:00:00Z,150.0,0.0,0.3,0.3,g,21
-      e2,2027-01-08T03:15:00Z,150.0,0.0,0.3,0.3,r,21
-      e3,2027-01-08T03:30:00Z,150.0,0.0,0.3,0.3,g,21
-      e4,2027-01-08T03:45:00Z,150.0,0.0,0.3,0.3,r,21
-      e5,2027-01-08T04:00:00Z,150.0,0.0,0.3,0.3,g,21
-      e6,2027-01-08T04:15:00Z,150.0,0.0,0.3,0.3,R,21
-      e7,2027-01-08T04:30:00Z,150.0,0.0,0.3,0.3,G,21
-      """
-    alerts = """
-      id,exposure,ra,dec,mag,pos_err
-      a1,e3,150.0,0.01,19.5,0.2
-      a2,e5,150.0,0.01,19.8,0.2
-      """
-    outcome = run_night(exposures, alerts, "--colors u=2.1,g=0.6,r=0,i=-0.2")
-    expected = """
-      0 tracks, 1 flare and 0 single detections
-
-      Flare F1, score 13.0
-        at           RA 150.000000, Dec 0.010000
-        onset after  2027-01-08T03:00:00.000Z, when e1 saw nothing down to magnitude 21 in g
-        onset by     2027-01-08T03:30:00.000Z
-        peak         magnitude 19.5 in g
-        last seen    2027-01-08T04:00:00.000Z
-        faded by     unknown, since no later exposure rules it out
-        alerts       a1 a2
-      """
-    expect outcome == printed(expected)
-  })
-}
-
-test "bad colors are refused by name, and so are colors with no band column" with scenarios {
-  with_tool(() => {
-    expect run_command("e.csv a.csv --colors r=0")
-      == refusal("e.csv: line 1: the column band is missing, and --colors needs it")
-    (list, problem) = each(
-      ("g=0.6,r=0,g=0.5", "gives the band g twice"),
-      ("g=0.6,r", "must be like u=2.1,g=0.6,r=0"),
-      ("g=0.6;r=0", "must be like u=2.1,g=0.6,r=0"),
-      ("g=0.6,z=11", "must give z a number from -10 to 10"),
-    )
-    exposures = """
-      id,time,ra,dec,width,height,band,limit_mag
-      e1,2027-01-08T03:00:00Z,150.0,0.0,0.3,0.3,g,21
-      e2,2027-01-08T03:15:00Z,150.0,0.0,0.3,0.3,r,21
-      """
-    alerts = """
-      id,exposure,ra,dec,mag,pos_err
-      a1,e1,150.0,0.01,18.0,0.2
-      """
-    outcome = run_night(exposures, alerts, "--colors {list}")
-    expect outcome == refusal("--colors {problem}")
-  })
-}
-
-const four_exposures = """
-  id,time,ra,dec,width,height,limit_mag
-  e1,2027-01-08T03:00:00Z,150.0,0.0,0.3,0.3,21
-  e2,2027-01-08T03:15:00Z,150.0,0.0,0.3,0.3,21
-  e3,2027-01-08T03:30:00Z,150.0,0.0,0.3,0.3,21
-  e4,2027-01-08T03:45:00Z,150.0,0.0,0.3,0.3,21
-  """
-
-test "doubtful alerts are listed among the singles, in their usual places" with scenarios {
-  with_tool(() => {
-    alerts = """
-      id,exposure,ra,dec,mag,reliability
-      a1,e1,150.000000,0.010000,18.0,0.9
-      a2,e2,150.002500,0.010000,18.0,0.95
-      a3,e3,150.005000,0.010000,18.0,0.8
-      a4,e4,150.007500,0.010000,18.0,1
-      b1,e1,149.970000,-0.020000,19.0,0.1
-      b2,e2,149.970000,-0.020000,19.3,0
-      b4,e4,149.970000,-0.020000,18.8,0.25
-      c3,e3,150.040000,0.050000,20.0,0.7
-      """
-    outcome = run_night(four_exposures, alerts, "--min-reliability 0.5")
-    expected = """
-      1 track, 0 flares and 4 single detections
-
-      Track T1, score 32.2
-        from         RA 150.000000, Dec 0.010000 at 2027-01-08T03:00:00.000Z
-        moving       36.00 arcsec/h toward 90.0 deg
-        magnitude    18.00
-        alerts       a1 a2 a3 a4
-
-      Single  exposure  time                              RA        Dec  magnitude
-      b1      e1        2027-01-08T03:00:00.000Z  149.970000  -0.020000     19.000
-      b2      e2        2027-01-08T03:15:00.000Z  149.970000  -0.020000     19.300
-      c3      e3        2027-01-08T03:30:00.000Z  150.040000   0.050000     20.000
-      b4      e4        2027-01-08T03:45:00.000Z  149.970000  -0.020000     18.800
-      """
-    expect outcome == printed(expected)
-  })
-}
-
-test "without --min-reliability, the column is ignored, whatever it holds" with scenarios {
-  with_tool(() => {
-    alerts = """
-      id,exposure,ra,dec,mag,reliability
-      a1,e1,150.000000,0.010000,18.0,0.9
-      a2,e2,150.002500,0.010000,18.0,0.95
-      a3,e3,150.005000,0.010000,18.0,0.8
-      a4,e4,150.007500,0.010000,18.0,1
-      b1,e1,149.970000,-0.020000,19.0,0.1
-      b2,e2,149.970000,-0.020000,19.3,n/a
-      b4,e4,149.970000,-0.020000,18.8,0.25
-      """
-    outcome = run_night(four_exposures, alerts)
-    expected = """
-      1 track, 1 flare and 0 single detections
-
-      Track T1, score 31.2
-        from         RA 150.000000, Dec 0.010000 at 2027-01-08T03:00:00.000Z
-        moving       36.00 arcsec/h toward 90.0 deg
-        magnitude    18.00
-        alerts       a1 a2 a3 a4
-
-      Flare F1, score 18.9
-        at           RA 149.970000, Dec -0.020000
-        episode 1 of 2
-        onset after  unknown, since no earlier exposure rules it out
-        onset by     2027-01-08T03:00:00.000Z
-        peak         magnitude 19
-        last seen    2027-01-08T03:15:00.000Z
-        faded by     2027-01-08T03:30:00.000Z, when e3 saw nothing down to magnitude 21
-        alerts       b1 b2
-        episode 2 of 2
-        onset after  2027-01-08T03:30:00.000Z, when e3 saw nothing down to magnitude 21
-        onset by     2027-01-08T03:45:00.000Z
-        peak         magnitude 18.8
-        last seen    2027-01-08T03:45:00.000Z
-        faded by     unknown, since no later exposure rules it out
-        alerts       b4
-      """
-    expect outcome == printed(expected)
-  })
-}
-
-test "a track of three can't spare an alert, and one at the minimum or blank is linked"
-    with scenarios {
-  with_tool(() => {
-    exposures = """
-      id,time,ra,dec,width,height,limit_mag
-      e1,2027-01-08T03:00:00Z,150.0,0.0,0.3,0.3,21
-      e2,2027-01-08T03:15:00Z,150.0,0.0,0.3,0.3,21
-      e3,2027-01-08T03:30:00Z,150.0,0.0,0.3,0.3,21
-      """
-    alerts = """
-      id,exposure,ra,dec,mag,reliability
-      a1,e1,150.000000,0.010000,18.0,0.9
-      a2,e2,150.002500,0.010000,18.0,0.2999
-      a3,e3,150.005000,0.010000,18.0,0.9
-      f2,e2,149.970000,-0.020000,17.0,0.30
-      f3,e3,149.970000,-0.020000,17.5,
-      """
-    outcome = run_night(exposures, alerts, "--min-reliability 0.3")
-    expected = """
-      0 tracks, 1 flare and 3 single detections
-
-      Flare F1, score 10.4
-        at           RA 149.970000, Dec -0.020000
-        onset after  2027-01-08T03:00:00.000Z, when e1 saw nothing down to magnitude 21
-        onset by     2027-01-08T03:15:00.000Z
-        peak         magnitude 17
-        last seen    2027-01-08T03:30:00.000Z
-        faded by     unknown, since no later exposure rules it out
-        alerts       f2 f3
-
-      Single  exposure  time                              RA       Dec  magnitude
-      a1      e1        2027-01-08T03:00:00.000Z  150.000000  0.010000     18.000
-      a2      e2        2027-01-08T03:15:00.000Z  150.002500  0.010000     18.000
-      a3      e3        2027-01-08T03:30:00.000Z  150.005000  0.010000     18.000
-      """
-    expect outcome == printed(expected)
-  })
-}
-
-test "a doubtful alert keeps its band, and its track is scored without it" with scenarios {
-  with_tool(() => {
-    exposures = """
-      id,time,ra,dec,width,height,band,limit_mag
-      e1,2027-01-08T03:00:00Z,150.0,0.0,0.3,0.3,g,21
-      e2,2027-01-08T03:15:00Z,150.0,0.0,0.3,0.3,r,21
-      e3,2027-01-08T03:30:00Z,150.0,0.0,0.3,0.3,g,21
-      e4,2027-01-08T03:45:00Z,150.0,0.0,0.3,0.3,r,21
-      e5,2027-01-08T04:00:00Z,150.0,0.0,0.3,0.3,g,18.8
-      """
-    alerts = """
-      id,exposure,ra,dec,mag,reliability
-      a1,e1,150.000000,0.010000,18.6,0.9
-      a2,e2,150.002500,0.010000,18.0,0.9
-      a3,e3,150.005000,0.010000,18.6,0.9
-      a4,e4,150.007500,0.010000,18.0,0.9
-      a5,e5,150.010000,0.010000,18.7,0.2
-      """
-    outcome = run_night(exposures, alerts, "--min-reliability 0.5 --colors g=0.6,r=0")
-    expected = """
-      1 track, 0 flares and 1 single detection
-
-      Track T1, score 33.1
-        from         RA 150.000000, Dec 0.010000 at 2027-01-08T03:00:00.000Z
-        moving       36.00 arcsec/h toward 90.0 deg
-        magnitude    18.60 in g, 18.00 in r
-        alerts       a1 a2 a3 a4
-
-      Single  exposure  time                              RA       Dec  band  magnitude
-      a5      e5        2027-01-08T04:00:00.000Z  150.010000  0.010000  g        18.700
-      """
-    expect outcome == printed(expected)
-  })
-}
-
-const rated_track = """
-  id,exposure,ra,dec,mag,reliability
-  a1,e1,150.000000,0.010000,18.0,0.9
-  a2,e2,150.002500,0.010000,18.0,0.95
-  a3,e3,150.005000,0.010000,18.0,0.8
-  a4,e4,150.007500,0.010000,18.0,1
-  """
-
-test "--min-reliability runs from 0 to 1, and any other is refused by name" with scenarios {
-  with_tool(() => {
-    for least in ["0", "0.8"] {
-      expect run_night(four_exposures, rated_track, "--min-reliability {least}")
-        == run_night(four_exposures, rated_track)
-    }
-
-    expect run_night(four_exposures, rated_track, "--min-reliability 1").stdout
-      .starts_with("0 tracks, 0 flares and 4 single detections")
-    for least in ["50", "1.001", "-0.001", "high", "nan", ""] {
-      outcome = run_night(four_exposures, rated_track, "--min-reliability {least}")
-      expect outcome.exit_code == 2 and outcome.stdout == ""
-      expect outcome.stderr.lines()[0].contains("--min-reliability")
-    }
-
-    expect run_command("--help").stdout.contains("  --min-reliability N")
-  })
-}
-
-test "a missing reliability column is refused by name, and a bad cell by its line" with scenarios {
-  with_tool(() => {
-    expect run_night(four_exposures, rated_track.replace("0.95", "1.2"), "--min-reliability 0.5")
-      == refusal("a.csv: line 3: reliability must be a number from 0 to 1")
-
-    unrated = rated_track.lines().map(row => Text(row.cut_last(',').0)).join("\n")
-    expect run_night(four_exposures, unrated, "--min-reliability 0.5")
-      == refusal("a.csv: line 1: the column reliability is missing")
-  })
-}
-
-test "a doubtful alert is checked like any other" with scenarios {
-  (row, message) = each(
-    ("b9,e9,149.970000,-0.020000,19.0,0.1", "alert b9 is from the unknown exposure e9"),
-    ("a1,e2,149.97,-0.02,19.0,0.1", "two alerts have the id a1"),
-    ("b1,e1,149.5,-0.02,19.0,0.1", "alert b1 lies outside its exposure e1"),
-    ("b1,e1,149.97,-0.02,99,0.1", "a.csv: line 6: mag must be a number from -30 to 40"),
-  )
-
-  with_tool(() => {
-    expect run_night(four_exposures, "{rated_track}\n{row}", "--min-reliability 0.5")
-      == refusal(message)
-  })
-}
-
-test "doubtful alerts count toward the middle of the patch" with scenarios {
-  with_tool(() => {
-    exposures = "{four_exposures}\nfar,61413.5,165,0,1,1,21"
-    balanced = "id,exposure,ra,dec,mag,reliability\na,e1,150,0,18,1\nb,far,165,0,18,0"
-    lopsided = "{balanced}\nc,far,165,0,18,0\nd,far,165,0,18,0"
-    expect run_night(exposures, balanced, "--min-reliability 0.5").exit_code == 0
-    expect run_night(exposures, lopsided, "--min-reliability 0.5")
-      == refusal("alert a is over 10 degrees from the middle of the alerts")
   })
 }
 
