@@ -38,6 +38,21 @@ test "tables that disagree are refused, and nothing is reported" with scenarios 
   })
 }
 
+test "an alert that's outside a turned field is refused" with scenarios {
+  exposures = """
+    id,time,ra,dec,width,height,angle,limit_mag
+    e1,2027-01-08T03:00:00Z,150,0,0.1,1,90,21
+    """
+  alerts = """
+    id,exposure,ra,dec,mag
+    a1,e1,150.3,0,18
+    b1,e1,150,0.3,18
+    """
+  with_tool(() => {
+    expect run_night(exposures, alerts) == refusal("alert b1 lies outside its exposure e1")
+  })
+}
+
 // A flare appears after a deep exposure whose only alert is 8 arcminutes away, and has this error.
 fn run_with_far_alert(error: Str) -> CommandResult {
   exposures = """

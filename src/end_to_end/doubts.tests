@@ -160,6 +160,63 @@ test "a doubtful alert keeps its band, and its track is scored without it" with 
   })
 }
 
+test "a doubtful alert at an object's own spot hides a track, and doesn't bound or split a flare"
+    with scenarios {
+  exposures = """
+    id,time,ra,dec,width,height,limit_mag
+    e1,2027-01-08T03:00:00Z,150,0,1,1,21
+    e2,2027-01-08T03:15:00Z,150,0,1,1,21
+    e3,2027-01-08T03:30:00Z,150,0,1,1,21
+    e4,2027-01-08T03:45:00Z,150,0,1,1,21
+    e5,2027-01-08T04:00:00Z,150,0,1,1,21
+    e6,2027-01-08T04:15:00Z,150,0,1,1,21
+    e7,2027-01-08T04:30:00Z,150,0,1,1,21
+    """
+  alerts = """
+    id,exposure,ra,dec,mag,reliability
+    t1,e1,150,0.0025,18,0.9
+    t2,e2,150,0.005,18,0.9
+    t3,e3,150,0.0075,18,0.1
+    t4,e4,150,0.01,18,0.9
+    t5,e5,150,0.0125,18,0.9
+    t6,e6,150,0.015,18,0.9
+    t7,e7,150,0.0175,18,0.9
+    f2,e2,150.05,-0.05,17,0.1
+    f3,e3,150.05,-0.05,17,0.9
+    f4,e4,150.05,-0.05,17,0.1
+    f5,e5,150.05,-0.05,17,0.9
+    f6,e6,150.05,-0.05,17,0.1
+    """
+  expected = """
+    1 track, 1 flare and 4 single detections
+
+    Track T1, score 67.0
+      from         RA 150.000000, Dec 0.002500 at 2027-01-08T03:00:00.000Z
+      moving       36.00 arcsec/h toward 0.0 deg
+      magnitude    18.00
+      alerts       t1 t2 t4 t5 t6 t7
+      hidden in    e3
+
+    Flare F1, score 12.4
+      at           RA 150.050000, Dec -0.050000
+      onset after  2027-01-08T03:00:00.000Z, when e1 saw nothing down to magnitude 21
+      onset by     2027-01-08T03:30:00.000Z
+      peak         magnitude 17
+      last seen    2027-01-08T04:00:00.000Z
+      faded by     2027-01-08T04:30:00.000Z, when e7 saw nothing down to magnitude 21
+      alerts       f3 f5
+
+    Single  exposure  time                              RA        Dec  magnitude
+    f2      e2        2027-01-08T03:15:00.000Z  150.050000  -0.050000     17.000
+    t3      e3        2027-01-08T03:30:00.000Z  150.000000   0.007500     18.000
+    f4      e4        2027-01-08T03:45:00.000Z  150.050000  -0.050000     17.000
+    f6      e6        2027-01-08T04:15:00.000Z  150.050000  -0.050000     17.000
+    """
+  with_tool(() => {
+    expect run_night(exposures, alerts, "--min-reliability 0.5") == printed(expected)
+  })
+}
+
 const rated_track = """
   id,exposure,ra,dec,mag,reliability
   a1,e1,150.000000,0.010000,18.0,0.9

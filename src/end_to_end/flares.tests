@@ -207,3 +207,48 @@ test "a flare that's missed once as it fades through the limit has one episode" 
     expect run_night(evenly(8, 10m), alert_table(lights)) == printed(expected)
   })
 }
+
+test "a flare at RA 0 is bounded by just the fields that cover it and reach --margin, turned or not"
+    with scenarios {
+  exposures = """
+    id,time,ra,dec,width,height,angle,limit_mag
+    e1,61413.125000,0,0,1,1,0,21
+    e2,61413.137500,0,0,1,1,0,18.2
+    e3,61413.150000,0,0,0.1,1,0,21
+    e4,61413.162500,0,0,1,1,0,21
+    e5,61413.175000,0,0,1,1,0,21
+    e6,61413.187500,0,0,0.1,1,90,21
+    """
+  alerts = """
+    id,exposure,ra,dec,mag
+    f4,e4,359.8,0,18
+    f5,e5,359.8,0,18
+    t1,e1,359.994,0,17.5
+    t2,e2,359.997,0,17.5
+    t3,e3,0.0,0,17.5
+    t4,e4,0.003,0,17.5
+    t5,e5,0.006,0,17.5
+    t6,e6,0.009,0,17.5
+    """
+  expected = """
+    1 track, 1 flare and 0 single detections
+
+    Track T1, score 65.5
+      from         RA 359.994000, Dec 0.000000 at 2027-01-08T03:00:00.000Z
+      moving       36.00 arcsec/h toward 90.0 deg
+      magnitude    17.50
+      alerts       t1 t2 t3 t4 t5 t6
+
+    Flare F1, score 12.8
+      at           RA 359.800000, Dec 0.000000
+      onset after  2027-01-08T03:18:00.000Z, when e2 saw nothing down to magnitude 18.2
+      onset by     2027-01-08T03:54:00.000Z
+      peak         magnitude 18
+      last seen    2027-01-08T04:12:00.000Z
+      faded by     2027-01-08T04:30:00.000Z, when e6 saw nothing down to magnitude 21
+      alerts       f4 f5
+    """
+  with_tool(() => {
+    expect run_night(exposures, alerts, "--margin 0.2") == printed(expected)
+  })
+}

@@ -66,6 +66,128 @@ test "the JSON of a night with no bands has plain magnitudes, and says nothing o
   })
 }
 
+test "the JSON of a night with no bands gives every field of a track, a flare and a single"
+    with scenarios {
+  exposures = """
+    id,time,ra,dec,width,height,limit_mag
+    e1,2027-01-08T03:00:00Z,150,0,1,1,21
+    e2,2027-01-08T03:15:00Z,150,0,1,1,21
+    e3,2027-01-08T03:30:00Z,150,0,1,1,21
+    e4,2027-01-08T03:45:00Z,150,0,1,1,21
+    """
+  alerts = """
+    id,exposure,ra,dec,mag
+    t1,e1,150,0.0025,19
+    t2,e2,150,0.005,19
+    t4,e4,150,0.01,19
+    f3,e3,150.05,-0.05,17
+    f4,e4,150.05,-0.05,17.5
+    s2,e2,149.8,0.2,20
+    """
+  expected = """
+    \{
+      "tracks": [
+        \{
+          "id": "T1",
+          "score": 18.6,
+          "time": "2027-01-08T03:00:00.000Z",
+          "ra": 150,
+          "dec": 0.0025,
+          "speed": 36,
+          "direction": 0,
+          "mag": 19,
+          "detections": [
+            \{
+              "id": "t1",
+              "exposure": "e1",
+              "time": "2027-01-08T03:00:00.000Z",
+              "ra": 150,
+              "dec": 0.0025,
+              "mag": 19.000
+            },
+            \{
+              "id": "t2",
+              "exposure": "e2",
+              "time": "2027-01-08T03:15:00.000Z",
+              "ra": 150,
+              "dec": 0.005,
+              "mag": 19.000
+            },
+            \{
+              "id": "t4",
+              "exposure": "e4",
+              "time": "2027-01-08T03:45:00.000Z",
+              "ra": 150,
+              "dec": 0.01,
+              "mag": 19.000
+            }
+          ],
+          "absences": [
+            \{
+              "exposure": "e3",
+              "time": "2027-01-08T03:30:00.000Z",
+              "limit_mag": 21.000
+            }
+          ],
+          "blends": []
+        }
+      ],
+      "flares": [
+        \{
+          "id": "F1",
+          "score": 12.4,
+          "ra": 150.05,
+          "dec": -0.05,
+          "episodes": [
+            \{
+              "onset_after": \{
+                "exposure": "e2",
+                "time": "2027-01-08T03:15:00.000Z",
+                "limit_mag": 21.000
+              },
+              "onset_by": "2027-01-08T03:30:00.000Z",
+              "peak_mag": 17.000,
+              "last_seen": "2027-01-08T03:45:00.000Z",
+              "faded_by": null,
+              "detections": [
+                \{
+                  "id": "f3",
+                  "exposure": "e3",
+                  "time": "2027-01-08T03:30:00.000Z",
+                  "ra": 150.05,
+                  "dec": -0.05,
+                  "mag": 17.000
+                },
+                \{
+                  "id": "f4",
+                  "exposure": "e4",
+                  "time": "2027-01-08T03:45:00.000Z",
+                  "ra": 150.05,
+                  "dec": -0.05,
+                  "mag": 17.500
+                }
+              ]
+            }
+          ]
+        }
+      ],
+      "singles": [
+        \{
+          "id": "s2",
+          "exposure": "e2",
+          "time": "2027-01-08T03:15:00.000Z",
+          "ra": 149.8,
+          "dec": 0.2,
+          "mag": 20.000
+        }
+      ]
+    }
+    """
+  with_tool(() => {
+    expect run_night(exposures, alerts, "--json") == printed(expected)
+  })
+}
+
 test "the JSON gives each band, and the magnitudes in each" with scenarios {
   with_tool(() => {
     exposures = """
