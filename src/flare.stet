@@ -1,16 +1,17 @@
 // Something that stays put, and the episodes in which it was bright.
-import ./evidence { Margin, is_absence }
+import ./evidence { Margin }
 import ./group { Group, is_in_order }
 import ./motion { Fit }
 import ./night { Detection, Image, Night }
+import ./watch { Watch }
 
 pub const min_detections = 2
 
 // In less time an asteroid may hardly move, so a briefer flare needs an absence to back it.
-const min_unbounded_span = 300s
+const min_unbacked_span = 300s
 
 pub fn is_brief(night: Night, detections: [Detection]) -> Bool {
-  night.span(detections) < min_unbounded_span
+  night.span(detections) < min_unbacked_span
 }
 
 // A run of detections that didn't go dark in between. `absent_before` and `absent_after` are the
@@ -43,234 +44,149 @@ pub type Flare {
 pub spec fn Flare.is_true_to(self, night: Night, margin: Margin) -> Bool {
   opaque
 
+  watch = Watch { night, fit: @fit, margin }
   night.has_all(@group.detections)
     and is_borne_out(night, @group.detections, margin)
     and every at in 1..@episodes.size {
-      @episodes[at - 1].is_followed_by(@episodes[at].first(), night, @fit, margin)
+      @episodes[at - 1].is_followed_by(watch, @episodes[at].first())
     }
     and @episodes.last() is some(last)
-    and last.is_true_to(night, @fit, none, margin)
+    and last.is_true_to(watch, none)
 }
 
-spec fn Episode.is_followed_by(
-  self,
-  next: Detection,
-  night: Night,
-  fit: Fit,
-  margin: Margin,
-) -> Bool {
-  is_dark_between(night, fit, @detections, next, margin)
-    and @is_true_to(night, fit, night.time(next), margin)
+spec fn Episode.is_followed_by(self, watch: Watch, next: Detection) -> Bool {
+  is_dark_between(watch, @detections, next) and @is_true_to(watch, watch.night.time(next))
 }
 
 // Whether the detections come from two times, and either span five minutes or have absences that
 // back or split them.
 spec fn is_borne_out(night: Night, detections: [Detection], margin: Margin) -> Bool {
-  fit = Fit.of(:still, detections)
+  watch = Watch { night, fit: Fit.of(:still, detections), margin }
   first = detections.first() else return false
   last = detections[detections.size - 1]
   night.has_all(detections)
     and night.time(first) < night.time(last)
     and (night.time(last) - night.time(first) >= 300s
-      or is_absent_outside(night, fit, detections, margin)
-      or any at in 1..detections.size {
-        is_dark_between(night, fit, detections[..at], detections[at], margin)
-      })
+      or is_absent_outside(watch, detections)
+      or any at in 1..detections.size { is_dark_between(watch, detections[..at], detections[at]) })
 }
 
 // Whether any one of the detections has an absence that's earlier than all, or later than all.
-spec fn is_absent_outside(night: Night, fit: Fit, detections: [Detection], margin: Margin) -> Bool {
+spec fn is_absent_outside(watch: Watch, detections: [Detection]) -> Bool {
   first = detections.first() else return false
   last = detections[detections.size - 1]
-  night.has_all(detections) and any image in night.images {
-    (image.exposure.time < night.time(first) or image.exposure.time > night.time(last))
-      and any seen in detections { is_absence_for(image, night, fit, seen, margin) }
+  watch.night.has_all(detections) and any image in watch.night.images {
+    (image.exposure.time < watch.night.time(first) or image.exposure.time > watch.night.time(last))
+      and any seen in detections { watch.is_absence_for(image, seen) }
   }
 }
 
 // Each bound is the tightest that any of its bands offers, and is only open if none offers one.
 // `next` is when the next episode was first seen, if there is one.
-pub spec fn Episode.is_true_to(
-  self,
-  night: Night,
-  fit: Fit,
-  next: Moment?,
-  margin: Margin,
-) -> Bool {
-  night.has_all(@detections)
-    and is_onset_bound(@absent_before, night, fit, @detections, margin)
-    and is_fading_bound(@absent_after, night, fit, @detections, next, margin)
+pub spec fn Episode.is_true_to(self, watch: Watch, next: Moment?) -> Bool {
+  watch.night.has_all(@detections)
+    and is_onset_bound(watch, @absent_before, @detections)
+    and is_fading_bound(watch, @absent_after, @detections, next)
     and every at in 1..@detections.size {
-      not is_dark_between(night, fit, @detections[..at], @detections[at], margin)
+      not is_dark_between(watch, @detections[..at], @detections[at])
     }
 }
 
-spec fn is_onset_bound(
-  bound: Size?,
-  night: Night,
-  fit: Fit,
-  detections: [Detection],
-  margin: Margin,
-) -> Bool {
-  (if bound is some(index) { could_bound_onset(index, night, fit, detections, margin) })
-    and every other, image in night.images {
-      if could_bound_onset(other, night, fit, detections, margin) {
-        bound is some(index) and image.exposure.time <= night.images[index].exposure.time
+spec fn is_onset_bound(watch: Watch, bound: Size?, detections: [Detection]) -> Bool {
+  (if bound is some(index) { could_bound_onset(watch, index, detections) })
+    and every other, image in watch.night.images {
+      if could_bound_onset(watch, other, detections) {
+        bound is some(index) and image.exposure.time <= watch.night.images[index].exposure.time
       }
     }
 }
 
 spec fn is_fading_bound(
+  watch: Watch,
   bound: Size?,
-  night: Night,
-  fit: Fit,
   detections: [Detection],
   next: Moment?,
-  margin: Margin,
 ) -> Bool {
-  (if bound is some(index) {
-    could_bound_fading(index, night, fit, detections, next, margin)
-  })
-    and every other, image in night.images {
-      if could_bound_fading(other, night, fit, detections, next, margin) {
-        bound is some(index) and image.exposure.time >= night.images[index].exposure.time
+  (if bound is some(index) { could_bound_fading(watch, index, detections, next) })
+    and every other, image in watch.night.images {
+      if could_bound_fading(watch, other, detections, next) {
+        bound is some(index) and image.exposure.time >= watch.night.images[index].exposure.time
       }
     }
 }
 
-spec fn could_bound_onset(
-  index: Int,
-  night: Night,
-  fit: Fit,
-  detections: [Detection],
-  margin: Margin,
-) -> Bool {
-  any at in 0..detections.size { offers_onset(index, at, night, fit, detections, margin) }
+spec fn could_bound_onset(watch: Watch, index: Int, detections: [Detection]) -> Bool {
+  any at in 0..detections.size { offers_onset(watch, index, at, detections) }
 }
 
 spec fn could_bound_fading(
+  watch: Watch,
   index: Int,
-  night: Night,
-  fit: Fit,
   detections: [Detection],
   next: Moment?,
-  margin: Margin,
 ) -> Bool {
-  any at in 0..detections.size {
-    offers_fading(index, at, night, fit, detections, next, margin)
-  }
+  any at in 0..detections.size { offers_fading(watch, index, at, detections, next) }
 }
 
 // Whether the detection `at` is the first in its band, and this exposure is the last absence before
 // it, and is earlier than all of the detections.
-spec fn offers_onset(
-  index: Int,
-  at: Int,
-  night: Night,
-  fit: Fit,
-  detections: [Detection],
-  margin: Margin,
-) -> Bool {
-  night.has_all(detections)
-    and night.images.get(index) is some(image)
+spec fn offers_onset(watch: Watch, index: Int, at: Int, detections: [Detection]) -> Bool {
+  watch.night.has_all(detections)
+    and watch.night.images.get(index) is some(image)
     and detections.get(at) is some(seen)
-    and (every i in 0..at { night.band_name(detections[i]) != night.band_name(seen) })
-    and is_last_absence(image, night, fit, seen, margin)
-    and image.exposure.time < night.time(detections[0])
+    and (every i in 0..at {
+      watch.night.band_name(detections[i]) != watch.night.band_name(seen)
+    })
+    and is_last_absence(watch, image, seen)
+    and image.exposure.time < watch.night.time(detections[0])
 }
 
 // The mirror image, which also has to be earlier than the next episode.
 spec fn offers_fading(
+  watch: Watch,
   index: Int,
   at: Int,
-  night: Night,
-  fit: Fit,
   detections: [Detection],
   next: Moment?,
-  margin: Margin,
 ) -> Bool {
-  night.has_all(detections)
-    and night.images.get(index) is some(image)
+  watch.night.has_all(detections)
+    and watch.night.images.get(index) is some(image)
     and detections.get(at) is some(seen)
     and (every i in at + 1..detections.size {
-      night.band_name(detections[i]) != night.band_name(seen)
+      watch.night.band_name(detections[i]) != watch.night.band_name(seen)
     })
-    and is_next_absence(image, night, fit, seen, margin)
-    and image.exposure.time > night.time(detections[detections.size - 1])
+    and is_next_absence(watch, image, seen)
+    and image.exposure.time > watch.night.time(detections[detections.size - 1])
     and (if next is some(start) { image.exposure.time < start })
 }
 
 // Whether it's an absence for the detection, and comes before it with no other in between.
-spec fn is_last_absence(
-  image: Image,
-  night: Night,
-  fit: Fit,
-  seen: Detection,
-  margin: Margin,
-) -> Bool {
-  night.has(seen)
-    and image.exposure.time < night.time(seen)
-    and is_absence_for(image, night, fit, seen, margin)
-    and not is_absent_between(image.exposure.time, night.time(seen), night, fit, seen, margin)
+spec fn is_last_absence(watch: Watch, image: Image, seen: Detection) -> Bool {
+  watch.night.has(seen)
+    and image.exposure.time < watch.night.time(seen)
+    and watch.is_absence_for(image, seen)
+    and not watch.is_absent_between(image.exposure.time, watch.night.time(seen), seen)
 }
 
-spec fn is_next_absence(
-  image: Image,
-  night: Night,
-  fit: Fit,
-  seen: Detection,
-  margin: Margin,
-) -> Bool {
-  night.has(seen)
-    and image.exposure.time > night.time(seen)
-    and is_absence_for(image, night, fit, seen, margin)
-    and not is_absent_between(night.time(seen), image.exposure.time, night, fit, seen, margin)
+spec fn is_next_absence(watch: Watch, image: Image, seen: Detection) -> Bool {
+  watch.night.has(seen)
+    and image.exposure.time > watch.night.time(seen)
+    and watch.is_absence_for(image, seen)
+    and not watch.is_absent_between(watch.night.time(seen), image.exposure.time, seen)
 }
 
 // Whether there's an absence for each side, between an episode's latest detection and the one
 // after. The episode is judged at its brightest so far in that latest band. One exposure may serve
 // both.
-spec fn is_dark_between(
-  night: Night,
-  fit: Fit,
-  so_far: [Detection],
-  after: Detection,
-  margin: Margin,
-) -> Bool {
+spec fn is_dark_between(watch: Watch, so_far: [Detection], after: Detection) -> Bool {
   before = so_far.last() else return false
-  night.has_all(so_far)
-    and night.has(after)
-    and is_absent_between(night.time(before), night.time(after), night, fit, after, margin)
+  watch.night.has_all(so_far)
+    and watch.night.has(after)
+    and watch.is_absent_between(watch.night.time(before), watch.night.time(after), after)
     and any seen in so_far {
-      night.band_name(seen) == night.band_name(before)
-        and is_absent_between(night.time(before), night.time(after), night, fit, seen, margin)
+      watch.night.band_name(seen) == watch.night.band_name(before)
+        and watch.is_absent_between(watch.night.time(before), watch.night.time(after), seen)
     }
-}
-
-spec fn is_absent_between(
-  start: Moment,
-  end: Moment,
-  night: Night,
-  fit: Fit,
-  seen: Detection,
-  margin: Margin,
-) -> Bool {
-  any image in night.images {
-    start < image.exposure.time < end and is_absence_for(image, night, fit, seen, margin)
-  }
-}
-
-// It's judged at the flare's place, and at the detection's brightness in its own band.
-spec fn is_absence_for(
-  image: Image,
-  night: Night,
-  fit: Fit,
-  seen: Detection,
-  margin: Margin,
-) -> Bool {
-  night.has(seen)
-    and image.exposure.band == night.images[seen.exposure].exposure.band
-    and is_absence(image, fit.still_spot(seen.magnitude), margin)
 }
 
 // Returns none unless the group is all at one place, and the night bears it out as a flare.
@@ -290,40 +206,39 @@ pub fn Flare.of(night: Night, group: Group, margin: Margin) -> Flare? {
   if detections.size < min_detections { return none }
   if not detections.all(detection => fit.passes_through(detection)) { return none }
 
+  watch = Watch { night, fit, margin }
   var episodes = List<Episode>(), start = 0
   for end in 1..detections.size {
     invariant 0 <= start < end
     invariant identical(episodes.flat_map(episode => episode.detections), detections[..start])
     invariant every at in 1..episodes.size {
-      episodes[at - 1].is_followed_by(episodes[at].first(), night, fit, margin)
+      episodes[at - 1].is_followed_by(watch, episodes[at].first())
     }
 
     invariant if episodes.last() is some(previous) {
-      previous.is_followed_by(detections[start], night, fit, margin)
+      previous.is_followed_by(watch, detections[start])
     }
 
     invariant every at in start + 1..end {
-      not is_dark_between(night, fit, detections[start..at], detections[at], margin)
+      not is_dark_between(watch, detections[start..at], detections[at])
     }
 
     invariant if start > 0 {
-      any at in 1..detections.size {
-        is_dark_between(night, fit, detections[..at], detections[at], margin)
-      }
+      any at in 1..detections.size { is_dark_between(watch, detections[..at], detections[at]) }
     }
 
     so_far = detections[start..end]
-    if went_dark(night, fit, so_far, detections[end], margin) {
-      episodes.push(episode(night, fit, so_far, night.time(detections[end]), margin))
+    if starts_new_episode(watch, so_far, detections[end]) {
+      episodes.push(episode(watch, so_far, night.time(detections[end])))
       start = end
     }
   }
 
-  episodes.push(episode(night, fit, detections[start..], none, margin))
+  episodes.push(episode(watch, detections[start..], none))
   if night.span(detections) == 0s { return none }
   if is_brief(night, detections)
       and episodes.size == 1
-      and not was_gone_outside(night, fit, detections, margin) {
+      and not has_backing_absence(watch, detections) {
     return none
   }
 
@@ -331,130 +246,84 @@ pub fn Flare.of(night: Night, group: Group, margin: Margin) -> Flare? {
 }
 
 // Such an absence needn't be a bound, since the flare may have been fainter at its ends.
-fn was_gone_outside(night: Night, fit: Fit, detections: [Detection], margin: Margin) -> Bool {
-  proved require night.has_all(detections), detections.size > 0
-  claim result == is_absent_outside(night, fit, detections, margin)
+fn has_backing_absence(watch: Watch, detections: [Detection]) -> Bool {
+  proved require watch.night.has_all(detections), detections.size > 0
+  claim result == is_absent_outside(watch, detections)
 
-  start = night.time(detections[0])
-  end = night.time(detections[detections.size - 1])
-  night.images.any(image => {
+  start = watch.night.time(detections[0])
+  end = watch.night.time(detections[detections.size - 1])
+  watch.night.images.any(image => {
     not (start <= image.exposure.time <= end)
-      and detections.any(seen => shows_gone(image, night, fit, seen, margin))
+      and detections.any(seen => watch.rules_out(image, seen))
   })
 }
 
 // Each side has to be ruled out, or the flare may only have been changing from one brightness or
 // color to the other. An episode that has faded to the limit is ruled out as it was when brighter.
-fn went_dark(
-  night: Night,
-  fit: Fit,
-  so_far: [Detection],
-  after: Detection,
-  margin: Margin,
-) -> Bool {
-  proved require night.has_all(so_far), so_far.size > 0, night.has(after)
-  claim result == is_dark_between(night, fit, so_far, after, margin)
+fn starts_new_episode(watch: Watch, so_far: [Detection], after: Detection) -> Bool {
+  proved require watch.night.has_all(so_far), so_far.size > 0, watch.night.has(after)
+  claim result == is_dark_between(watch, so_far, after)
 
   before = so_far[so_far.size - 1]
-  was_gone_between(night, fit, before, after, after, margin) and so_far.any(seen => {
-    night.is_same_band(seen, before) and was_gone_between(night, fit, before, after, seen, margin)
+  watch.has_absence_in_gap(before, after, after) and so_far.any(seen => {
+    watch.night.is_same_band(seen, before) and watch.has_absence_in_gap(before, after, seen)
   })
 }
 
-fn was_gone_between(
-  night: Night,
-  fit: Fit,
-  before: Detection,
-  after: Detection,
-  seen: Detection,
-  margin: Margin,
-) -> Bool {
-  proved require night.has(before), night.has(after), night.has(seen)
-  claim result == is_absent_between(night.time(before), night.time(after), night, fit, seen, margin)
-
-  night.images[before.exposure + 1..after.exposure].any(image => {
-    night.time(before) < image.exposure.time < night.time(after)
-      and shows_gone(image, night, fit, seen, margin)
-  })
-}
-
-// A flare may be any color, so one band says nothing about its brightness in another.
-fn shows_gone(image: Image, night: Night, fit: Fit, seen: Detection, margin: Margin) -> Bool {
-  proved require night.has(seen)
-  claim result == is_absence_for(image, night, fit, seen, margin)
-
-  image.exposure.band == night.band_name(seen)
-    and is_absence(image, fit.still_spot(seen.magnitude), margin)
-}
-
-fn episode(
-  night: Night,
-  fit: Fit,
-  detections: [Detection],
-  next: Moment?,
-  margin: Margin,
-) -> Episode {
-  proved require night.has_all(detections), is_in_order(detections), detections.size > 0
+fn episode(watch: Watch, detections: [Detection], next: Moment?) -> Episode {
+  proved require watch.night.has_all(detections), is_in_order(detections), detections.size > 0
   proved require every at in 1..detections.size {
-    not is_dark_between(night, fit, detections[..at], detections[at], margin)
+    not is_dark_between(watch, detections[..at], detections[at])
   }
 
-  claim identical(result.detections, detections) and result.is_true_to(night, fit, next, margin)
+  claim identical(result.detections, detections) and result.is_true_to(watch, next)
 
   Episode {
     detections,
-    absent_before: onset_bound(night, fit, detections, margin),
-    absent_after: fading_bound(night, fit, detections, next, margin),
+    absent_before: onset_bound(watch, detections),
+    absent_after: fading_bound(watch, detections, next),
   }
 }
 
-fn onset_bound(night: Night, fit: Fit, detections: [Detection], margin: Margin) -> Size? {
-  proved require night.has_all(detections)
-  claim is_onset_bound(result, night, fit, detections, margin)
+fn onset_bound(watch: Watch, detections: [Detection]) -> Size? {
+  proved require watch.night.has_all(detections)
+  claim is_onset_bound(watch, result, detections)
 
   var bound: Size? = none
   for at in 0..detections.size {
-    invariant if bound is some(index) { could_bound_onset(index, night, fit, detections, margin) }
+    invariant if bound is some(index) { could_bound_onset(watch, index, detections) }
     invariant every done in 0..at {
-      every other, image in night.images {
-        if offers_onset(other, done, night, fit, detections, margin) {
-          bound is some(index) and image.exposure.time <= night.images[index].exposure.time
+      every other, image in watch.night.images {
+        if offers_onset(watch, other, done, detections) {
+          bound is some(index) and image.exposure.time <= watch.night.images[index].exposure.time
         }
       }
     }
 
-    index = onset_in_band(at, night, fit, detections, margin) else continue
+    index = onset_in_band(watch, at, detections) else continue
     bound = max(bound else index, index)
   }
 
   bound
 }
 
-fn fading_bound(
-  night: Night,
-  fit: Fit,
-  detections: [Detection],
-  next: Moment?,
-  margin: Margin,
-) -> Size? {
-  proved require night.has_all(detections)
-  claim is_fading_bound(result, night, fit, detections, next, margin)
+fn fading_bound(watch: Watch, detections: [Detection], next: Moment?) -> Size? {
+  proved require watch.night.has_all(detections)
+  claim is_fading_bound(watch, result, detections, next)
 
   var bound: Size? = none
   for at in 0..detections.size {
-    invariant if bound is some(index) {
-      could_bound_fading(index, night, fit, detections, next, margin)
-    }
+    invariant if bound is some(index) { could_bound_fading(watch, index, detections, next) }
 
     invariant every done in 0..at {
-      every other, image in night.images {
-        if offers_fading(other, done, night, fit, detections, next, margin) {
-          bound is some(index) and image.exposure.time >= night.images[index].exposure.time
+      every other, image in watch.night.images {
+        if offers_fading(watch, other, done, detections, next) {
+          bound is some(index) and image.exposure.time >= watch.night.images[index].exposure.time
         }
       }
     }
 
-    index = fading_in_band(at, night, fit, detections, next, margin) else continue
+    index = fading_in_band(watch, at, detections, next) else continue
     bound = min(bound else index, index)
   }
 
@@ -463,60 +332,49 @@ fn fading_bound(
 
 // The onset bound that a detection offers, if it's the first in its band. A band whose last absence
 // falls within the episode lit up late, and offers none.
-fn onset_in_band(
-  at: Size,
-  night: Night,
-  fit: Fit,
-  detections: [Detection],
-  margin: Margin,
-) -> Size? {
-  proved require night.has_all(detections), at < detections.size
-  claim if result is some(index) { offers_onset(index, at, night, fit, detections, margin) }
-  claim every other, image in night.images {
-    if offers_onset(other, at, night, fit, detections, margin) {
-      result is some(index) and image.exposure.time <= night.images[index].exposure.time
+fn onset_in_band(watch: Watch, at: Size, detections: [Detection]) -> Size? {
+  proved require watch.night.has_all(detections), at < detections.size
+  claim if result is some(index) { offers_onset(watch, index, at, detections) }
+  claim every other, image in watch.night.images {
+    if offers_onset(watch, other, at, detections) {
+      result is some(index) and image.exposure.time <= watch.night.images[index].exposure.time
     }
   }
 
   // Looking back from the nearest stays quick after a long run in some other band.
   seen = detections[at]
-  if detections[..at].find_last_where(other => night.is_same_band(other, seen)) is not none {
+  if detections[..at].find_last_where(other => watch.night.is_same_band(other, seen)) is not none {
     return none
   }
 
-  index = try night.images.find_last_where(
-    image => image.exposure.time < night.time(seen) and shows_gone(image, night, fit, seen, margin)
+  index = try watch.night.images.find_last_where(
+    image => image.exposure.time < watch.night.time(seen) and watch.rules_out(image, seen)
   )
-  if night.images[index].exposure.time < night.time(detections[0]) { index } else { none }
+  if watch.night.images[index].exposure.time < watch.night.time(detections[0]) {
+    index
+  } else {
+    none
+  }
 }
 
-fn fading_in_band(
-  at: Size,
-  night: Night,
-  fit: Fit,
-  detections: [Detection],
-  next: Moment?,
-  margin: Margin,
-) -> Size? {
-  proved require night.has_all(detections), at < detections.size
-  claim if result is some(index) {
-    offers_fading(index, at, night, fit, detections, next, margin)
-  }
+fn fading_in_band(watch: Watch, at: Size, detections: [Detection], next: Moment?) -> Size? {
+  proved require watch.night.has_all(detections), at < detections.size
+  claim if result is some(index) { offers_fading(watch, index, at, detections, next) }
 
-  claim every other, image in night.images {
-    if offers_fading(other, at, night, fit, detections, next, margin) {
-      result is some(index) and image.exposure.time >= night.images[index].exposure.time
+  claim every other, image in watch.night.images {
+    if offers_fading(watch, other, at, detections, next) {
+      result is some(index) and image.exposure.time >= watch.night.images[index].exposure.time
     }
   }
 
   seen = detections[at]
-  if detections[at + 1..].any(other => night.is_same_band(other, seen)) { return none }
-  index = try night.images.find_where(
-    image => image.exposure.time > night.time(seen) and shows_gone(image, night, fit, seen, margin)
+  if detections[at + 1..].any(other => watch.night.is_same_band(other, seen)) { return none }
+  index = try watch.night.images.find_where(
+    image => image.exposure.time > watch.night.time(seen) and watch.rules_out(image, seen)
   )
-  time = night.images[index].exposure.time
+  time = watch.night.images[index].exposure.time
   if next is some(start) and time >= start { return none }
-  if time > night.time(detections[detections.size - 1]) { index } else { none }
+  if time > watch.night.time(detections[detections.size - 1]) { index } else { none }
 }
 
 // An astronomer is never told that an episode may have begun before the one before it was last
@@ -524,6 +382,7 @@ fn fading_in_band(
 pub proof fn episodes_are_kept_apart(flare: Flare, night: Night, margin: Margin, at: Size) {
   require flare.is_true_to(night, margin), 0 < at < flare.episodes.size
 
+  spec watch = Watch { night, fit: flare.fit, margin }
   spec earlier = flare.episodes[at - 1]
   spec later = flare.episodes[at]
   claim later.absent_before is some(index)
@@ -532,7 +391,7 @@ pub proof fn episodes_are_kept_apart(flare: Flare, night: Night, margin: Margin,
     night.images[index].exposure.time < night.time(later.first())
   }
 
-  onset_is_after(later, night.time(earlier.last()), night, flare.fit, margin)
+  onset_is_after(watch, later, night.time(earlier.last()))
 }
 
 // A source that was bright, went dark and came back never loses its second onset, however faint it
@@ -548,43 +407,34 @@ pub proof fn repeat_is_never_merged(
   require flare.is_true_to(night, margin), number < flare.episodes.size
   require bright < back < flare.episodes[number].detections.size
 
+  spec watch = Watch { night, fit: flare.fit, margin }
   spec seen = flare.episodes[number].detections
   spec start = night.time(seen[back - 1])
   spec end = night.time(seen[back])
   claim not (night.band_name(seen[bright]) == night.band_name(seen[back - 1])
-    and is_absent_between(start, end, night, flare.fit, seen[bright], margin)
-    and is_absent_between(start, end, night, flare.fit, seen[back], margin))
+    and watch.is_absent_between(start, end, seen[bright])
+    and watch.is_absent_between(start, end, seen[back]))
 }
 
-proof fn onset_is_after(episode: Episode, start: Moment, night: Night, fit: Fit, margin: Margin) {
-  require night.has_all(episode.detections)
-  require is_onset_bound(episode.absent_before, night, fit, episode.detections, margin)
-  require is_absent_between(start, night.time(episode.first()), night, fit, episode.first(), margin)
-  claim episode.absent_before is some(index) and night.images[index].exposure.time > start
+proof fn onset_is_after(watch: Watch, episode: Episode, start: Moment) {
+  require watch.night.has_all(episode.detections)
+  require is_onset_bound(watch, episode.absent_before, episode.detections)
+  require watch.is_absent_between(start, watch.night.time(episode.first()), episode.first())
+  claim episode.absent_before is some(index) and watch.night.images[index].exposure.time > start
 
   seen = episode.first()
-  last = night.images.find_last_where(
-    image => image.exposure.time < night.time(seen)
-      and is_absence_for(image, night, fit, seen, margin)
+  last = watch.night.images.find_last_where(
+    image => image.exposure.time < watch.night.time(seen) and watch.is_absence_for(image, seen)
   )
-  if last is some(index) {
-    prove offers_onset(index, 0, night, fit, episode.detections, margin)
-  }
+  if last is some(index) { prove offers_onset(watch, index, 0, episode.detections) }
 }
 
 // A flare is never said to have been dark on the word of a band that its episode wasn't seen in.
-pub proof fn bounds_are_in_seen_bands(
-  episode: Episode,
-  night: Night,
-  fit: Fit,
-  next: Moment?,
-  margin: Margin,
-  index: Size,
-) {
-  require episode.is_true_to(night, fit, next, margin)
+pub proof fn bounds_are_in_seen_bands(watch: Watch, episode: Episode, next: Moment?, index: Size) {
+  require episode.is_true_to(watch, next)
   require episode.absent_before == index or episode.absent_after == index
   claim any seen in episode.detections {
-    night.band_name(seen) == night.images[index].exposure.band
-      and seen.magnitude <= night.images[index].exposure.limit
+    watch.night.band_name(seen) == watch.night.images[index].exposure.band
+      and seen.magnitude <= watch.night.images[index].exposure.limit
   }
 }
