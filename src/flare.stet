@@ -1,8 +1,9 @@
 // Something that stays put, and the episodes in which it was bright.
+import ./bounds { fading_bound, is_fading_bound, is_onset_bound, onset_bound }
 import ./evidence { Margin }
 import ./group { Group, is_in_order }
 import ./motion { Fit }
-import ./night { Detection, Image, Night }
+import ./night { Detection, Night }
 import ./watch { Watch }
 
 pub const min_detections = 2
@@ -73,16 +74,17 @@ spec fn is_borne_out(night: Night, detections: [Detection], margin: Margin) -> B
 
 // Whether any one of the detections has an absence that's earlier than all, or later than all.
 spec fn is_absent_outside(watch: Watch, detections: [Detection]) -> Bool {
+  night = watch.night
   first = detections.first() else return false
   last = detections[detections.size - 1]
-  watch.night.has_all(detections) and any image in watch.night.images {
-    (image.exposure.time < watch.night.time(first) or image.exposure.time > watch.night.time(last))
+  night.has_all(detections) and any image in night.images {
+    (image.exposure.time < night.time(first) or image.exposure.time > night.time(last))
       and any seen in detections { watch.is_absence_for(image, seen) }
   }
 }
 
-// Each bound is the tightest that any of its bands offers, and is only open if none offers one.
-// `next` is when the next episode was first seen, if there is one.
+// Whether it has its own bounds, and doesn't go dark within. `next` is when the next episode was
+// first seen, if there is one.
 pub spec fn Episode.is_true_to(self, watch: Watch, next: Moment?) -> Bool {
   watch.night.has_all(@detections)
     and is_onset_bound(watch, @absent_before, @detections)
@@ -92,100 +94,18 @@ pub spec fn Episode.is_true_to(self, watch: Watch, next: Moment?) -> Bool {
     }
 }
 
-spec fn is_onset_bound(watch: Watch, bound: Size?, detections: [Detection]) -> Bool {
-  (if bound is some(index) { could_bound_onset(watch, index, detections) })
-    and every other, image in watch.night.images {
-      if could_bound_onset(watch, other, detections) {
-        bound is some(index) and image.exposure.time <= watch.night.images[index].exposure.time
-      }
-    }
-}
-
-spec fn is_fading_bound(
-  watch: Watch,
-  bound: Size?,
-  detections: [Detection],
-  next: Moment?,
-) -> Bool {
-  (if bound is some(index) { could_bound_fading(watch, index, detections, next) })
-    and every other, image in watch.night.images {
-      if could_bound_fading(watch, other, detections, next) {
-        bound is some(index) and image.exposure.time >= watch.night.images[index].exposure.time
-      }
-    }
-}
-
-spec fn could_bound_onset(watch: Watch, index: Int, detections: [Detection]) -> Bool {
-  any at in 0..detections.size { offers_onset(watch, index, at, detections) }
-}
-
-spec fn could_bound_fading(
-  watch: Watch,
-  index: Int,
-  detections: [Detection],
-  next: Moment?,
-) -> Bool {
-  any at in 0..detections.size { offers_fading(watch, index, at, detections, next) }
-}
-
-// Whether the detection `at` is the first in its band, and this exposure is the last absence before
-// it, and is earlier than all of the detections.
-spec fn offers_onset(watch: Watch, index: Int, at: Int, detections: [Detection]) -> Bool {
-  watch.night.has_all(detections)
-    and watch.night.images.get(index) is some(image)
-    and detections.get(at) is some(seen)
-    and (every i in 0..at {
-      watch.night.band_name(detections[i]) != watch.night.band_name(seen)
-    })
-    and is_last_absence(watch, image, seen)
-    and image.exposure.time < watch.night.time(detections[0])
-}
-
-// The mirror image, which also has to be earlier than the next episode.
-spec fn offers_fading(
-  watch: Watch,
-  index: Int,
-  at: Int,
-  detections: [Detection],
-  next: Moment?,
-) -> Bool {
-  watch.night.has_all(detections)
-    and watch.night.images.get(index) is some(image)
-    and detections.get(at) is some(seen)
-    and (every i in at + 1..detections.size {
-      watch.night.band_name(detections[i]) != watch.night.band_name(seen)
-    })
-    and is_next_absence(watch, image, seen)
-    and image.exposure.time > watch.night.time(detections[detections.size - 1])
-    and (if next is some(start) { image.exposure.time < start })
-}
-
-// Whether it's an absence for the detection, and comes before it with no other in between.
-spec fn is_last_absence(watch: Watch, image: Image, seen: Detection) -> Bool {
-  watch.night.has(seen)
-    and image.exposure.time < watch.night.time(seen)
-    and watch.is_absence_for(image, seen)
-    and not watch.is_absent_between(image.exposure.time, watch.night.time(seen), seen)
-}
-
-spec fn is_next_absence(watch: Watch, image: Image, seen: Detection) -> Bool {
-  watch.night.has(seen)
-    and image.exposure.time > watch.night.time(seen)
-    and watch.is_absence_for(image, seen)
-    and not watch.is_absent_between(watch.night.time(seen), image.exposure.time, seen)
-}
-
 // Whether there's an absence for each side, between an episode's latest detection and the one
 // after. The episode is judged at its brightest so far in that latest band. One exposure may serve
 // both.
 spec fn is_dark_between(watch: Watch, so_far: [Detection], after: Detection) -> Bool {
+  night = watch.night
   before = so_far.last() else return false
-  watch.night.has_all(so_far)
-    and watch.night.has(after)
-    and watch.is_absent_between(watch.night.time(before), watch.night.time(after), after)
+  night.has_all(so_far)
+    and night.has(after)
+    and watch.is_absent_between(night.time(before), night.time(after), after)
     and any seen in so_far {
-      watch.night.band_name(seen) == watch.night.band_name(before)
-        and watch.is_absent_between(watch.night.time(before), watch.night.time(after), seen)
+      night.band_name(seen) == night.band_name(before)
+        and watch.is_absent_between(night.time(before), night.time(after), seen)
     }
 }
 
@@ -250,9 +170,10 @@ fn has_backing_absence(watch: Watch, detections: [Detection]) -> Bool {
   proved require watch.night.has_all(detections), detections.size > 0
   claim result == is_absent_outside(watch, detections)
 
-  start = watch.night.time(detections[0])
-  end = watch.night.time(detections[detections.size - 1])
-  watch.night.images.any(image => {
+  night = watch.night
+  start = night.time(detections[0])
+  end = night.time(detections[detections.size - 1])
+  night.images.any(image => {
     not (start <= image.exposure.time <= end)
       and detections.any(seen => watch.rules_out(image, seen))
   })
@@ -285,98 +206,6 @@ fn episode(watch: Watch, detections: [Detection], next: Moment?) -> Episode {
   }
 }
 
-fn onset_bound(watch: Watch, detections: [Detection]) -> Size? {
-  proved require watch.night.has_all(detections)
-  claim is_onset_bound(watch, result, detections)
-
-  var bound: Size? = none
-  for at in 0..detections.size {
-    invariant if bound is some(index) { could_bound_onset(watch, index, detections) }
-    invariant every done in 0..at {
-      every other, image in watch.night.images {
-        if offers_onset(watch, other, done, detections) {
-          bound is some(index) and image.exposure.time <= watch.night.images[index].exposure.time
-        }
-      }
-    }
-
-    index = onset_in_band(watch, at, detections) else continue
-    bound = max(bound else index, index)
-  }
-
-  bound
-}
-
-fn fading_bound(watch: Watch, detections: [Detection], next: Moment?) -> Size? {
-  proved require watch.night.has_all(detections)
-  claim is_fading_bound(watch, result, detections, next)
-
-  var bound: Size? = none
-  for at in 0..detections.size {
-    invariant if bound is some(index) { could_bound_fading(watch, index, detections, next) }
-
-    invariant every done in 0..at {
-      every other, image in watch.night.images {
-        if offers_fading(watch, other, done, detections, next) {
-          bound is some(index) and image.exposure.time >= watch.night.images[index].exposure.time
-        }
-      }
-    }
-
-    index = fading_in_band(watch, at, detections, next) else continue
-    bound = min(bound else index, index)
-  }
-
-  bound
-}
-
-// The onset bound that a detection offers, if it's the first in its band. A band whose last absence
-// falls within the episode lit up late, and offers none.
-fn onset_in_band(watch: Watch, at: Size, detections: [Detection]) -> Size? {
-  proved require watch.night.has_all(detections), at < detections.size
-  claim if result is some(index) { offers_onset(watch, index, at, detections) }
-  claim every other, image in watch.night.images {
-    if offers_onset(watch, other, at, detections) {
-      result is some(index) and image.exposure.time <= watch.night.images[index].exposure.time
-    }
-  }
-
-  // Looking back from the nearest stays quick after a long run in some other band.
-  seen = detections[at]
-  if detections[..at].find_last_where(other => watch.night.is_same_band(other, seen)) is not none {
-    return none
-  }
-
-  index = try watch.night.images.find_last_where(
-    image => image.exposure.time < watch.night.time(seen) and watch.rules_out(image, seen)
-  )
-  if watch.night.images[index].exposure.time < watch.night.time(detections[0]) {
-    index
-  } else {
-    none
-  }
-}
-
-fn fading_in_band(watch: Watch, at: Size, detections: [Detection], next: Moment?) -> Size? {
-  proved require watch.night.has_all(detections), at < detections.size
-  claim if result is some(index) { offers_fading(watch, index, at, detections, next) }
-
-  claim every other, image in watch.night.images {
-    if offers_fading(watch, other, at, detections, next) {
-      result is some(index) and image.exposure.time >= watch.night.images[index].exposure.time
-    }
-  }
-
-  seen = detections[at]
-  if detections[at + 1..].any(other => watch.night.is_same_band(other, seen)) { return none }
-  index = try watch.night.images.find_where(
-    image => image.exposure.time > watch.night.time(seen) and watch.rules_out(image, seen)
-  )
-  time = watch.night.images[index].exposure.time
-  if next is some(start) and time >= start { return none }
-  if time > watch.night.time(detections[detections.size - 1]) { index } else { none }
-}
-
 // An astronomer is never told that an episode may have begun before the one before it was last
 // seen, or may have lasted until the next one was.
 pub proof fn episodes_are_kept_apart(flare: Flare, night: Night, margin: Margin, at: Size) {
@@ -391,7 +220,7 @@ pub proof fn episodes_are_kept_apart(flare: Flare, night: Night, margin: Margin,
     night.images[index].exposure.time < night.time(later.first())
   }
 
-  onset_is_after(watch, later, night.time(earlier.last()))
+  bounds.onset_is_after(watch, later.absent_before, later.detections, night.time(earlier.last()))
 }
 
 // A source that was bright, went dark and came back never loses its second onset, however faint it
@@ -414,19 +243,6 @@ pub proof fn repeat_is_never_merged(
   claim not (night.band_name(seen[bright]) == night.band_name(seen[back - 1])
     and watch.is_absent_between(start, end, seen[bright])
     and watch.is_absent_between(start, end, seen[back]))
-}
-
-proof fn onset_is_after(watch: Watch, episode: Episode, start: Moment) {
-  require watch.night.has_all(episode.detections)
-  require is_onset_bound(watch, episode.absent_before, episode.detections)
-  require watch.is_absent_between(start, watch.night.time(episode.first()), episode.first())
-  claim episode.absent_before is some(index) and watch.night.images[index].exposure.time > start
-
-  seen = episode.first()
-  last = watch.night.images.find_last_where(
-    image => image.exposure.time < watch.night.time(seen) and watch.is_absence_for(image, seen)
-  )
-  if last is some(index) { prove offers_onset(watch, index, 0, episode.detections) }
 }
 
 // A flare is never said to have been dark on the word of a band that its episode wasn't seen in.
