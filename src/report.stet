@@ -2,8 +2,9 @@
 import format { Flat }
 import json { Json }
 import ./brightness { mean_magnitude }
+import ./episode { Episode }
 import ./evidence { is_absence }
-import ./flare { Episode, Flare }
+import ./flare { Flare }
 import ./link { Linking, count_in, doubtful_is_single }
 import ./motion { Fit }
 import ./night { Detection, Magnitude, Night }
