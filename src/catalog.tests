@@ -1,6 +1,7 @@
 import ./group { Group }
-import ./object { Judge, Settings }
+import ./judge { Judge }
 import ./scenes { Scene, names }
+import ./settings { Settings }
 
 type Start = Int where 0 <= it <= 6
 

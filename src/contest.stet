@@ -2,8 +2,9 @@
 import ./catalog { Catalog }
 import ./evidence { near }
 import ./growth { grow }
+import ./judge { Judge }
 import ./night { Detection }
-import ./object { Judge, Object }
+import ./object { Object }
 
 // A change has to raise the total score by more than rounding could, so the changes come to an end.
 const least_gain = 0.001

@@ -1,8 +1,8 @@
 import random
 import ./link { link }
 import ./night { Thousandths }
-import ./object { Settings }
 import ./scenes { Scene, whole_group }
+import ./settings { Settings }
 
 fn Scene.flare(self) -> Flare? {
   night = @night()

@@ -2,9 +2,9 @@
 import ./brightness { Brightness }
 import ./evidence { Spot, could_show, is_absence, is_deep_enough, near }
 import ./group { Group }
+import ./judge { Judge }
 import ./motion { Fit, Motion }
 import ./night { Detection, Image }
-import ./object { Judge }
 import ./track
 
 // Any alert on a line is as bright as it should be, if it's the first in its family of bands. One

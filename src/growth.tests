@@ -1,5 +1,5 @@
-import ./object { Settings }
 import ./scenes { Scene, named, names }
+import ./settings { Settings }
 
 fn Scene.grown(self, motion: Motion, seeds: [Str], taken: [Str] = []) -> Text {
   night = @night()

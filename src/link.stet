@@ -1,9 +1,11 @@
 // Divides a night's detections into flares, tracks and singles.
 import ./catalog { Catalog }
 import ./contest
+import ./judge { Judge }
 import ./night { Detection, Night }
-import ./object { Judge, Object, Settings }
+import ./object { Object }
 import ./search
+import ./settings { Settings }
 
 pub data Linking { objects: List<Object>, singles: List<Detection> }
 
@@ -44,7 +46,7 @@ pub fn link(night: Night, settings: Settings) -> Linking {
   claim result.divides(night)
 
   // Every object keeps its rules, for this very night and these settings.
-  claim every object in result.objects { object.is_true_to(night, settings) }
+  claim every object in result.objects { object.is_true_to(night, settings.margin) }
 
   // No track's fitted speed is over the limit.
   claim every object in result.objects {

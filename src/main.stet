@@ -7,8 +7,8 @@ import ./evidence { Margin }
 import ./input { Reliability }
 import ./link { link }
 import ./night { Inconsistency, Night }
-import ./object { Settings, Speed }
 import ./report { Report }
+import ./settings { Settings, Speed }
 import ./summary
 
 const defaults = Settings {}

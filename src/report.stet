@@ -3,12 +3,11 @@ import format { Flat }
 import json { Json }
 import ./brightness { mean_magnitude }
 import ./episode { Episode }
-import ./evidence { is_absence }
+import ./evidence { Margin, is_absence }
 import ./flare { Flare }
 import ./link { Linking, count_in, doubtful_is_single }
 import ./motion { Fit }
 import ./night { Detection, Magnitude, Night }
-import ./object { Settings }
 import ./track { Track }
 
 pub data Report { tracks: List<TrackEntry>, flares: List<FlareEntry>, singles: List<Sighting> }
@@ -182,8 +181,8 @@ spec fn is_one_per_exposure(sightings: [Sighting]) -> Bool {
 // Objects are numbered in the order that they were first seen.
 pub fn Report.of(night: Night, linking: Linking) -> Report {
   proved require linking.divides(night)
-  proved require any settings: Settings {
-    every object in linking.objects { object.is_true_to(night, settings) }
+  proved require any margin: Margin {
+    every object in linking.objects { object.is_true_to(night, margin) }
   }
 
   claim every alert in night.alerts { result.count(alert.name) == 1 }
@@ -388,21 +387,16 @@ proof fn mentions_follow_ids(
   claim mentions(sightings, night.alerts[id].name) == count_in(detections, id)
 }
 
-proof fn true_flare_is_no_glimpse(
-  entry: FlareEntry,
-  night: Night,
-  found: Flare,
-  settings: Settings,
-) {
-  about entry.describes(night, found), found.is_true_to(night, settings.margin)
+proof fn true_flare_is_no_glimpse(entry: FlareEntry, night: Night, found: Flare, margin: Margin) {
+  about entry.describes(night, found), found.is_true_to(night, margin)
 
-  require entry.describes(night, found), found.is_true_to(night, settings.margin)
+  require entry.describes(night, found), found.is_true_to(night, margin)
 
   claim not entry.is_a_glimpse(night, found.fit)
 
   // An absence between detections bounds the second episode.
   if found.episodes.size > 1 {
-    flare.episodes_are_kept_apart(found, night, settings.margin, 1)
+    flare.episodes_are_kept_apart(found, night, margin, 1)
     prove entry.episodes[1].onset_after is not none
   } else {
     prove entry.episodes[0].describes(night, found.episodes[0])

@@ -6,8 +6,8 @@ import ./globe { depth_inside, offset_of, place_at }
 import ./link { link }
 import ./model { Course, Verdict, converted }
 import ./night { Alert, Exposure, Thousandths }
-import ./object { Settings }
 import ./scenes { Scene }
+import ./settings { Settings }
 import ./skies { Picture, Sky, Source }
 import ./sky { Coordinates }
 

@@ -4,8 +4,9 @@ import ./evidence { Spot, could_show, strip }
 import ./flare
 import ./group { Group }
 import ./growth { grow, is_refuted_at_once }
+import ./judge { Judge }
 import ./night { Detection, Image, Night, are_trusted, match_sigmas }
-import ./object { Judge, Object }
+import ./object { Object }
 import ./track
 
 // The best come first.

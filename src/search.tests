@@ -1,7 +1,7 @@
 import random
 import ./night { Thousandths }
-import ./object { Settings }
 import ./scenes { Scene, names }
+import ./settings { Settings }
 
 fn Scene.candidates(self) -> List<Text> {
   night = @night()

@@ -3,8 +3,8 @@ import random
 import vectors { vec2 }
 import ./globe { Offset, place_at }
 import ./night { Alert, Exposure, Magnitude, Thousandths }
-import ./object { Settings }
 import ./scenes { Scene }
+import ./settings { Settings }
 import ./sky { Coordinates, Field }
 
 pub table Site | ra: F64 | dec: F64 {

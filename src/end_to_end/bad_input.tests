@@ -5,9 +5,9 @@ import server/scenarios { CommandResult, run_command }
 import /src/input
 import /src/link { link }
 import /src/main { printed, refusal, run_night, sample_alerts, sample_exposures, with_tool }
-import /src/object { Settings }
 import /src/report { Report }
 import /src/scenes { Scene }
+import /src/settings { Settings }
 
 test "bad input is refused, with where and why" with scenarios {
   with_tool(() => {

@@ -1,0 +1,7 @@
+// What the person who runs the tool can choose about the linking.
+import ./evidence { Margin }
+
+// In arcseconds per hour.
+pub type Speed = F64 where 0.0 < it <= 1_000_000.0
+
+pub data Settings { margin: Margin = 0.5, max_speed: Speed = 300.0 }
