@@ -8,7 +8,7 @@ import ./motion { Fit, Motion }
 import ./night { Detection, Night, are_trusted, to_float }
 import ./object { Explanation, Object }
 import ./settings { Settings }
-import ./track { Track, is_seen_in_two_visits }
+import ./track { Track }
 
 // The cost of a track's going unseen, or of a flare's going dark and coming back: odds of 1 in 20.
 const surprise = 3.0
@@ -80,7 +80,7 @@ pub fn Judge.assess(self, motion: Motion, group: Group) -> Object? {
 
   explanation: Explanation = match motion {
     :still => :flare(try Flare.of(@night, group, @settings.margin))
-    :steady => :track(try Track.of(@night, group, @settings.margin))
+    :steady => :track(try Track.of(@night, group, @settings))
   }
 
   score = match explanation {
@@ -88,13 +88,7 @@ pub fn Judge.assess(self, motion: Motion, group: Group) -> Object? {
     :track(track) => @alignment(track.group, track.fit) - track_cost(track)
   }
 
-  // At some speed, any two visits' flares would make a mover.
-  object = Object { explanation, score }
-  if object.is_too_fast(@settings) and is_seen_in_two_visits(@night, group.detections) {
-    return none
-  }
-
-  if score > 0.0 { object } else { none }
+  if score > 0.0 { Object { explanation, score } } else { none }
 }
 
 // Roughly what adding a detection would add to a group's score, where `spot` is the group's

@@ -55,6 +55,28 @@ pub fn link(night: Night, settings: Settings) -> Linking {
     }
   }
 
+  // A mover that's over the top speed competes as any track does, or its detections would be taken
+  // for a string of flares. It's only left out here, once all is settled, so they end up as
+  // singles.
+  reported = compete(night, settings).without(object => settings.is_too_fast(object.fit()))
+  singles = reported.unlinked(night.detections)
+  linking = Linking { objects: reported.objects.values(), singles }
+  prove every id in 0..night.detections.size { linking.count(id) == 1 } by {
+    counted_once_in_objects(night, linking.objects, id)
+    counted_once(linking.singles, id)
+    prove linking.singles.any(single => single.id == id)
+        == not linking.objects.any(object => object.has(id)) by {
+      prove night.detections[id].id == id
+    }
+  }
+
+  linking
+}
+
+// Finds the candidates, and returns those that win their detections.
+fn compete(night: Night, settings: Settings) -> Catalog {
+  claim every object in result.objects.values() { object.is_true_to(night, settings.margin) }
+
   var catalog = Catalog(), pool = trusted(night.detections)
   loop {
     judge = Judge(night, settings, pool)
@@ -63,22 +85,7 @@ pub fn link(night: Night, settings: Settings) -> Linking {
 
     // Most of a busy night's alerts belong to plain objects. With those set aside, a coincidence
     // among the rest is far less likely, so a short flare or track can stand out on a second look.
-    if rest.is_empty() or rest.size > pool.size / 2 {
-      reported = catalog.without(object => object.is_too_fast(settings))
-      singles = reported.unlinked(night.detections)
-      linking = Linking { objects: reported.objects.values(), singles }
-      prove every id in 0..night.detections.size { linking.count(id) == 1 } by {
-        counted_once_in_objects(night, linking.objects, id)
-        counted_once(linking.singles, id)
-        prove linking.singles.any(single => single.id == id)
-            == not linking.objects.any(object => object.has(id)) by {
-          prove night.detections[id].id == id
-        }
-      }
-
-      return linking
-    }
-
+    if rest.is_empty() or rest.size > pool.size / 2 { return catalog }
     pool = rest
   }
 }

@@ -4,7 +4,6 @@ import ./flare { Flare }
 import ./group { Group }
 import ./motion { Fit, Motion }
 import ./night { Night }
-import ./settings { Settings }
 import ./track { Track }
 
 pub type Explanation = flare(Flare) | track(Track)
@@ -43,10 +42,4 @@ pub fn Object.fit(self) -> Fit {
     :flare(flare) => flare.fit
     :track(track) => track.fit
   }
-}
-
-// Such a mover competes for detections like any other, so that they aren't taken for a string of
-// flares, but it isn't reported.
-pub fn Object.is_too_fast(self, settings: Settings) -> Bool {
-  @explanation is :track(track) and track.fit.velocity().length() > settings.max_speed
 }

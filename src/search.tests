@@ -7,7 +7,7 @@ fn Scene.candidates(self) -> List<Text> {
   night = @night()
   found = candidates(Judge(night, Settings {}, night.detections), night.detections)
   found
-    .filter(candidate => not candidate.is_too_fast(Settings {}))
+    .filter(candidate => not Settings {}.is_too_fast(candidate.fit()))
     .map(candidate => names(night, candidate.group().detections))
 }
 

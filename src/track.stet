@@ -5,6 +5,7 @@ import ./evidence { Margin, Spot, could_show, is_absence, is_deep_enough }
 import ./group { Group }
 import ./motion { Fit }
 import ./night { Detection, Image, Night }
+import ./settings { Settings }
 
 pub const min_detections = 3
 
@@ -118,35 +119,40 @@ spec fn exposures_that_are(
     .filter(index => verdict(night, group, fit, margin, index) == wanted)
 }
 
-// Returns none unless the group is a moving object that the empty exposures don't refute.
-pub fn Track.of(night: Night, group: Group, margin: Margin) -> Track? {
+// Returns none unless the group is a moving object that the empty exposures don't refute. It may be
+// over the top speed, and `link` then doesn't report it.
+pub fn Track.of(night: Night, group: Group, settings: Settings) -> Track? {
   proved require night.has_all(group.detections)
   claim if result is some(track) {
-    identical(track.group, group) and track.is_true_to(night, margin)
+    identical(track.group, group) and track.is_true_to(night, settings.margin)
   }
 
-  // A steady mover is refused if its absences are too many, or if it could be two still sources,
-  // and for no other reason.
+  // A steady mover is refused if its absences are too many, if it could be two still sources, or if
+  // it's over the top speed in just two visits, and for no other reason.
   spec line = Fit.of(:steady, group.detections)
-  spec is_refuted =
-    2 * exposures_that_are(:absence, night, group, line, margin).size > group.detections.size
+  spec is_refuted = 2 * exposures_that_are(:absence, night, group, line, settings.margin).size
+    > group.detections.size
+  spec is_too_fast_for_two_visits =
+    are_two_visits(night, group.detections) and line.velocity().length() > settings.max_speed
   claim (result is not none)
     == (moves_steadily(night, group)
       and not is_refuted
-      and not could_be_still_sources(night, group, margin))
+      and not could_be_still_sources(night, group, settings.margin)
+      and not is_too_fast_for_two_visits)
 
   // An absence is deep enough to have shown the object as it was in any comparable detection.
   claim if result is some(track) {
     every index in track.absences {
       night.images.get(index) is some(image) and every seen in track.group.detections {
         if seen.band.family == image.band.family {
-          is_absence(image, as_seen(track.fit, image, seen), margin)
+          is_absence(image, as_seen(track.fit, image, seen), settings.margin)
         }
       }
     }
   }
 
   detections = group.detections
+  margin = settings.margin
   if detections.size < min_detections or not has_three_times(night, detections) { return none }
   fit = Fit.of(:steady, detections)
   if fit.speed_sigmas() < min_speed_sigmas { return none }
@@ -156,19 +162,20 @@ pub fn Track.of(night: Night, group: Group, margin: Margin) -> Track? {
   (absences, blends) = misses(night, group, fit, brightness, margin)
   if 2 * absences.size > detections.size { return none }
 
-  // A line joins any two places, so only the other exposures can test one that's seen in two
-  // visits. It has to be bright enough for them to refute it, and none of them may.
+  // A line at some speed joins any two still sources, so one that's seen in just two visits needs
+  // more. It has to be bright enough for the other exposures to refute it, none of them may, and
+  // its speed has to be one that's looked for.
   if is_seen_in_two_visits(night, detections) {
     is_bright =
       detections.all(seen => is_deep_enough(night.images[seen.exposure], seen.magnitude, margin))
-    if not (is_bright and absences.is_empty()) { return none }
+    if not (is_bright and absences.is_empty()) or settings.is_too_fast(fit) { return none }
   }
 
   Track { group, fit, brightness, absences, blends }
 }
 
 // Whether the detections come from just two visits, and show no motion within them.
-pub fn is_seen_in_two_visits(night: Night, detections: [Detection]) -> Bool {
+fn is_seen_in_two_visits(night: Night, detections: [Detection]) -> Bool {
   proved require night.has_all(detections)
   claim result == are_two_visits(night, detections)
 

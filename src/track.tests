@@ -5,7 +5,7 @@ import ./scenes { Scene, whole_group }
 
 fn Scene.track(self) -> Track? {
   night = @night()
-  Track.of(night, whole_group(night), 0.5)
+  Track.of(night, whole_group(night), Settings {})
 }
 
 fn seen_in(count: Size, exposures: [Size], speed: F64 = 30.0) -> Scene {
@@ -112,7 +112,7 @@ test "another object's light at the spot is a blend, and not an absence" {
   var scene = seen_in(4, [0, 1, 3])
   scene.see("b", 2, 60.0, 0.0, 14)
   night = scene.night()
-  track = try Track.of(night, whole_group(night).without(seen => seen.exposure == 2), 0.5)
+  track = try Track.of(night, whole_group(night).without(seen => seen.exposure == 2), Settings {})
   expect track.absences.is_empty() and track.blends == [2]
 }
 
