@@ -1,6 +1,6 @@
 // Grows a few detections into a whole object, one exposure at a time.
 import ./brightness { Brightness }
-import ./evidence { Spot, could_show, is_absence, is_deep_enough, near }
+import ./evidence { Spot, is_absence, is_deep_enough, near }
 import ./group { Group }
 import ./judge { Judge }
 import ./motion { Fit, Motion }
@@ -39,12 +39,15 @@ fn refuting_family(judge: Judge, group: Group) -> Size? {
   if not fit.is_determined() { return none }
   (absences, _) =
     track.misses(judge.night, group, fit, Brightness.of(detections), judge.settings.margin)
-  if 2 * absences.size <= detections.size { return none }
+  if track.shortfall(absences.size, detections.size) <= 0 { return none }
 
-  var excess = Map<Size, Int>()
-  for seen in detections { excess.get_or_insert(seen.band.family, 0) -= 1 }
-  for index in absences { excess[judge.night.images[index].band.family] += 2 }
-  (try detections.max_by(seen => excess[seen.band.family])).band.family
+  var seen_in = Map<Size, Int>(), absent_in = Map<Size, Int>()
+  for seen in detections { seen_in.increment(seen.band.family) }
+  for index in absences { absent_in.increment(judge.night.images[index].band.family) }
+  worst = try detections.max_by(
+    seen => track.shortfall(absent_in.get(seen.band.family) else 0, seen_in[seen.band.family])
+  )
+  worst.band.family
 }
 
 // Adds the best free detection of each exposure that the group lacks, and then drops any that no
@@ -103,14 +106,13 @@ pub fn is_refuted_at_once(judge: Judge, seed: Group) -> Bool {
     faintest = brightness.faintest(images[index].band) else continue
     if seed.has_exposure(index) { continue }
     spot = fit.spot(images[index].hours, faintest)
-    nearby = near(images[index], spot)
-    if nearby.any(found => spot.matches(found)) {
-      if nearby.any(found => spot.matches(found) and not found.is_doubtful) { return false }
-      continue
+    if is_absence(images[index], spot, judge.settings.margin) {
+      absences += 1
+      if absences > allowed { return true }
+    } else if near(images[index], spot)
+        .any(found => spot.matches(found) and not found.is_doubtful) {
+      return false
     }
-
-    if could_show(images[index], spot, judge.settings.margin) { absences += 1 }
-    if absences > allowed { return true }
   }
 
   false

@@ -160,7 +160,7 @@ pub fn Track.of(night: Night, group: Group, settings: Settings) -> Track? {
   if not detections.all(seen => fit.passes_through(seen) and brightness.fits(seen)) { return none }
 
   (absences, blends) = misses(night, group, fit, brightness, margin)
-  if 2 * absences.size > detections.size { return none }
+  if shortfall(absences.size, detections.size) > 0 { return none }
 
   // A line at some speed joins any two still sources, so one that's seen in just two visits needs
   // more. It has to be bright enough for the other exposures to refute it, none of them may, and
@@ -173,6 +173,9 @@ pub fn Track.of(night: Night, group: Group, settings: Settings) -> Track? {
 
   Track { group, fit, brightness, absences, blends }
 }
+
+// How many more detections a line would need, to have two for each absence. Any at all refutes it.
+pub fn shortfall(absences: Size, detections: Size) -> Int { 2 * absences - detections }
 
 // Whether the detections come from just two visits, and show no motion within them.
 fn is_seen_in_two_visits(night: Night, detections: [Detection]) -> Bool {
