@@ -103,7 +103,7 @@ pub fn has_split(watch: Watch, detections: [Detection]) -> Bool {
 
 // Each side has to be ruled out, or the flare may only have been changing from one brightness or
 // color to the other. An episode that has faded to the limit is ruled out as it was when brighter.
-fn starts_new_episode(watch: Watch, so_far: [Detection], after: Detection) -> Bool {
+inline fn starts_new_episode(watch: Watch, so_far: [Detection], after: Detection) -> Bool {
   proved require watch.night.has_all(so_far), so_far.size > 0, watch.night.has(after)
   claim result == is_dark_between(watch, so_far, after)
 

@@ -30,7 +30,7 @@ pub fn Watch.rules_out(self, image: Image, seen: Detection) -> Bool {
 }
 
 // Whether any exposure that's strictly between two detections rules out the brightness of `seen`.
-pub fn Watch.has_absence_in_gap(
+pub inline fn Watch.has_absence_in_gap(
   self,
   before: Detection,
   after: Detection,
