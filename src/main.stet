@@ -1,6 +1,5 @@
 import cli
 import io
-import json
 import system
 import ./band { Colors }
 import ./evidence { Margin }
@@ -8,6 +7,7 @@ import ./input { Reliability }
 import ./link { link }
 import ./night { Inconsistency, Night }
 import ./report { Report }
+import ./report_json
 import ./settings { Settings, Speed }
 import ./summary
 
@@ -69,7 +69,7 @@ fn main() -> u8 {
 
   settings = Settings { margin: options.margin, max_speed: options.max_speed }
   found = Report.of(night, link(night, settings))
-  output = if options.json { json.pretty(json.encode(found)) + "\n" } else { summary.text(found) }
+  output = if options.json { report_json.text(found) } else { summary.text(found) }
   io.with_stdout(add => add(output)) catch e {
     return io.report(3, "flares: the output is incomplete: {e}")
   }

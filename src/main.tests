@@ -48,7 +48,7 @@ pub fn refusal(message: Str) -> CommandResult {
 fn report_for(options: Str) -> Report {
   outcome = run_command("e.csv a.csv --json{options}")
   expect outcome.exit_code == 0 and outcome.stderr == ""
-  json.decode<Report>(outcome.stdout)
+  report_json.read_report(outcome.stdout)
 }
 
 test "a night is reported as JSON" with scenarios {
@@ -61,7 +61,8 @@ test "a night is reported as JSON" with scenarios {
 
     [flare] = found.flares else panic("there's one flare")
     [episode] = flare.episodes else panic("it has one episode")
-    expect (flare.ra, flare.dec) == (150.1, 0.1) and episode.peak.value.peak_mag == 17.5
+    expect (flare.ra, flare.dec) == (150.1, 0.1)
+    expect episode.peak_mags.map(peak => (peak.band, peak.mag)) == [(none, 17.5)]
     expect episode.onset_after?.exposure == "e0" and episode.faded_by is none
     expect episode.onset_by == episode.detections[0].time
     expect found.singles.map(seen => seen.id) == ["s3"]
@@ -143,6 +144,6 @@ test "damaged input doesn't crash or hang the program" (position: u16, new_byte:
   night = Night(input.read_exposures(first), input.read_alerts(second else "")) catch _ { return }
   _ = tasks.isolated(
     limits: tasks.Limits { cpu: :total(1s), memory: 1 << 28 },
-    () => json.encode(Report.of(night, link(night, defaults))).size,
+    () => report_json.text(Report.of(night, link(night, defaults))).size,
   )
 }

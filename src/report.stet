@@ -1,5 +1,4 @@
 // What was found, in sky coordinates and by the input's own ids.
-import format { Flat }
 import json { Json }
 import ./brightness { mean_magnitude }
 import ./episode { Episode }
@@ -12,10 +11,8 @@ import ./track { Track }
 
 pub data Report { tracks: List<TrackEntry>, flares: List<FlareEntry>, singles: List<Sighting> }
 
-pub Report is Json
-
 // On a night that names no bands, each `band` is none and is left out of the JSON.
-pub data Sighting {
+pub data Sighting is Json {
   id: Text,
   exposure: Text,
   band: Text?,
@@ -26,13 +23,18 @@ pub data Sighting {
 }
 
 // An exposure that should have shown an object and didn't.
-pub data Miss { exposure: Text, band: Text?, time: Moment, limit_mag: Magnitude }
+pub data Miss is Json { exposure: Text, band: Text?, time: Moment, limit_mag: Magnitude }
 
-pub data InBand<T> { band: Text, mag: T }
+pub data InBand<T> { band: Text?, mag: T }
+
+pub InBand<T: Json> is Json
+
+// One for each band that an object was seen in, in the order of their first detections. So a night
+// that names no bands has just one, whose band is none.
+pub type Magnitudes<T> = List<InBand<T>>
 
 // The fitted position is at `time`, which is that of the first detection. The speed is in
-// arcseconds per hour, and its direction in degrees east from north. It has `mags` if the night has
-// bands, in the order of their first detections, and otherwise `mag`.
+// arcseconds per hour, and its direction in degrees east from north.
 pub data TrackEntry {
   id: Text,
   score: F64,
@@ -41,8 +43,7 @@ pub data TrackEntry {
   dec: F64,
   speed: F64,
   direction: F64,
-  mag: F64?,
-  mags: List<InBand<F64>>?,
+  mags: Magnitudes<F64>,
   detections: List<Sighting>,
   absences: List<Miss>,
   blends: List<Miss>,
@@ -53,17 +54,11 @@ pub data FlareEntry { id: Text, score: F64, ra: F64, dec: F64, episodes: List<Ep
 pub data EpisodeEntry {
   onset_after: Miss?,
   onset_by: Moment,
-  peak: Flat<Peak>,
+  peak_mags: Magnitudes<Magnitude>,
   last_seen: Moment,
   faded_by: Miss?,
   detections: List<Sighting>,
 }
-
-EpisodeEntry is Json { writes_null = true }
-
-// It has one or the other, as a track does. They're apart from the episode's own fields so that the
-// other isn't written as a null.
-pub data Peak { peak_mag: Magnitude? = none, peak_mags: List<InBand<Magnitude>>? = none }
 
 // How many times an alert is reported, in an object or as a single.
 pub spec fn Report.count(self, name: Str) -> Int {
@@ -132,19 +127,12 @@ spec fn EpisodeEntry.describes(self, night: Night, episode: Episode) -> Bool {
     and @onset_by == @detections[0].time
     and @last_seen == @detections[@detections.size - 1].time
     and every seen in @detections { @onset_by <= seen.time <= @last_seen }
-    and @peak.value.describes(@detections)
+    and are_peaks(@peak_mags, @detections)
 }
 
-spec fn Peak.describes(self, sightings: [Sighting]) -> Bool {
-  peaks = @peak_mags
-    else return @peak_mag is some(mag)
-      and every seen in sightings { seen.band is none }
-      and is_peak(mag, none, sightings)
-  not peaks.is_empty()
-    and every peak in peaks { is_peak(peak.mag, peak.band, sightings) }
-    and every seen in sightings {
-      if seen.band is some(band) { peaks.any(peak => peak.band == band) }
-    }
+spec fn are_peaks(peaks: [InBand<Magnitude>], sightings: [Sighting]) -> Bool {
+  every peak in peaks { is_peak(peak.mag, peak.band, sightings) }
+    and every seen in sightings { peaks.any(peak => peak.band == seen.band) }
 }
 
 spec fn is_peak(mag: Magnitude, band: Text?, sightings: [Sighting]) -> Bool {
@@ -201,25 +189,20 @@ pub fn Report.of(night: Night, linking: Linking) -> Report {
     if alert.is_doubtful { doubtful_is_single(night, linking, id) }
   }
 
-  // No follow-up is spent on something that was only glimpsed.
-  claim every entry in result.flares {
-    any object in linking.objects {
-      object.explanation is :flare(found)
-        and entry.describes(night, found)
-        and not entry.is_a_glimpse(night, found.fit)
-    }
-  }
-
-  // Each entry is one of the linked objects, with that object's own absences and bounds.
+  // Each track's entry is one of the linked objects, with that object's own absences.
   claim every entry in result.tracks {
     any object in linking.objects {
       object.explanation is :track(found) and entry.describes(night, found)
     }
   }
 
+  // So is each flare's, with its own bounds, and no follow-up is spent on one that was only
+  // glimpsed.
   claim every entry in result.flares {
     any object in linking.objects {
-      object.explanation is :flare(found) and entry.describes(night, found)
+      object.explanation is :flare(found)
+        and entry.describes(night, found)
+        and not entry.is_a_glimpse(night, found.fit)
     }
   }
 
@@ -261,7 +244,7 @@ fn track_entry(night: Night, found: Track, id: Str, score: F64) -> TrackEntry {
   start = found.fit.on_line(first.hours)
   place = night.plane.coordinates(start)
   velocity = night.plane.local_step(start, found.fit.velocity())
-  means = band_means(night, detections)
+  shown = sightings(night, detections)
   TrackEntry {
     id,
     score,
@@ -270,9 +253,8 @@ fn track_entry(night: Night, found: Track, id: Str, score: F64) -> TrackEntry {
     dec: place.dec.round_to(places),
     speed: velocity.length().round_to(2),
     direction: round_angle(velocity.x.atan2(velocity.y).to_degrees(), 1),
-    mag: if means.is_empty() { mean_magnitude(detections).round_to(2) } else { none },
-    mags: if means.is_empty() { none } else { means },
-    detections: sightings(night, detections),
+    mags: bands_of(shown).map(band => InBand { band, mag: mean_in(band, night, detections) }),
+    detections: shown,
     absences: found.absences.map(index => miss(night, index)),
     blends: found.blends.map(index => miss(night, index)),
   }
@@ -304,26 +286,21 @@ fn episode_entry(night: Night, episode: Episode) -> EpisodeEntry {
   EpisodeEntry {
     onset_after: episode.absent_before.map(index => miss(night, index)),
     onset_by: night.time(episode.first()),
-    peak: Flat(peak(detections)),
+    peak_mags: peaks(detections),
     last_seen: night.time(episode.last()),
     faded_by: episode.absent_after.map(index => miss(night, index)),
     detections,
   }
 }
 
-fn band_means(night: Night, detections: [Detection]) -> List<InBand<F64>> {
-  bands_of(sightings(night, detections)).map(band => {
-    own = detections.filter(seen => night.band_name(seen) == band)
-    InBand { band, mag: mean_magnitude(own).round_to(2) }
-  })
+fn mean_in(band: Text?, night: Night, detections: [Detection]) -> F64 {
+  mean_magnitude(detections.filter(seen => night.band_name(seen) == band)).round_to(2)
 }
 
-fn peak(detections: [Sighting]) -> Peak {
-  claim result.describes(detections)
+fn peaks(detections: [Sighting]) -> Magnitudes<Magnitude> {
+  claim are_peaks(result, detections)
 
-  bands = bands_of(detections)
-  if bands.is_empty() { return Peak { peak_mag: brightest(detections, none) } }
-  Peak { peak_mags: bands.map(band => InBand { band, mag: brightest(detections, band) }) }
+  bands_of(detections).map(band => InBand { band, mag: brightest(detections, band) })
 }
 
 fn brightest(detections: [Sighting], band: Text?) -> Magnitude {
@@ -334,16 +311,11 @@ fn brightest(detections: [Sighting], band: Text?) -> Magnitude {
 }
 
 // In the order that they first appear.
-fn bands_of(detections: [Sighting]) -> List<Text> {
-  claim every seen in detections {
-    if seen.band is some(band) { result.has(band) }
-  }
+fn bands_of(detections: [Sighting]) -> List<Text?> {
+  claim every seen in detections { result.has(seen.band) }
 
-  var bands = List<Text>()
-  for seen in detections {
-    if seen.band is some(band) { bands.push_unique(band) }
-  }
-
+  var bands = List<Text?>()
+  for seen in detections { bands.push_unique(seen.band) }
   bands
 }
 

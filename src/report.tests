@@ -103,9 +103,9 @@ test "every reported absence covered the spot, was deep enough and was empty" (s
 }
 
 // The magnitudes that were seen in each band, in the order of the bands' first detections.
-fn by_band(detections: [Sighting]) -> List<(Text, List<Magnitude>)> {
-  var bands = Map<Text, List<Magnitude>>()
-  for seen in detections { bands.get_or_insert(seen.band else "", []).push(seen.mag) }
+fn by_band(detections: [Sighting]) -> List<(Text?, List<Magnitude>)> {
+  var bands = Map<Text?, List<Magnitude>>()
+  for seen in detections { bands.get_or_insert(seen.band, []).push(seen.mag) }
   bands.map((band, mags) => (band, mags))
 }
 
@@ -113,24 +113,16 @@ fn by_band(detections: [Sighting]) -> List<(Text, List<Magnitude>)> {
 fn check_magnitudes(found: Report) {
   for entry in found.tracks {
     expected = by_band(entry.detections)
-    means =
-      entry.mags else [InBand { band: "", mag: entry.mag else panic("it has one or the other") }]
-    expect (entry.mag is none) == (entry.detections[0].band is not none)
-    expect means.map(mean => mean.band) == expected.map(((band, _)) => band)
+    expect entry.mags.map(mean => mean.band) == expected.map(((band, _)) => band)
     for at, (_, mags) in expected {
-      expect means[at].mag.is_near(mags.sum(mag => F64(mag)) / F64(mags.size), 0.0051)
+      expect entry.mags[at].mag.is_near(mags.sum(mag => F64(mag)) / F64(mags.size), 0.0051)
     }
   }
 
   for episode in found.flares.flat_map(entry => entry.episodes) {
     peaks =
       by_band(episode.detections).map(((band, mags)) => InBand { band, mag: mags.sorted()[0] })
-    expect episode.peak.value
-      == if peaks[0].band == "" {
-        Peak { peak_mag: peaks[0].mag }
-      } else {
-        Peak { peak_mags: peaks }
-      }
+    expect episode.peak_mags == peaks
   }
 }
 

@@ -2,7 +2,7 @@
 import printf
 import unicode
 import ./night { Magnitude }
-import ./report { EpisodeEntry, FlareEntry, InBand, Miss, Report, Sighting, TrackEntry }
+import ./report { EpisodeEntry, FlareEntry, Magnitudes, Miss, Report, Sighting, TrackEntry }
 
 pub fn text(found: Report) -> Text {
   tracks = found.tracks.size.with_noun("track", "tracks")
@@ -22,7 +22,7 @@ fn track_text(track: TrackEntry) -> Text {
     "moving",
     "{track.speed.to_fixed(2)} arcsec/h toward {track.direction.to_fixed(1)} deg",
   )
-  text += line("magnitude", magnitudes(track.mag, track.mags, mag => mag.to_fixed(2)))
+  text += line("magnitude", magnitudes(track.mags, mag => mag.to_fixed(2)))
   text += line("alerts", ids(track.detections))
   if not track.absences.is_empty() { text += line("absent in", exposures(track.absences)) }
   if not track.blends.is_empty() { text += line("hidden in", exposures(track.blends)) }
@@ -41,10 +41,9 @@ fn flare_text(flare: FlareEntry) -> Text {
 }
 
 fn episode_text(episode: EpisodeEntry) -> Text {
-  peak = episode.peak.value
   line("onset after", bound(episode.onset_after, "earlier"))
     + line("onset by", "{episode.onset_by}")
-    + line("peak", "magnitude {magnitudes(peak.peak_mag, peak.peak_mags, short)}")
+    + line("peak", "magnitude {magnitudes(episode.peak_mags, short)}")
     + line("last seen", "{episode.last_seen}")
     + line("faded by", bound(episode.faded_by, "later"))
     + line("alerts", ids(episode.detections))
@@ -56,10 +55,8 @@ fn bound(absence: Miss?, side: Str) -> Text {
   "{miss.time}, when {miss.exposure} saw nothing down to magnitude {limit}"
 }
 
-fn magnitudes<T>(only: T?, by_band: List<InBand<T>>?, write: fn(T) -> Text) -> Text {
-  if only is some(mag) { return write(mag) }
-  entries = by_band else panic("an object has one magnitude, or one for each band")
-  entries.map(entry => in_band(write(entry.mag), entry.band)).join(", ")
+fn magnitudes<T>(mags: Magnitudes<T>, write: fn(T) -> Text) -> Text {
+  mags.map(entry => in_band(write(entry.mag), entry.band)).join(", ")
 }
 
 fn short(magnitude: Magnitude) -> Text { magnitude.text().without_trailing_zeros() }
