@@ -120,15 +120,16 @@ test "of absences at one time, the last id bounds an onset and the first a fadin
 test "a brief flare needs an absence in one of its own bands, and one within its episode won't do" {
   (bands, is_flare) =
     each(("u g u r", false), ("u g r r", false), ("r g r r", true), ("r g u r", true))
-  var scene = seen_through(bands, [1, 3])
-  for index in 0..4 { scene.exposures[index].time = Moment.epoch() + 30s * index }
+  var scene = Scene.evenly(4, 30s)
+  scene.set_bands(bands)
+  for exposure in [1, 3] { scene.see("a", exposure, 0.0, 0.0) }
   expect (scene.flare() is not none) == is_flare
 }
 
 type Look = bright | faint | empty_deep | empty_shallow | elsewhere
 
-fn showing(looks: [Look]) -> Scene {
-  var scene = Scene(looks.size)
+// Makes each of a scene's exposures show one of the looks.
+fn showing(take scene: Scene, looks: [Look]) -> Scene {
   for index, look in looks {
     match look {
       :bright => scene.see("a", index, 0.0, 0.0, 16)
@@ -171,7 +172,7 @@ test "episodes and bounds agree with a model" (looks: List<Look>) {
     }
   }
 
-  expect showing(looks).outline() == expected
+  expect showing(Scene(looks.size), looks).outline() == expected
 }
 
 // These gaps add up to no time at all, to next to none, to just under five minutes and to just
@@ -181,13 +182,10 @@ test "a lone source is one flare if it lasts five minutes, or less with an absen
   looks = List.filled_by(4, _ => each(Look.all))
   seen = sightings(looks)
   if seen.size < 2 { return }
-  var scene = showing(looks)
-  for index in 1..looks.size {
-    scene.exposures[index].time = scene.exposures[index - 1].time + each(0s, 1ms, 299_999ms)
-  }
+  var times: List<Duration> = [0s]
+  for index in 1..looks.size { times.push(times[index - 1] + each(0s, 1ms, 299_999ms)) }
 
   // An absence between two detections has to rule out the next one, and any that came before.
-  times = scene.exposures.map(exposure => exposure.time)
   var has_absence = false
   for at in 1..seen.size {
     for index, look in looks {
@@ -209,8 +207,7 @@ test "a lone source is one flare if it lasts five minutes, or less with an absen
 
   span = end - start
   is_flare = span >= 300s or (span > 0s and has_absence)
-  night = scene.night()
-  linking = link(night, Settings {})
+  linking = link(showing(Scene.at_times(times), looks).night(), Settings {})
   expect linking.singles.size == if is_flare { 0 } else { seen.size }
   expect linking.objects.map(object => object.motion()) == if is_flare { [:still] } else { [] }
 }
@@ -224,11 +221,10 @@ fn rules_out(look: Look, seen: Look) -> Bool {
 test "a brief flare is whole if an empty exposure rules out any part of it, and else singles" (
   seed: u32,
 ) {
-  var rng = random.new(seed), scene = Scene(3 + rng.below(12))
+  var rng = random.new(seed), scene = Scene.evenly(3 + rng.below(12), 10s)
   empty = if rng.below(2) == 0 { 0 } else { scene.exposures.size - 1 }
   bands = 1 + rng.below(3)
   for index in 0..scene.exposures.size {
-    scene.exposures[index].time = Moment.epoch() + 10s * index
     scene.exposures[index].band = "b{rng.below(bands)}"
     magnitude = Thousandths.units(20_900 - rng.below([400, 400, 600, 6000][rng.below(4)]))
     if index != empty { scene.see("a", index, 0.0, 0.0, magnitude) }

@@ -20,11 +20,11 @@ test "a group grows backward, inward and forward" {
   expect line_of_five(0.0).grown(:still, ["a2"]) == "a0 a1 a2 a3 a4"
 }
 
-test "it leaves a detection that's taken" {
+test "a growing group leaves a detection that's taken" {
   expect line_of_five(30.0).grown(:steady, ["a0", "a1"], taken: ["a3"]) == "a0 a1 a2 a4"
 }
 
-test "of two matches it takes the closer, unless the brightness is wrong" {
+test "of two matches a group takes the closer, unless the brightness is wrong" {
   var scene = line_of_five(30.0)
   scene.see("b", 2, 60.0, 0.5)
   expect scene.grown(:steady, ["a0", "a1"]) == "a0 a1 a2 a3 a4"
@@ -50,13 +50,13 @@ test "a group that bends more than parallax could is cut down to what fits" {
     scene.see("a", exposure, 30.0 * F64(exposure), swung)
   }
 
-  for edit alert in scene.alerts { alert.error = 0.01 }
+  scene.set_errors(0.01)
   night = scene.night()
   kept = without_outliers(:steady, Group.of(night.detections)).detections
   expect kept.size < 9 and kept.all(seen => Fit.of(:steady, kept).passes_through(seen))
 }
 
-test "too few to fit are left as they are" {
+test "a group of too few detections to fit isn't grown" {
   expect line_of_five(30.0).grown(:steady, ["a1"]) == "a1"
   expect line_of_five(0.0).grown(:still, []) == ""
 }

@@ -39,7 +39,7 @@ test "sharper positions make a straight track likelier, and a bend makes it less
   for exposure in [0, 4, 8] { scene.see("a", exposure, 30.0 * F64(exposure), 0.0) }
   for exposure in [1, 2, 3, 5, 6, 7] { scene.point_away(exposure) }
   vague = try scene.score(:steady)
-  for edit alert in scene.alerts { alert.error = 0.01 }
+  scene.set_errors(0.01)
   sharp = try scene.score(:steady)
 
   // A swing moves the middle one by a standard deviation of 1.5075, so its error hardly matters.

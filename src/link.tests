@@ -175,21 +175,6 @@ test "an asteroid that parallax bends over a whole night is still one track" {
   expect scene.linked() == ["track m0 m1 m2 m3 m4 m5 m6 m7 m8"]
 }
 
-// A night with an exposure at each of these hours.
-fn Scene.at_hours(times: [F64]) -> Scene {
-  var scene = Scene(times.size)
-  for index, hours in times {
-    scene.exposures[index].time =
-      Moment.epoch() + 1ms * ((hours * 3_600_000.0).round().to_int() else panic("it's one night"))
-  }
-
-  scene
-}
-
-fn Scene.set_errors(edit self, error: F64) {
-  for edit alert in @alerts { alert.error = error }
-}
-
 // Whether all of the night's alerts make one object of this kind.
 fn Scene.is_one(self, kind: Str, settings: Settings = Settings {}) -> Bool {
   [line] = @linked(settings) else return false
@@ -265,7 +250,7 @@ test "a lone main-belt asteroid is one whole track, on any schedule and however 
   expect draw_asteroid(seed).is_one("track")
 }
 
-test "so is one that's seen in several exposures at one time" {
+test "an asteroid that's seen in several exposures at one time is one whole track" {
   expect draw_asteroid(2_418_223_982).is_one("track")
 }
 
@@ -405,20 +390,6 @@ test "a line isn't refuted by exposures that have doubtful alerts on it" {
   expect scene.linked() == ["single m3 m4 m5 m6", "track m0 m1 m2"]
 }
 
-// Visits that are half an hour apart, each of some snaps in quick succession.
-fn Scene.in_snaps(visits: Size, snaps: Size, apart: Duration) -> Scene {
-  var scene = Scene(visits * snaps)
-  for index in 0..visits * snaps {
-    scene.exposures[index].time = Moment.epoch() + 30m * (index / snaps) + apart * (index % snaps)
-  }
-
-  scene
-}
-
-fn Scene.hours(self, exposure: Size) -> F64 {
-  (@exposures[exposure].time - Moment.epoch()).float_seconds() / 3600.0
-}
-
 // Adds 100 flares that fade through the limit, and 20 strays to each exposure, with honest scatter.
 fn Scene.fill_with_flares(edit self, edit rng: random.Rng) {
   for number in 0..100 {
@@ -488,9 +459,9 @@ fn draw_creeper(seed: Int) -> (Scene, F64) {
   heading = tau * rng.float()
   velocity = vec2(heading.sin(), heading.cos()) * speed
   magnitude = [Magnitude(18), Magnitude(20.8)][rng.below(2)]
-  var scene = Scene(count)
+  var scene =
+    Scene.at_times(List.filled_by(count, index => interval * index + 5m * (index / block)))
   for index in 0..count {
-    scene.exposures[index].time = Moment.epoch() + interval * index + 5m * (index / block)
     scene.exposures[index].field.width = 2.0
     scene.exposures[index].field.height = 2.0
     place = velocity * scene.hours(index) + vec2(rng.normal(), rng.normal()) * 0.2
@@ -505,13 +476,13 @@ test "a mover that's over any top speed is nothing but singles" (seed: u32) {
   expect scene.is_one("single", Settings { max_speed: speed * [0.05, 0.7][seed % 2] })
 }
 
-test "so is one in two short blocks, though all of each block's alerts match one place" {
+test "a mover that's too fast is singles in two short blocks, though each block matches one place" {
   (scene, speed) = draw_creeper(566_272)
   expect scene.is_one("single", Settings { max_speed: speed * 0.05 })
 }
 
 test "a mover that's too fast leaves a flare and a track that it crosses their detections" {
-  var scene = Scene.in_snaps(1, 40, 10s)
+  var scene = Scene.evenly(40, 10s)
   for index in 0..40 {
     scene.see("fast", index, 0.0, F64(index - 20))
     scene.see("m", index, 0.5 * F64(index - 10), -10.0, 19)

@@ -102,11 +102,9 @@ test "every column, the margin and the colors reach the linker, and its whole re
   with_tool(() => {
     for sky in List.filled_by(40, Sky.lively) + List.filled_by(40, Sky.colorful) {
       write_tables(sky.scene())
-      night = sky.scene().night()
-      expected = Report.of(night, link(night, sky.settings()))
       colors = sky.scene().colors.map((band, color) => "{band}={color}").join(",")
       option = if colors.is_empty() { "" } else { " --colors {colors}" }
-      expect report_for(" --margin {sky.caution.margin}{option}") == expected
+      expect report_for(" --margin {sky.caution.margin}{option}") == sky.report()
     }
   })
 }

@@ -56,9 +56,8 @@ test "a mover's spot is what a fit of its line and swing together gives" (
   asked: u8,
 ) {
   all = [(u8(0), i8(0), i8(0), u8(0)), (u8(128), i8(0), i8(0), u8(0))] + points
-  var scene = Scene(all.size)
+  var scene = Scene.at_times(all.map(point => 2m * Int(point.0)))
   for index, (time, east, north, error) in all {
-    scene.exposures[index].time = Moment.epoch() + 2m * Int(time)
     scene.see("a", index, 0.1 * F64(time) + F64(east) / 64.0, F64(north) / 64.0)
     scene.alerts[index].error = 0.1 + F64(error) / 64.0
   }

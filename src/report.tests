@@ -3,20 +3,12 @@ import random
 import vectors { vec2 }
 import ./band { Color }
 import ./globe { depth_inside, offset_of, place_at }
-import ./link { link }
 import ./model { Course, Verdict, converted }
 import ./night { Alert, Exposure, Thousandths }
 import ./scenes { Scene }
 import ./settings { Settings }
 import ./skies { Picture, Sky, Source }
 import ./sky { Coordinates }
-
-fn Scene.report(self, settings: Settings) -> Report {
-  night = @night()
-  Report.of(night, link(night, settings))
-}
-
-fn Sky.report(self) -> Report { @scene().report(@settings()) }
 
 fn Report.objects(self) -> List<List<Sighting>> {
   @tracks.map(entry => entry.detections)
@@ -326,7 +318,9 @@ test "a night all in one band is linked as if it had none, whatever that band's 
   expect scene.report(sky.settings()).outline() == sky.report().outline()
 }
 
-test "lively skies keep all of those rules" (seed: u32) {
+test "lively skies match the model, and keep the rules on alerts, absences and row order" (
+  seed: u32,
+) {
   sky = Sky { ..each(Sky.lively(seed), Sky.colorful(seed)), has_doubts: each(false, true) }
   check_division(sky)
   check_absences(sky)
@@ -341,7 +335,7 @@ test "an absence is judged on a track's bend, though a vague alert lies on its s
   check_against_model(sky)
 }
 
-test "these skies do hold tracks with absences, and flares with bounds" {
+test "a drawn sky at any site can hold a track with an absence, and a flare with a bound" {
   sources = [Source { missed: 1 }, Source { speed_east: 2, missed: 32 }]
   found = Sky { site: each(skies.Site.all), sources }.report()
   expect found.tracks[0].absences.size == 1 and found.flares[0].episodes[0].onset_after is not none
@@ -375,7 +369,7 @@ test "a doubtful alert at a flare's place neither bounds it nor splits it" {
   var scene = Scene(7)
   for exposure in 1..6 { scene.see("f", exposure, 0.0, 0.0) }
   scene.doubt(["f1", "f3", "f5"])
-  [(_, detections, bounds)] = scene.report(Settings {}).outline() else panic("it's one episode")
+  [(_, detections, bounds)] = scene.report().outline() else panic("it's one episode")
   expect detections == ["f2", "f4"] and bounds == ["e0", "e6"]
 }
 
@@ -383,9 +377,9 @@ test "a track is hidden where it has a doubtful alert, and scores as if that wer
   var scene = Scene(5)
   for exposure in 0..5 { scene.see("m", exposure, 30.0 * F64(exposure), 0.0) }
   scene.doubt(["m2"])
-  hidden = scene.report(Settings {}).tracks[0]
+  hidden = scene.report().tracks[0]
   _ = scene.alerts.remove(2)
-  absent = scene.report(Settings {}).tracks[0]
+  absent = scene.report().tracks[0]
   expect absent.absences.map(miss => miss.exposure) == ["e2"]
   expect hidden == TrackEntry { ..absent, absences: [], blends: absent.absences }
 }

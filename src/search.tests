@@ -38,7 +38,7 @@ test "a track is found in any direction, up to the top speed" {
 test "vague alerts make a track where the sky is empty enough" {
   var scene = Scene(5)
   for exposure in 0..5 { scene.see("m", exposure, 125.0 * F64(exposure), 0.0) }
-  for edit alert in scene.alerts { alert.error = 30.0 }
+  scene.set_errors(30.0)
   for edit exposure in scene.exposures {
     exposure.field.width = 0.5
     exposure.field.height = 0.5
@@ -142,13 +142,10 @@ test "in a longer night of several bands, a track that meets the rules is found"
 }
 
 test "a track in pairs of snaps, each pair in its own band, is found in a crowd" {
-  var scene = Scene(6), rng = random.new(1)
-  apart = each(0s, 5s)
+  var scene = Scene.in_snaps(3, 2, each(0s, 5s)), rng = random.new(1)
   scene.set_bands("u u g g r r")
   for exposure in 0..6 {
-    time = 30m * (exposure / 2) + apart * (exposure % 2)
-    scene.exposures[exposure].time = Moment.epoch() + time
-    scene.see("m", exposure, 0.01 * time.float_seconds(), 0.0)
+    scene.see("m", exposure, 36.0 * scene.hours(exposure), 0.0)
     for index in 0..300 {
       scene.see("n{index}-", exposure, 3000.0 * rng.float() - 1500.0, 3000.0 * rng.float() - 1500.0)
     }
@@ -160,16 +157,15 @@ test "a track in pairs of snaps, each pair in its own band, is found in a crowd"
 // No exposure is an absence for any of these, and each is missed in a third of them. The asteroid
 // passes over one of the still sources while that's dark, and there may be a gap of hours.
 test "a faint asteroid of any speed is found whole, among faint sources that stay put" (seed: u32) {
-  var rng = random.new(seed), scene = Scene(20 + rng.below(30))
-  count = scene.exposures.size
+  var rng = random.new(seed)
+  count = 20 + rng.below(30)
   (interval, gap, crossing) = (1m * (2 + rng.below(8)), 1h * rng.below(3), rng.below(count))
   times = List.filled_by(count, index => interval * index + gap * (2 * index / count))
-  hours = times.map(time => time.float_seconds() / 3600.0)
-  slowest = 6.0 / hours[count - 1]
+  var scene = Scene.at_times(times)
+  slowest = 6.0 / scene.hours(count - 1)
   speed = slowest * (150.0 / slowest).pow(rng.float())
-  for index, time in times {
-    scene.exposures[index].time = Moment.epoch() + time
-    east = speed * (hours[index] - hours[crossing])
+  for index in 0..count {
+    east = speed * (scene.hours(index) - scene.hours(crossing))
     if index % 3 != 1 { scene.see("m", index, east, 0.0, 20.8) }
     if rng.below(3) > 0 and east.abs() > 2.0 { scene.see("f", index, 0.0, 0.0, 20.7) }
     if rng.below(3) > 0 { scene.see("g", index, 0.0, 40.0, 20.7) }

@@ -3,6 +3,7 @@ import random
 import vectors { vec2 }
 import ./globe { Offset, place_at }
 import ./night { Alert, Exposure, Magnitude, Thousandths }
+import ./report { Report }
 import ./scenes { Scene }
 import ./settings { Settings }
 import ./sky { Coordinates, Field }
@@ -72,15 +73,18 @@ pub fn Sky.center(self) -> Coordinates { Coordinates { ra: @site.ra, dec: @site.
 pub fn Sky.settings(self) -> Settings { Settings { margin: @caution.margin } }
 
 pub fn Sky.scene(self) -> Scene {
-  var scene = Scene(6), rng = random.new(@seed), hour = 0
+  var hours = List<Int>()
+  for index, picture in @pictures {
+    hours.push(if picture.is_simultaneous { hours.last() else 0 } else { index })
+  }
+
+  var scene = Scene.at_times(hours.map(hour => 1h * hour)), rng = random.new(@seed)
   if @filters is not none {
     for filter in @known { scene.colors[filter.name] = filter.color }
   }
 
   for index, picture in @pictures {
-    if not picture.is_simultaneous { hour = index }
     edit exposure = scene.exposures[index]
-    exposure.time = Moment.epoch() + 1h * hour
     exposure.field = @field(picture)
     if picture.weather == :hazy { exposure.limit = 18.5 }
     filter = @filters.map(filters => filters[index])
@@ -88,7 +92,8 @@ pub fn Sky.scene(self) -> Scene {
 
     for number, source in @sources.first_items(8) {
       error = source.error(index)
-      place = place_at(@center(), source.offset(hour) + vec2(rng.normal(), rng.normal()) * error)
+      place =
+        place_at(@center(), source.offset(hours[index]) + vec2(rng.normal(), rng.normal()) * error)
       magnitude =
         Thousandths.units(18_000 + 400 * source.shade + rng.below(3) * 50) + (filter?.color else 0)
       is_missed = ((source.missed >> index) & 1) == 1
@@ -109,6 +114,8 @@ pub fn Sky.scene(self) -> Scene {
 
   scene
 }
+
+pub fn Sky.report(self) -> Report { @scene().report(@settings()) }
 
 pub fn Sky.field(self, picture: Picture) -> Field {
   (offset, width) = match picture.weather {

@@ -1,11 +1,5 @@
 // The text is read back, and has to say what the report does.
-import ./link { link }
 import ./skies { Sky }
-
-fn Sky.report(self) -> Report {
-  night = @scene().night()
-  Report.of(night, link(night, @settings()))
-}
 
 // What follows the label on each line that has it.
 fn values(section: Str, label: Str) -> List<Text> {

@@ -42,7 +42,7 @@ test "a long track may bend as parallax would bend it, and no more, however shar
   scene.see("a", 4, 120.0, north)
   scene.see("a", 8, 240.0, 0.0)
   for exposure in [1, 2, 3, 5, 6, 7] { scene.point_away(exposure) }
-  for edit alert in scene.alerts { alert.error = 0.01 }
+  scene.set_errors(0.01)
   expect (scene.track() is not none) == is_track
 }
 
@@ -50,7 +50,7 @@ test "a bend is smooth, so it doesn't excuse one detection that's off by itself"
   (north, is_track) = each((0.03, true), (0.2, false))
   var scene = seen_in(9, [0, 1, 2, 3, 5, 6, 7, 8])
   scene.see("a", 4, 120.0, north)
-  for edit alert in scene.alerts { alert.error = 0.01 }
+  scene.set_errors(0.01)
   expect (scene.track() is not none) == is_track
 }
 
@@ -156,12 +156,9 @@ test "a magnitude may convert to one that no exposure could have" {
 
 // A mover in exposures at these times, and an empty one at the end that's too shallow to count.
 fn seen_at(times: [Duration], speed: F64 = 10.0) -> Scene {
-  var scene = Scene(times.size + 1)
+  var scene = Scene.at_times(times + [1h * times.size])
   scene.exposures[times.size].limit = 17
-  for exposure, time in times {
-    scene.exposures[exposure].time = Moment.epoch() + time
-    scene.see("a", exposure, speed * time.float_seconds() / 3600.0, 0.0)
-  }
+  for exposure in 0..times.size { scene.see("a", exposure, speed * scene.hours(exposure), 0.0) }
 
   scene
 }

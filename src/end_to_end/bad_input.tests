@@ -3,11 +3,8 @@ import math { tau }
 import random
 import server/scenarios { CommandResult, run_command }
 import /src/input
-import /src/link { link }
 import /src/main { printed, refusal, run_night, sample_alerts, sample_exposures, with_tool }
-import /src/report { Report }
 import /src/scenes { Scene }
-import /src/settings { Settings }
 
 test "bad input is refused, with where and why" with scenarios {
   with_tool(() => {
@@ -118,10 +115,9 @@ test "a far alert is refused or leaves a flare's bounds alone, whatever its erro
   }
 
   scene.alerts.append(far)
-  night = scene.night()
 
   // The far alerts may fall close enough together to make a flare of their own.
-  flares = Report.of(night, link(night, Settings {})).flares
+  flares = scene.report().flares
   [flare] = flares.filter(
     entry => entry.episodes[0].detections.map(seen => seen.id) == ["f1", "f2"]
   ) else panic("the flare is found")
