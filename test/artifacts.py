@@ -1,37 +1,23 @@
 #!/usr/bin/env python3
 """Artifacts that the survey doubts mustn't be linked, or change the objects that are real."""
-import json
 import math
-import os
 import random
-import subprocess
-import time
 
+from harness import alert, link, read_table, write_table
 from survey import on_sky, simulate
 
 CENTER = (150, 20)
 EXPOSURES = 20
 
 
-def link(alerts, *options):
-    started = time.monotonic()
-    command = [os.environ["PROGRAM"], "exposures.csv", alerts, "--json", *options]
-    report = json.loads(subprocess.run(command, check=True, stdout=subprocess.PIPE).stdout)
-    print(f"{' '.join([alerts, *options])}: {time.monotonic() - started:.1f} s")
-    return report
-
-
-def objects(report):
+def scored_ids(run):
     """Returns each object's score and ids."""
-    groups = [(track["score"], track["detections"]) for track in report["tracks"]]
-    groups += [(flare["score"], [seen for episode in flare["episodes"] for seen in episode["detections"]])
-               for flare in report["flares"]]
-    return [(score, [seen["id"] for seen in group]) for score, group in groups]
+    return [(found.entry["score"], found.ids()) for found in run.objects()]
 
 
 def middle(rows):
     """Returns the RA and Dec of the alerts' mean direction."""
-    places = [[math.radians(float(cell)) for cell in row.split(",")[2:4]] for row in rows]
+    places = [[math.radians(float(row[column])) for column in ["ra", "dec"]] for row in rows]
     x = sum(math.cos(dec) * math.cos(ra) for ra, dec in places)
     y = sum(math.cos(dec) * math.sin(ra) for ra, dec in places)
     z = sum(math.sin(dec) for _, dec in places)
@@ -41,40 +27,37 @@ def middle(rows):
 def with_artifacts(rng, count):
     """Rates the night's alerts, and adds some that come back in each exposure. Returns their ids."""
     places = [(rng.gauss(0, 10), rng.gauss(0, 10)) for _ in range(count)]
-    ids = []
-    with open("alerts.csv") as real, open("rated.csv", "w") as alerts:
-        header, *rows = real.read().splitlines()
-        print(f"{header},reliability", file=alerts)
-        for row in rows:
-            print(f"{row},{rng.choice(['', 0.5, rng.uniform(0.5, 1)])}", file=alerts)
+    real = [{**row, "reliability": rng.choice(["", 0.5, rng.uniform(0.5, 1)])} for row in read_table("alerts.csv")]
 
-        # Artifacts count toward the middle of the map. Anywhere else, so many would move it, and
-        # its stretch would then change a few scores in their last digit.
-        star = middle(rows)
-        for index in range(EXPOSURES):
-            for east, north in places:
-                ra, dec = on_sky(star, rng.gauss(east, 0.3), rng.gauss(north, 0.3))
-                ids.append(f"x{len(ids)}")
-                print(f"{ids[-1]},e{index},{ra},{dec},19,0.3,0.1,{rng.uniform(0, 0.49)}", file=alerts)
-    return ids
+    # Artifacts count toward the middle of the map. Anywhere else, so many would move it, and its
+    # stretch would then change a few scores in their last digit.
+    star = middle(real)
+    artifacts = []
+    for index in range(EXPOSURES):
+        for east, north in places:
+            ra, dec = on_sky(star, rng.gauss(east, 0.3), rng.gauss(north, 0.3))
+            artifacts.append(alert(f"x{len(artifacts)}", index, ra, dec, 19,
+                                   pos_err=0.3, mag_err=0.1, reliability=rng.uniform(0, 0.49)))
+    write_table("rated.csv", real + artifacts)
+    return [row["id"] for row in artifacts]
 
 
 def check_night(bands):
     rng = random.Random("artifacts")
     simulate(rng, CENTER, EXPOSURES, hours=4, movers=200, flares=200, noise=20, bands=bands)
-    clean = link("alerts.csv")
+    clean = link()
 
     with_artifacts(rng, 4)
-    unrated = link("rated.csv")
-    assert len(objects(unrated)) > len(objects(clean))
-    assert link("rated.csv", "--min-reliability", "0") == unrated
+    unrated = link(alerts="rated.csv")
+    assert len(unrated.objects()) > len(clean.objects())
+    assert link("--min-reliability", "0", alerts="rated.csv").report == unrated.report
 
     # These outnumber the real alerts ten to one.
     artifacts = with_artifacts(rng, 3000)
-    rated = link("rated.csv", "--min-reliability", "0.5")
-    assert objects(rated) == objects(clean)
-    assert sorted(seen["id"] for seen in rated["singles"]) == sorted(
-        artifacts + [seen["id"] for seen in clean["singles"]])
+    rated = link("--min-reliability", "0.5", alerts="rated.csv")
+    print(f"{len(artifacts)} artifacts: {rated.seconds:.1f} s, against {clean.seconds:.1f} s with none")
+    assert scored_ids(rated) == scored_ids(clean)
+    assert sorted(rated.single_ids()) == sorted(artifacts + clean.single_ids())
 
 
 check_night("")

@@ -1,34 +1,27 @@
 #!/usr/bin/env python3
 """A few sources that are too faint for any absence mustn't take much longer to link than bright ones."""
-import json
 import math
-import os
 import random
-import subprocess
-import time
+
+from harness import alert, exposure, link, write_night
 
 LIMIT = 21
 
 
-def link(exposures, step, lights, seconds=None):
+def link_lights(exposures, step, lights, timeout=None):
     """Links a night in which `lights(hour)` gives each alert's offsets in arcseconds and its magnitude."""
-    with open("exposures.csv", "w") as pictures, open("alerts.csv", "w") as alerts:
-        print("id,time,ra,dec,width,height,limit_mag", file=pictures)
-        print("id,exposure,ra,dec,mag", file=alerts)
-        for index in range(exposures):
-            print(f"e{index},{61413 + step * index / 86400},150,0,1,1,{LIMIT}", file=pictures)
-            for number, (east, north, magnitude) in enumerate(lights(step * index / 3600)):
-                print(f"a{index}-{number},e{index},{150 + east / 3600},{north / 3600},{magnitude}", file=alerts)
-    started = time.monotonic()
-    command = [os.environ["PROGRAM"], "exposures.csv", "alerts.csv", "--json"]
-    report = json.loads(subprocess.run(command, check=True, stdout=subprocess.PIPE, timeout=seconds).stdout)
-    taken = time.monotonic() - started
-    print(f"{exposures} exposures: {taken:.1f} s")
+    write_night(
+        [exposure(index, step * index / 86400, limit=LIMIT) for index in range(exposures)],
+        [alert(f"a{index}-{number}", index, 150 + east / 3600, north / 3600, magnitude)
+         for index in range(exposures)
+         for number, (east, north, magnitude) in enumerate(lights(step * index / 3600))])
+    run = link(timeout=timeout)
+    print(f"{exposures} exposures: {run.seconds:.1f} s")
 
     # Of a thousand honest detections, two may be too far off for their flare, and make a second one.
-    sizes = [sum(len(episode["detections"]) for episode in flare["episodes"]) for flare in report["flares"]]
+    sizes = [len(found.detections) for found in run.objects() if found.kind == "flare"]
     assert sizes.count(2) <= 1
-    return (len(report["tracks"]), len(sizes) - sizes.count(2)), taken
+    return (len(run.report["tracks"]), len(sizes) - sizes.count(2)), run.seconds
 
 
 def row_of_ten(magnitude):
@@ -58,10 +51,10 @@ def faint_movers(rng, speeds):
         for east, north, speed, angle, magnitude in movers])
 
 
-found, bright = link(1000, 20, row_of_ten(20.5))
+found, bright = link_lights(1000, 20, row_of_ten(20.5))
 assert found == (0, 10)
 allowed = 10 + 20 * bright
-assert link(1000, 20, row_of_ten(20.6), allowed)[0] == (0, 10)
-assert link(2000, 11, fading_flares(random.Random("fading"), 30), allowed)[0] == (0, 30)
+assert link_lights(1000, 20, row_of_ten(20.6), allowed)[0] == (0, 10)
+assert link_lights(2000, 11, fading_flares(random.Random("fading"), 30), allowed)[0] == (0, 30)
 speeds = [0.5, 1, 2, 5, 10, 20, 50, 100, 200, 290]
-assert link(1000, 20, faint_movers(random.Random("movers"), speeds), allowed)[0] == (len(speeds), 0)
+assert link_lights(1000, 20, faint_movers(random.Random("movers"), speeds), allowed)[0] == (len(speeds), 0)

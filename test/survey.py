@@ -3,14 +3,12 @@
 
 The sky here is plain spherical trigonometry, and shares nothing with the program's own map.
 """
-import json
 import math
-import os
 import random
-import subprocess
-import time
 from collections import Counter
 from datetime import datetime
+
+from harness import MIDNIGHT, alert, exposure, link, write_night
 
 MARGIN = 0.5
 SIDE = 3600  # A field is one degree square.
@@ -57,35 +55,32 @@ def simulate(rng, center, exposures, hours, movers, flares, noise, is_bent=False
     sources.update({name: flare(rng, onset) for name, onset in onsets.items()})
     colors = {(name, band): rng.uniform(-1.5, 1.5) if name in onsets else rng.gauss(COLORS[band], 0.1)
               for name in sources for band in sorted(set(bands))}
-    truth = {}
-    with open("exposures.csv", "w") as pictures, open("alerts.csv", "w") as alerts:
-        print("id,time,ra,dec,width,height,limit_mag" + (",band" if bands else ""), file=pictures)
-        print("id,exposure,ra,dec,mag,pos_err,mag_err", file=alerts)
-        for index in range(exposures):
-            hour = hours * (index + rng.uniform(0, 0.5)) / exposures
-            is_cloudy = index % 7 == 5
-            limit = rng.uniform(17, 19) if is_cloudy else rng.uniform(20.5, 21.2)
-            ra, dec = center
-            band = bands and bands[index % len(bands)]
-            print(f"e{index},{61413 + hour / 24},{ra},{dec},1,1,{limit}" + (band and f",{band}"), file=pictures)
+    truth, pictures, alerts = {}, [], []
+    for index in range(exposures):
+        hour = hours * (index + rng.uniform(0, 0.5)) / exposures
+        is_cloudy = index % 7 == 5
+        limit = rng.uniform(17, 19) if is_cloudy else rng.uniform(20.5, 21.2)
+        band = bands and bands[index % len(bands)]
+        pictures.append(exposure(index, hour / 24, *center, limit, band))
 
-            lights = [(name, *at(hour)) for name, at in sources.items()]
-            lights += [(None, rng.uniform(-SIDE / 2, SIDE / 2), rng.uniform(-SIDE / 2, SIDE / 2),
-                        limit - rng.expovariate(1.5)) for _ in range(noise)]
-            for name, east, north, magnitude in lights:
-                magnitude += colors.get((name, band), 0)
-                # Half are found at the limit, and nearly all at the margin above it.
-                found = 0.5 * math.erfc((magnitude - limit) / (MARGIN / 1.5))
-                if max(abs(east), abs(north)) > SIDE / 2 or rng.random() >= found:
-                    continue
-                faintness = 10 ** (0.4 * (magnitude - limit))
-                error, magnitude_error = math.hypot(0.1, 0.25 * faintness), 0.02 + 0.2 * faintness
-                ra, dec = on_sky(center, rng.gauss(east, error), rng.gauss(north, error))
-                alert = f"a{len(truth)}"
-                truth[alert] = name
-                measured = rng.gauss(magnitude, magnitude_error)
-                print(f"{alert},e{index},{ra},{dec},{measured},{error},{magnitude_error}", file=alerts)
-    return truth, {name: 61413 + onset / 24 for name, onset in onsets.items()}
+        lights = [(name, *at(hour)) for name, at in sources.items()]
+        lights += [(None, rng.uniform(-SIDE / 2, SIDE / 2), rng.uniform(-SIDE / 2, SIDE / 2),
+                    limit - rng.expovariate(1.5)) for _ in range(noise)]
+        for name, east, north, magnitude in lights:
+            magnitude += colors.get((name, band), 0)
+            # Half are found at the limit, and nearly all at the margin above it.
+            found = 0.5 * math.erfc((magnitude - limit) / (MARGIN / 1.5))
+            if max(abs(east), abs(north)) > SIDE / 2 or rng.random() >= found:
+                continue
+            faintness = 10 ** (0.4 * (magnitude - limit))
+            error, magnitude_error = math.hypot(0.1, 0.25 * faintness), 0.02 + 0.2 * faintness
+            ra, dec = on_sky(center, rng.gauss(east, error), rng.gauss(north, error))
+            alert_id = f"a{len(truth)}"
+            truth[alert_id] = name
+            measured = rng.gauss(magnitude, magnitude_error)
+            alerts.append(alert(alert_id, index, ra, dec, measured, pos_err=error, mag_err=magnitude_error))
+    write_night(pictures, alerts)
+    return truth, {name: MIDNIGHT + onset / 24 for name, onset in onsets.items()}
 
 
 def mjd(timestamp):
@@ -94,18 +89,10 @@ def mjd(timestamp):
 
 def check_night(name, least_found, center=(150, 20), has_colors=False, **sky):
     truth, onsets = simulate(random.Random(name), center, **sky)
-    started = time.monotonic()
-    command = [os.environ["PROGRAM"], "exposures.csv", "alerts.csv", "--json"]
-    if has_colors:
-        command += ["--colors", ",".join(f"{band}={color}" for band, color in COLORS.items())]
-    report = json.loads(subprocess.run(command, check=True, stdout=subprocess.PIPE).stdout)
-    seconds = time.monotonic() - started
-
-    objects = [("track", track["detections"], track) for track in report["tracks"]]
-    objects += [("flare", [seen for episode in each["episodes"] for seen in episode["detections"]], each)
-                for each in report["flares"]]
-    reported = [seen["id"] for _, detections, _ in objects for seen in detections]
-    assert sorted(reported + [seen["id"] for seen in report["singles"]]) == sorted(truth)
+    colors = ",".join(f"{band}={color}" for band, color in COLORS.items())
+    run = link("--colors", colors) if has_colors else link()
+    objects = run.objects()
+    assert sorted([each for found in objects for each in found.ids()] + run.single_ids()) == sorted(truth)
 
     sizes = Counter(source for source in truth.values() if source)
     findable = {source for source, size in sizes.items() if size >= (3 if "track" in source else 2)}
@@ -124,7 +111,7 @@ def check_night(name, least_found, center=(150, 20), has_colors=False, **sky):
                 assert not first["onset_after"] or mjd(first["onset_after"]["time"]) < onsets[source], entry
 
     share = f"{len(found)} of {len(findable)} objects found"
-    print(f"{name}: {len(truth)} alerts in {seconds:.1f} s, {share}, {false} false")
+    print(f"{name}: {len(truth)} alerts in {run.seconds:.1f} s, {share}, {false} false")
     assert len(found) >= least_found * len(findable)
     assert false <= 1
 

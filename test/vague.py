@@ -1,53 +1,37 @@
 #!/usr/bin/env python3
 """A few alerts with vague positions mustn't stall or change the linking of all the others."""
-import csv
-import json
-import os
 import random
-import subprocess
-import time
 
+from harness import alert, link, read_table, write_table
 from survey import simulate
 
 CENTER = (150, 0)  # On the equator, shrinking RA and Dec keeps every alert inside its field.
 EXPOSURES = 20
 
 
-def link(alerts, scale, seconds=None):
-    command = [os.environ["PROGRAM"], "exposures.csv", alerts, "--json", "--max-speed", str(300 * scale)]
-    return json.loads(subprocess.run(command, check=True, stdout=subprocess.PIPE, timeout=seconds).stdout)
-
-
-def objects(report):
+def sharp_ids(run):
     """Returns the ids in each object, leaving out the vague alerts."""
-    groups = [track["detections"] for track in report["tracks"]]
-    groups += [[seen for episode in flare["episodes"] for seen in episode["detections"]]
-               for flare in report["flares"]]
-    return sorted([seen["id"] for seen in group if not seen["id"].startswith("v")] for group in groups)
+    return sorted([each for each in found.ids() if not each.startswith("v")] for found in run.objects())
 
 
 def shrink(table, scale):
     """Scales every place, size and position error in a table, about the center of the night."""
-    with open(table) as file:
-        rows = list(csv.DictReader(file))
+    rows = read_table(table)
     origins = {"ra": CENTER[0], "dec": CENTER[1], "width": 0, "height": 0, "pos_err": 0}
     for row in rows:
         for column in origins.keys() & row.keys():
             row[column] = origins[column] + (float(row[column]) - origins[column]) * scale
-    with open(table, "w") as file:
-        writer = csv.DictWriter(file, rows[0].keys())
-        writer.writeheader()
-        writer.writerows(rows)
+    write_table(table, rows)
 
 
 def with_vague_alerts(error, scale):
     """Writes the night's alerts, and one more in each exposure. Returns the file's name."""
     rng = random.Random(error)
-    with open("alerts.csv") as sharp, open("vague.csv", "w") as alerts:
-        alerts.write(sharp.read())
-        for index in range(EXPOSURES):
-            ra, dec = (middle + rng.uniform(-0.4, 0.4) * scale for middle in CENTER)
-            print(f"v{index},e{index},{ra},{dec},19,{error * scale},0.1", file=alerts)
+    rows = read_table("alerts.csv")
+    for index in range(EXPOSURES):
+        ra, dec = (middle + rng.uniform(-0.4, 0.4) * scale for middle in CENTER)
+        rows.append(alert(f"v{index}", index, ra, dec, 19, pos_err=error * scale, mag_err=0.1))
+    write_table("vague.csv", rows)
     return "vague.csv"
 
 
@@ -55,12 +39,11 @@ def check_night(scale, errors):
     simulate(random.Random("vague"), CENTER, EXPOSURES, hours=4, movers=200, flares=200, noise=20)
     for table in ["exposures.csv", "alerts.csv"]:
         shrink(table, scale)
-    started = time.monotonic()
-    plain = link("alerts.csv", scale)
-    allowed = 2 + 30 * (time.monotonic() - started)
+    options = ["--max-speed", str(300 * scale)]
+    plain = link(*options)
     for error in errors:
-        vague = link(with_vague_alerts(error, scale), scale, allowed)
-        assert objects(vague) == objects(plain), (scale, error)
+        vague = link(*options, alerts=with_vague_alerts(error, scale), timeout=2 + 30 * plain.seconds)
+        assert sharp_ids(vague) == sharp_ids(plain), (scale, error)
 
 
 # Both run up to 30, the largest error that's accepted. What slows a search is an error that's large
