@@ -69,7 +69,7 @@ There, an asteroid is 2.1 magnitudes fainter in u than in r, and a blue flare do
 ## Doubtful alerts
 Artifacts round a bright star come back in picture after picture, and can be linked into false flares and tracks. If the survey rates its alerts, give them a `reliability` column, and say how low a rating you'll accept.
 
-    tmp/flares exposures.csv alerts.csv --min-reliability 0.5
+    tmp/flares example/doubtful/exposures.csv example/doubtful/alerts.csv --min-reliability 0.5
 
 - An alert is **doubtful** if its reliability is below N. One that's exactly at N, or blank, isn't. Without the option, the column is ignored, whatever it holds.
 - A doubtful alert joins no track or flare. It's listed and counted among the singles, and looks like any other there.

@@ -133,6 +133,20 @@ test "the example night with bands is reported as text, and the help gives its c
   })
 }
 
+const rated_exposures: [u8] = embed "../example/doubtful/exposures.csv"
+const rated_alerts: [u8] = embed "../example/doubtful/alerts.csv"
+const rated_report: [u8] = embed "../example/doubtful/report.txt"
+
+test "the example night with doubtful alerts has a false flare, until they're doubted"
+    with scenarios {
+  with_tool(() => {
+    expect run_night(rated_exposures, rated_alerts).stdout
+      .starts_with("1 track, 1 flare and 0 single")
+    expect run_night(rated_exposures, rated_alerts, "--min-reliability 0.5")
+      == CommandResult { stdout: rated_report.utf8_lossy() }
+  })
+}
+
 test "damaged input doesn't crash or hang the program" (position: u16, new_byte: u8?) {
   var damaged = copy "{sample_exposures}|{sample_alerts}".bytes
   index = Int(position) % damaged.size
