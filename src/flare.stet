@@ -139,4 +139,9 @@ pub proof fn repeat_is_never_merged(
   claim not (night.band_name(seen[bright]) == night.band_name(seen[back - 1])
     and watch.is_absent_between(start, end, seen[bright])
     and watch.is_absent_between(start, end, seen[back]))
+
+  // An episode doesn't go dark within.
+  prove not is_dark_between(watch, seen[..back], seen[back]) by {
+    cases number + 1 < flare.episodes.size
+  }
 }
