@@ -63,7 +63,6 @@ pub fn split(watch: Watch, detections: [Detection]) -> List<Episode> {
 
   var episodes = List<Episode>(), start = 0
   for end in 1..detections.size {
-    invariant 0 <= start < end
     invariant identical(episodes.flat_map(episode => episode.detections), detections[..start])
     invariant every at in 1..episodes.size {
       episodes[at - 1].is_followed_by(watch, episodes[at].first())

@@ -64,10 +64,6 @@ pub fn link(night: Night, settings: Settings) -> Linking {
   prove every id in 0..night.detections.size { linking.count(id) == 1 } by {
     counted_once_in_objects(night, linking.objects, id)
     counted_once(linking.singles, id)
-    prove linking.singles.any(single => single.id == id)
-        == not linking.objects.any(object => object.has(id)) by {
-      prove night.detections[id].id == id
-    }
   }
 
   linking
